@@ -1,0 +1,16 @@
+# Notes
+
+## Open questions about the spec
+- **Does a lookahead that fails count as reaching its position?** The spec leaves out "attempts inside lookahead". Here the place where the lookahead stood still counts as reached, with nothing expected, so an error may have an empty list.
+- **What does a recovered error expect?** Here it's the furthest failure of the recovery point's own pattern. It leaves out what earlier patterns, outside that point, would have accepted at the same position.
+
+## Rules that must always hold
+1. Turning memoisation off never changes my tree or my errors, even with left recursion.
+2. A failure tells me the furthest position that was reached and everything that was expected there, and nothing that was only tried inside a lookahead.
+3. Without left recursion or recovery, twice the input takes about twice the time and memory, however much my grammar backtracks.
+4. No grammar or input makes a parse hang or crash: not a repetition that consumes nothing, not a rule that calls itself, and not a million open brackets.
+5. Recovery never invents or hides an error: valid input parses as if there were no recovery points, and invalid input always gets at least one error.
+6. A node's span lies inside its parent's, and after its elder sibling's.
+7. A stream gives me the same messages however its tokens were cut into chunks.
+
+## Other rules

@@ -1,0 +1,2 @@
+# packrat
+Memoising parser combinators for text or any token type.
