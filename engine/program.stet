@@ -1,0 +1,35 @@
+// A compiled grammar. Its labels and classes have been replaced by numbers, so nothing in this
+// folder knows the user's types.
+
+pub type OpId = index of Program.ops
+
+// An op's operands come before it in the list, so only `call` can form a cycle.
+pub type Op =
+  | succeed
+  | refuse
+  | token(Size)         // The number of what's expected, which also says what to ask the matcher.
+  | end_of_input(Size)  // The number of what's expected.
+  | then(OpId, OpId)
+  | either(OpId, OpId)
+  | call(Size)  // The rule's number.
+
+pub data Program { ops: List<Op> = [], bodies: List<OpId> = [] }
+
+pub fn Program.add(edit self, op: Op) -> OpId {
+  @ops.push(op)
+  OpId.at(@ops, @ops.size - 1)
+}
+
+// Adds ops that match each of the items in turn.
+pub fn Program.add_sequence(edit self, items: [OpId]) -> OpId {
+  var rest = items.last() else return @add(:succeed)
+  for item in reverse items[..items.size - 1] { rest = @add(:then(item, rest)) }
+  rest
+}
+
+// Adds ops that try each of the alternatives in turn.
+pub fn Program.add_choice(edit self, alternatives: [OpId]) -> OpId {
+  var rest = alternatives.last() else return @add(:refuse)
+  for item in reverse alternatives[..alternatives.size - 1] { rest = @add(:either(item, rest)) }
+  rest
+}

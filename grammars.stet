@@ -1,0 +1,84 @@
+// Rules, and the grammar that checks and compiles them.
+
+part of packrat
+
+// A pattern with a name, which `rule` refers to.
+pub type Rule<Label: Owned, Class: Owned> { label: Label, body: Pattern<Label, Class> }
+
+// Defines a rule.
+pub fn define<Label: Owned, Class: Owned>(
+  take label: Label,
+  take body: Pattern<Label, Class>,
+) -> Rule<Label, Class> {
+  Rule { label, body }
+}
+
+// Something that would have let a parse go further.
+pub type Expected<Label: Owned, Class: Owned> = token(Class) | any_token | end_of_input
+
+pub type GrammarError<Label: Owned> = undefined_rule(Label) | duplicate_rule(Label)
+
+GrammarError<Label: Shown> is Shown {
+  fn text(self) -> Text {
+    match self {
+      :undefined_rule(label) => "the rule {label} is used but not defined"
+      :duplicate_rule(label) => "the rule {label} is defined twice"
+    }
+  }
+}
+
+// Rules that have been checked and compiled. Parsing doesn't change a grammar, so build it once.
+pub type Grammar<Label: Key + Copy + Owned, Class: Key + Copy + Owned> {
+  program: Program,
+  whole_input: OpId,
+  // The program refers to these by their positions.
+  expectations: List<Expected<Label, Class>>,
+}
+
+// Builds a grammar whose parses begin at the rule `start`.
+pub fn Grammar.new(start: Label, rules: [Rule<Label, Class>]) -> Grammar<Label, Class>
+    fails GrammarError<Label> {
+  var compiler = Compiler<Label, Class> {}
+  for number, definition in rules {
+    label = definition.label
+    if compiler.rules.has(label) { fail GrammarError<Label>.duplicate_rule(label) }
+    compiler.rules[label] = number
+  }
+
+  for definition in rules {
+    body = compiler.compile(definition.body)
+    compiler.program.bodies.push(body)
+  }
+
+  whole_input = compiler.compile(sequence([rule(start), end_of_input()]))
+  Grammar { program: compiler.program, whole_input, expectations: compiler.expectations.keys() }
+}
+
+// Each Map numbers its keys in the order that they were added.
+type Compiler<Label: Key + Copy + Owned, Class: Key + Copy + Owned> {
+  program: Program = Program {},
+  rules: Map<Label, Size> = Map(),
+  expectations: Map<Expected<Label, Class>, Size> = Map(),
+}
+
+fn Compiler.compile(edit self, pattern: Pattern<Label, Class>) -> OpId fails GrammarError<Label> {
+  op: Op = match pattern.shape {
+    :token(class) => :token(@number_expected(:token(class)))
+    :any_token => :token(@number_expected(:any_token))
+    :end_of_input => :end_of_input(@number_expected(:end_of_input))
+    :sequence(items) => return @program.add_sequence(@compile_each(items))
+    :choice(alternatives) => return @program.add_choice(@compile_each(alternatives))
+    :rule(label) => :call(@rules.get(label) else fail GrammarError<Label>.undefined_rule(label))
+  }
+
+  @program.add(op)
+}
+
+fn Compiler.compile_each(edit self, patterns: [Pattern<Label, Class>]) -> List<OpId>
+    fails GrammarError<Label> {
+  patterns.map(pattern => @compile(pattern))
+}
+
+fn Compiler.number_expected(edit self, expected: Expected<Label, Class>) -> Size {
+  @expectations.get_or_insert(expected, @expectations.size)
+}
