@@ -13,9 +13,6 @@ pub fn define<Label: Owned, Class: Owned>(
   Rule { label, body }
 }
 
-// Something that would have let a parse go further.
-pub type Expected<Label: Owned, Class: Owned> = token(Class) | any_token | end_of_input
-
 pub type GrammarError<Label: Owned> = undefined_rule(Label) | duplicate_rule(Label)
 
 GrammarError<Label: Shown> is Shown {

@@ -1,10 +1,41 @@
 // Memoising parser combinators for text or any token type.
 //
 // Build patterns with `sequence`, `choice` and the other combinators, name them with `define`, and
-// gather the rules in a `Grammar`.
+// gather the rules in a `Grammar`. Then parse with it.
 
 pub module
 
-part patterns, grammars
+part patterns, grammars, errors
 
+import ./engine/failures { Failure }
+import ./engine/machine { Machine, Width }
 import ./engine/program { Op, OpId, Program }
+
+// Parses all of the tokens. `matches` says whether a token is in a class, and has to give the same
+// answer whenever it's asked the same question.
+pub fn parse_tokens<Label: Key + Copy + Owned, Class: Key + Copy + Owned, Token>(
+  grammar: Grammar<Label, Class>,
+  tokens: [Token],
+  matches: fn(Class, Token) -> Bool,
+) fails ParseError<Label, Class> {
+  grammar.parse(tokens.size, (class, position) => {
+    wanted = class else return 1
+    if matches(wanted, tokens[position]) { 1 } else { none }
+  })
+}
+
+// `measure` returns the width of the token at a position if it's in the class. With no class, any
+// token will do.
+fn Grammar.parse(self, size: Size, measure: fn(read Class?, Size) -> Width?)
+    fails ParseError<Label, Class> {
+  var machine = Machine.new(@expectations.size)
+  is_match = machine.run(@program, @whole_input, size, (expectation, position) => {
+    measure(@class_of(expectation), position)
+  })
+
+  if not is_match { fail @error_for(machine.furthest, machine) }
+}
+
+fn Grammar.class_of(self, expectation: Size) -> read Class? {
+  if @expectations[expectation] is :token(class) { class } else { none }
+}

@@ -1,7 +1,7 @@
 // The grammars that most tests use. Their tokens are characters, and each character is its own
 // class.
 
-import packrat { Grammar, Pattern, sequence, token }
+import packrat { Grammar, Pattern, define, parse_tokens, sequence, token }
 
 pub type Label = s | t | u
 pub type LetterPattern = Pattern<Label, Char>
@@ -9,3 +9,15 @@ pub type LetterGrammar = Grammar<Label, Char>
 
 // Matches each of the letters in turn.
 pub fn word(letters: Str) -> LetterPattern { sequence(letters.char_list().map(c => token(c))) }
+
+// A grammar whose only rule is s.
+pub fn grammar_of(take body: LetterPattern) -> LetterGrammar { Grammar.new(:s, [define(:s, body)]) }
+
+// Describes the result of a parse.
+pub fn outcome(grammar: LetterGrammar, input: Str) -> Text {
+  parse_tokens(grammar, input.char_list(), (class, c) => class == c) catch error {
+    return "{error}"
+  }
+
+  "ok"
+}

@@ -1,0 +1,65 @@
+// Keeps track of the furthest failure, and of everything that was expected there.
+//
+// Failures are merged at almost every step of a parse, and each cached result holds one. So each
+// distinct set of expectations is stored once, and a failure holds only its number.
+
+// 0 is the empty set, the sets with one member come next, and then the larger ones.
+pub type SetId = Size
+
+pub data Failure { position: Int, expected: SetId }
+
+// It's before every position, so any real failure replaces it.
+pub const no_failure = Failure { position: -1, expected: 0 }
+
+// A failure that has nothing to suggest.
+pub fn Failure.at(position: Size) -> Failure { Failure { position, expected: 0 } }
+
+pub fn Failure.expecting(expectation: Size, position: Size) -> Failure {
+  Failure { position, expected: expectation + 1 }
+}
+
+pub type ExpectedSets {
+  expectation_count: Size,
+  larger: List<List<Size>> = [],
+  ids: Map<List<Size>, SetId> = Map(),
+  unions: Map<(SetId, SetId), SetId> = Map(),
+}
+
+pub fn ExpectedSets.new(expectation_count: Size) -> ExpectedSets {
+  ExpectedSets { expectation_count }
+}
+
+// Returns the numbers of the set's expectations, in rising order.
+pub fn ExpectedSets.members(self, set: SetId) -> List<Size> {
+  if set == 0 { return [] }
+  if set <= @expectation_count { return [set - 1] }
+  @larger[set - @expectation_count - 1]
+}
+
+// Returns the further of two failures. If they're at one position, it expects what either did.
+pub fn ExpectedSets.furthest(edit self, a: Failure, b: Failure) -> Failure {
+  if a.position > b.position { return a }
+  if b.position > a.position { return b }
+  Failure { position: a.position, expected: @union(a.expected, b.expected) }
+}
+
+fn ExpectedSets.union(edit self, a: SetId, b: SetId) -> SetId {
+  if a == b or b == 0 { return a }
+  if a == 0 { return b }
+  if @unions.get((a, b)) is some(known) { return known }
+
+  var members = (@members(a) + @members(b)).sorted()
+  members.dedup()
+  set = @intern(members)
+  @unions[(a, b)] = set
+  set
+}
+
+fn ExpectedSets.intern(edit self, take members: List<Size>) -> SetId {
+  if @ids.get(members) is some(known) { return known }
+
+  set = @expectation_count + 1 + @larger.size
+  @ids[members] = set
+  @larger.push(members)
+  set
+}

@@ -1,0 +1,40 @@
+// What a parse reports when the input doesn't match.
+
+part of packrat
+
+// Something that would have let a parse go further.
+pub type Expected<Label: Owned, Class: Owned> = token(Class) | any_token | end_of_input
+
+Expected<Label: Shown, Class: Shown> is Shown {
+  fn text(self) -> Text {
+    match self {
+      :token(class) => "{class}"
+      :any_token => "anything"
+      :end_of_input => "end of input"
+    }
+  }
+}
+
+// The furthest position that a parse reached, and everything that it tried there. Each expectation
+// is listed once, in the order that the grammar first mentions them.
+pub data ParseError<Label: Owned, Class: Owned> {
+  position: Size,
+  expected: List<Expected<Label, Class>>,
+}
+
+ParseError<Label: Shown, Class: Shown> is Shown {
+  fn text(self) -> Text { "{@message()} at position {@position}" }
+}
+
+// Says what was expected but not where, as in "expected digit, comma or end of input".
+pub fn ParseError.message<Label: Shown, Class: Shown>(self) -> Text {
+  names = @expected.map(expected => "{expected}")
+  last = names.last() else return "unexpected input"
+  if names.size == 1 { return "expected {last}" }
+  "expected {names[..names.size - 1].join(", ")} or {last}"
+}
+
+fn Grammar.error_for(self, failure: Failure, machine: Machine) -> ParseError<Label, Class> {
+  expected = machine.sets.members(failure.expected).map(number => @expectations[number])
+  ParseError { position: failure.position, expected }
+}
