@@ -3,14 +3,27 @@
 part of packrat
 
 // A pattern with a name, which `rule` refers to.
-pub type Rule<Label: Owned, Class: Owned> { label: Label, body: Pattern<Label, Class> }
+pub type Rule<Label: Owned, Class: Owned> {
+  label: Label,
+  body: Pattern<Label, Class>,
+  makes_node: Bool,
+}
 
-// Defines a rule.
-pub fn define<Label: Owned, Class: Owned>(
+// Defines a rule that puts a node in the tree each time that it matches.
+pub fn define<Label: Copy + Owned, Class: Owned>(
+  label: Label,
+  take body: Pattern<Label, Class>,
+) -> Rule<Label, Class> {
+  Rule { label, body, makes_node: true }
+}
+
+// Defines a rule with no node of its own, whose nodes go to its parent. A tree needs a root, so the
+// rule that a grammar starts at does get a node there.
+pub fn define_inline<Label: Owned, Class: Owned>(
   take label: Label,
   take body: Pattern<Label, Class>,
 ) -> Rule<Label, Class> {
-  Rule { label, body }
+  Rule { label, body, makes_node: false }
 }
 
 pub type GrammarError<Label: Owned> = undefined_rule(Label) | duplicate_rule(Label)
@@ -29,6 +42,7 @@ pub type Grammar<Label: Key + Copy + Owned, Class: Key + Copy + Owned> {
   program: Program,
   whole_input: OpId,
   // The program refers to these by their positions.
+  labels: List<Label>,
   expectations: List<Expected<Label, Class>>,
 }
 
@@ -43,18 +57,31 @@ pub fn Grammar.new(start: Label, rules: [Rule<Label, Class>]) -> Grammar<Label, 
   }
 
   for definition in rules {
-    body = compiler.compile(definition.body)
+    var body = compiler.compile(definition.body)
+    if definition.makes_node { body = compiler.add_node(definition.label, body) }
     compiler.program.bodies.push(body)
   }
 
-  whole_input = compiler.compile(sequence([rule(start), end_of_input()]))
-  Grammar { program: compiler.program, whole_input, expectations: compiler.expectations.keys() }
+  var root = compiler.compile(rule(start))
+  if rules.any(definition => definition.label == start and not definition.makes_node) {
+    root = compiler.add_node(start, root)
+  }
+
+  end = compiler.compile(end_of_input())
+  whole_input = compiler.program.add(:then(root, end))
+  Grammar {
+    program: compiler.program,
+    whole_input,
+    labels: compiler.labels.keys(),
+    expectations: compiler.expectations.keys(),
+  }
 }
 
 // Each Map numbers its keys in the order that they were added.
 type Compiler<Label: Key + Copy + Owned, Class: Key + Copy + Owned> {
   program: Program = Program {},
   rules: Map<Label, Size> = Map(),
+  labels: Map<Label, Size> = Map(),
   expectations: Map<Expected<Label, Class>, Size> = Map(),
 }
 
@@ -65,6 +92,7 @@ fn Compiler.compile(edit self, pattern: Pattern<Label, Class>) -> OpId fails Gra
     :end_of_input => :end_of_input(@number_expected(:end_of_input))
     :sequence(items) => return @program.add_sequence(@compile_each(items))
     :choice(alternatives) => return @program.add_choice(@compile_each(alternatives))
+    :node(label, item) => return @add_node(label, @compile(item))
     :rule(label) => :call(@rules.get(label) else fail GrammarError<Label>.undefined_rule(label))
   }
 
@@ -74,6 +102,11 @@ fn Compiler.compile(edit self, pattern: Pattern<Label, Class>) -> OpId fails Gra
 fn Compiler.compile_each(edit self, patterns: [Pattern<Label, Class>]) -> List<OpId>
     fails GrammarError<Label> {
   patterns.map(pattern => @compile(pattern))
+}
+
+fn Compiler.add_node(edit self, label: Label, item: OpId) -> OpId {
+  number = @labels.get_or_insert(label, @labels.size)
+  @program.add(:node(number, item))
 }
 
 fn Compiler.number_expected(edit self, expected: Expected<Label, Class>) -> Size {

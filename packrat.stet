@@ -1,13 +1,14 @@
 // Memoising parser combinators for text or any token type.
 //
 // Build patterns with `sequence`, `choice` and the other combinators, name them with `define`, and
-// gather the rules in a `Grammar`. Then parse with it.
+// gather the rules in a `Grammar`. Then parse with it, and `fold` the `Tree` into your own types.
 
 pub module
 
-part patterns, grammars, errors
+part patterns, grammars, errors, trees
 
 import ./engine/failures { Failure }
+import ./engine/forest { PieceId }
 import ./engine/machine { Machine, Width }
 import ./engine/program { Op, OpId, Program }
 
@@ -17,7 +18,7 @@ pub fn parse_tokens<Label: Key + Copy + Owned, Class: Key + Copy + Owned, Token>
   grammar: Grammar<Label, Class>,
   tokens: [Token],
   matches: fn(Class, Token) -> Bool,
-) fails ParseError<Label, Class> {
+) -> Tree<Label> fails ParseError<Label, Class> {
   grammar.parse(tokens.size, (class, position) => {
     wanted = class else return 1
     if matches(wanted, tokens[position]) { 1 } else { none }
@@ -26,7 +27,7 @@ pub fn parse_tokens<Label: Key + Copy + Owned, Class: Key + Copy + Owned, Token>
 
 // `measure` returns the width of the token at a position if it's in the class. With no class, any
 // token will do.
-fn Grammar.parse(self, size: Size, measure: fn(read Class?, Size) -> Width?)
+fn Grammar.parse(self, size: Size, measure: fn(read Class?, Size) -> Width?) -> Tree<Label>
     fails ParseError<Label, Class> {
   var machine = Machine.new(@expectations.size)
   is_match = machine.run(@program, @whole_input, size, (expectation, position) => {
@@ -34,6 +35,7 @@ fn Grammar.parse(self, size: Size, measure: fn(read Class?, Size) -> Width?)
   })
 
   if not is_match { fail @error_for(machine.furthest, machine) }
+  @tree_of(machine)
 }
 
 fn Grammar.class_of(self, expectation: Size) -> read Class? {

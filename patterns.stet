@@ -13,6 +13,7 @@ type Shape<Label: Owned, Class: Owned> =
   | sequence(List<Pattern<Label, Class>>)
   | choice(List<Pattern<Label, Class>>)
   | rule(Label)
+  | node(Label, Pattern<Label, Class>)
 
 // Matches a token that the matching function says is in the class.
 pub fn token<Label: Owned, Class: Owned>(take class: Class) -> Pattern<Label, Class> {
@@ -47,4 +48,12 @@ pub fn choice<Label: Owned, Class: Owned>(
 // Matches the rule that the grammar defines for this label.
 pub fn rule<Label: Owned, Class: Owned>(take label: Label) -> Pattern<Label, Class> {
   Pattern { shape: :rule(label) }
+}
+
+// Matches `item`, and puts a node for it in the tree. The nodes that `item` makes are its children.
+pub fn node<Label: Owned, Class: Owned>(
+  take label: Label,
+  take item: Pattern<Label, Class>,
+) -> Pattern<Label, Class> {
+  Pattern { shape: :node(label, item) }
 }

@@ -4,6 +4,7 @@
 // may nest.
 
 import ./failures { ExpectedSets, Failure, no_failure }
+import ./forest { Branch, Forest, PieceId, no_nodes }
 import ./program { OpId, Program }
 
 // How many positions a token takes up.
@@ -12,13 +13,22 @@ pub type Width = Int where it >= 1
 // What the machine does next: begin an op, or give the last op's verdict to the top frame.
 type Step = enter(OpId) | matched | failed
 
+// A point that the machine can go back to.
+data Mark { position: Size, built: PieceId }
+
 // What's left to do when the op that's running ends.
-type Frame = then(OpId) | otherwise(OpId, Size)
+type Frame =
+  | then(OpId)
+  | otherwise(OpId, Mark)  // Try this if the op fails.
+  | build(Size, Mark)      // Make a node with this label.
 
 pub type Machine {
   pub readonly position: Size = 0,
+  // The children so far of the innermost node that's open.
+  pub readonly built: PieceId = no_nodes,
   pub readonly furthest: Failure = no_failure,
   pub readonly sets: ExpectedSets,
+  pub readonly forest: Forest = Forest.new(),
   stack: List<Frame> = [],
 }
 
@@ -64,7 +74,8 @@ fn Machine.enter(
       }
     }
     :then(first, second) => @descend(first, :then(second))
-    :either(first, second) => @descend(first, :otherwise(second, @position))
+    :either(first, second) => @descend(first, :otherwise(second, @mark()))
+    :node(label, item) => @descend(item, :build(label, @start_run()))
     :call(rule) => :enter(program.bodies[rule])
   }
 }
@@ -73,15 +84,20 @@ fn Machine.after_match(edit self, frame: Frame) -> Step {
   match frame {
     :then(second) => :enter(second)
     :otherwise(_, _) => :matched
+    :build(label, start) => {
+      branch = Branch { label, start: start.position, end: @position, children: @built }
+      @built = @forest.join(start.built, @forest.add(:node(branch)))
+      :matched
+    }
   }
 }
 
-// The position means nothing after a failure, so a frame that carries on has to set it.
+// `position` and `built` mean nothing after a failure, so a frame that carries on has to rewind.
 fn Machine.after_failure(edit self, frame: Frame) -> Step {
   match frame {
-    :then(_) => :failed
+    :then(_) | :build(_, _) => :failed
     :otherwise(second, start) => {
-      @position = start
+      @rewind(start)
       :enter(second)
     }
   }
@@ -90,6 +106,18 @@ fn Machine.after_failure(edit self, frame: Frame) -> Step {
 fn Machine.descend(edit self, id: OpId, frame: Frame) -> Step {
   @stack.push(frame)
   :enter(id)
+}
+
+fn Machine.mark(self) -> Mark { Mark { position: @position, built: @built } }
+
+// Returns a mark, and begins an empty run of nodes.
+fn Machine.start_run(edit self) -> Mark {
+  Mark { position: @position, built: replace(edit @built, no_nodes) }
+}
+
+fn Machine.rewind(edit self, mark: Mark) {
+  @position = mark.position
+  @built = mark.built
 }
 
 fn Machine.read_token(

@@ -11,7 +11,8 @@ pub type Op =
   | end_of_input(Size)  // The number of what's expected.
   | then(OpId, OpId)
   | either(OpId, OpId)
-  | call(Size)  // The rule's number.
+  | node(Size, OpId)  // The label's number.
+  | call(Size)        // The rule's number.
 
 pub data Program { ops: List<Op> = [], bodies: List<OpId> = [] }
 

@@ -1,7 +1,7 @@
 // The grammars that most tests use. Their tokens are characters, and each character is its own
 // class.
 
-import packrat { Grammar, Pattern, define, parse_tokens, sequence, token }
+import packrat { Grammar, Pattern, Tree, define, parse_tokens, sequence, token }
 
 pub type Label = s | t | u
 pub type LetterPattern = Pattern<Label, Char>
@@ -13,11 +13,18 @@ pub fn word(letters: Str) -> LetterPattern { sequence(letters.char_list().map(c 
 // A grammar whose only rule is s.
 pub fn grammar_of(take body: LetterPattern) -> LetterGrammar { Grammar.new(:s, [define(:s, body)]) }
 
-// Describes the result of a parse.
-pub fn outcome(grammar: LetterGrammar, input: Str) -> Text {
-  parse_tokens(grammar, input.char_list(), (class, c) => class == c) catch error {
-    return "{error}"
-  }
+pub fn parse(grammar: LetterGrammar, input: Str) -> Tree<Label> {
+  parse_tokens(grammar, input.char_list(), (class, c) => class == c)
+}
 
+// Returns "ok", or the error.
+pub fn outcome(grammar: LetterGrammar, input: Str) -> Text {
+  _ = parse(grammar, input) catch error { return "{error}" }
   "ok"
+}
+
+// Returns the tree or the error.
+pub fn outline(grammar: LetterGrammar, input: Str) -> Text {
+  tree = parse(grammar, input) catch error { return "{error}" }
+  "{tree}"
 }

@@ -1,0 +1,120 @@
+// The tree that a parse returns.
+
+part of packrat
+
+// The positions from `start` up to but not including `end`.
+pub data Span { start: Size, end: Size } where start <= end
+
+Span is Shown {
+  fn text(self) -> Text { "{@start}..{@end}" }
+}
+
+pub type Node<Label: Owned> {
+  pub readonly label: Label,
+  pub readonly span: Span,
+  // A node's descendants come straight after it in the tree's list.
+  pub readonly descendant_count: Size,
+}
+
+// The nodes are in one list, with the root first and each node before its children. So nothing
+// that's done to a tree has to recurse, however deep it is.
+pub type Tree<Label: Owned> { pub readonly nodes: List<Node<Label>> }
+
+Node is Equal
+Tree is Equal
+
+// Returns the indexes of the children of the node at `index`, from left to right.
+pub fn Tree.children(self, index: Size) -> List<Size> {
+  require index < @nodes.size
+
+  var children = List<Size>(), child = index + 1
+  while child < @subtree_end(index) {
+    children.push(child)
+    child = @subtree_end(child)
+  }
+
+  children
+}
+
+// Returns the indexes of the nodes whose spans hold a position, from the root down.
+pub fn Tree.enclosing(self, position: Int) -> List<Size> {
+  var path = List<Size>(), index = 0
+  while index < @nodes.size and @nodes[index].span.start <= position {
+    if position < @nodes[index].span.end {
+      path.push(index)
+      index += 1
+    } else {
+      index = @subtree_end(index)
+    }
+  }
+
+  path
+}
+
+// Turns the tree into a value of your own. `combine` is called once for each node, from left to
+// right, and gets what it returned for that node's children. If it fails, so does the fold.
+pub fn Tree.fold<Label: Owned, Value, E>(
+  self,
+  combine: fn(Node<Label>, take List<Value>) -> Value fails E,
+) -> Value fails E {
+  // Each open node has its index, and where its children's values begin.
+  var open = List<(Size, Size)>(), values = List<Value>()
+  for index in 0..@nodes.size {
+    open.push((index, values.size))
+    while open.last() is some((parent, first_value)) and @subtree_end(parent) == index + 1 {
+      open.pop()
+      values.push(combine(@nodes[parent], values.split_off(first_value)))
+    }
+  }
+
+  values.pop() else panic("a tree has a root")
+}
+
+// Prints as in "sum 0..3 (number 0..1, number 2..3)".
+pub Tree<Label: Shown> is Shown {
+  fn text(self) -> Text {
+    var output = "", open_ends = List<Size>()
+    for index, node in @nodes {
+      output.add("{node.label} {node.span}")
+      if node.descendant_count > 0 {
+        output.add(" (")
+        open_ends.push(@subtree_end(index))
+        continue
+      }
+
+      while open_ends.last() == index + 1 {
+        open_ends.pop()
+        output.add(")")
+      }
+
+      if index + 1 < @nodes.size { output.add(", ") }
+    }
+
+    output
+  }
+}
+
+fn Tree.subtree_end(self, index: Size) -> Size { index + 1 + @nodes[index].descendant_count }
+
+type FlattenStep = visit(PieceId) | close(Size)
+
+// Copies out the nodes that the machine kept, and leaves those of the attempts that it gave up.
+fn Grammar.tree_of(self, machine: Machine) -> Tree<Label> {
+  var nodes = List<Node<Label>>(), steps: List<FlattenStep> = [:visit(machine.built)]
+  while steps.pop() is some(step) {
+    match step {
+      :close(index) => nodes[index].descendant_count = nodes.size - index - 1
+      :visit(id) => match machine.forest.pieces[id] {
+        :empty => {}
+        :pair(first, second) => steps.extend([:visit(second), :visit(first)])
+        :node(branch) => {
+          steps.extend([:close(nodes.size), :visit(branch.children)])
+          span = Span { start: branch.start, end: branch.end }
+          nodes.push(Node { label: @labels[branch.label], span, descendant_count: 0 })
+        }
+      }
+    }
+  }
+
+  Tree { nodes }
+}
