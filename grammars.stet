@@ -92,6 +92,10 @@ fn Compiler.compile(edit self, pattern: Pattern<Label, Class>) -> OpId fails Gra
     :end_of_input => :end_of_input(@number_expected(:end_of_input))
     :sequence(items) => return @program.add_sequence(@compile_each(items))
     :choice(alternatives) => return @program.add_choice(@compile_each(alternatives))
+    :repeat(item, least, most) => {
+      return @program.add_repetition(Repetition { item: @compile(item), least, most })
+    }
+    :lookahead(item, should_match) => :peek(@compile(item), should_match)
     :node(label, item) => return @add_node(label, @compile(item))
     :rule(label) => :call(@rules.get(label) else fail GrammarError<Label>.undefined_rule(label))
   }

@@ -10,7 +10,7 @@ part patterns, grammars, errors, trees
 import ./engine/failures { Failure }
 import ./engine/forest { PieceId }
 import ./engine/machine { Machine, Width }
-import ./engine/program { Op, OpId, Program }
+import ./engine/program { Op, OpId, Program, Repetition }
 
 // Parses all of the tokens. `matches` says whether a token is in a class, and has to give the same
 // answer whenever it's asked the same question.

@@ -12,6 +12,8 @@ type Shape<Label: Owned, Class: Owned> =
   | end_of_input
   | sequence(List<Pattern<Label, Class>>)
   | choice(List<Pattern<Label, Class>>)
+  | repeat(Pattern<Label, Class>, Size, Size?)
+  | lookahead(Pattern<Label, Class>, Bool)
   | rule(Label)
   | node(Label, Pattern<Label, Class>)
 
@@ -43,6 +45,64 @@ pub fn choice<Label: Owned, Class: Owned>(
   take alternatives: List<Pattern<Label, Class>>,
 ) -> Pattern<Label, Class> {
   Pattern { shape: :choice(alternatives) }
+}
+
+// Matches `item` if it can, and otherwise matches without consuming anything.
+pub fn optional<Label: Owned, Class: Owned>(
+  take item: Pattern<Label, Class>,
+) -> Pattern<Label, Class> {
+  choice([item, sequence([])])
+}
+
+// Matches `item` as many times as it can, up to `most` if that's given, and fails if that's fewer
+// than `least`. It never gives a match back.
+//
+// A match that consumes nothing ends the repetition, which then succeeds, since the same match
+// could be made any number of times. That match is left out of the tree, unless it was needed to
+// reach `least`.
+pub fn repeat<Label: Owned, Class: Owned>(
+  take item: Pattern<Label, Class>,
+  least: Size,
+  most: Size? = none,
+) -> Pattern<Label, Class> {
+  require least <= (most else least)
+
+  Pattern { shape: :repeat(item, least, most) }
+}
+
+pub fn zero_or_more<Label: Owned, Class: Owned>(
+  take item: Pattern<Label, Class>,
+) -> Pattern<Label, Class> {
+  repeat(item, 0)
+}
+
+pub fn one_or_more<Label: Owned, Class: Owned>(
+  take item: Pattern<Label, Class>,
+) -> Pattern<Label, Class> {
+  repeat(item, 1)
+}
+
+// Matches one or more items with a separator between them. It leaves a trailing separator unread.
+pub fn separated<Label: Copy + Owned, Class: Copy + Owned>(
+  take item: Pattern<Label, Class>,
+  take separator: Pattern<Label, Class>,
+) -> Pattern<Label, Class> {
+  sequence([item, zero_or_more(sequence([separator, item]))])
+}
+
+// Matches where `item` does, but consumes nothing. What happens inside a lookahead leaves no trace
+// in the tree or in an error.
+pub fn followed_by<Label: Owned, Class: Owned>(
+  take item: Pattern<Label, Class>,
+) -> Pattern<Label, Class> {
+  Pattern { shape: :lookahead(item, true) }
+}
+
+// Like `followed_by`, but matches where `item` doesn't.
+pub fn not_followed_by<Label: Owned, Class: Owned>(
+  take item: Pattern<Label, Class>,
+) -> Pattern<Label, Class> {
+  Pattern { shape: :lookahead(item, false) }
 }
 
 // Matches the rule that the grammar defines for this label.

@@ -20,7 +20,10 @@ data Mark { position: Size, built: PieceId }
 type Frame =
   | then(OpId)
   | otherwise(OpId, Mark)  // Try this if the op fails.
-  | build(Size, Mark)      // Make a node with this label.
+  // A repetition's number, its matches so far, and where the last ended.
+  | repeat(Size, Size, Mark)
+  | peek(Bool, Mark, Failure)  // Undo everything, including the failures.
+  | build(Size, Mark)          // Make a node with this label.
 
 pub type Machine {
   pub readonly position: Size = 0,
@@ -49,8 +52,8 @@ pub fn Machine.run(
   loop {
     step = match step {
       :enter(id) => @enter(program, id, size, measure)
-      :matched => @after_match(@stack.pop() else return true)
-      :failed => @after_failure(@stack.pop() else return false)
+      :matched => @after_match(program, @stack.pop() else return true)
+      :failed => @after_failure(program, @stack.pop() else return false)
     }
   }
 }
@@ -75,15 +78,23 @@ fn Machine.enter(
     }
     :then(first, second) => @descend(first, :then(second))
     :either(first, second) => @descend(first, :otherwise(second, @mark()))
+    :repeat(number) => @repeat(program, number, 0)
+    :peek(item, should_match) => @descend(item, :peek(should_match, @mark(), @furthest))
     :node(label, item) => @descend(item, :build(label, @start_run()))
     :call(rule) => :enter(program.bodies[rule])
   }
 }
 
-fn Machine.after_match(edit self, frame: Frame) -> Step {
+fn Machine.after_match(edit self, program: Program, frame: Frame) -> Step {
   match frame {
     :then(second) => :enter(second)
     :otherwise(_, _) => :matched
+    :repeat(number, count, start) => {
+      if @position > start.position { return @repeat(program, number, count + 1) }
+      if count >= program.repetitions[number].least { @rewind(start) }
+      :matched
+    }
+    :peek(should_match, start, earlier) => @end_peek(should_match, start, earlier)
     :build(label, start) => {
       branch = Branch { label, start: start.position, end: @position, children: @built }
       @built = @forest.join(start.built, @forest.add(:node(branch)))
@@ -93,14 +104,32 @@ fn Machine.after_match(edit self, frame: Frame) -> Step {
 }
 
 // `position` and `built` mean nothing after a failure, so a frame that carries on has to rewind.
-fn Machine.after_failure(edit self, frame: Frame) -> Step {
+fn Machine.after_failure(edit self, program: Program, frame: Frame) -> Step {
   match frame {
     :then(_) | :build(_, _) => :failed
     :otherwise(second, start) => {
       @rewind(start)
       :enter(second)
     }
+    :repeat(number, count, start) => {
+      @rewind(start)
+      if count >= program.repetitions[number].least { :matched } else { :failed }
+    }
+    :peek(should_match, start, earlier) => @end_peek(not should_match, start, earlier)
   }
+}
+
+// Carries on with a repetition that has matched `count` times.
+fn Machine.repeat(edit self, program: Program, number: Size, count: Size) -> Step {
+  repetition = program.repetitions[number]
+  if repetition.most == count { return :matched }
+  @descend(repetition.item, :repeat(number, count, @mark()))
+}
+
+fn Machine.end_peek(edit self, is_satisfied: Bool, start: Mark, earlier: Failure) -> Step {
+  @rewind(start)
+  @furthest = earlier
+  if is_satisfied { :matched } else { @fail_with(Failure.at(@position)) }
 }
 
 fn Machine.descend(edit self, id: OpId, frame: Frame) -> Step {

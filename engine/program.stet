@@ -11,10 +11,14 @@ pub type Op =
   | end_of_input(Size)  // The number of what's expected.
   | then(OpId, OpId)
   | either(OpId, OpId)
+  | repeat(Size)      // The repetition's number.
+  | peek(OpId, Bool)  // A lookahead, and whether its operand has to match or to fail.
   | node(Size, OpId)  // The label's number.
   | call(Size)        // The rule's number.
 
-pub data Program { ops: List<Op> = [], bodies: List<OpId> = [] }
+pub data Repetition { item: OpId, least: Size, most: Size? }
+
+pub data Program { ops: List<Op> = [], bodies: List<OpId> = [], repetitions: List<Repetition> = [] }
 
 pub fn Program.add(edit self, op: Op) -> OpId {
   @ops.push(op)
@@ -33,4 +37,9 @@ pub fn Program.add_choice(edit self, alternatives: [OpId]) -> OpId {
   var rest = alternatives.last() else return @add(:refuse)
   for item in reverse alternatives[..alternatives.size - 1] { rest = @add(:either(item, rest)) }
   rest
+}
+
+pub fn Program.add_repetition(edit self, repetition: Repetition) -> OpId {
+  @repetitions.push(repetition)
+  @add(:repeat(@repetitions.size - 1))
 }
