@@ -106,6 +106,10 @@ pub fn not_followed_by<Label: Owned, Class: Owned>(
 }
 
 // Matches the rule that the grammar defines for this label.
+//
+// A rule may call itself before it has consumed anything, directly or through other rules. That
+// inner call fails at first. If the rule matches anyway, it's run again with the inner call
+// standing for that match, and so on for as long as the match gets longer.
 pub fn rule<Label: Owned, Class: Owned>(take label: Label) -> Pattern<Label, Class> {
   Pattern { shape: :rule(label) }
 }

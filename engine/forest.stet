@@ -13,6 +13,9 @@ pub type Piece =
 
 pub data Branch { label: Size, start: Size, end: Size, children: PieceId }
 
+// A position in the input, and the nodes that were built on the way there.
+pub data Mark { position: Size, built: PieceId }
+
 pub const no_nodes = PieceId(0)
 
 pub type Forest { pub readonly pieces: List<Piece> = [:empty] }

@@ -4,17 +4,15 @@
 // may nest.
 
 import ./failures { ExpectedSets, Failure, no_failure }
-import ./forest { Branch, Forest, PieceId, no_nodes }
+import ./forest { Branch, Forest, Mark, PieceId, no_nodes }
 import ./program { OpId, Program }
+import ./seeds { Seed, Seeds }
 
 // How many positions a token takes up.
 pub type Width = Int where it >= 1
 
 // What the machine does next: begin an op, or give the last op's verdict to the top frame.
 type Step = enter(OpId) | matched | failed
-
-// A point that the machine can go back to.
-data Mark { position: Size, built: PieceId }
 
 // What's left to do when the op that's running ends.
 type Frame =
@@ -23,7 +21,8 @@ type Frame =
   // A repetition's number, its matches so far, and where the last ended.
   | repeat(Size, Size, Mark)
   | peek(Bool, Mark, Failure)  // Undo everything, including the failures.
-  | build(Size, Mark)          // Make a node with this label.
+  | build(Size, Mark)  // Make a node with this label.
+  | grow(PieceId)  // Try for a longer match of the top seed's rule, and then add it to these nodes.
 
 pub type Machine {
   pub readonly position: Size = 0,
@@ -33,6 +32,7 @@ pub type Machine {
   pub readonly sets: ExpectedSets,
   pub readonly forest: Forest = Forest.new(),
   stack: List<Frame> = [],
+  seeds: Seeds = Seeds.new(),
 }
 
 pub fn Machine.new(expectation_count: Size) -> Machine {
@@ -81,7 +81,7 @@ fn Machine.enter(
     :repeat(number) => @repeat(program, number, 0)
     :peek(item, should_match) => @descend(item, :peek(should_match, @mark(), @furthest))
     :node(label, item) => @descend(item, :build(label, @start_run()))
-    :call(rule) => :enter(program.bodies[rule])
+    :call(rule) => @call(program, rule)
   }
 }
 
@@ -100,6 +100,7 @@ fn Machine.after_match(edit self, program: Program, frame: Frame) -> Step {
       @built = @forest.join(start.built, @forest.add(:node(branch)))
       :matched
     }
+    :grow(before) => @grow(program, before)
   }
 }
 
@@ -116,6 +117,7 @@ fn Machine.after_failure(edit self, program: Program, frame: Frame) -> Step {
       if count >= program.repetitions[number].least { :matched } else { :failed }
     }
     :peek(should_match, start, earlier) => @end_peek(not should_match, start, earlier)
+    :grow(before) => @resume(before, @seeds.pop().longest)
   }
 }
 
@@ -124,6 +126,38 @@ fn Machine.repeat(edit self, program: Program, number: Size, count: Size) -> Ste
   repetition = program.repetitions[number]
   if repetition.most == count { return :matched }
   @descend(repetition.item, :repeat(number, count, @mark()))
+}
+
+fn Machine.call(edit self, program: Program, rule: Size) -> Step {
+  if @seeds.read(rule, @position) is some(seed) {
+    if seed.longest is none { @note(Failure.at(@position)) }
+    return @resume(@built, seed.longest)
+  }
+
+  @seeds.push(Seed { rule, start: @position })
+  @descend(program.bodies[rule], :grow(@start_run().built))
+}
+
+// Decides what to do now that the body of the top seed's rule has matched.
+fn Machine.grow(edit self, program: Program, before: PieceId) -> Step {
+  seed = @seeds.pop()
+  if seed.longest is some(longest) and @position <= longest.position {
+    return @resume(before, longest)
+  }
+
+  if not seed.was_read { return @resume(before, @mark()) }
+
+  @seeds.push(Seed { rule: seed.rule, start: seed.start, longest: @mark() })
+  @rewind(Mark { position: seed.start, built: no_nodes })
+  @descend(program.bodies[seed.rule], :grow(before))
+}
+
+// Carries on from the end of a match that has its own run of nodes, or fails if there's none.
+fn Machine.resume(edit self, before: PieceId, end: Mark?) -> Step {
+  mark = end else return :failed
+  @position = mark.position
+  @built = @forest.join(before, mark.built)
+  :matched
 }
 
 fn Machine.end_peek(edit self, is_satisfied: Bool, start: Mark, earlier: Failure) -> Step {
