@@ -1,0 +1,157 @@
+// A slow, plain parser that's written from the README's rules, and shares no code with the package.
+// It has no cache, grows every rule whether or not it's left-recursive, and lists every failed
+// attempt so as to pick the furthest at the end.
+
+import ./letters { Label }
+
+pub type Expression =
+  | letter(Char)
+  | anything
+  | end
+  | all_of(List<Expression>)
+  | first_of(List<Expression>)
+  | times(Expression, Size, Size?)
+  | ahead(Expression, Bool)
+  | call(Label)
+  | labeled(Label, Expression)
+
+pub data Definition { body: Expression, is_inline: Bool }
+
+// What was expected is sorted by its text.
+pub data Complaint { position: Int, expected: List<Text> }
+
+pub type Report = parsed(Text) | refused(Complaint)
+
+// A few grammars take the model exponential time.
+pub data TooSlow {}
+
+data Attempt { position: Int, expected: Text? }
+data Match { end: Int, nodes: List<Text> = [] }
+data Answer { found: Match?, attempts: List<Attempt> = [] }
+
+type Model {
+  rules: List<Definition>,
+  input: List<Char>,
+  growing: Map<(Label, Int), Match?> = Map(),
+  steps_left: Int = 5_000,
+}
+
+// The rules are in the order of their labels, and the parse starts at s.
+pub fn report(rules: [Definition], input: Str) -> Report {
+  var model = Model { rules, input: input.char_list() }
+  root: Expression = if rules[0].is_inline { :labeled(:s, :call(:s)) } else { :call(:s) }
+  answer = model.answer(:all_of([root, :end]), 0)
+  found = answer.found else return :refused(complaint(answer.attempts))
+  :parsed(found.nodes.join(", "))
+}
+
+fn furthest_position(attempts: [Attempt]) -> Int? { attempts.map(each => each.position).max() }
+
+fn complaint(attempts: [Attempt]) -> Complaint {
+  position = furthest_position(attempts) else panic("a failure has an attempt")
+  expected = attempts.filter(each => each.position == position).filter_map(each => each.expected)
+  Complaint { position, expected: Set.of(expected).keys().sorted() }
+}
+
+fn matched(end: Int) -> Answer { Answer { found: Match { end } } }
+
+fn missed(position: Int, expected: Text?) -> Answer {
+  Answer { found: none, attempts: [Attempt { position, expected }] }
+}
+
+fn Model.answer(edit self, expression: Expression, at: Int) -> Answer fails TooSlow {
+  if @steps_left == 0 { fail TooSlow {} }
+  @steps_left -= 1
+
+  match expression {
+    :letter(c) => if @input.get(at) == c { matched(at + 1) } else { missed(at, "{c}") }
+    :anything => if at < @input.size { matched(at + 1) } else { missed(at, "anything") }
+    :end => if at == @input.size { matched(at) } else { missed(at, "end of input") }
+    :all_of(items) => @all_of(items, at)
+    :first_of(items) => @first_of(items, at)
+    :times(item, least, most) => @times(item, least, most, at)
+    :ahead(item, should_match) => {
+      did_match = @answer(item, at).found is not none
+      if did_match == should_match { matched(at) } else { missed(at, none) }
+    }
+    :call(label) => @call(label, at)
+    :labeled(label, item) => {
+      var answer = @answer(item, at)
+      if edit answer.found is some(found) {
+        children = if found.nodes.is_empty() { "" } else { " ({found.nodes.join(", ")})" }
+        found.nodes = ["{label} {at}..{found.end}{children}"]
+      }
+
+      answer
+    }
+  }
+}
+
+fn Match.then(self, next: Match) -> Match { Match { end: next.end, nodes: @nodes + next.nodes } }
+
+fn Model.all_of(edit self, items: [Expression], at: Int) -> Answer fails TooSlow {
+  var so_far = Match { end: at }, attempts = List<Attempt>()
+  for item in items {
+    answer = @answer(item, so_far.end)
+    attempts.extend(answer.attempts)
+    so_far = so_far.then(answer.found else return Answer { found: none, attempts })
+  }
+
+  Answer { found: so_far, attempts }
+}
+
+fn Model.first_of(edit self, items: [Expression], at: Int) -> Answer fails TooSlow {
+  if items.is_empty() { return missed(at, none) }
+
+  var attempts = List<Attempt>()
+  for item in items {
+    answer = @answer(item, at)
+    attempts.extend(answer.attempts)
+    if answer.found is some(found) { return Answer { found, attempts } }
+  }
+
+  Answer { found: none, attempts }
+}
+
+fn Model.times(edit self, item: Expression, least: Size, most: Size?, at: Int) -> Answer
+    fails TooSlow {
+  var so_far = Match { end: at }, attempts = List<Attempt>(), count = 0
+  while count < (most else Int.max_value()) {
+    answer = @answer(item, so_far.end)
+    attempts.extend(answer.attempts)
+    if answer.found is none and count < least { return Answer { found: none, attempts } }
+    found = answer.found else break
+    is_empty = found.end == so_far.end
+    if count < least or not is_empty { so_far = so_far.then(found) }
+    if is_empty { break }
+    count += 1
+  }
+
+  Answer { found: so_far, attempts }
+}
+
+fn Model.call(edit self, label: Label, at: Int) -> Answer fails TooSlow {
+  if @growing.get((label, at)) is some(seed) {
+    return if seed is none { missed(at, none) } else { Answer { found: seed } }
+  }
+
+  definition = @rules[Int(label)]
+  body: Expression = if definition.is_inline {
+    definition.body
+  } else {
+    :labeled(label, definition.body)
+  }
+
+  var longest: Match? = none, attempts = List<Attempt>()
+  loop {
+    @growing[(label, at)] = longest
+    answer = @answer(body, at)
+    attempts.extend(answer.attempts)
+    found = answer.found else break
+    if found.end <= (longest?.end else -1) { break }
+    longest = found
+  }
+
+  _ = @growing.swap_remove((label, at))
+  Answer { found: longest, attempts }
+}
