@@ -69,6 +69,7 @@ pub fn Grammar.new(start: Label, rules: [Rule<Label, Class>]) -> Grammar<Label, 
 
   end = compiler.compile(end_of_input())
   whole_input = compiler.program.add(:then(root, end))
+  compiler.program.cycles = left_cycles(compiler.program)
   Grammar {
     program: compiler.program,
     whole_input,

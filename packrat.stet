@@ -7,6 +7,7 @@ pub module
 
 part patterns, grammars, errors, trees
 
+import ./engine/cycles { left_cycles }
 import ./engine/failures { Failure }
 import ./engine/forest { PieceId }
 import ./engine/machine { Machine, Width }

@@ -129,6 +129,8 @@ fn Machine.repeat(edit self, program: Program, number: Size, count: Size) -> Ste
 }
 
 fn Machine.call(edit self, program: Program, rule: Size) -> Step {
+  if program.cycles[rule] is none { return :enter(program.bodies[rule]) }
+
   if @seeds.read(rule, @position) is some(seed) {
     if seed.longest is none { @note(Failure.at(@position)) }
     return @resume(@built, seed.longest)

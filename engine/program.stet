@@ -18,7 +18,13 @@ pub type Op =
 
 pub data Repetition { item: OpId, least: Size, most: Size? }
 
-pub data Program { ops: List<Op> = [], bodies: List<OpId> = [], repetitions: List<Repetition> = [] }
+pub data Program {
+  ops: List<Op> = [],
+  repetitions: List<Repetition> = [],
+  // These two have an item for each rule. A rule that isn't left-recursive has no cycle.
+  bodies: List<OpId> = [],
+  cycles: List<Int?> = [],
+}
 
 pub fn Program.add(edit self, op: Op) -> OpId {
   @ops.push(op)

@@ -1,0 +1,55 @@
+// Finds the rules that may be left-recursive.
+
+import graph { Graph }
+import ./program { Op, OpId, Program }
+
+// For each rule that may call itself before it has consumed anything, returns a number that it
+// shares with the other rules on its cycles. It may see a cycle that no input can follow, which
+// only costs time, but it mustn't miss one.
+pub fn left_cycles(program: Program) -> List<Int?> {
+  may_be_empty = find_empty_matches(program)
+  successors = program.ops.map(op => entered_first(program, op, may_be_empty).map(id => Int(id)))
+  cycles = Graph.of_lists(successors).cycles()
+  program.bodies.map(body => cycles[Int(body)])
+}
+
+// Returns the ops that `op` may enter at the position where it began.
+fn entered_first(program: Program, op: Op, may_be_empty: SideTable<OpId, Bool>) -> List<OpId> {
+  match op {
+    :succeed | :refuse | :token(_) | :end_of_input(_) => []
+    :then(first, second) => if may_be_empty[first] { [first, second] } else { [first] }
+    :either(first, second) => [first, second]
+    :repeat(number) => [program.repetitions[number].item]
+    :peek(item, _) | :node(_, item) => [item]
+    :call(rule) => [program.bodies[rule]]
+  }
+}
+
+// Says of each op whether it may match without consuming anything.
+fn find_empty_matches(program: Program) -> SideTable<OpId, Bool> {
+  var known = SideTable<OpId, Bool>.filled(program.ops, false), has_changed = true
+  while has_changed {
+    has_changed = false
+    for id: OpId, op in program.ops {
+      if not known[id] and is_known_empty(program, op, known) {
+        known[id] = true
+        has_changed = true
+      }
+    }
+  }
+
+  known
+}
+
+fn is_known_empty(program: Program, op: Op, known: SideTable<OpId, Bool>) -> Bool {
+  match op {
+    :succeed | :end_of_input(_) | :peek(_, _) => true
+    :refuse | :token(_) => false
+    :then(first, second) => known[first] and known[second]
+    :either(first, second) => known[first] or known[second]
+    :repeat(number) =>
+      program.repetitions[number].least == 0 or known[program.repetitions[number].item]
+    :node(_, item) => known[item]
+    :call(rule) => known[program.bodies[rule]]
+  }
+}
