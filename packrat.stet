@@ -13,14 +13,21 @@ import ./engine/forest { PieceId }
 import ./engine/machine { Machine, Width }
 import ./engine/program { Op, OpId, Program, Repetition }
 
+pub data Options {
+  // Turning this off saves memory and never changes a result. But a grammar that backtracks may
+  // then take exponential time.
+  memoise: Bool = true,
+}
+
 // Parses all of the tokens. `matches` says whether a token is in a class, and has to give the same
 // answer whenever it's asked the same question.
 pub fn parse_tokens<Label: Key + Copy + Owned, Class: Key + Copy + Owned, Token>(
   grammar: Grammar<Label, Class>,
   tokens: [Token],
   matches: fn(Class, Token) -> Bool,
+  options: Options = Options {},
 ) -> Tree<Label> fails ParseError<Label, Class> {
-  grammar.parse(tokens.size, (class, position) => {
+  grammar.parse(tokens.size, options, (class, position) => {
     wanted = class else return 1
     if matches(wanted, tokens[position]) { 1 } else { none }
   })
@@ -28,9 +35,13 @@ pub fn parse_tokens<Label: Key + Copy + Owned, Class: Key + Copy + Owned, Token>
 
 // `measure` returns the width of the token at a position if it's in the class. With no class, any
 // token will do.
-fn Grammar.parse(self, size: Size, measure: fn(read Class?, Size) -> Width?) -> Tree<Label>
-    fails ParseError<Label, Class> {
-  var machine = Machine.new(@expectations.size)
+fn Grammar.parse(
+  self,
+  size: Size,
+  options: Options,
+  measure: fn(read Class?, Size) -> Width?,
+) -> Tree<Label> fails ParseError<Label, Class> {
+  var machine = Machine.new(@expectations.size, options.memoise)
   is_match = machine.run(@program, @whole_input, size, (expectation, position) => {
     measure(@class_of(expectation), position)
   })

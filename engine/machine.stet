@@ -3,6 +3,7 @@
 // The machine keeps its own stack and never recurses, so only memory limits how deeply the input
 // may nest.
 
+import ./cache { Cache, Outcome }
 import ./failures { ExpectedSets, Failure, no_failure }
 import ./forest { Branch, Forest, Mark, PieceId, no_nodes }
 import ./program { OpId, Program }
@@ -23,6 +24,7 @@ type Frame =
   | peek(Bool, Mark, Failure)  // Undo everything, including the failures.
   | build(Size, Mark)  // Make a node with this label.
   | grow(PieceId)  // Try for a longer match of the top seed's rule, and then add it to these nodes.
+  | remember(Size, Mark, Failure)  // Cache the outcome under this key.
 
 pub type Machine {
   pub readonly position: Size = 0,
@@ -33,10 +35,12 @@ pub type Machine {
   pub readonly forest: Forest = Forest.new(),
   stack: List<Frame> = [],
   seeds: Seeds = Seeds.new(),
+  memoises: Bool,
+  cache: Cache = Cache.new(),
 }
 
-pub fn Machine.new(expectation_count: Size) -> Machine {
-  Machine { sets: ExpectedSets.new(expectation_count) }
+pub fn Machine.new(expectation_count: Size, memoises: Bool) -> Machine {
+  Machine { sets: ExpectedSets.new(expectation_count), memoises }
 }
 
 // Returns whether `goal` matches. `measure` is given the number of an expectation and a position
@@ -101,6 +105,7 @@ fn Machine.after_match(edit self, program: Program, frame: Frame) -> Step {
       :matched
     }
     :grow(before) => @grow(program, before)
+    :remember(key, start, earlier) => @remember(key, start, earlier, @mark())
   }
 }
 
@@ -118,6 +123,7 @@ fn Machine.after_failure(edit self, program: Program, frame: Frame) -> Step {
     }
     :peek(should_match, start, earlier) => @end_peek(not should_match, start, earlier)
     :grow(before) => @resume(before, @seeds.pop().longest)
+    :remember(key, start, earlier) => @remember(key, start, earlier, none)
   }
 }
 
@@ -125,19 +131,53 @@ fn Machine.after_failure(edit self, program: Program, frame: Frame) -> Step {
 fn Machine.repeat(edit self, program: Program, number: Size, count: Size) -> Step {
   repetition = program.repetitions[number]
   if repetition.most == count { return :matched }
+
+  // Caching rules isn't enough for linear time, since a long repetition may be started again from
+  // each of its positions. So once the count no longer matters, the rest of it is cached too. It
+  // has consumed something by then, so there are no seeds at this position.
+  if count > 0 and count >= repetition.least and repetition.most is none {
+    if @recall(program.bodies.size + number) is some(verdict) { return verdict }
+  }
+
   @descend(repetition.item, :repeat(number, count, @mark()))
 }
 
+// A call's outcome depends on the seeds that it can read, and those are the ones of its own cycle
+// at its own position. So the cache is only read or written when there are none. Every entry is
+// then what its rule does from a fresh start, which is why turning the cache off changes nothing.
 fn Machine.call(edit self, program: Program, rule: Size) -> Step {
-  if program.cycles[rule] is none { return :enter(program.bodies[rule]) }
-
-  if @seeds.read(rule, @position) is some(seed) {
-    if seed.longest is none { @note(Failure.at(@position)) }
-    return @resume(@built, seed.longest)
+  body = program.bodies[rule]
+  cycle = program.cycles[rule] else return @recall(rule) else :enter(body)
+  if @seeds.is_growing(cycle, @position) {
+    if @seeds.read(rule, @position) is some(seed) {
+      if seed.longest is none { @note(Failure.at(@position)) }
+      return @resume(@built, seed.longest)
+    }
+  } else if @recall(rule) is some(verdict) {
+    return verdict
   }
 
-  @seeds.push(Seed { rule, start: @position })
-  @descend(program.bodies[rule], :grow(@start_run().built))
+  @seeds.push(Seed { rule, cycle, start: @position })
+  @descend(body, :grow(@start_run().built))
+}
+
+// Replays what's cached under a key at this position, and returns its verdict. If there's nothing,
+// it returns none, and the outcome of what the caller runs next will be cached.
+fn Machine.recall(edit self, key: Size) -> Step? {
+  if not @memoises { return none }
+  if @cache.get(key, @position) is some(outcome) {
+    @note(outcome.furthest)
+    return @resume(@built, outcome.end)
+  }
+
+  @stack.push(:remember(key, @start_run(), replace(edit @furthest, no_failure)))
+  none
+}
+
+fn Machine.remember(edit self, key: Size, start: Mark, earlier: Failure, end: Mark?) -> Step {
+  @cache.put(key, start.position, Outcome { end, furthest: @furthest })
+  @note(earlier)
+  @resume(start.built, end)
 }
 
 // Decides what to do now that the body of the top seed's rule has matched.
@@ -149,7 +189,7 @@ fn Machine.grow(edit self, program: Program, before: PieceId) -> Step {
 
   if not seed.was_read { return @resume(before, @mark()) }
 
-  @seeds.push(Seed { rule: seed.rule, start: seed.start, longest: @mark() })
+  @seeds.push(Seed { ..seed, longest: @mark(), was_read: false })
   @rewind(Mark { position: seed.start, built: no_nodes })
   @descend(program.bodies[seed.rule], :grow(before))
 }

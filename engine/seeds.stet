@@ -8,6 +8,7 @@ import ./forest { Mark }
 
 pub data Seed {
   rule: Size,
+  cycle: Int,
   start: Size,
   longest: Mark? = none,
   // If no inner call has read the seed, then running the body again would change nothing.
@@ -36,4 +37,14 @@ pub fn Seeds.read(edit self, rule: Size, position: Size) -> Seed? {
   }
 
   none
+}
+
+// Whether any rule of a cycle has a call in progress that started at the machine's position.
+pub fn Seeds.is_growing(self, cycle: Int, position: Size) -> Bool {
+  for seed in reverse @calls {
+    if seed.start < position { break }
+    if seed.cycle == cycle { return true }
+  }
+
+  false
 }

@@ -1,4 +1,4 @@
-import packrat { ParseError, Tree }
+import packrat { Options, ParseError, Tree }
 import ./letters { Label, LetterGrammar, parse }
 import ./model { Complaint, Report, TooSlow }
 import ./random_grammars { build, draw_rules, words_up_to }
@@ -7,8 +7,8 @@ fn complaint_of(error: ParseError<Label, Char>) -> Complaint {
   Complaint { position: error.position, expected: error.expected.map(each => "{each}").sorted() }
 }
 
-fn report_of(grammar: LetterGrammar, input: Str) -> Report {
-  tree = parse(grammar, input) catch error { return :refused(complaint_of(error)) }
+fn report_of(grammar: LetterGrammar, input: Str, options: Options) -> Report {
+  tree = parse(grammar, input, options) catch error { return :refused(complaint_of(error)) }
   expect tree.nodes[0].span.start == 0 and tree.nodes[0].span.end == input.size
   expect_nested_spans(tree)
   :parsed("{tree}")
@@ -37,7 +37,11 @@ fn compare(seed: Int, edit tally: Tally) {
       continue
     }
 
-    expect (seed, input, report_of(grammar, input)) == (seed, input, expected)
+    for options in [Options { memoise: true }, Options { memoise: false }] {
+      expect (seed, input, options, report_of(grammar, input, options))
+        == (seed, input, options, expected)
+    }
+
     match expected {
       :parsed(_) => tally.parsed += 1
       :refused(_) => tally.refused += 1
@@ -45,7 +49,7 @@ fn compare(seed: Int, edit tally: Tally) {
   }
 }
 
-test "any grammar gives the model's trees and errors" (seed: Int) {
+test "any grammar gives the model's trees and errors, with or without the cache" (seed: Int) {
   var tally = Tally {}
   compare(seed, edit tally)
 }

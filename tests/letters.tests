@@ -1,7 +1,7 @@
 // The grammars that most tests use. Their tokens are characters, and each character is its own
 // class.
 
-import packrat { Grammar, Pattern, Tree, define, parse_tokens, sequence, token }
+import packrat { Grammar, Options, Pattern, Tree, define, parse_tokens, sequence, token }
 
 pub type Label = s | t | u
 pub type LetterPattern = Pattern<Label, Char>
@@ -13,8 +13,8 @@ pub fn word(letters: Str) -> LetterPattern { sequence(letters.char_list().map(c 
 // A grammar whose only rule is s.
 pub fn grammar_of(take body: LetterPattern) -> LetterGrammar { Grammar.new(:s, [define(:s, body)]) }
 
-pub fn parse(grammar: LetterGrammar, input: Str) -> Tree<Label> {
-  parse_tokens(grammar, input.char_list(), (class, c) => class == c)
+pub fn parse(grammar: LetterGrammar, input: Str, options: Options = Options {}) -> Tree<Label> {
+  parse_tokens(grammar, input.char_list(), (class, c) => class == c, options)
 }
 
 // Returns "ok", or the error.
