@@ -5,8 +5,9 @@
 
 pub module
 
-part patterns, grammars, errors, trees
+part patterns, grammars, errors, trees, texts
 
+import json
 import ./engine/cycles { left_cycles }
 import ./engine/failures { Failure }
 import ./engine/forest { PieceId }

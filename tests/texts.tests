@@ -1,0 +1,54 @@
+import packrat {
+  Grammar, Terminal, Tree, any_token, char, choice, define, literal, node, not_followed_by,
+  one_or_more, parse_text, rule, separated, sequence, zero_or_more,
+}
+import unicode
+
+type Label = list | name | quoted
+type Class = letter
+
+// A list of names and «quotations», with an arrow or a newline between them.
+fn parse(text: Str) -> Tree<Label> {
+  inside =
+    zero_or_more<Label, Terminal<Class>>(sequence([not_followed_by(literal("»")), any_token()]))
+  grammar = Grammar<Label, Terminal<Class>>.new(:list, [
+    define(
+      :list,
+      separated(choice([rule(:name), rule(:quoted)]), choice([literal(" → "), literal("\n")])),
+    ),
+    define(:name, one_or_more(char(:letter))),
+    define(:quoted, sequence([literal("«"), literal(""), inside, literal("»")])),
+  ])
+
+  parse_text(grammar, text, (_, c) => unicode.is_letter(c))
+}
+
+fn error_in(text: Str) -> Text {
+  _ = parse(text) catch error { return "{error}" }
+  "none"
+}
+
+test "spans are byte offsets, which slice the text" {
+  text = "été → «🦀 x»\nb"
+  tree = parse(text)
+  expect "{tree}" == "list 0..22 (name 0..5, quoted 10..20, name 21..22)"
+  expect tree.children(0).map(child => tree.nodes[child].span.of_text(text))
+    == ["été", "«🦀 x»", "b"]
+}
+
+test "a literal is expected as a whole, and is quoted in a message" {
+  expect error_in("a ←") == `expected " → ", "\n", letter or end of input at position 1`
+  expect error_in("«a") == `expected "»" or anything at position 3`
+}
+
+test "no span or error splits a character" (inside: Text, after: Text) {
+  text = "«{inside}»{after}"
+  tree = parse(text) catch packrat.ParseError(error) {
+    expect text.is_boundary(error.position)
+    return
+  }
+
+  expect tree.nodes.all(
+    each => text.is_boundary(each.span.start) and text.is_boundary(each.span.end)
+  )
+}
