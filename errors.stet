@@ -3,7 +3,11 @@
 part of packrat
 
 // Something that would have let a parse go further.
-pub type Expected<Label: Owned, Class: Owned> = token(Class) | any_token | end_of_input
+pub type Expected<Label: Owned, Class: Owned> =
+  | token(Class)
+  | any_token
+  | end_of_input
+  | label(Label)
 
 Expected<Label: Shown, Class: Shown> is Shown {
   fn text(self) -> Text {
@@ -11,6 +15,7 @@ Expected<Label: Shown, Class: Shown> is Shown {
       :token(class) => "{class}"
       :any_token => "anything"
       :end_of_input => "end of input"
+      :label(label) => "{label}"
     }
   }
 }

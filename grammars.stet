@@ -98,6 +98,8 @@ fn Compiler.compile(edit self, pattern: Pattern<Label, Class>) -> OpId fails Gra
     }
     :lookahead(item, should_match) => :peek(@compile(item), should_match)
     :node(label, item) => return @add_node(label, @compile(item))
+    :expecting(label, item) => :describe(@number_expected(:label(label)), @compile(item))
+    :quiet(item) => :silence(@compile(item))
     :rule(label) => :call(@rules.get(label) else fail GrammarError<Label>.undefined_rule(label))
   }
 

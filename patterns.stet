@@ -16,6 +16,8 @@ type Shape<Label: Owned, Class: Owned> =
   | lookahead(Pattern<Label, Class>, Bool)
   | rule(Label)
   | node(Label, Pattern<Label, Class>)
+  | expecting(Label, Pattern<Label, Class>)
+  | quiet(Pattern<Label, Class>)
 
 // Matches a token that the matching function says is in the class.
 pub fn token<Label: Owned, Class: Owned>(take class: Class) -> Pattern<Label, Class> {
@@ -120,4 +122,21 @@ pub fn node<Label: Owned, Class: Owned>(
   take item: Pattern<Label, Class>,
 ) -> Pattern<Label, Class> {
   Pattern { shape: :node(label, item) }
+}
+
+// Matches `item`. If its furthest failure is where it began, an error expects the label in place of
+// each thing that `item` may begin with, as in "expected expression".
+pub fn expecting<Label: Owned, Class: Owned>(
+  take label: Label,
+  take item: Pattern<Label, Class>,
+) -> Pattern<Label, Class> {
+  Pattern { shape: :expecting(label, item) }
+}
+
+// Matches `item`, but leaves its attempts out of errors, as a lookahead does. It's for things that
+// nobody needs to be offered, such as spaces and comments.
+pub fn quiet<Label: Owned, Class: Owned>(
+  take item: Pattern<Label, Class>,
+) -> Pattern<Label, Class> {
+  Pattern { shape: :quiet(item) }
 }

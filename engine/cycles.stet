@@ -20,7 +20,7 @@ fn entered_first(program: Program, op: Op, may_be_empty: SideTable<OpId, Bool>) 
     :then(first, second) => if may_be_empty[first] { [first, second] } else { [first] }
     :either(first, second) => [first, second]
     :repeat(number) => [program.repetitions[number].item]
-    :peek(item, _) | :node(_, item) => [item]
+    :peek(item, _) | :node(_, item) | :describe(_, item) | :silence(item) => [item]
     :call(rule) => [program.bodies[rule]]
   }
 }
@@ -49,7 +49,7 @@ fn is_known_empty(program: Program, op: Op, known: SideTable<OpId, Bool>) -> Boo
     :either(first, second) => known[first] or known[second]
     :repeat(number) =>
       program.repetitions[number].least == 0 or known[program.repetitions[number].item]
-    :node(_, item) => known[item]
+    :node(_, item) | :describe(_, item) | :silence(item) => known[item]
     :call(rule) => known[program.bodies[rule]]
   }
 }

@@ -15,7 +15,8 @@ pub type Width = Int where it >= 1
 // What the machine does next: begin an op, or give the last op's verdict to the top frame.
 type Step = enter(OpId) | matched | failed
 
-// What's left to do when the op that's running ends.
+// What's left to do when the op that's running ends. Where a frame ends with a Failure, that's the
+// furthest one from before the op began.
 type Frame =
   | then(OpId)
   | otherwise(OpId, Mark)  // Try this if the op fails.
@@ -23,6 +24,8 @@ type Frame =
   | repeat(Size, Size, Mark)
   | peek(Bool, Mark, Failure)  // Undo everything, including the failures.
   | build(Size, Mark)  // Make a node with this label.
+  | describe(Failure, Failure)  // Report the first if the op gets no further than its position.
+  | silence(Size, Failure)  // Undo the failures of an op that began here.
   | grow(PieceId)  // Try for a longer match of the top seed's rule, and then add it to these nodes.
   | remember(Size, Mark, Failure)  // Cache the outcome under this key.
 
@@ -85,6 +88,10 @@ fn Machine.enter(
     :repeat(number) => @repeat(program, number, 0)
     :peek(item, should_match) => @descend(item, :peek(should_match, @mark(), @furthest))
     :node(label, item) => @descend(item, :build(label, @start_run()))
+    :describe(expectation, item) => {
+      @descend(item, :describe(Failure.expecting(expectation, @position), @take_furthest()))
+    }
+    :silence(item) => @descend(item, :silence(@position, @furthest))
     :call(rule) => @call(program, rule)
   }
 }
@@ -102,6 +109,14 @@ fn Machine.after_match(edit self, program: Program, frame: Frame) -> Step {
     :build(label, start) => {
       branch = Branch { label, start: start.position, end: @position, children: @built }
       @built = @forest.join(start.built, @forest.add(:node(branch)))
+      :matched
+    }
+    :describe(described, earlier) => {
+      @end_description(described, earlier)
+      :matched
+    }
+    :silence(_, earlier) => {
+      @furthest = earlier
       :matched
     }
     :grow(before) => @grow(program, before)
@@ -122,6 +137,14 @@ fn Machine.after_failure(edit self, program: Program, frame: Frame) -> Step {
       if count >= program.repetitions[number].least { :matched } else { :failed }
     }
     :peek(should_match, start, earlier) => @end_peek(not should_match, start, earlier)
+    :describe(described, earlier) => {
+      @end_description(described, earlier)
+      :failed
+    }
+    :silence(start, earlier) => {
+      @furthest = earlier
+      @fail_with(Failure.at(start))
+    }
     :grow(before) => @resume(before, @seeds.pop().longest)
     :remember(key, start, earlier) => @remember(key, start, earlier, none)
   }
@@ -170,7 +193,7 @@ fn Machine.recall(edit self, key: Size) -> Step? {
     return @resume(@built, outcome.end)
   }
 
-  @stack.push(:remember(key, @start_run(), replace(edit @furthest, no_failure)))
+  @stack.push(:remember(key, @start_run(), @take_furthest()))
   none
 }
 
@@ -206,6 +229,11 @@ fn Machine.end_peek(edit self, is_satisfied: Bool, start: Mark, earlier: Failure
   @rewind(start)
   @furthest = earlier
   if is_satisfied { :matched } else { @fail_with(Failure.at(@position)) }
+}
+
+fn Machine.end_description(edit self, described: Failure, earlier: Failure) {
+  if @furthest.position == described.position { @furthest = described }
+  @note(earlier)
 }
 
 fn Machine.descend(edit self, id: OpId, frame: Frame) -> Step {
@@ -244,5 +272,8 @@ fn Machine.fail_with(edit self, failure: Failure) -> Step {
   @note(failure)
   :failed
 }
+
+// Returns the furthest failure so far and forgets it, so that the next op's can be seen alone.
+fn Machine.take_furthest(edit self) -> Failure { replace(edit @furthest, no_failure) }
 
 fn Machine.note(edit self, failure: Failure) { @furthest = @sets.furthest(@furthest, failure) }

@@ -11,10 +11,12 @@ pub type Op =
   | end_of_input(Size)  // The number of what's expected.
   | then(OpId, OpId)
   | either(OpId, OpId)
-  | repeat(Size)      // The repetition's number.
-  | peek(OpId, Bool)  // A lookahead, and whether its operand has to match or to fail.
-  | node(Size, OpId)  // The label's number.
-  | call(Size)        // The rule's number.
+  | repeat(Size)          // The repetition's number.
+  | peek(OpId, Bool)      // A lookahead, and whether its operand has to match or to fail.
+  | node(Size, OpId)      // The label's number.
+  | describe(Size, OpId)  // The number of what's expected if the operand gets nowhere.
+  | silence(OpId)
+  | call(Size)  // The rule's number.
 
 pub data Repetition { item: OpId, least: Size, most: Size? }
 

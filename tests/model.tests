@@ -14,6 +14,8 @@ pub type Expression =
   | ahead(Expression, Bool)
   | call(Label)
   | labeled(Label, Expression)
+  | described(Label, Expression)
+  | hushed(Expression)
 
 pub data Definition { body: Expression, is_inline: Bool }
 
@@ -84,6 +86,12 @@ fn Model.answer(edit self, expression: Expression, at: Int) -> Answer fails TooS
 
       answer
     }
+    :described(label, item) => {
+      answer = @answer(item, at)
+      if furthest_position(answer.attempts) != at { return answer }
+      Answer { found: answer.found, attempts: [Attempt { position: at, expected: "{label}" }] }
+    }
+    :hushed(item) => Answer { found: @answer(item, at).found else return missed(at, none) }
   }
 }
 

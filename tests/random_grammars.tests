@@ -1,8 +1,8 @@
 // Draws small grammars for the model, and builds the same ones with the package.
 
 import packrat {
-  any_token, choice, define, define_inline, end_of_input, followed_by, node, not_followed_by,
-  repeat, rule, sequence, token,
+  any_token, choice, define, define_inline, end_of_input, expecting, followed_by, node,
+  not_followed_by, quiet, repeat, rule, sequence, token,
 }
 import random { Rng }
 import ./letters { Label, LetterGrammar, LetterPattern }
@@ -50,7 +50,7 @@ fn draw(edit rng: Rng, depth: Int) -> Expression {
     }
   }
 
-  match rng.below(7) {
+  match rng.below(9) {
     0 => :all_of(draw_list(edit rng, rng.below(4), depth - 1))
     1 => :first_of(draw_list(edit rng, rng.below(4), depth - 1))
     2 | 3 => :times(draw(edit rng, depth - 1), rng.below(3), none)
@@ -59,6 +59,8 @@ fn draw(edit rng: Rng, depth: Int) -> Expression {
       :times(draw(edit rng, depth - 1), least, least + rng.below(3))
     }
     5 => :ahead(draw(edit rng, depth - 1), rng.chance(0.5))
+    6 => :described(draw_label(edit rng), draw(edit rng, depth - 1))
+    7 => :hushed(draw(edit rng, depth - 1))
     else => :labeled(draw_label(edit rng), draw(edit rng, depth - 1))
   }
 }
@@ -83,5 +85,7 @@ fn pattern_of(expression: Expression) -> LetterPattern {
     :ahead(item, false) => not_followed_by(pattern_of(item))
     :call(label) => rule(label)
     :labeled(label, item) => node(label, pattern_of(item))
+    :described(label, item) => expecting(label, pattern_of(item))
+    :hushed(item) => quiet(pattern_of(item))
   }
 }
