@@ -41,6 +41,7 @@ GrammarError<Label: Shown> is Shown {
 pub type Grammar<Label: Key + Copy + Owned, Class: Key + Copy + Owned> {
   program: Program,
   whole_input: OpId,
+  has_recovery_points: Bool,
   // The program refers to these by their positions.
   labels: List<Label>,
   expectations: List<Expected<Label, Class>>,
@@ -71,6 +72,7 @@ pub fn Grammar.new(start: Label, rules: [Rule<Label, Class>]) -> Grammar<Label, 
   whole_input = compiler.program.add(:then(root, end))
   compiler.program.cycles = left_cycles(compiler.program)
   Grammar {
+    has_recovery_points: compiler.program.has_recovery_points(),
     program: compiler.program,
     whole_input,
     labels: compiler.labels.keys(),
@@ -100,6 +102,7 @@ fn Compiler.compile(edit self, pattern: Pattern<Label, Class>) -> OpId fails Gra
     :node(label, item) => return @add_node(label, @compile(item))
     :expecting(label, item) => :describe(@number_expected(:label(label)), @compile(item))
     :quiet(item) => :silence(@compile(item))
+    :recover(item, fallback) => :recover(@compile(item), @program.add(:silence(@compile(fallback))))
     :rule(label) => :call(@rules.get(label) else fail GrammarError<Label>.undefined_rule(label))
   }
 

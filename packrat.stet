@@ -5,7 +5,7 @@
 
 pub module
 
-part patterns, grammars, errors, trees, texts
+part patterns, recovery, grammars, errors, trees, texts
 
 import json
 import ./engine/cycles { left_cycles }
@@ -18,6 +18,8 @@ pub data Options {
   // Turning this off saves memory and never changes a result. But a grammar that backtracks may
   // then take exponential time.
   memoise: Bool = true,
+  // Turn this off to have damaged input fail, even if the grammar has recovery points.
+  recover: Bool = true,
 }
 
 // Parses all of the tokens. `matches` says whether a token is in a class, and has to give the same
@@ -27,7 +29,7 @@ pub fn parse_tokens<Label: Key + Copy + Owned, Class: Key + Copy + Owned, Token>
   tokens: [Token],
   matches: fn(Class, Token) -> Bool,
   options: Options = Options {},
-) -> Tree<Label> fails ParseError<Label, Class> {
+) -> Tree<Label, Class> fails ParseError<Label, Class> {
   grammar.parse(tokens.size, options, (class, position) => {
     wanted = class else return 1
     if matches(wanted, tokens[position]) { 1 } else { none }
@@ -41,14 +43,27 @@ fn Grammar.parse(
   size: Size,
   options: Options,
   measure: fn(read Class?, Size) -> Width?,
-) -> Tree<Label> fails ParseError<Label, Class> {
-  var machine = Machine.new(@expectations.size, options.memoise)
+) -> Tree<Label, Class> fails ParseError<Label, Class> {
+  var machine =
+    Machine.new(@expectations.size, options.memoise, options.recover and @has_recovery_points)
   is_match = machine.run(@program, @whole_input, size, (expectation, position) => {
     measure(@class_of(expectation), position)
   })
 
-  if not is_match { fail @error_for(machine.furthest, machine) }
-  @tree_of(machine)
+  @result_of(machine, is_match)
+}
+
+// A second pass can match and keep no errors, if a recovery that it later gave up steered it to
+// another alternative. That mustn't make invalid input look valid, so it counts as a failure.
+fn Grammar.result_of(self, machine: Machine, is_match: Bool) -> Tree<Label, Class>
+    fails ParseError<Label, Class> {
+  rejection = machine.rejection else return @tree_of(machine)
+  if is_match {
+    tree = @tree_of(machine)
+    if not tree.errors.is_empty() { return tree }
+  }
+
+  fail @error_for(rejection, machine)
 }
 
 fn Grammar.class_of(self, expectation: Size) -> read Class? {

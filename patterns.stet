@@ -18,6 +18,7 @@ type Shape<Label: Owned, Class: Owned> =
   | node(Label, Pattern<Label, Class>)
   | expecting(Label, Pattern<Label, Class>)
   | quiet(Pattern<Label, Class>)
+  | recover(Pattern<Label, Class>, Pattern<Label, Class>)
 
 // Matches a token that the matching function says is in the class.
 pub fn token<Label: Owned, Class: Owned>(take class: Class) -> Pattern<Label, Class> {

@@ -32,7 +32,7 @@ pub fn parse_text<Label: Key + Copy + Owned, Class: Key + Copy + Owned>(
   text: Str,
   matches: fn(Class, Char) -> Bool,
   options: Options = Options {},
-) -> Tree<Label> fails ParseError<Label, Terminal<Class>> {
+) -> Tree<Label, Terminal<Class>> fails ParseError<Label, Terminal<Class>> {
   grammar.parse(text.size, options, (terminal, position) => match terminal {
     some(:literal(wanted)) => {
       if text.bytes[position..].starts_with(wanted) { Width.of(wanted.size) } else { none }

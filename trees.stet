@@ -9,8 +9,21 @@ Span is Shown {
   fn text(self) -> Text { "{@start}..{@end}" }
 }
 
+pub type NodeKind<Label: Owned> =
+  | matched(Label)
+  | skipped(Size)  // Damaged input, with the index of its error in the tree's `errors`.
+
+NodeKind<Label: Shown> is Shown {
+  fn text(self) -> Text {
+    match self {
+      :matched(label) => "{label}"
+      :skipped(_) => "<skipped>"
+    }
+  }
+}
+
 pub type Node<Label: Owned> {
-  pub readonly label: Label,
+  pub readonly kind: NodeKind<Label>,
   pub readonly span: Span,
   // A node's descendants come straight after it in the tree's list.
   pub readonly descendant_count: Size,
@@ -18,7 +31,11 @@ pub type Node<Label: Owned> {
 
 // The nodes are in one list, with the root first and each node before its children. So nothing
 // that's done to a tree has to recurse, however deep it is.
-pub type Tree<Label: Owned> { pub readonly nodes: List<Node<Label>> }
+pub type Tree<Label: Owned, Class: Owned> {
+  pub readonly nodes: List<Node<Label>>,
+  // One for each skipped node, in order. There are none exactly when the input is valid.
+  pub readonly errors: List<ParseError<Label, Class>>,
+}
 
 Node is Equal
 Tree is Equal
@@ -53,7 +70,7 @@ pub fn Tree.enclosing(self, position: Int) -> List<Size> {
 
 // Turns the tree into a value of your own. `combine` is called once for each node, from left to
 // right, and gets what it returned for that node's children. If it fails, so does the fold.
-pub fn Tree.fold<Label: Owned, Value, E>(
+pub fn Tree.fold<Label: Owned, Class: Owned, Value, E>(
   self,
   combine: fn(Node<Label>, take List<Value>) -> Value fails E,
 ) -> Value fails E {
@@ -71,11 +88,11 @@ pub fn Tree.fold<Label: Owned, Value, E>(
 }
 
 // Prints as in "sum 0..3 (number 0..1, number 2..3)".
-pub Tree<Label: Shown> is Shown {
+pub Tree<Label: Shown, Class> is Shown {
   fn text(self) -> Text {
     var output = "", open_ends = List<Size>()
     for index, node in @nodes {
-      output.add("{node.label} {node.span}")
+      output.add("{node.kind} {node.span}")
       if node.descendant_count > 0 {
         output.add(" (")
         open_ends.push(@subtree_end(index))
@@ -99,8 +116,9 @@ fn Tree.subtree_end(self, index: Size) -> Size { index + 1 + @nodes[index].desce
 type FlattenStep = visit(PieceId) | close(Size)
 
 // Copies out the nodes that the machine kept, and leaves those of the attempts that it gave up.
-fn Grammar.tree_of(self, machine: Machine) -> Tree<Label> {
-  var nodes = List<Node<Label>>(), steps: List<FlattenStep> = [:visit(machine.built)]
+fn Grammar.tree_of(self, machine: Machine) -> Tree<Label, Class> {
+  var nodes = List<Node<Label>>(), errors = List<ParseError<Label, Class>>()
+  var steps: List<FlattenStep> = [:visit(machine.built)]
   while steps.pop() is some(step) {
     match step {
       :close(index) => nodes[index].descendant_count = nodes.size - index - 1
@@ -110,11 +128,16 @@ fn Grammar.tree_of(self, machine: Machine) -> Tree<Label> {
         :node(branch) => {
           steps.extend([:close(nodes.size), :visit(branch.children)])
           span = Span { start: branch.start, end: branch.end }
-          nodes.push(Node { label: @labels[branch.label], span, descendant_count: 0 })
+          nodes.push(Node { kind: :matched(@labels[branch.label]), span, descendant_count: 0 })
+        }
+        :skipped(damage) => {
+          span = Span { start: damage.start, end: damage.end }
+          nodes.push(Node { kind: :skipped(errors.size), span, descendant_count: 0 })
+          errors.push(@error_for(damage.cause, machine))
         }
       }
     }
   }
 
-  Tree { nodes }
+  Tree { nodes, errors }
 }

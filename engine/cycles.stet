@@ -18,7 +18,7 @@ fn entered_first(program: Program, op: Op, may_be_empty: SideTable<OpId, Bool>) 
   match op {
     :succeed | :refuse | :token(_) | :end_of_input(_) => []
     :then(first, second) => if may_be_empty[first] { [first, second] } else { [first] }
-    :either(first, second) => [first, second]
+    :either(first, second) | :recover(first, second) => [first, second]
     :repeat(number) => [program.repetitions[number].item]
     :peek(item, _) | :node(_, item) | :describe(_, item) | :silence(item) => [item]
     :call(rule) => [program.bodies[rule]]
@@ -46,7 +46,7 @@ fn is_known_empty(program: Program, op: Op, known: SideTable<OpId, Bool>) -> Boo
     :succeed | :end_of_input(_) | :peek(_, _) => true
     :refuse | :token(_) => false
     :then(first, second) => known[first] and known[second]
-    :either(first, second) => known[first] or known[second]
+    :either(first, second) | :recover(first, second) => known[first] or known[second]
     :repeat(number) =>
       program.repetitions[number].least == 0 or known[program.repetitions[number].item]
     :node(_, item) | :describe(_, item) | :silence(item) => known[item]

@@ -4,14 +4,19 @@
 // runs, undoing a join and reusing a cached run all take constant time. Copying lists of children
 // instead would make a backtracking parse quadratic.
 
+import ./failures { Failure }
+
 pub type PieceId = index of Forest.pieces
 
 pub type Piece =
   | empty
   | pair(PieceId, PieceId)  // Neither half is empty, so a run has fewer pairs than nodes.
   | node(Branch)
+  | skipped(Damage)
 
 pub data Branch { label: Size, start: Size, end: Size, children: PieceId }
+
+pub data Damage { start: Size, end: Size, cause: Failure }
 
 // A position in the input, and the nodes that were built on the way there.
 pub data Mark { position: Size, built: PieceId }

@@ -5,7 +5,7 @@
 
 import ./cache { Cache, Outcome }
 import ./failures { ExpectedSets, Failure, no_failure }
-import ./forest { Branch, Forest, Mark, PieceId, no_nodes }
+import ./forest { Branch, Damage, Forest, Mark, PieceId, no_nodes }
 import ./program { OpId, Program }
 import ./seeds { Seed, Seeds }
 
@@ -15,8 +15,8 @@ pub type Width = Int where it >= 1
 // What the machine does next: begin an op, or give the last op's verdict to the top frame.
 type Step = enter(OpId) | matched | failed
 
-// What's left to do when the op that's running ends. Where a frame ends with a Failure, that's the
-// furthest one from before the op began.
+// What's left to do when the op that's running ends. A Mark is where that op began, and where a
+// frame ends with a Failure, that's the furthest one from before then.
 type Frame =
   | then(OpId)
   | otherwise(OpId, Mark)  // Try this if the op fails.
@@ -26,6 +26,8 @@ type Frame =
   | build(Size, Mark)  // Make a node with this label.
   | describe(Failure, Failure)  // Report the first if the op gets no further than its position.
   | silence(Size, Failure)  // Undo the failures of an op that began here.
+  | guard(OpId, Mark, Failure)  // Recover by this fallback if the op fails.
+  | skip(Failure, Mark)  // Record this error if the fallback matches.
   | grow(PieceId)  // Try for a longer match of the top seed's rule, and then add it to these nodes.
   | remember(Size, Mark, Failure)  // Cache the outcome under this key.
 
@@ -33,21 +35,28 @@ pub type Machine {
   pub readonly position: Size = 0,
   // The children so far of the innermost node that's open.
   pub readonly built: PieceId = no_nodes,
-  pub readonly furthest: Failure = no_failure,
+  furthest: Failure = no_failure,
+  // Why the input doesn't match without recovery, once that's known.
+  pub readonly rejection: Failure? = none,
+  // Recovery points only work while this is 0. The first pass counts as one, and so does each
+  // lookahead and fallback that's running.
+  recovery_blocks: Size = 1,
   pub readonly sets: ExpectedSets,
   pub readonly forest: Forest = Forest.new(),
   stack: List<Frame> = [],
   seeds: Seeds = Seeds.new(),
   memoises: Bool,
+  may_recover: Bool,
   cache: Cache = Cache.new(),
 }
 
-pub fn Machine.new(expectation_count: Size, memoises: Bool) -> Machine {
-  Machine { sets: ExpectedSets.new(expectation_count), memoises }
+pub fn Machine.new(expectation_count: Size, memoises: Bool, may_recover: Bool) -> Machine {
+  Machine { sets: ExpectedSets.new(expectation_count), memoises, may_recover }
 }
 
-// Returns whether `goal` matches. `measure` is given the number of an expectation and a position
-// before `size`, and returns the width of what matches there.
+// Returns whether `goal` matches, either as it is or in a second pass with recovery. `measure` is
+// given the number of an expectation and a position before `size`, and returns the width of what
+// matches there.
 pub fn Machine.run(
   edit self,
   program: Program,
@@ -60,9 +69,23 @@ pub fn Machine.run(
     step = match step {
       :enter(id) => @enter(program, id, size, measure)
       :matched => @after_match(program, @stack.pop() else return true)
-      :failed => @after_failure(program, @stack.pop() else return false)
+      :failed => match @stack.pop() {
+        some(frame) => @after_failure(program, frame)
+        none => @retry(goal) else return false
+      }
     }
   }
+}
+
+// Begins the second pass, if there's to be one, now that `goal` has failed.
+fn Machine.retry(edit self, goal: OpId) -> Step? {
+  if @rejection is not none { return none }
+  @rejection = @take_furthest()
+  if not @may_recover { return none }
+
+  @recovery_blocks = 0
+  @rewind(Mark { position: 0, built: no_nodes })
+  Step.enter(goal)
 }
 
 fn Machine.enter(
@@ -86,12 +109,17 @@ fn Machine.enter(
     :then(first, second) => @descend(first, :then(second))
     :either(first, second) => @descend(first, :otherwise(second, @mark()))
     :repeat(number) => @repeat(program, number, 0)
-    :peek(item, should_match) => @descend(item, :peek(should_match, @mark(), @furthest))
+    :peek(item, should_match) => {
+      @recovery_blocks += 1
+      @descend(item, :peek(should_match, @mark(), @furthest))
+    }
     :node(label, item) => @descend(item, :build(label, @start_run()))
     :describe(expectation, item) => {
       @descend(item, :describe(Failure.expecting(expectation, @position), @take_furthest()))
     }
     :silence(item) => @descend(item, :silence(@position, @furthest))
+    :recover(item, _) if @recovery_blocks > 0 => :enter(item)
+    :recover(item, fallback) => @descend(item, :guard(fallback, @mark(), @take_furthest()))
     :call(rule) => @call(program, rule)
   }
 }
@@ -119,6 +147,16 @@ fn Machine.after_match(edit self, program: Program, frame: Frame) -> Step {
       @furthest = earlier
       :matched
     }
+    :guard(_, _, earlier) => {
+      @note(earlier)
+      :matched
+    }
+    :skip(cause, start) => {
+      @recovery_blocks -= 1
+      damage = Damage { start: start.position, end: @position, cause }
+      @built = @forest.join(start.built, @forest.add(:skipped(damage)))
+      :matched
+    }
     :grow(before) => @grow(program, before)
     :remember(key, start, earlier) => @remember(key, start, earlier, @mark())
   }
@@ -144,6 +182,17 @@ fn Machine.after_failure(edit self, program: Program, frame: Frame) -> Step {
     :silence(start, earlier) => {
       @furthest = earlier
       @fail_with(Failure.at(start))
+    }
+    :guard(fallback, start, earlier) => {
+      cause = @furthest
+      @note(earlier)
+      @rewind(start)
+      @recovery_blocks += 1
+      @descend(fallback, :skip(cause, start))
+    }
+    :skip(_, _) => {
+      @recovery_blocks -= 1
+      :failed
     }
     :grow(before) => @resume(before, @seeds.pop().longest)
     :remember(key, start, earlier) => @remember(key, start, earlier, none)
@@ -184,10 +233,13 @@ fn Machine.call(edit self, program: Program, rule: Size) -> Step {
   @descend(body, :grow(@start_run().built))
 }
 
-// Replays what's cached under a key at this position, and returns its verdict. If there's nothing,
-// it returns none, and the outcome of what the caller runs next will be cached.
-fn Machine.recall(edit self, key: Size) -> Step? {
+// Replays what's cached for a rule or a repetition at this position, and returns its verdict. If
+// there's nothing, it returns none, and the outcome of what the caller runs next will be cached.
+fn Machine.recall(edit self, subject: Size) -> Step? {
   if not @memoises { return none }
+
+  // The same rule may do something else where it can recover.
+  key = 2 * subject + Int(@recovery_blocks == 0)
   if @cache.get(key, @position) is some(outcome) {
     @note(outcome.furthest)
     return @resume(@built, outcome.end)
@@ -226,6 +278,7 @@ fn Machine.resume(edit self, before: PieceId, end: Mark?) -> Step {
 }
 
 fn Machine.end_peek(edit self, is_satisfied: Bool, start: Mark, earlier: Failure) -> Step {
+  @recovery_blocks -= 1
   @rewind(start)
   @furthest = earlier
   if is_satisfied { :matched } else { @fail_with(Failure.at(@position)) }

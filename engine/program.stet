@@ -16,7 +16,8 @@ pub type Op =
   | node(Size, OpId)      // The label's number.
   | describe(Size, OpId)  // The number of what's expected if the operand gets nowhere.
   | silence(OpId)
-  | call(Size)  // The rule's number.
+  | recover(OpId, OpId)  // An op, and its fallback.
+  | call(Size)           // The rule's number.
 
 pub data Repetition { item: OpId, least: Size, most: Size? }
 
@@ -51,3 +52,5 @@ pub fn Program.add_repetition(edit self, repetition: Repetition) -> OpId {
   @repetitions.push(repetition)
   @add(:repeat(@repetitions.size - 1))
 }
+
+pub fn Program.has_recovery_points(self) -> Bool { @ops.any(op => op is :recover(_, _)) }

@@ -14,7 +14,7 @@ fn report_of(grammar: LetterGrammar, input: Str, options: Options) -> Report {
   :parsed("{tree}")
 }
 
-fn expect_nested_spans(tree: Tree<Label>) {
+fn expect_nested_spans(tree: Tree<Label, Char>) {
   for index, parent in tree.nodes {
     var covered = parent.span.start
     for child in tree.children(index) {

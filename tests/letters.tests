@@ -13,18 +13,22 @@ pub fn word(letters: Str) -> LetterPattern { sequence(letters.char_list().map(c 
 // A grammar whose only rule is s.
 pub fn grammar_of(take body: LetterPattern) -> LetterGrammar { Grammar.new(:s, [define(:s, body)]) }
 
-pub fn parse(grammar: LetterGrammar, input: Str, options: Options = Options {}) -> Tree<Label> {
+pub fn parse(
+  grammar: LetterGrammar,
+  input: Str,
+  options: Options = Options {},
+) -> Tree<Label, Char> {
   parse_tokens(grammar, input.char_list(), (class, c) => class == c, options)
 }
 
-// Returns "ok", or the error.
+// Returns "ok" if there's a tree, or else the error.
 pub fn outcome(grammar: LetterGrammar, input: Str) -> Text {
   _ = parse(grammar, input) catch error { return "{error}" }
   "ok"
 }
 
-// Returns the tree or the error.
+// Returns the tree and the errors that it recovered from, or else the error.
 pub fn outline(grammar: LetterGrammar, input: Str) -> Text {
   tree = parse(grammar, input) catch error { return "{error}" }
-  "{tree}"
+  "{tree}" + tree.errors.map(error => "; {error}").join("")
 }

@@ -8,7 +8,7 @@ type Label = list | name | quoted
 type Class = letter
 
 // A list of names and «quotations», with an arrow or a newline between them.
-fn parse(text: Str) -> Tree<Label> {
+fn parse(text: Str) -> Tree<Label, Terminal<Class>> {
   inside =
     zero_or_more<Label, Terminal<Class>>(sequence([not_followed_by(literal("»")), any_token()]))
   grammar = Grammar<Label, Terminal<Class>>.new(:list, [

@@ -37,8 +37,8 @@ test "a tree can be walked by index" {
 test "a fold sees children before their parent, from left to right" {
   var order = List<Text>()
   text = parse(pairs(), "(xx)").fold<Text>((found, children) => {
-    order.push("{found.label}{found.span.start}")
-    "{found.label}[{children.join(" ")}]"
+    order.push("{found.kind}{found.span.start}")
+    "{found.kind}[{children.join(" ")}]"
   })
 
   expect text == "s[s[t[]] s[t[]]]" and order == ["t1", "s1", "t2", "s2", "s0"]
