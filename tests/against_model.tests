@@ -11,7 +11,9 @@ fn report_of(grammar: LetterGrammar, input: Str, options: Options) -> Report {
   tree = parse(grammar, input, options) catch error { return :refused(complaint_of(error)) }
   expect tree.nodes[0].span.start == 0 and tree.nodes[0].span.end == input.size
   expect_nested_spans(tree)
-  :parsed("{tree}")
+  expect tree.nodes.filter_map(each => if each.kind is :skipped(index) { index } else { none })
+    == List.filled_by(tree.errors.size, index => index)
+  :parsed("{tree}", tree.errors.map(complaint_of))
 }
 
 fn expect_nested_spans(tree: Tree<Label, Char>) {
@@ -26,7 +28,7 @@ fn expect_nested_spans(tree: Tree<Label, Char>) {
   }
 }
 
-data Tally { parsed: Int = 0, refused: Int = 0, too_slow: Int = 0 }
+data Tally { valid: Int = 0, recovered: Int = 0, refused: Int = 0, too_slow: Int = 0 }
 
 fn compare(seed: Int, edit tally: Tally) {
   rules = draw_rules(seed)
@@ -43,7 +45,8 @@ fn compare(seed: Int, edit tally: Tally) {
     }
 
     match expected {
-      :parsed(_) => tally.parsed += 1
+      :parsed(_, []) => tally.valid += 1
+      :parsed(_, _) => tally.recovered += 1
       :refused(_) => tally.refused += 1
     }
   }
@@ -55,9 +58,22 @@ test "any grammar gives the model's trees and errors, with or without the cache"
 }
 
 // The tally shows that the comparison isn't passing for want of interesting cases.
-test "hundreds of grammars give the model's answers, of every kind" {
+test "thousands of grammars give the model's answers, of every kind" {
   set_time_limit(120s)
   var tally = Tally {}
-  for seed in 0..600 { compare(seed, edit tally) }
-  expect tally.parsed > 1_500 and tally.refused > 1_500 and tally.too_slow < 50
+  for seed in 0..2_000 { compare(seed, edit tally) }
+  expect tally.valid > 1_500 and tally.recovered > 1_500 and tally.refused > 1_500
+  expect tally.too_slow < 50
+}
+
+// This says what recovery mustn't do, without the model's rule for how it works.
+test "a parse has no errors exactly when it would succeed without recovery" (seed: Int) {
+  grammar = build(draw_rules(seed))
+  for input in words_up_to(5) {
+    strict = report_of(grammar, input, Options { recover: false })
+    match report_of(grammar, input, Options {}) {
+      :parsed(_, [_, ..]) => expect strict is :refused(_)
+      other => expect other == strict
+    }
+  }
 }

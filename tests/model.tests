@@ -16,26 +16,28 @@ pub type Expression =
   | labeled(Label, Expression)
   | described(Label, Expression)
   | hushed(Expression)
+  | rescued(Expression, Expression)
 
 pub data Definition { body: Expression, is_inline: Bool }
 
 // What was expected is sorted by its text.
 pub data Complaint { position: Int, expected: List<Text> }
 
-pub type Report = parsed(Text) | refused(Complaint)
+pub type Report = parsed(Text, List<Complaint>) | refused(Complaint)
 
 // A few grammars take the model exponential time.
 pub data TooSlow {}
 
 data Attempt { position: Int, expected: Text? }
-data Match { end: Int, nodes: List<Text> = [] }
+data Match { end: Int, nodes: List<Text> = [], errors: List<Complaint> = [] }
 data Answer { found: Match?, attempts: List<Attempt> = [] }
 
 type Model {
   rules: List<Definition>,
   input: List<Char>,
   growing: Map<(Label, Int), Match?> = Map(),
-  steps_left: Int = 5_000,
+  may_recover: Bool = false,
+  steps_left: Int = 50_000,
 }
 
 // The rules are in the order of their labels, and the parse starts at s.
@@ -43,8 +45,14 @@ pub fn report(rules: [Definition], input: Str) -> Report {
   var model = Model { rules, input: input.char_list() }
   root: Expression = if rules[0].is_inline { :labeled(:s, :call(:s)) } else { :call(:s) }
   answer = model.answer(:all_of([root, :end]), 0)
-  found = answer.found else return :refused(complaint(answer.attempts))
-  :parsed(found.nodes.join(", "))
+  if answer.found is some(valid) { return :parsed(valid.nodes.join(", "), valid.errors) }
+
+  var second = Model { rules, input: input.char_list(), may_recover: true }
+  if second.answer(:all_of([root, :end]), 0).found is some(found) and not found.errors.is_empty() {
+    return :parsed(found.nodes.join(", "), found.errors)
+  }
+
+  :refused(complaint(answer.attempts))
 }
 
 fn furthest_position(attempts: [Attempt]) -> Int? { attempts.map(each => each.position).max() }
@@ -73,7 +81,7 @@ fn Model.answer(edit self, expression: Expression, at: Int) -> Answer fails TooS
     :first_of(items) => @first_of(items, at)
     :times(item, least, most) => @times(item, least, most, at)
     :ahead(item, should_match) => {
-      did_match = @answer(item, at).found is not none
+      did_match = @answer_strictly(item, at).found is not none
       if did_match == should_match { matched(at) } else { missed(at, none) }
     }
     :call(label) => @call(label, at)
@@ -92,10 +100,26 @@ fn Model.answer(edit self, expression: Expression, at: Int) -> Answer fails TooS
       Answer { found: answer.found, attempts: [Attempt { position: at, expected: "{label}" }] }
     }
     :hushed(item) => Answer { found: @answer(item, at).found else return missed(at, none) }
+    :rescued(item, fallback) => {
+      answer = @answer(item, at)
+      if answer.found is not none or not @may_recover { return answer }
+      end = @answer_strictly(fallback, at).found?.end else return answer
+      found = Match { end, nodes: ["<skipped> {at}..{end}"], errors: [complaint(answer.attempts)] }
+      Answer { found, attempts: answer.attempts }
+    }
   }
 }
 
-fn Match.then(self, next: Match) -> Match { Match { end: next.end, nodes: @nodes + next.nodes } }
+fn Model.answer_strictly(edit self, expression: Expression, at: Int) -> Answer fails TooSlow {
+  could_recover = replace(edit @may_recover, false)
+  answer = @answer(expression, at)
+  @may_recover = could_recover
+  answer
+}
+
+fn Match.then(self, next: Match) -> Match {
+  Match { end: next.end, nodes: @nodes + next.nodes, errors: @errors + next.errors }
+}
 
 fn Model.all_of(edit self, items: [Expression], at: Int) -> Answer fails TooSlow {
   var so_far = Match { end: at }, attempts = List<Attempt>()

@@ -2,7 +2,7 @@
 
 import packrat {
   any_token, choice, define, define_inline, end_of_input, expecting, followed_by, node,
-  not_followed_by, quiet, repeat, rule, sequence, token,
+  not_followed_by, quiet, recover, repeat, rule, sequence, token,
 }
 import random { Rng }
 import ./letters { Label, LetterGrammar, LetterPattern }
@@ -50,7 +50,7 @@ fn draw(edit rng: Rng, depth: Int) -> Expression {
     }
   }
 
-  match rng.below(9) {
+  match rng.below(13) {
     0 => :all_of(draw_list(edit rng, rng.below(4), depth - 1))
     1 => :first_of(draw_list(edit rng, rng.below(4), depth - 1))
     2 | 3 => :times(draw(edit rng, depth - 1), rng.below(3), none)
@@ -61,6 +61,7 @@ fn draw(edit rng: Rng, depth: Int) -> Expression {
     5 => :ahead(draw(edit rng, depth - 1), rng.chance(0.5))
     6 => :described(draw_label(edit rng), draw(edit rng, depth - 1))
     7 => :hushed(draw(edit rng, depth - 1))
+    8..=11 => :rescued(draw(edit rng, depth - 1), draw(edit rng, depth - 1))
     else => :labeled(draw_label(edit rng), draw(edit rng, depth - 1))
   }
 }
@@ -87,5 +88,6 @@ fn pattern_of(expression: Expression) -> LetterPattern {
     :labeled(label, item) => node(label, pattern_of(item))
     :described(label, item) => expecting(label, pattern_of(item))
     :hushed(item) => quiet(pattern_of(item))
+    :rescued(item, fallback) => recover(pattern_of(item), pattern_of(fallback))
   }
 }
