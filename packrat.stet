@@ -11,8 +11,11 @@ import json
 import ./engine/cycles { left_cycles }
 import ./engine/failures { Failure }
 import ./engine/forest { PieceId }
-import ./engine/machine { Machine, Width }
+import ./engine/machine { Machine }
 import ./engine/program { Op, OpId, Program, Repetition }
+
+// How many tokens a class takes.
+pub type Width = Int where it >= 1
 
 pub data Options {
   // Turning this off saves memory and never changes a result. But a grammar that backtracks may
@@ -30,9 +33,26 @@ pub fn parse_tokens<Label: Key + Copy + Owned, Class: Key + Copy + Owned, Token>
   matches: fn(Class, Token) -> Bool,
   options: Options = Options {},
 ) -> Tree<Label, Class> fails ParseError<Label, Class> {
+  parse_runs(
+    grammar,
+    tokens,
+    (class, rest) => if matches(class, rest[0]) { 1 } else { none },
+    options,
+  )
+}
+
+// Like `parse_tokens`, but a class may take a run of tokens, such as a field that begins with its
+// length. `measure` gets the tokens that are left, of which there's at least one, and returns how
+// many the class takes, or none if it doesn't match. If it asks for more than there are, the class
+// doesn't match either.
+pub fn parse_runs<Label: Key + Copy + Owned, Class: Key + Copy + Owned, Token>(
+  grammar: Grammar<Label, Class>,
+  tokens: [Token],
+  measure: fn(Class, [Token]) -> Width?,
+  options: Options = Options {},
+) -> Tree<Label, Class> fails ParseError<Label, Class> {
   grammar.parse(tokens.size, options, (class, position) => {
-    wanted = class else return 1
-    if matches(wanted, tokens[position]) { 1 } else { none }
+    measure(class else return 1, tokens[position..])
   })
 }
 

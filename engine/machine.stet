@@ -10,7 +10,7 @@ import ./program { OpId, Program }
 import ./seeds { Seed, Seeds }
 
 // How many positions a token takes up.
-pub type Width = Int where it >= 1
+type Width = Int where it >= 1
 
 // What the machine does next: begin an op, or give the last op's verdict to the top frame.
 type Step = enter(OpId) | matched | failed
