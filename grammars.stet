@@ -41,6 +41,7 @@ GrammarError<Label: Shown> is Shown {
 pub type Grammar<Label: Key + Copy + Owned, Class: Key + Copy + Owned> {
   program: Program,
   whole_input: OpId,
+  one_message: OpId,
   has_recovery_points: Bool,
   // The program refers to these by their positions.
   labels: List<Label>,
@@ -70,11 +71,13 @@ pub fn Grammar.new(start: Label, rules: [Rule<Label, Class>]) -> Grammar<Label, 
 
   end = compiler.compile(end_of_input())
   whole_input = compiler.program.add(:then(root, end))
+  one_message = compiler.program.add(:advance(root))
   compiler.program.cycles = left_cycles(compiler.program)
   Grammar {
     has_recovery_points: compiler.program.has_recovery_points(),
     program: compiler.program,
     whole_input,
+    one_message,
     labels: compiler.labels.keys(),
     expectations: compiler.expectations.keys(),
   }

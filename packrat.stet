@@ -5,13 +5,14 @@
 
 pub module
 
-part patterns, recovery, grammars, errors, trees, texts
+part patterns, recovery, grammars, errors, trees, texts, streams
 
 import json
+import ./engine/backlog { Backlog }
 import ./engine/cycles { left_cycles }
 import ./engine/failures { Failure }
 import ./engine/forest { PieceId }
-import ./engine/machine { Machine }
+import ./engine/machine { Extent, Machine }
 import ./engine/program { Op, OpId, Program, Repetition }
 
 // How many tokens a class takes.
@@ -64,9 +65,24 @@ fn Grammar.parse(
   options: Options,
   measure: fn(read Class?, Size) -> Width?,
 ) -> Tree<Label, Class> fails ParseError<Label, Class> {
-  var machine =
-    Machine.new(@expectations.size, options.memoise, options.recover and @has_recovery_points)
-  is_match = machine.run(@program, @whole_input, size, (expectation, position) => {
+  var machine = @new_machine(options)
+  machine.begin(@whole_input, 0)
+  tree = @run(edit machine, Extent { end: size, is_complete: true }, measure)
+  tree else panic("complete input needs no waiting")
+}
+
+fn Grammar.new_machine(self, options: Options) -> Machine {
+  Machine.new(@expectations.size, options.memoise, options.recover and @has_recovery_points)
+}
+
+// Returns none if the machine has paused to wait for more input.
+fn Grammar.run(
+  self,
+  edit machine: Machine,
+  input: Extent,
+  measure: fn(read Class?, Size) -> Width?,
+) -> Tree<Label, Class>? fails ParseError<Label, Class> {
+  is_match = try machine.run(@program, input, (expectation, position) => {
     measure(@class_of(expectation), position)
   })
 

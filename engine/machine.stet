@@ -1,7 +1,7 @@
 // Runs a program over the input.
 //
 // The machine keeps its own stack and never recurses, so only memory limits how deeply the input
-// may nest.
+// may nest, and it can pause anywhere to wait for more.
 
 import ./cache { Cache, Outcome }
 import ./failures { ExpectedSets, Failure, no_failure }
@@ -11,6 +11,9 @@ import ./seeds { Seed, Seeds }
 
 // How many positions a token takes up.
 type Width = Int where it >= 1
+
+// How much of the input has come.
+pub data Extent { end: Size, is_complete: Bool }
 
 // What the machine does next: begin an op, or give the last op's verdict to the top frame.
 type Step = enter(OpId) | matched | failed
@@ -30,6 +33,8 @@ type Frame =
   | skip(Failure, Mark)  // Record this error if the fallback matches.
   | grow(PieceId)  // Try for a longer match of the top seed's rule, and then add it to these nodes.
   | remember(Size, Mark, Failure)  // Cache the outcome under this key.
+  | advance(Size)  // Fail unless the op gets past this position.
+  | retry(OpId, Size)  // The first pass of this goal, from this position.
 
 pub type Machine {
   pub readonly position: Size = 0,
@@ -43,6 +48,7 @@ pub type Machine {
   recovery_blocks: Size = 1,
   pub readonly sets: ExpectedSets,
   pub readonly forest: Forest = Forest.new(),
+  paused_at: OpId? = none,
   stack: List<Frame> = [],
   seeds: Seeds = Seeds.new(),
   memoises: Bool,
@@ -54,58 +60,68 @@ pub fn Machine.new(expectation_count: Size, memoises: Bool, may_recover: Bool) -
   Machine { sets: ExpectedSets.new(expectation_count), memoises, may_recover }
 }
 
-// Returns whether `goal` matches, either as it is or in a second pass with recovery. `measure` is
-// given the number of an expectation and a position before `size`, and returns the width of what
-// matches there.
+// Gets ready to match `goal` at a position, and gives up any match that's in progress.
+pub fn Machine.begin(edit self, goal: OpId, position: Size) {
+  @stack.clear()
+  @seeds = Seeds.new()
+  @rewind(Mark { position, built: no_nodes })
+  @furthest = no_failure
+  @rejection = none
+  @recovery_blocks = 1
+  @stack.push(:retry(goal, position))
+  @paused_at = goal
+}
+
+// Whether it has begun a goal and not yet finished it.
+pub fn Machine.is_paused(self) -> Bool { @paused_at is not none }
+
+// Returns whether the goal matches, either as it is or in a second pass with recovery. If that
+// depends on input that hasn't come yet, it returns none, and the next call carries on from there.
+//
+// `measure` is given the number of an expectation and a position before the input's end, and
+// returns the width of what matches there.
 pub fn Machine.run(
   edit self,
   program: Program,
-  goal: OpId,
-  size: Size,
+  input: Extent,
   measure: fn(Size, Size) -> Width?,
-) -> Bool {
-  var step = Step.enter(goal)
+) -> Bool? {
+  var step = Step.enter(@paused_at.take() else panic("a run follows a begin or a pause"))
   loop {
     step = match step {
-      :enter(id) => @enter(program, id, size, measure)
-      :matched => @after_match(program, @stack.pop() else return true)
-      :failed => match @stack.pop() {
-        some(frame) => @after_failure(program, frame)
-        none => @retry(goal) else return false
+      :enter(id) => @enter(program, id, input, measure) else {
+        @paused_at = id
+        return none
       }
+      :matched => @after_match(program, @stack.pop() else return true)
+      :failed => @after_failure(program, @stack.pop() else return false)
     }
   }
 }
 
-// Begins the second pass, if there's to be one, now that `goal` has failed.
-fn Machine.retry(edit self, goal: OpId) -> Step? {
-  if @rejection is not none { return none }
+// Begins the second pass, if there's to be one, now that the first has failed.
+fn Machine.retry(edit self, goal: OpId, start: Size) -> Step {
   @rejection = @take_furthest()
-  if not @may_recover { return none }
+  if not @may_recover { return :failed }
 
   @recovery_blocks = 0
-  @rewind(Mark { position: 0, built: no_nodes })
-  Step.enter(goal)
+  @rewind(Mark { position: start, built: no_nodes })
+  :enter(goal)
 }
 
+// Returns none, and changes nothing, if the op has to wait for more input.
 fn Machine.enter(
   edit self,
   program: Program,
   id: OpId,
-  size: Size,
+  input: Extent,
   measure: fn(Size, Size) -> Width?,
-) -> Step {
+) -> Step? {
   match program.ops[id] {
     :succeed => :matched
     :refuse => @fail_with(Failure.at(@position))
-    :token(expectation) => @read_token(expectation, size, measure)
-    :end_of_input(expectation) => {
-      if @position == size {
-        :matched
-      } else {
-        @fail_with(Failure.expecting(expectation, @position))
-      }
-    }
+    :token(expectation) => @read_token(expectation, input, measure)
+    :end_of_input(expectation) => @read_end(expectation, input)
     :then(first, second) => @descend(first, :then(second))
     :either(first, second) => @descend(first, :otherwise(second, @mark()))
     :repeat(number) => @repeat(program, number, 0)
@@ -120,6 +136,7 @@ fn Machine.enter(
     :silence(item) => @descend(item, :silence(@position, @furthest))
     :recover(item, _) if @recovery_blocks > 0 => :enter(item)
     :recover(item, fallback) => @descend(item, :guard(fallback, @mark(), @take_furthest()))
+    :advance(item) => @descend(item, :advance(@position))
     :call(rule) => @call(program, rule)
   }
 }
@@ -127,7 +144,7 @@ fn Machine.enter(
 fn Machine.after_match(edit self, program: Program, frame: Frame) -> Step {
   match frame {
     :then(second) => :enter(second)
-    :otherwise(_, _) => :matched
+    :otherwise(_, _) | :retry(_, _) => :matched
     :repeat(number, count, start) => {
       if @position > start.position { return @repeat(program, number, count + 1) }
       if count >= program.repetitions[number].least { @rewind(start) }
@@ -159,13 +176,14 @@ fn Machine.after_match(edit self, program: Program, frame: Frame) -> Step {
     }
     :grow(before) => @grow(program, before)
     :remember(key, start, earlier) => @remember(key, start, earlier, @mark())
+    :advance(start) => if @position > start { :matched } else { @fail_with(Failure.at(start)) }
   }
 }
 
 // `position` and `built` mean nothing after a failure, so a frame that carries on has to rewind.
 fn Machine.after_failure(edit self, program: Program, frame: Frame) -> Step {
   match frame {
-    :then(_) | :build(_, _) => :failed
+    :then(_) | :build(_, _) | :advance(_) => :failed
     :otherwise(second, start) => {
       @rewind(start)
       :enter(second)
@@ -196,6 +214,7 @@ fn Machine.after_failure(edit self, program: Program, frame: Frame) -> Step {
     }
     :grow(before) => @resume(before, @seeds.pop().longest)
     :remember(key, start, earlier) => @remember(key, start, earlier, none)
+    :retry(goal, start) => @retry(goal, start)
   }
 }
 
@@ -309,16 +328,26 @@ fn Machine.rewind(edit self, mark: Mark) {
 fn Machine.read_token(
   edit self,
   expectation: Size,
-  size: Size,
+  input: Extent,
   measure: fn(Size, Size) -> Width?,
-) -> Step {
-  width = if @position < size { measure(expectation, @position) } else { none }
-  if width is some(taken) and taken <= size - @position {
-    @position += taken
-    return :matched
+) -> Step? {
+  available = input.end - @position
+  wanted: Width? = if available > 0 { measure(expectation, @position) } else { 1 }
+  if wanted is some(width) {
+    if width <= available {
+      @position += width
+      return :matched
+    }
+
+    if not input.is_complete { return none }
   }
 
   @fail_with(Failure.expecting(expectation, @position))
+}
+
+fn Machine.read_end(edit self, expectation: Size, input: Extent) -> Step? {
+  if @position < input.end { return @fail_with(Failure.expecting(expectation, @position)) }
+  if input.is_complete { :matched } else { none }
 }
 
 fn Machine.fail_with(edit self, failure: Failure) -> Step {

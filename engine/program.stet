@@ -17,6 +17,7 @@ pub type Op =
   | describe(Size, OpId)  // The number of what's expected if the operand gets nowhere.
   | silence(OpId)
   | recover(OpId, OpId)  // An op, and its fallback.
+  | advance(OpId)        // Fails unless the operand consumes something.
   | call(Size)           // The rule's number.
 
 pub data Repetition { item: OpId, least: Size, most: Size? }

@@ -1,0 +1,88 @@
+// Decodes one message after another from tokens that arrive in chunks.
+
+part of packrat
+
+// A match of the grammar's start rule. Its spans and errors count from the start of the stream.
+pub type Message<Label: Owned, Class: Owned, Token: Owned> {
+  pub readonly tree: Tree<Label, Class>,
+  pub readonly span: Span,
+  pub readonly tokens: List<Token>,
+}
+
+// Returns the tokens that one of this message's spans covers.
+pub fn Message.tokens_in(self, span: Span) -> [Token] {
+  require @span.start <= span.start, span.end <= @span.end
+
+  @tokens[span.start - @span.start..span.end - @span.start]
+}
+
+// A parse that runs out of tokens pauses, and later carries on from the same place. So the messages
+// and the work are the same however the input is cut into chunks.
+pub type Stream<Label: Key + Copy + Owned, Class: Key + Copy + Owned, Token: Copy + Owned> {
+  grammar: Grammar<Label, Class>,
+  machine: Machine,
+  backlog: Backlog<Token>,
+  pub readonly is_closed: Bool,
+}
+
+// Each message is a match of the grammar's start rule that consumes at least one token.
+pub fn Stream.new(
+  take grammar: Grammar<Label, Class>,
+  options: Options = Options {},
+) -> Stream<Label, Class, Token> {
+  Stream {
+    machine: grammar.new_machine(options),
+    grammar,
+    backlog: Backlog.new(),
+    is_closed: false,
+  }
+}
+
+// The position where the next message begins.
+pub fn Stream.position(self) -> Size { @backlog.start }
+
+// The tokens that aren't yet part of a message. A stream holds as many as a message needs, so limit
+// this if the sender isn't trusted.
+pub fn Stream.pending(self) -> [Token] { @backlog.pending() }
+
+pub fn Stream.push(edit self, chunk: [Token]) {
+  require not @is_closed
+
+  @backlog.push(chunk)
+}
+
+// Says that no more tokens will come. Call `next` again afterward, for the last messages.
+pub fn Stream.close(edit self) { @is_closed = true }
+
+// Returns the next message, or none if there are no tokens left or more are needed to be sure of
+// it. If the tokens aren't a message, it fails, and goes on failing until you `skip` some.
+//
+// `measure` is as in `parse_runs`, but it only sees the tokens that have come so far. If it needs
+// more of them to decide, it has to ask for more than there are, and will be called again.
+pub fn Stream.next(
+  edit self,
+  measure: fn(Class, [Token]) -> Width?,
+) -> Message<Label, Class, Token>? fails ParseError<Label, Class> {
+  start = @backlog.start
+  pending = @backlog.pending()
+  if pending.is_empty() { return none }
+  if not @machine.is_paused() { @machine.begin(@grammar.one_message, start) }
+
+  input = Extent { end: start + pending.size, is_complete: @is_closed }
+  tree = try @grammar.run(edit @machine, input, (class, position) => {
+    measure(class else return 1, pending[position - start..])
+  })
+
+  span = tree.nodes[0].span
+  tokens = copy pending[..span.end - start]
+  @backlog.drop(tokens.size)
+  Message { tree, span, tokens }
+}
+
+// Throws away the first `count` pending tokens, so that the next message begins after them.
+pub fn Stream.skip(edit self, count: Size) {
+  require count <= @pending().size
+
+  @backlog.drop(count)
+  @machine.begin(@grammar.one_message, @backlog.start)
+}
