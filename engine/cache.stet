@@ -15,12 +15,13 @@ type Link = Size
 
 type Entry { key: Size, next: Link, outcome: Outcome }
 
-pub type Cache { chains: List<Link> = [], entries: List<Entry> = [] }
+// The first chain is for the position `base`.
+pub type Cache { base: Size = 0, chains: List<Link> = [], entries: List<Entry> = [] }
 
 pub fn Cache.new() -> Cache { Cache {} }
 
 pub fn Cache.get(self, key: Size, position: Size) -> Outcome? {
-  var link = try @chains.get(position)
+  var link = try @chains.get(position - @base)
   while link > 0 {
     entry = @entries[link - 1]
     if entry.key == key { return entry.outcome }
@@ -31,7 +32,22 @@ pub fn Cache.get(self, key: Size, position: Size) -> Outcome? {
 }
 
 pub fn Cache.put(edit self, key: Size, position: Size, outcome: Outcome) {
-  @chains.grow_to(position + 1, 0)
-  @entries.push(Entry { key, next: @chains[position], outcome })
-  @chains[position] = @entries.size
+  require position >= @base
+
+  index = position - @base
+  @chains.grow_to(index + 1, 0)
+  @entries.push(Entry { key, next: @chains[index], outcome })
+  @chains[index] = @entries.size
+}
+
+// Whether at least half of the positions that it covers are before this one.
+pub fn Cache.is_mostly_before(self, position: Size) -> Bool {
+  2 * (position - @base) >= @chains.size
+}
+
+// Forgets everything, and from now on only holds positions from `base` on.
+pub fn Cache.clear(edit self, base: Size) {
+  @base = base
+  @chains.clear()
+  @entries.clear()
 }

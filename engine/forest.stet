@@ -27,6 +27,8 @@ pub type Forest { pub readonly pieces: List<Piece> = [:empty] }
 
 pub fn Forest.new() -> Forest { Forest {} }
 
+pub fn Forest.clear(edit self) { @pieces.truncate(1) }
+
 pub fn Forest.add(edit self, piece: Piece) -> PieceId {
   @pieces.push(piece)
   PieceId.at(@pieces, @pieces.size - 1)

@@ -60,8 +60,17 @@ pub fn Machine.new(expectation_count: Size, memoises: Bool, may_recover: Bool) -
   Machine { sets: ExpectedSets.new(expectation_count), memoises, may_recover }
 }
 
-// Gets ready to match `goal` at a position, and gives up any match that's in progress.
+// Gets ready to match `goal` at a position, and gives up any match that's in progress. The
+// position is never before the last one.
 pub fn Machine.begin(edit self, goal: OpId, position: Size) {
+  // A stream's memory mustn't grow with each message. But a message may have looked far past its
+  // end, and forgetting that work every time would be quadratic. This only forgets as much as has
+  // been consumed. The cache refers to the forest, so they go together.
+  if @cache.is_mostly_before(position) {
+    @cache.clear(position)
+    @forest.clear()
+  }
+
   @stack.clear()
   @seeds = Seeds.new()
   @rewind(Mark { position, built: no_nodes })

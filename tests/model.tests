@@ -17,6 +17,7 @@ pub type Expression =
   | described(Label, Expression)
   | hushed(Expression)
   | rescued(Expression, Expression)
+  | nonempty(Expression)  // Only for a stream's messages.
 
 pub data Definition { body: Expression, is_inline: Bool }
 
@@ -37,22 +38,44 @@ type Model {
   input: List<Char>,
   growing: Map<(Label, Int), Match?> = Map(),
   may_recover: Bool = false,
-  steps_left: Int = 50_000,
+  steps_left: Int = 200_000,
 }
 
-// The rules are in the order of their labels, and the parse starts at s.
+// Parses the whole input. The rules are in the order of their labels, and the parse starts at s.
 pub fn report(rules: [Definition], input: Str) -> Report {
-  var model = Model { rules, input: input.char_list() }
-  root: Expression = if rules[0].is_inline { :labeled(:s, :call(:s)) } else { :call(:s) }
-  answer = model.answer(:all_of([root, :end]), 0)
-  if answer.found is some(valid) { return :parsed(valid.nodes.join(", "), valid.errors) }
+  attempt_goal(rules, input, :all_of([root_of(rules), :end]), 0).0
+}
 
-  var second = Model { rules, input: input.char_list(), may_recover: true }
-  if second.answer(:all_of([root, :end]), 0).found is some(found) and not found.errors.is_empty() {
-    return :parsed(found.nodes.join(", "), found.errors)
+// Reads messages from all of the input, and skips one letter after each failure.
+pub fn messages(rules: [Definition], input: Str) -> List<Report> {
+  var reports = List<Report>(), at = 0
+  while at < input.size {
+    (outcome, end) = attempt_goal(rules, input, :nonempty(root_of(rules)), at)
+    reports.push(outcome)
+    at = end else (at + 1)
   }
 
-  :refused(complaint(answer.attempts))
+  reports
+}
+
+fn root_of(rules: [Definition]) -> Expression {
+  if rules[0].is_inline { :labeled(:s, :call(:s)) } else { :call(:s) }
+}
+
+// Also returns where the match ends.
+fn attempt_goal(rules: [Definition], input: Str, goal: Expression, at: Int) -> (Report, Int?) {
+  var first = Model { rules, input: input.char_list() }
+  answer = first.answer(goal, at)
+  if answer.found is some(valid) {
+    return (:parsed(valid.nodes.join(", "), valid.errors), valid.end)
+  }
+
+  var second = Model { rules, input: input.char_list(), may_recover: true }
+  if second.answer(goal, at).found is some(found) and not found.errors.is_empty() {
+    return (:parsed(found.nodes.join(", "), found.errors), found.end)
+  }
+
+  (:refused(complaint(answer.attempts)), none)
 }
 
 fn furthest_position(attempts: [Attempt]) -> Int? { attempts.map(each => each.position).max() }
@@ -100,6 +123,11 @@ fn Model.answer(edit self, expression: Expression, at: Int) -> Answer fails TooS
       Answer { found: answer.found, attempts: [Attempt { position: at, expected: "{label}" }] }
     }
     :hushed(item) => Answer { found: @answer(item, at).found else return missed(at, none) }
+    :nonempty(item) => {
+      answer = @answer(item, at)
+      if answer.found?.end != at { return answer }
+      Answer { found: none, attempts: answer.attempts + missed(at, none).attempts }
+    }
     :rescued(item, fallback) => {
       answer = @answer(item, at)
       if answer.found is not none or not @may_recover { return answer }

@@ -89,5 +89,6 @@ fn pattern_of(expression: Expression) -> LetterPattern {
     :described(label, item) => expecting(label, pattern_of(item))
     :hushed(item) => quiet(pattern_of(item))
     :rescued(item, fallback) => recover(pattern_of(item), pattern_of(fallback))
+    :nonempty(_) => panic("no rule is drawn with this")
   }
 }
