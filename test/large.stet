@@ -1,0 +1,122 @@
+// Parses large inputs of the shapes that would take a careless parser quadratic time or overflow
+// its stack, and prints how long each took. At these sizes, quadratic time would be hours.
+
+import packrat {
+  Grammar, Pattern, Rule, Stream, Terminal, any_token, char, choice, define, define_inline, literal,
+  node, not_followed_by, one_or_more, optional, parse_text, quiet, recover, rule, separated,
+  sequence, skip_past, token, zero_or_more,
+}
+
+const size = 1_000_000
+
+type Label = start | value | object | member | array | string | number | word
+type Class = digit | space
+type Syntax = Pattern<Label, Terminal<Class>>
+type Rules = List<Rule<Label, Terminal<Class>>>
+
+data Refused { name: Text }
+data WrongCount { expected: Int, found: Int }
+
+fn is_in_class(class: Class, c: Char) -> Bool {
+  match class {
+    :digit => c.is_digit()
+    :space => c.is_space()
+  }
+}
+
+fn count_nodes(rules: Rules, text: Str) -> Int {
+  tree = parse_text(Grammar.new(:start, rules), text, is_in_class)
+  tree.fold<Int>((_, children) => 1 + children.sum())
+}
+
+fn check<E>(name: Str, expected: Int, work: fn() -> Int fails E) {
+  began = Clock.monotonic()
+  found = work() catch _ { fail Refused { name } }
+  Console.print("{name}: {(Clock.monotonic() - began).ms()} ms")
+  if found != expected { fail WrongCount { expected, found } }
+}
+
+fn spaces() -> Syntax { quiet(zero_or_more(char(:space))) }
+
+fn symbol(text: Str) -> Syntax { sequence([literal(text), spaces()]) }
+
+fn list_of(open: Str, item: Label, close: Str) -> Syntax {
+  sequence([symbol(open), optional(separated(rule(item), symbol(","))), literal(close)])
+}
+
+// JSON, without fractions or escapes.
+fn json_rules() -> Rules {
+  [
+    define(:start, rule(:value)),
+    define_inline(:value, sequence([
+      choice([rule(:object), rule(:array), rule(:string), rule(:number), rule(:word)]),
+      spaces(),
+    ])),
+    define(:object, list_of("\{", :member, "}")),
+    define(:member, sequence([rule(:string), symbol(":"), rule(:value)])),
+    define(:array, list_of("[", :value, "]")),
+    define(:string, sequence([
+      literal(`"`),
+      zero_or_more(sequence([not_followed_by(literal(`"`)), any_token()])),
+      literal(`"`),
+    ])),
+    define(:number, one_or_more(char(:digit))),
+    define(:word, choice([literal("true"), literal("false"), literal("null")])),
+  ]
+}
+
+fn check_json() {
+  record = `{"name": "a name of some length", "sizes": [1, 22, 333], "ok": true}`
+  count = 5 * size / record.size
+  text = "[" + "{record}, ".repeat(count) + "null]"
+  check("5 MB of JSON", 13 * count + 3, () => count_nodes(json_rules(), text))
+}
+
+fn check_nesting() {
+  text = "[".repeat(size) + "]".repeat(size)
+  check("a million levels of brackets", size + 1, () => count_nodes(json_rules(), text))
+}
+
+// From each position, the first alternative builds a node for every letter that's left, and fails.
+fn check_backtracking() {
+  run = sequence<Label, Terminal<Class>>([one_or_more(node(:word, literal("a"))), literal("b")])
+  rules: Rules = [define(:start, zero_or_more(choice([node(:array, run), literal("a")])))]
+  check("a million restarts of a repetition", 1, () => count_nodes(rules, "a".repeat(size)))
+}
+
+fn check_left_recursion() {
+  rules: Rules = [define(:start, choice([sequence([rule(:start), literal("+1")]), literal("1")]))]
+  check(
+    "a million left-recursive steps",
+    size + 1,
+    () => count_nodes(rules, "1" + "+1".repeat(size)),
+  )
+}
+
+fn check_recovery() {
+  rules: Rules = [define(:start, zero_or_more(recover(literal("ok;"), skip_past(literal(";")))))]
+  check("a million errors", size + 1, () => count_nodes(rules, "ok;no;".repeat(size)))
+}
+
+fn count_messages(text: Str) -> Int {
+  line = sequence<Label, u8>([zero_or_more(token('a')), token('\n')])
+  var stream = Stream<Label, u8, u8>.new(Grammar.new(:start, [define(:start, line)])), count = 0
+  for byte in text.bytes {
+    stream.push([byte])
+    if stream.next((class, rest) => if rest[0] == class { 1 } else { none }) is not none {
+      count += 1
+    }
+  }
+
+  count
+}
+
+fn main() {
+  check_json()
+  check_nesting()
+  check_backtracking()
+  check_left_recursion()
+  check_recovery()
+  check("a million messages, a byte at a time", size, () => count_messages("aaa\n".repeat(size)))
+  check("a 1 MB message, a byte at a time", 1, () => count_messages("a".repeat(size) + "\n"))
+}
