@@ -47,6 +47,7 @@ pub fn Stream.pending(self) -> [Token] { @backlog.pending() }
 
 pub fn Stream.push(edit self, chunk: [Token]) {
   require not @is_closed
+  claim identical(@pending(), (old self).pending() + chunk) and @position() == (old self).position()
 
   @backlog.push(chunk)
 }
@@ -63,6 +64,14 @@ pub fn Stream.next(
   edit self,
   measure: fn(Class, [Token]) -> Width?,
 ) -> Message<Label, Class, Token>? fails ParseError<Label, Class> {
+  // No token is lost, repeated or reordered.
+  claim if succeeds and result is some(message) {
+    identical(message.tokens + @pending(), (old self).pending())
+      and @position() == (old self).position() + message.tokens.size
+  } else {
+    identical(@pending(), (old self).pending()) and @position() == (old self).position()
+  }
+
   start = @backlog.start
   pending = @backlog.pending()
   if pending.is_empty() { return none }
@@ -82,6 +91,8 @@ pub fn Stream.next(
 // Throws away the first `count` pending tokens, so that the next message begins after them.
 pub fn Stream.skip(edit self, count: Size) {
   require count <= @pending().size
+  claim identical(@pending(), (old self).pending()[count..])
+  claim @position() == (old self).position() + count
 
   @backlog.drop(count)
   @machine.begin(@grammar.one_message, @backlog.start)
