@@ -17,12 +17,19 @@ type Entry { key: Size, next: Link, outcome: Outcome }
 
 // The first chain is for the position `base`.
 pub type Cache { base: Size = 0, chains: List<Link> = [], entries: List<Entry> = [] }
+  // A link only leads to an older entry.
+  claim every link in @chains { link <= @entries.size }
+  claim every index, entry in @entries { entry.next <= index }
 
 pub fn Cache.new() -> Cache { Cache {} }
 
 pub fn Cache.get(self, key: Size, position: Size) -> Outcome? {
+  claim result == @stored(key, position)
+
   var link = try @chains.get(position - @base)
   while link > 0 {
+    invariant link <= @entries.size and along_chain(@entries, link, key) == @stored(key, position)
+
     entry = @entries[link - 1]
     if entry.key == key { return entry.outcome }
     link = entry.next
@@ -33,11 +40,17 @@ pub fn Cache.get(self, key: Size, position: Size) -> Outcome? {
 
 pub fn Cache.put(edit self, key: Size, position: Size, outcome: Outcome) {
   require position >= @base
+  claim @stored(key, position) == outcome
+  claim every other_key: Size, other_position: Size {
+    (other_key, other_position) == (key, position)
+      or @stored(other_key, other_position) == (old self).stored(other_key, other_position)
+  }
 
   index = position - @base
   @chains.grow_to(index + 1, 0)
   @entries.push(Entry { key, next: @chains[index], outcome })
   @chains[index] = @entries.size
+  proof newer_entries_are_ignored(old @entries, @entries, old @entries.size)
 }
 
 // Whether at least half of the positions that it covers are before this one.
@@ -47,7 +60,35 @@ pub fn Cache.is_mostly_before(self, position: Size) -> Bool {
 
 // Forgets everything, and from now on only holds positions from `base` on.
 pub fn Cache.clear(edit self, base: Size) {
+  claim every key: Size, position: Size { @stored(key, position) is none }
+
   @base = base
   @chains.clear()
   @entries.clear()
+}
+
+// The claims above are written in terms of these definitions, which are never compiled.
+
+pub spec fn Cache.stored(self, key: Size, position: Size) -> Outcome? {
+  along_chain(@entries, try @chains.get(position - @base), key)
+}
+
+spec fn along_chain(entries: [Entry], link: Int, key: Size) -> Outcome? {
+  decreases max(link, 0)
+
+  entry = try entries.get(link - 1)
+  if entry.key == key { return entry.outcome }
+  if entry.next < link { along_chain(entries, entry.next, key) } else { none }
+}
+
+proof fn newer_entries_are_ignored(before: [Entry], after: [Entry], count: Size) {
+  require count <= before.size <= after.size,
+    every index in 0..count { before[index] == after[index] }
+  claim every link in 0..=count {
+    every key: Size {
+      along_chain(after, link, key) == along_chain(before, link, key)
+    }
+  }
+
+  if count > 0 { newer_entries_are_ignored(before, after, count - 1) }
 }
