@@ -3,6 +3,7 @@ import packrat {
   zero_or_more,
 }
 import ./letters { LetterGrammar, grammar_of, outcome, outline, word }
+import ./random_grammars { build, draw_backtracking_rules }
 
 // Counts the calls of the matching function, in a parse that succeeds.
 fn questions(grammar: LetterGrammar, input: Str, options: Options = Options {}) -> Int {
@@ -35,6 +36,18 @@ test "a repetition that's started again from each position is still linear" {
   grammar = grammar_of(zero_or_more(choice([run, word("a")])))
   size = each(1_000, 4_000)
   expect questions(grammar, "a".repeat(size)) <= 4 * size
+}
+
+// Quadratic work would be sixteen times as much.
+test "four times the input takes about four times the work, in any grammar without left recursion" {
+  set_time_limit(120s)
+  for seed in 0..300 {
+    grammar = build(draw_backtracking_rules(seed))
+    for unit in ["a", "b", "ab", "aab"] {
+      short = questions(grammar, unit.repeat(60))
+      expect questions(grammar, unit.repeat(240)) <= 5 * short
+    }
+  }
 }
 
 test "a failure that was first met inside a lookahead is reported when it's met outside" {

@@ -33,6 +33,34 @@ pub fn draw_rules(seed: Int) -> List<Definition> {
   })
 }
 
+// Drawn rules that can't be left-recursive, since each call comes after a token. The rule s tries
+// the others at every position, and always backtracks.
+pub fn draw_backtracking_rules(seed: Int) -> List<Definition> {
+  var rules = draw_rules(seed)
+  for edit definition in rules { consume_before_calls(edit definition.body) }
+  attempts = [Label.t, :u].map(label => Expression.all_of([:call(label), :letter('z')]))
+  rules[0].body = :times(:first_of(attempts + [:anything]), 0, none)
+  rules
+}
+
+fn consume_before_calls(edit expression: Expression) {
+  match edit expression {
+    :letter(_) | :anything | :end => {}
+    :call(label) => expression = :all_of([:anything, :call(label)])
+    :all_of(items) | :first_of(items) => for edit item in items { consume_before_calls(edit item) }
+    :times(item, _, _)
+      | :ahead(item, _)
+      | :labeled(_, item)
+      | :described(_, item)
+      | :hushed(item)
+      | :nonempty(item) => consume_before_calls(edit item)
+    :rescued(item, fallback) => {
+      consume_before_calls(edit item)
+      consume_before_calls(edit fallback)
+    }
+  }
+}
+
 fn draw_list(edit rng: Rng, count: Int, depth: Int) -> List<Expression> {
   List.filled_by(count, _ => draw(edit rng, depth))
 }
