@@ -14,3 +14,12 @@
 7. A stream gives me the same messages however its tokens were cut into chunks.
 
 ## Other rules
+- An error lists each expectation once, in the order that the grammar first mentions them.
+- A literal that doesn't match is expected as a whole, where it would have begun. So is a run of tokens that's cut off by the end of the input.
+- An empty sequence and an empty literal match without consuming anything. An empty choice fails, and expects nothing.
+- The root of a tree always has the start rule's label, even if that rule is inline.
+- A recovery in an alternative that's later given up leaves no error. Nor does one that consumes nothing as a repetition's extra item.
+- A tree's errors are in the order of their skipped nodes. An error's position may be past the end of its node.
+- A stream's message has at least one token, so a start rule that matches nothing there is a failure.
+- A stream's positions count from its first token, including those that were skipped.
+- In a stream, `end_of_input` only matches after `close`, and pushing after `close` panics.

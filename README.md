@@ -1,2 +1,112 @@
 # packrat
-Memoising parser combinators for text or any token type.
+Memoising parser combinators for Stet, for text or any token type. Rules may be left-recursive. A parse returns a tree with spans, can recover from damaged input, and reports everything that it expected at its furthest failure.
+
+Add it to a project with `stet add PATH/TO/packrat local/packrat`.
+
+```stet
+import local/packrat {
+  Grammar, Terminal, char, choice, define, literal, one_or_more, parse_text, rule, sequence,
+}
+
+type Label = difference | number  // Your names for rules and nodes.
+type Class = digit  // Your names for sets of tokens.
+
+fn evaluate(text: Str) -> F64 {
+  grammar = Grammar<Label, Terminal<Class>>.new(:difference, [
+    define(:difference, choice([
+      sequence([rule(:difference), literal("-"), rule(:number)]),
+      rule(:number),
+    ])),
+    define(:number, one_or_more(char(:digit))),
+  ])
+
+  tree = parse_text(grammar, text, (class, c) => match class { :digit => c.is_digit() })
+  tree.fold<F64>((node, children) => match children {
+    [left, right] => left - right
+    [only] => only
+    else => node.span.of_text(text).to_float() else panic("a number is all digits")
+  })
+}
+
+fn main() {
+  Console.print("{evaluate("10-2-3")}")  // 5
+  _ = evaluate("10-2x") catch error {
+    Console.print("{error}")  // expected "-", digit or end of input at position 4
+  }
+}
+```
+
+There are two longer demos. [demo/calculator](demo/calculator/main.stet) works out half-written programs, and gives each error a line and a column. [demo/analyser](demo/analyser/main.stet) decodes frames from packets. Build one with `stet build demo/calculator/main.stet -o calculator`, and run `./calculator '1 + 2 * 3;' '(4'`.
+
+## Patterns
+| Pattern | What it matches |
+|-|-|
+| `token(class)`, `any_token()`, `end_of_input()` | A token of a class, any token, or the end |
+| `literal("if")`, `char(class)` | In text, an exact string, or a character of a class |
+| `sequence([a, b])` | Each in turn |
+| `choice([a, b])` | The first that matches |
+| `optional(a)`, `zero_or_more(a)`, `one_or_more(a)`, `repeat(a, least, most)`, `separated(a, comma)` | As many as it can. It never gives one back |
+| `followed_by(a)`, `not_followed_by(a)` | Nothing, but only if `a` would match, or wouldn't |
+| `rule(label)` | A rule from `define`, which makes a node, or from `define_inline`, which doesn't |
+| `node(label, a)` | `a`, and makes a node for it |
+| `expecting(label, a)` | `a`. An error at its start names the label, as in "expected operand" |
+| `quiet(a)` | `a`, which errors don't mention. It's for spaces and comments |
+| `recover(a, fallback)` | `a`, or else it records an error and skips what `fallback` matches |
+
+A match that consumes nothing ends a repetition, which then succeeds. That match is left out of the tree, unless the repetition hadn't reached `least`.
+
+## Parsing
+`Grammar.new(start, rules)` fails if a rule is missing or defined twice. Build a grammar once, and use it with any of these.
+
+| Call | Input | Your matching function |
+|-|-|-|
+| `parse_text` | Text. Positions are byte offsets | `(class, char) -> Bool` |
+| `parse_tokens` | A slice of any type. Positions are indexes | `(class, token) -> Bool` |
+| `parse_runs` | The same, where a class may take several tokens, such as a field with a length | `(class, rest) -> Width?` |
+| `Stream` | Chunks of tokens. Call `push` and `next` as they come, and `close` and `next` at the end | The same. Ask for more tokens than there are, to wait for them |
+
+The first three have to match all of the input. A stream matches the start rule again and again, and returns each message as soon as later tokens can't change it. After a bad message it fails until you `skip` some tokens, unless a recovery point gets past it.
+
+The matching function has to give the same answer to the same question. Each call takes `Options { memoise, recover }`, which are both on by default.
+
+A `Tree` has `nodes` (root first, each with a `kind` and a `span`) and `errors`. `fold` turns it into your own type, `children` walks it, and `enclosing` finds the nodes at a cursor. Tokens have no nodes of their own, so use a span to look at them.
+
+A `ParseError` has the furthest `position` that was reached, and everything `expected` there, leaving out what was tried inside a lookahead. Stet doesn't let one function fail with two kinds of `ParseError`, so if you run two grammars, catch the first one's.
+
+## Left recursion
+When a rule calls itself at the same position, directly or not, the inner call fails. If the rule matches anyway, it's run again with the inner call standing for that match, and so on while the match gets longer. The cache plays no part in this, so turning it off changes no tree and no error.
+
+So `sum = sum "+" term / term` groups to the left. A rule that's recursive at both ends, as in `sum "+" sum`, groups to the right.
+
+## Recovery
+Input is first parsed as if there were no recovery points, so valid input is never affected by them. Only if that fails is it parsed again with them. The tree then has a `skipped` node and an error for each recovery that it kept. If that pass fails too, or keeps no errors, you get the first pass's failure.
+
+| Fallback | What it skips |
+|-|-|
+| `assume_missing()` | Nothing, as for a closing bracket that hasn't been typed yet |
+| `skip_until(stop)` | Up to `stop`, or to the end |
+| `skip_past(stop)` | The same, and `stop` too |
+| `skip_groups_until(group, stop)` | Up to a `stop` that isn't inside a `group`, such as brackets |
+| Any other pattern | Whatever it matches |
+
+A recovery counts as a match, so later alternatives aren't tried. Put a recovery point after the tokens that settle a choice, or around the whole choice. Nothing recovers inside a lookahead or a fallback. To get a tree for any input, let the start rule recover as far as the end, as the calculator does.
+
+## Costs
+With the cache on, a grammar without left recursion or recovery takes time and memory linear in its input, if the matching function takes constant time. A `repeat`'s counts are part of the grammar's size, so leave out `most` rather than making it huge. A JSON grammar that reads a character at a time does about 10 MB a second, with 90 bytes of memory for each byte. A stream holds only what its current message needs, and the chunks that you've pushed.
+
+Left recursion can cost more. Rules that are left-recursive through each other aren't cached while one of them is growing, so time can be exponential in the number of rules on one such cycle. Levels of precedence that each call only themselves are cached as usual.
+
+Input may nest as deeply as memory allows. A parse numbers the pieces of its tree with 32 bits, and panics if they run out, which would take over 100 GB. Building a grammar does recurse, over the nesting of its patterns.
+
+## What's proved, and what's tested
+Proved:
+- Merging two failures gives the further position, and exactly the expectations that either had there.
+- The cache's table returns what was last stored under a key and a position, and storing leaves its other entries alone.
+- A stream loses, repeats and reorders no tokens. Each one is pending until it's in a message or you skip it. This is proved for the token types and matching functions that the demos use.
+
+What the parser does with those parts is only tested:
+- Thousands of random grammars give the same trees, spans and errors as a plain model that has no cache (tests/model.tests), with memoisation on and off. They have left recursion, lookahead and recovery, and are also run as streams in chunks of several sizes. Their inputs have up to eight tokens.
+- Linear time is tested by counting the matching function's calls. test/large.stet runs a million tokens of deep nesting, backtracking, left recursion, errors and streams. Memory was only measured by hand.
+- That every parse ends without a panic is tested by the same runs.
+
+Checked on every call: a tree that needed recovery has at least one error, a span doesn't end before it starts, and `repeat`, `push`, `skip` and the slicing methods are given arguments that make sense.
