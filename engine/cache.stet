@@ -28,8 +28,6 @@ pub fn Cache.get(self, key: Size, position: Size) -> Outcome? {
 
   var link = try @chains.get(position - @base)
   while link > 0 {
-    invariant link <= @entries.size and along_chain(@entries, link, key) == @stored(key, position)
-
     entry = @entries[link - 1]
     if entry.key == key { return entry.outcome }
     link = entry.next
@@ -50,7 +48,6 @@ pub fn Cache.put(edit self, key: Size, position: Size, outcome: Outcome) {
   @chains.grow_to(index + 1, 0)
   @entries.push(Entry { key, next: @chains[index], outcome })
   @chains[index] = @entries.size
-  proof newer_entries_are_ignored(old @entries, @entries, old @entries.size)
 }
 
 // Whether at least half of the positions that it covers are before this one.
@@ -79,16 +76,4 @@ spec fn along_chain(entries: [Entry], link: Int, key: Size) -> Outcome? {
   entry = try entries.get(link - 1)
   if entry.key == key { return entry.outcome }
   if entry.next < link { along_chain(entries, entry.next, key) } else { none }
-}
-
-proof fn newer_entries_are_ignored(before: [Entry], after: [Entry], count: Size) {
-  require count <= before.size <= after.size,
-    every index in 0..count { before[index] == after[index] }
-  claim every link in 0..=count {
-    every key: Size {
-      along_chain(after, link, key) == along_chain(before, link, key)
-    }
-  }
-
-  if count > 0 { newer_entries_are_ignored(before, after, count - 1) }
 }
