@@ -1,11 +1,14 @@
 // Parses large inputs of the shapes that would take a careless parser quadratic time or overflow
-// its stack, and prints how long each took. At these sizes, quadratic time would be hours.
+// its stack, and prints how long each took. At these sizes, quadratic time would be hours. Each is
+// stopped if it takes a minute, or more memory than its limit, which is at most twice what it
+// needs.
 
 import packrat {
   Grammar, Pattern, Rule, Stream, Terminal, any_token, char, choice, define, define_inline, literal,
   node, not_followed_by, one_or_more, optional, parse_text, quiet, recover, rule, separated,
   sequence, skip_past, token, zero_or_more,
 }
+import tasks { Limits, StopReport }
 
 const size = 1_000_000
 
@@ -15,6 +18,7 @@ type Syntax = Pattern<Label, Terminal<Class>>
 type Rules = List<Rule<Label, Terminal<Class>>>
 
 data Refused { name: Text }
+data OverLimit { name: Text, report: StopReport }
 data WrongCount { expected: Int, found: Int }
 
 fn is_in_class(class: Class, c: Char) -> Bool {
@@ -29,9 +33,14 @@ fn count_nodes(rules: Rules, text: Str) -> Int {
   tree.fold<Int>((_, children) => 1 + children.sum())
 }
 
-fn check<E>(name: Str, expected: Int, work: fn() -> Int fails E) {
+fn check<E: Copy>(name: Str, expected: Int, megabytes: Int, work: concurrent fn() -> Int fails E) {
   began = Clock.monotonic()
-  found = work() catch _ { fail Refused { name } }
+  limits = Limits { cpu: :total(1m), memory: megabytes << 20 }
+  counted = tasks.isolated<Int?>(limits, () => work() catch _ { none }) catch StopReport(report) {
+    fail OverLimit { name, report }
+  }
+
+  found = counted else fail Refused { name }
   Console.print("{name}: {(Clock.monotonic() - began).ms()} ms")
   if found != expected { fail WrongCount { expected, found } }
 }
@@ -69,19 +78,29 @@ fn check_json() {
   record = `{"name": "a name of some length", "sizes": [1, 22, 333], "ok": true}`
   count = 5 * size / record.size
   text = "[" + "{record}, ".repeat(count) + "null]"
-  check("5 MB of JSON", 13 * count + 3, () => count_nodes(json_rules(), text))
+  check("5 MB of JSON", 13 * count + 3, megabytes: 1_000, () => count_nodes(json_rules(), text))
 }
 
 fn check_nesting() {
   text = "[".repeat(size) + "]".repeat(size)
-  check("a million levels of brackets", size + 1, () => count_nodes(json_rules(), text))
+  check(
+    "a million levels of brackets",
+    size + 1,
+    megabytes: 1_000,
+    () => count_nodes(json_rules(), text),
+  )
 }
 
 // From each position, the first alternative builds a node for every letter that's left, and fails.
 fn check_backtracking() {
   run = sequence<Label, Terminal<Class>>([one_or_more(node(:word, literal("a"))), literal("b")])
   rules: Rules = [define(:start, zero_or_more(choice([node(:array, run), literal("a")])))]
-  check("a million restarts of a repetition", 1, () => count_nodes(rules, "a".repeat(size)))
+  check(
+    "a million restarts of a repetition",
+    1,
+    megabytes: 500,
+    () => count_nodes(rules, "a".repeat(size)),
+  )
 }
 
 fn check_left_recursion() {
@@ -89,13 +108,19 @@ fn check_left_recursion() {
   check(
     "a million left-recursive steps",
     size + 1,
+    megabytes: 150,
     () => count_nodes(rules, "1" + "+1".repeat(size)),
   )
 }
 
 fn check_recovery() {
   rules: Rules = [define(:start, zero_or_more(recover(literal("ok;"), skip_past(literal(";")))))]
-  check("a million errors", size + 1, () => count_nodes(rules, "ok;no;".repeat(size)))
+  check(
+    "a million errors",
+    size + 1,
+    megabytes: 1_000,
+    () => count_nodes(rules, "ok;no;".repeat(size)),
+  )
 }
 
 fn count_messages(text: Str) -> Int {
@@ -117,6 +142,16 @@ fn main() {
   check_backtracking()
   check_left_recursion()
   check_recovery()
-  check("a million messages, a byte at a time", size, () => count_messages("aaa\n".repeat(size)))
-  check("a 1 MB message, a byte at a time", 1, () => count_messages("a".repeat(size) + "\n"))
+  check(
+    "a million messages, a byte at a time",
+    size,
+    megabytes: 8,
+    () => count_messages("aaa\n".repeat(size)),
+  )
+  check(
+    "a 1 MB message, a byte at a time",
+    1,
+    megabytes: 200,
+    () => count_messages("a".repeat(size) + "\n"),
+  )
 }

@@ -1,17 +1,113 @@
 // Measures all the work of a parse, including the cache, the sets of expectations and the tree. The
 // test runner counts the steps, so they're the same on any machine.
 
-import packrat { Grammar, Options, choice, define, parse_tokens, rule, sequence, token }
+import packrat {
+  Grammar, Options, Stream, any_token, choice, define, expecting, followed_by, node, one_or_more,
+  parse_tokens, rule, sequence, token, zero_or_more,
+}
 import runtime
+import sim
+import ./letters { Label, LetterGrammar, LetterPattern, grammar_of, outcome, parse, word }
+import ./random_grammars { build, draw_backtracking_rules }
+
+// The bytes are all that were asked for, so they also count a list that's copied and then freed.
+data Cost { steps: Int, bytes: Int }
 
 fn steps_so_far() -> Int {
   runtime.read(:test_steps) else panic("a test counts its steps")
 }
 
-fn steps_of<E>(work: fn() fails E) -> Int fails E {
+fn cost_of<E>(work: fn() fails E) -> Cost fails E {
   before = steps_so_far()
-  work()
-  steps_so_far() - before
+  bytes = sim.bytes_allocated(work)
+  Cost { steps: steps_so_far() - before, bytes }
+}
+
+// Sixteen times the input would take quadratic work 256 times as long. A list doubles its room as
+// it grows, so the bytes may be out by a factor of two.
+fn expect_linear<E>(size: Size, work: fn(Size) fails E) fails E {
+  short = cost_of(() => work(size))
+  long = cost_of(() => work(16 * size))
+  expect long.steps <= 20 * short.steps
+  expect long.bytes <= 32 * short.bytes
+}
+
+test "time and memory are linear in any grammar without left recursion or recovery" {
+  set_time_limit(120s)
+  grammar = build(draw_backtracking_rules(each(0..150)))
+  for unit in ["a", "b", "ab", "aab"] {
+    expect_linear(48 / unit.size, count => { _ = parse(grammar, unit.repeat(count)) })
+  }
+}
+
+// From each position, this reads all of the letters that are left before it fails.
+fn restarting(take item: LetterPattern) -> LetterPattern {
+  zero_or_more(choice([sequence([one_or_more(item), word("!")]), any_token()]))
+}
+
+test "reusing a long run of nodes, or a failure with many expectations, takes constant work" {
+  grammar = grammar_of(
+    restarting(
+      each(
+        node(:t, word("a")),
+        node(:t, sequence([node(:u, word("")), word("a"), node(:u, word(""))])),
+        choice("bcdefghija".char_list().map(c => token(c))),
+        expecting(:t, word("a")),
+        sequence([followed_by(one_or_more(node(:t, word("a")))), word("a")]),
+      )
+    )
+  )
+
+  expect_linear(200, size => { _ = parse(grammar, "a".repeat(size)) })
+}
+
+// Without the cache, each level of brackets is parsed twice.
+fn brackets() -> LetterGrammar {
+  LetterGrammar.new(:s, [
+    define(:s, choice([sequence([rule(:t), word("!")]), rule(:t)])),
+    define(:t, choice([sequence([word("("), one_or_more(rule(:s)), word(")")]), word("x")])),
+  ])
+}
+
+test "a deep or a wide tree is built, folded, printed and searched in linear time and memory" {
+  grammar = brackets()
+  (opening, closing) = each(("(", ")"), ("x", ""), ("(x", "x)"))
+  expect_linear(200, size => {
+    text = "(" + opening.repeat(size) + "x" + closing.repeat(size) + ")"
+    tree = parse(grammar, text)
+    expect tree.fold<Int>((_, children) => 1 + children.sum()) == tree.nodes.size
+    expect "{tree}".size > size and tree.enclosing(size).size > 1
+    child_counts = List.filled_by(tree.nodes.size, index => tree.children(index).size)
+    expect child_counts.sum() == tree.nodes.size - 1
+  })
+}
+
+test "a parse that fails deep inside takes linear time and memory too" {
+  grammar = brackets()
+  expect_linear(200, size => {
+    expect outcome(grammar, "(".repeat(size)) == "expected ( or x at position {size}"
+  })
+}
+
+test "a stream takes linear time and memory, in chunks of one token or all at once" {
+  far = sequence<Label, Char>([one_or_more(node(:t, word("a"))), word("!")])
+  grammar = grammar_of(each(word("a"), zero_or_more(node(:t, word("a"))), choice([far, word("a")])))
+  chunk_size = each(1, 1 << 20)
+  expect_linear(200, size => {
+    var stream = Stream<Label, Char, Char>.new(grammar)
+    for chunk in "a".repeat(size).char_list().chunks(chunk_size) {
+      stream.push(chunk)
+      drain(edit stream)
+    }
+
+    stream.close()
+    drain(edit stream)
+    expect stream.position() == size
+  })
+}
+
+fn drain(edit stream: Stream<Label, Char, Char>) {
+  while stream.next((class, rest) => if rest[0] == class { 1 } else { none }) is not none {}
 }
 
 // Each level is `level operator next / next`, and after the last comes a number or brackets.
@@ -27,9 +123,9 @@ fn precedence_levels(count: Size) -> Grammar<Int, Char> {
 
 fn steps_with_levels(count: Size, input: Str, options: Options = Options {}) -> Int {
   grammar = precedence_levels(count)
-  steps_of(() => {
+  cost_of(() => {
     _ = parse_tokens(grammar, input.char_list(), (class, c) => class == c, options)
-  })
+  }).steps
 }
 
 // A level runs its body twice, and so calls the next level twice. If the second call misses the
