@@ -1,11 +1,17 @@
-import packrat { Options, ParseError, Stream, Tree }
+import packrat {
+  Grammar, Options, ParseError, Stream, Terminal, Tree, Width, char, literal, parse_runs,
+  parse_text, token,
+}
+import random { Rng }
 import ./letters { Label, LetterGrammar, parse }
-import ./model { Complaint, Report, TooSlow }
-import ./random_grammars { build, draw_rules, words_up_to }
+import ./model { Complaint, Definition, Report, TooSlow }
+import ./random_grammars {
+  Terminals, build, build_with, draw_input, draw_looping_rules, draw_rules, words_up_to,
+}
 
 const every_cache_setting = [Options { memoise: true }, Options { memoise: false }]
 
-fn complaint_of(error: ParseError<Label, Char>) -> Complaint {
+fn complaint_of<Class: Shown + Owned>(error: ParseError<Label, Class>) -> Complaint {
   Complaint { position: error.position, expected: error.expected.map(each => "{each}").sorted() }
 }
 
@@ -15,14 +21,14 @@ fn report_of(grammar: LetterGrammar, input: Str, options: Options) -> Report {
   checked_report(tree)
 }
 
-fn checked_report(tree: Tree<Label, Char>) -> Report {
+fn checked_report<Class: Shown + Owned>(tree: Tree<Label, Class>) -> Report {
   expect_nested_spans(tree)
   expect tree.nodes.filter_map(each => if each.kind is :skipped(index) { index } else { none })
     == List.filled_by(tree.errors.size, index => index)
-  :parsed("{tree}", tree.errors.map(complaint_of))
+  :parsed("{tree}", tree.errors.map(error => complaint_of(error)))
 }
 
-fn expect_nested_spans(tree: Tree<Label, Char>) {
+fn expect_nested_spans<Class: Owned>(tree: Tree<Label, Class>) {
   for index, parent in tree.nodes {
     var covered = parent.span.start
     for child in tree.children(index) {
@@ -45,15 +51,14 @@ fn Tally.add(edit self, report: Report) {
 }
 
 // Shows that a comparison didn't pass for want of interesting cases.
-fn Tally.expect_variety(self) {
-  expect @valid > 1_500 and @recovered > 1_500 and @refused > 1_500
+fn Tally.expect_variety(self, least: Int = 1_500) {
+  expect @valid > least and @recovered > least and @refused > least
   expect @too_slow < 50
 }
 
-fn compare(seed: Int, edit tally: Tally) {
-  rules = draw_rules(seed)
+fn compare(seed: Int, rules: [Definition], inputs: [Text], edit tally: Tally) {
   grammar = build(rules)
-  for input in words_up_to(4) {
+  for input in inputs {
     expected = model.report(rules, input) catch TooSlow(_) {
       tally.too_slow += 1
       continue
@@ -70,14 +75,79 @@ fn compare(seed: Int, edit tally: Tally) {
 
 test "any grammar gives the model's trees and errors, with or without the cache" (seed: Int) {
   var tally = Tally {}
-  compare(seed, edit tally)
+  compare(seed, draw_rules(seed), words_up_to(4), edit tally)
 }
 
 test "thousands of grammars give the model's answers, of every kind" {
   set_time_limit(120s)
   var tally = Tally {}
-  for seed in 0..2_000 { compare(seed, edit tally) }
+  for seed in 0..2_000 { compare(seed, draw_rules(seed), words_up_to(4), edit tally) }
   tally.expect_variety()
+}
+
+test "longer inputs give the model's answers too" {
+  set_time_limit(120s)
+  var tally = Tally {}, rng = random.new(1)
+  for seed in 0..1_000 {
+    inputs = List.filled_by(3, _ => draw_input(edit rng, ["aa", "ab", "ba", "bb"], 6) + "abaab")
+    compare(seed, draw_looping_rules(seed), inputs, edit tally)
+  }
+
+  tally.expect_variety(100)
+}
+
+// These take from one to four bytes. Two letters begin with the same byte, and two literals with
+// the same letter.
+const text_terminals: Terminals = [
+  :letter('é'),
+  :letter('🦀'),
+  :spelled("é"),
+  :spelled("é€"),
+  :spelled("aè"),
+  :spelled("€"),
+  :spelled(""),
+]
+
+fn compare_texts(seed: Int, edit tally: Tally) {
+  rules = draw_rules(seed, text_terminals)
+  grammar = build_with<Terminal<Char>>(rules, terminal => match terminal {
+    :letter(c) => char(c)
+    :spelled(text) => literal(text)
+    else => panic("text has no runs")
+  })
+
+  var rng = random.new(~seed)
+  for most in 1..=12 {
+    input = draw_input(edit rng, ["é", "è", "€", "🦀", "é€", "aè", "a"], most.ceil_div(2))
+    expected = model.report(rules, input, :bytes) catch TooSlow(_) {
+      tally.too_slow += 1
+      continue
+    }
+
+    for options in every_cache_setting {
+      found = checked_report(
+        parse_text(grammar, input, (class, c) => class == c, options)
+      ) catch error {
+        :refused(complaint_of(error))
+      }
+
+      expect (seed, input, options, found) == (seed, input, options, expected)
+    }
+
+    tally.add(expected)
+  }
+}
+
+test "any text grammar gives the model's trees and errors, in byte offsets" (seed: Int) {
+  var tally = Tally {}
+  compare_texts(seed, edit tally)
+}
+
+test "thousands of text grammars give the model's answers, of every kind" {
+  set_time_limit(120s)
+  var tally = Tally {}
+  for seed in 0..2_000 { compare_texts(seed, edit tally) }
+  tally.expect_variety(500)
 }
 
 // This says what recovery mustn't do, without the model's rule for how it works.
@@ -92,37 +162,42 @@ test "a parse has no errors exactly when it would succeed without recovery" (see
   }
 }
 
-// Pushes the input in chunks, and reads all that it can after each. It skips a letter after a
-// failure.
-fn messages_of(
-  grammar: LetterGrammar,
-  input: Str,
-  chunk_size: Int,
+// Pushes each chunk, and reads all that it can after it. It skips a letter after a failure.
+fn messages_of<Class: Key + Copy + Owned + Shown>(
+  grammar: Grammar<Label, Class>,
+  chunks: [List<Char>],
   options: Options,
+  measure: fn(Class, [Char]) -> Width?,
 ) -> List<Report> {
-  var stream = Stream<Label, Char, Char>.new(grammar, options), reports = List<Report>()
-  for chunk in input.char_list().chunks(chunk_size) {
+  input = chunks.flat_map(chunk => chunk)
+  var stream = Stream<Label, Class, Char>.new(grammar, options), reports = List<Report>()
+  for chunk in chunks {
     stream.push(chunk)
-    drain(edit stream, input, edit reports)
+    drain(edit stream, input, edit reports, measure)
   }
 
   stream.close()
-  drain(edit stream, input, edit reports)
+  drain(edit stream, input, edit reports, measure)
   expect stream.position() == input.size
   reports
 }
 
-fn drain(edit stream: Stream<Label, Char, Char>, input: Str, edit reports: List<Report>) {
+fn drain<Class: Key + Copy + Owned + Shown>(
+  edit stream: Stream<Label, Class, Char>,
+  input: [Char],
+  edit reports: List<Report>,
+  measure: fn(Class, [Char]) -> Width?,
+) {
   loop {
     start = stream.position()
-    next = stream.next((class, rest) => if rest[0] == class { 1 } else { none }) catch error {
+    next = stream.next(measure) catch error {
       reports.push(:refused(complaint_of(error)))
       stream.skip(1)
       continue
     }
 
     message = next else return
-    expect message.span.start == start and message.tokens == message.span.of_text(input).char_list()
+    expect message.span.start == start and message.tokens == input[start..message.span.end]
     reports.push(checked_report(message.tree))
   }
 }
@@ -138,9 +213,15 @@ fn compare_streams(seed: Int, edit tally: Tally) {
 
     for report in expected { tally.add(report) }
     for chunk_size in [1, 2, 3, input.size] {
+      chunks = input.char_list().chunks(chunk_size).map(chunk => copy chunk)
       for options in every_cache_setting {
-        expect (seed, input, chunk_size, options, messages_of(grammar, input, chunk_size, options))
-          == (seed, input, chunk_size, options, expected)
+        found = messages_of(grammar, chunks, options, (class, rest) => if rest[0] == class {
+          1
+        } else {
+          none
+        })
+
+        expect (seed, chunks, options, found) == (seed, chunks, options, expected)
       }
     }
   }
@@ -156,4 +237,104 @@ test "thousands of streams give the model's messages, of every kind" {
   var tally = Tally {}
   for seed in 0..2_000 { compare_streams(seed, edit tally) }
   tally.expect_variety()
+}
+
+// The classes of a protocol. One says its length first, and two only know theirs once it has come.
+type Run = letter(Char) | spelled(Text) | counted | through(Char)
+
+Run is Shown {
+  fn text(self) -> Text {
+    match self {
+      :letter(c) => "{c}"
+      :spelled(text) => "\"{text}\""
+      :counted => "counted"
+      :through(c) => "...{c}"
+    }
+  }
+}
+
+fn measure_run(run: Run, rest: [Char]) -> Width? {
+  match run {
+    :letter(c) => if rest[0] == c { 1 } else { none }
+    :spelled(text) => {
+      letters = text.char_list()
+      fits = rest.first_items(letters.size) == letters.first_items(rest.size)
+      if fits { letters.size } else { none }
+    }
+    :counted => 1 + try rest[0].to_digit(10)
+    :through(c) => 1 + (rest.find(c) else rest.size)
+  }
+}
+
+const run_terminals: Terminals = [
+  :letter('a'),
+  :spelled("a;"),
+  :spelled("aa2"),
+  :counted,
+  :through(';'),
+]
+
+// Cuts the input at random places. Some of the chunks are empty.
+fn cut(edit rng: Rng, input: Str) -> List<List<Char>> {
+  var chunks: List<List<Char>> = [[]]
+  for c in input.chars {
+    while rng.chance(0.35) { chunks.push([]) }
+    chunks[chunks.size - 1].push(c)
+  }
+
+  chunks
+}
+
+fn compare_runs(seed: Int, edit whole: Tally, edit streamed: Tally) {
+  rules = draw_rules(seed, run_terminals)
+  grammar = build_with<Run>(rules, terminal => match terminal {
+    :letter(c) => token(:letter(c))
+    :spelled(text) => token(:spelled(text))
+    :counted => token(:counted)
+    :through(c) => token(:through(c))
+    else => panic("that isn't a terminal")
+  })
+
+  var rng = random.new(~seed)
+  for most in 1..=5 {
+    input = draw_input(edit rng, ["a", ";", "a;", "aa2", "0", "1a", "2a;", "3"], most)
+    (expected, expected_messages) = (
+      model.report(rules, input),
+      model.messages(rules, input),
+    ) catch TooSlow(_) {
+      whole.too_slow += 1
+      continue
+    }
+
+    whole.add(expected)
+    for report in expected_messages { streamed.add(report) }
+    singly = input.char_list().map(c => List.filled(1, c))
+    for options in every_cache_setting {
+      found = checked_report(
+        parse_runs(grammar, input.char_list(), measure_run, options)
+      ) catch error {
+        :refused(complaint_of(error))
+      }
+
+      expect (seed, input, options, found) == (seed, input, options, expected)
+
+      for chunks in [singly, cut(edit rng, input), cut(edit rng, input)] {
+        expect (seed, chunks, options, messages_of(grammar, chunks, options, measure_run))
+          == (seed, chunks, options, expected_messages)
+      }
+    }
+  }
+}
+
+test "any grammar of runs gives the model's answers, wherever a chunk cuts a run" (seed: Int) {
+  var whole = Tally {}, streamed = Tally {}
+  compare_runs(seed, edit whole, edit streamed)
+}
+
+test "thousands of grammars of runs give the model's answers, of every kind" {
+  set_time_limit(120s)
+  var whole = Tally {}, streamed = Tally {}
+  for seed in 0..2_000 { compare_runs(seed, edit whole, edit streamed) }
+  whole.expect_variety(200)
+  streamed.expect_variety(500)
 }

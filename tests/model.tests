@@ -6,6 +6,9 @@ import ./letters { Label }
 
 pub type Expression =
   | letter(Char)
+  | spelled(Text)  // A literal, or a run of these tokens.
+  | counted        // A run of a digit and that many more tokens.
+  | through(Char)  // A run that ends at the first such token.
   | anything
   | end
   | all_of(List<Expression>)
@@ -26,6 +29,9 @@ pub data Complaint { position: Int, expected: List<Text> }
 
 pub type Report = parsed(Text, List<Complaint>) | refused(Complaint)
 
+// What the positions in a report count.
+pub type Unit = letters | bytes
+
 // A few grammars take the model exponential time.
 pub data TooSlow {}
 
@@ -36,21 +42,22 @@ data Answer { found: Match?, attempts: List<Attempt> = [] }
 type Model {
   rules: List<Definition>,
   input: List<Char>,
+  unit: Unit,
   growing: Map<(Label, Int), Match?> = Map(),
   may_recover: Bool = false,
   steps_left: Int = 200_000,
 }
 
 // Parses the whole input. The rules are in the order of their labels, and the parse starts at s.
-pub fn report(rules: [Definition], input: Str) -> Report {
-  attempt_goal(rules, input, :all_of([root_of(rules), :end]), 0).0
+pub fn report(rules: [Definition], input: Str, unit: Unit = :letters) -> Report {
+  attempt_goal(rules, input, unit, :all_of([root_of(rules), :end]), 0).0
 }
 
 // Reads messages from all of the input, and skips one letter after each failure.
 pub fn messages(rules: [Definition], input: Str) -> List<Report> {
   var reports = List<Report>(), at = 0
-  while at < input.size {
-    (outcome, end) = attempt_goal(rules, input, :nonempty(root_of(rules)), at)
+  while at < input.char_count() {
+    (outcome, end) = attempt_goal(rules, input, :letters, :nonempty(root_of(rules)), at)
     reports.push(outcome)
     at = end else (at + 1)
   }
@@ -63,27 +70,43 @@ fn root_of(rules: [Definition]) -> Expression {
 }
 
 // Also returns where the match ends.
-fn attempt_goal(rules: [Definition], input: Str, goal: Expression, at: Int) -> (Report, Int?) {
-  var first = Model { rules, input: input.char_list() }
+fn attempt_goal(
+  rules: [Definition],
+  input: Str,
+  unit: Unit,
+  goal: Expression,
+  at: Int,
+) -> (Report, Int?) {
+  var first = Model { rules, input: input.char_list(), unit }
   answer = first.answer(goal, at)
   if answer.found is some(valid) {
     return (:parsed(valid.nodes.join(", "), valid.errors), valid.end)
   }
 
-  var second = Model { rules, input: input.char_list(), may_recover: true }
+  var second = Model { rules, input: input.char_list(), unit, may_recover: true }
   if second.answer(goal, at).found is some(found) and not found.errors.is_empty() {
     return (:parsed(found.nodes.join(", "), found.errors), found.end)
   }
 
-  (:refused(complaint(answer.attempts)), none)
+  (:refused(first.complaint(answer.attempts)), none)
 }
 
 fn furthest_position(attempts: [Attempt]) -> Int? { attempts.map(each => each.position).max() }
 
-fn complaint(attempts: [Attempt]) -> Complaint {
+// The model works in letters, and only converts a position to report it.
+fn Model.place(self, at: Int) -> Int {
+  match @unit {
+    :letters => at
+    :bytes => @input[..at].sum(c => c.utf8_size())
+  }
+}
+
+fn Model.span(self, start: Int, end: Int) -> Text { "{@place(start)}..{@place(end)}" }
+
+fn Model.complaint(self, attempts: [Attempt]) -> Complaint {
   position = furthest_position(attempts) else panic("a failure has an attempt")
   expected = attempts.filter(each => each.position == position).filter_map(each => each.expected)
-  Complaint { position, expected: Set.of(expected).keys().sorted() }
+  Complaint { position: @place(position), expected: Set.of(expected).keys().sorted() }
 }
 
 fn matched(end: Int) -> Answer { Answer { found: Match { end } } }
@@ -98,6 +121,18 @@ fn Model.answer(edit self, expression: Expression, at: Int) -> Answer fails TooS
 
   match expression {
     :letter(c) => if @input.get(at) == c { matched(at + 1) } else { missed(at, "{c}") }
+    :spelled(text) => {
+      letters = text.char_list()
+      is_there = @input[at..].first_items(letters.size) == letters
+      if is_there { matched(at + letters.size) } else { missed(at, `"` + text + `"`) }
+    }
+    :counted => {
+      count = @input.get(at)?.to_digit(10) else return missed(at, "counted")
+      if at + count < @input.size { matched(at + 1 + count) } else { missed(at, "counted") }
+    }
+    :through(c) => {
+      if @input[at..].find(c) is some(gap) { matched(at + gap + 1) } else { missed(at, "...{c}") }
+    }
     :anything => if at < @input.size { matched(at + 1) } else { missed(at, "anything") }
     :end => if at == @input.size { matched(at) } else { missed(at, "end of input") }
     :all_of(items) => @all_of(items, at)
@@ -112,7 +147,7 @@ fn Model.answer(edit self, expression: Expression, at: Int) -> Answer fails TooS
       var answer = @answer(item, at)
       if edit answer.found is some(found) {
         children = if found.nodes.is_empty() { "" } else { " ({found.nodes.join(", ")})" }
-        found.nodes = ["{label} {at}..{found.end}{children}"]
+        found.nodes = ["{label} {@span(at, found.end)}{children}"]
       }
 
       answer
@@ -132,7 +167,12 @@ fn Model.answer(edit self, expression: Expression, at: Int) -> Answer fails TooS
       answer = @answer(item, at)
       if answer.found is not none or not @may_recover { return answer }
       end = @answer_strictly(fallback, at).found?.end else return answer
-      found = Match { end, nodes: ["<skipped> {at}..{end}"], errors: [complaint(answer.attempts)] }
+      found = Match {
+        end,
+        nodes: ["<skipped> {@span(at, end)}"],
+        errors: [@complaint(answer.attempts)],
+      }
+
       Answer { found, attempts: answer.attempts }
     }
   }

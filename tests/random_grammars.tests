@@ -1,11 +1,11 @@
 // Draws small grammars for the model, and builds the same ones with the package.
 
 import packrat {
-  any_token, choice, define, define_inline, end_of_input, expecting, followed_by, node,
-  not_followed_by, quiet, recover, repeat, rule, sequence, token,
+  Grammar, Pattern, any_token, choice, define, define_inline, end_of_input, expecting, followed_by,
+  node, not_followed_by, quiet, recover, repeat, rule, sequence, token,
 }
 import random { Rng }
-import ./letters { Label, LetterGrammar, LetterPattern }
+import ./letters { Label, LetterGrammar }
 import ./model { Definition, Expression }
 
 // Every word of a and b, up to a size.
@@ -17,15 +17,29 @@ pub fn words_up_to(size: Size) -> List<Text> {
   words
 }
 
+// Draws a text that's made of up to `most` of the pieces.
+pub fn draw_input(edit rng: Rng, pieces: [Text], most: Size) -> Text {
+  List.filled_by(rng.below(most + 1), _ => pieces[rng.below(pieces.size)]).join("")
+}
+
+// What a grammar has for its tokens, besides `anything` and `end`.
+pub type Terminals = List<Expression> where not it.is_empty()
+
 // Most rules are a choice of sequences, as in a real grammar, and many are left-recursive.
-pub fn draw_rules(seed: Int) -> List<Definition> {
+pub fn draw_rules(
+  seed: Int,
+  terminals: Terminals = [:letter('a'), :letter('b')],
+) -> List<Definition> {
   var rng = random.new(seed)
   Label.all.map(_ => {
     body: Expression = if rng.chance(0.25) {
-      draw(edit rng, 3)
+      draw(edit rng, terminals, 3)
     } else {
       :first_of(
-        List.filled_by(2 + rng.below(2), _ => :all_of(draw_list(edit rng, 1 + rng.below(2), 2)))
+        List.filled_by(
+          2 + rng.below(2),
+          _ => :all_of(draw_list(edit rng, terminals, 1 + rng.below(2), 2)),
+        )
       )
     }
 
@@ -37,41 +51,63 @@ pub fn draw_rules(seed: Int) -> List<Definition> {
 // the others at every position, and always backtracks.
 pub fn draw_backtracking_rules(seed: Int) -> List<Definition> {
   var rules = draw_rules(seed)
-  for edit definition in rules { consume_before_calls(edit definition.body) }
+  for edit definition in rules {
+    replace_calls(edit definition.body, label => :all_of([:anything, :call(label)]))
+  }
+
   attempts = [Label.t, :u].map(label => Expression.all_of([:call(label), :letter('z')]))
   rules[0].body = :times(:first_of(attempts + [:anything]), 0, none)
   rules
 }
 
-fn consume_before_calls(edit expression: Expression) {
+// Few random grammars get far into a long input. Here s repeats the other rules, which don't call
+// it.
+pub fn draw_looping_rules(seed: Int) -> List<Definition> {
+  var rules = draw_rules(seed)
+  for edit definition in rules {
+    replace_calls(edit definition.body, label => :call(if label == :s { :t } else { label }))
+  }
+
+  items: List<Expression> = [
+    :all_of([:letter('a'), :call(:t)]),
+    :call(:u),
+    :rescued(:letter('a'), :anything),
+  ]
+  rules[0].body = :times(:first_of(items), 0, none)
+  rules
+}
+
+fn replace_calls(edit expression: Expression, replacement: fn(Label) -> Expression) {
   match edit expression {
-    :letter(_) | :anything | :end => {}
-    :call(label) => expression = :all_of([:anything, :call(label)])
-    :all_of(items) | :first_of(items) => for edit item in items { consume_before_calls(edit item) }
+    :letter(_) | :spelled(_) | :counted | :through(_) | :anything | :end => {}
+    :call(label) => expression = replacement(label)
+    :all_of(items) | :first_of(items) => for edit item in items {
+      replace_calls(edit item, replacement)
+    }
     :times(item, _, _)
       | :ahead(item, _)
       | :labeled(_, item)
       | :described(_, item)
       | :hushed(item)
-      | :nonempty(item) => consume_before_calls(edit item)
+      | :nonempty(item) => replace_calls(edit item, replacement)
     :rescued(item, fallback) => {
-      consume_before_calls(edit item)
-      consume_before_calls(edit fallback)
+      replace_calls(edit item, replacement)
+      replace_calls(edit fallback, replacement)
     }
   }
 }
 
-fn draw_list(edit rng: Rng, count: Int, depth: Int) -> List<Expression> {
-  List.filled_by(count, _ => draw(edit rng, depth))
+fn draw_list(edit rng: Rng, terminals: Terminals, count: Int, depth: Int) -> List<Expression> {
+  List.filled_by(count, _ => draw(edit rng, terminals, depth))
 }
 
 fn draw_label(edit rng: Rng) -> Label { Label.all[rng.below(Label.all.size)] }
 
-fn draw(edit rng: Rng, depth: Int) -> Expression {
+fn draw(edit rng: Rng, terminals: Terminals, depth: Int) -> Expression {
   if depth == 0 or rng.chance(0.55) {
-    return match rng.below(14) {
-      0..=3 => :letter('a')
-      4..=7 => :letter('b')
+    roll = rng.below(14)
+    return match roll {
+      0..=7 => terminals[roll * terminals.size / 8]
       8 => :anything
       9 => :end
       else => :call(draw_label(edit rng))
@@ -79,44 +115,59 @@ fn draw(edit rng: Rng, depth: Int) -> Expression {
   }
 
   match rng.below(13) {
-    0 => :all_of(draw_list(edit rng, rng.below(4), depth - 1))
-    1 => :first_of(draw_list(edit rng, rng.below(4), depth - 1))
-    2 | 3 => :times(draw(edit rng, depth - 1), rng.below(3), none)
+    0 => :all_of(draw_list(edit rng, terminals, rng.below(4), depth - 1))
+    1 => :first_of(draw_list(edit rng, terminals, rng.below(4), depth - 1))
+    2 | 3 => :times(draw(edit rng, terminals, depth - 1), rng.below(3), none)
     4 => {
       least = rng.below(3)
-      :times(draw(edit rng, depth - 1), least, least + rng.below(3))
+      :times(draw(edit rng, terminals, depth - 1), least, least + rng.below(3))
     }
-    5 => :ahead(draw(edit rng, depth - 1), rng.chance(0.5))
-    6 => :described(draw_label(edit rng), draw(edit rng, depth - 1))
-    7 => :hushed(draw(edit rng, depth - 1))
-    8..=11 => :rescued(draw(edit rng, depth - 1), draw(edit rng, depth - 1))
-    else => :labeled(draw_label(edit rng), draw(edit rng, depth - 1))
+    5 => :ahead(draw(edit rng, terminals, depth - 1), rng.chance(0.5))
+    6 => :described(draw_label(edit rng), draw(edit rng, terminals, depth - 1))
+    7 => :hushed(draw(edit rng, terminals, depth - 1))
+    8..=11 => :rescued(draw(edit rng, terminals, depth - 1), draw(edit rng, terminals, depth - 1))
+    else => :labeled(draw_label(edit rng), draw(edit rng, terminals, depth - 1))
   }
 }
 
 pub fn build(rules: [Definition]) -> LetterGrammar {
-  LetterGrammar.new(:s, Label.all.map(label => {
+  build_with<Char>(rules, terminal => match terminal {
+    :letter(c) => token(c)
+    else => panic("only letters are drawn by default")
+  })
+}
+
+// `terminal_of` builds each of the terminals that the rules were drawn with.
+pub fn build_with<Class: Key + Copy + Owned>(
+  rules: [Definition],
+  terminal_of: fn(Expression) -> Pattern<Label, Class>,
+) -> Grammar<Label, Class> {
+  Grammar<Label, Class>.new(:s, Label.all.map(label => {
     definition = rules[Int(label)]
-    body = pattern_of(definition.body)
+    body = pattern_of(definition.body, terminal_of)
     if definition.is_inline { define_inline(label, body) } else { define(label, body) }
   }))
 }
 
-fn pattern_of(expression: Expression) -> LetterPattern {
+fn pattern_of<Class: Owned>(
+  expression: Expression,
+  terminal_of: fn(Expression) -> Pattern<Label, Class>,
+) -> Pattern<Label, Class> {
   match expression {
-    :letter(c) => token(c)
+    :letter(_) | :spelled(_) | :counted | :through(_) => terminal_of(expression)
     :anything => any_token()
     :end => end_of_input()
-    :all_of(items) => sequence(items.map(pattern_of))
-    :first_of(items) => choice(items.map(pattern_of))
-    :times(item, least, most) => repeat(pattern_of(item), least, most)
-    :ahead(item, true) => followed_by(pattern_of(item))
-    :ahead(item, false) => not_followed_by(pattern_of(item))
+    :all_of(items) => sequence(items.map(item => pattern_of(item, terminal_of)))
+    :first_of(items) => choice(items.map(item => pattern_of(item, terminal_of)))
+    :times(item, least, most) => repeat(pattern_of(item, terminal_of), least, most)
+    :ahead(item, true) => followed_by(pattern_of(item, terminal_of))
+    :ahead(item, false) => not_followed_by(pattern_of(item, terminal_of))
     :call(label) => rule(label)
-    :labeled(label, item) => node(label, pattern_of(item))
-    :described(label, item) => expecting(label, pattern_of(item))
-    :hushed(item) => quiet(pattern_of(item))
-    :rescued(item, fallback) => recover(pattern_of(item), pattern_of(fallback))
+    :labeled(label, item) => node(label, pattern_of(item, terminal_of))
+    :described(label, item) => expecting(label, pattern_of(item, terminal_of))
+    :hushed(item) => quiet(pattern_of(item, terminal_of))
+    :rescued(item, fallback) =>
+      recover(pattern_of(item, terminal_of), pattern_of(fallback, terminal_of))
     :nonempty(_) => panic("no rule is drawn with this")
   }
 }
