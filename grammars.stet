@@ -72,7 +72,8 @@ pub fn Grammar.new(start: Label, rules: [Rule<Label, Class>]) -> Grammar<Label, 
   end = compiler.compile(end_of_input())
   whole_input = compiler.program.add(:then(root, end))
   one_message = compiler.program.add(:advance(root))
-  compiler.program.cycles = left_cycles(compiler.program)
+  compiler.program.expectation_count = compiler.expectations.size
+  find_left_cycles(edit compiler.program)
   Grammar {
     has_recovery_points: compiler.program.has_recovery_points(),
     program: compiler.program,

@@ -9,7 +9,7 @@ part patterns, recovery, grammars, errors, trees, texts, streams
 
 import json
 import ./engine/backlog { Backlog }
-import ./engine/cycles { left_cycles }
+import ./engine/cycles { find_left_cycles }
 import ./engine/failures { Failure }
 import ./engine/forest { PieceId }
 import ./engine/machine { Extent, Machine }
@@ -72,7 +72,7 @@ fn Grammar.parse(
 }
 
 fn Grammar.new_machine(self, options: Options) -> Machine {
-  Machine.new(@expectations.size, options.memoise, options.recover and @has_recovery_points)
+  Machine.new(@program.expectation_count, options.memoise, options.recover and @has_recovery_points)
 }
 
 // Returns none if the machine has paused to wait for more input.

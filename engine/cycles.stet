@@ -3,14 +3,24 @@
 import graph { Graph }
 import ./program { Op, OpId, Program }
 
-// For each rule that may call itself before it has consumed anything, returns a number that it
-// shares with the other rules on its cycles. It may see a cycle that no input can follow, which
-// only costs time, but it mustn't miss one.
-pub fn left_cycles(program: Program) -> List<Int?> {
+// Gives each rule that may call itself before it has consumed anything a number that it shares with
+// the other rules on its cycles. It may see a cycle that no input can follow, which only costs
+// time. If it missed one, the cache could change a result, so its answer is checked.
+pub fn find_left_cycles(edit program: Program) {
+  claim program.is_valid()
+
   may_be_empty = find_empty_matches(program)
   successors = program.ops.map(op => entered_first(program, op, may_be_empty).map(id => Int(id)))
-  cycles = Graph.of_lists(successors).cycles()
-  program.bodies.map(body => cycles[Int(body)])
+  calls = Graph.of_lists(successors)
+  components = calls.strongly_connected_components()
+  program.cycles = program.bodies.map(body => {
+    if calls.is_on_cycle(components, Int(body)) { Int(components.labels[Int(body)]) } else { none }
+  })
+
+  program.ranks = components.labels
+  program.may_be_empty =
+    List.filled_by(program.ops.size, id => may_be_empty[OpId.at(program.ops, id)])
+  if not program.is_valid() { panic("a compiled grammar is valid") }
 }
 
 // Returns the ops that `op` may enter at the position where it began.

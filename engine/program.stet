@@ -28,6 +28,11 @@ pub data Program {
   // These two have an item for each rule. A rule that isn't left-recursive has no cycle.
   bodies: List<OpId> = [],
   cycles: List<Int?> = [],
+  expectation_count: Size = 0,
+  // These two have an item for each op, and are the evidence that `cycles` is right. An op never
+  // enters one of a higher rank before it has consumed something, and a cycle is one rank.
+  ranks: List<u32> = [],
+  may_be_empty: List<Bool> = [],
 }
 
 pub fn Program.add(edit self, op: Op) -> OpId {
@@ -55,3 +60,60 @@ pub fn Program.add_repetition(edit self, repetition: Repetition) -> OpId {
 }
 
 pub fn Program.has_recovery_points(self) -> Bool { @ops.any(op => op is :recover(_, _)) }
+
+// Whether each op's operands exist, and what's recorded of it follows from what's recorded of them.
+// That's all that the machine's proof asks of the compiler and of the search for cycles.
+pub fn Program.is_valid(self) -> Bool {
+  every id in 0..@ops.size { @is_valid_op(id) }
+}
+
+pub fn Program.is_valid_op(self, id: Int) -> Bool {
+  op = @ops.get(id) else return false
+  match op {
+    :succeed => @is_nullable(id)
+    :refuse => true
+    :token(expectation) => expectation < @expectation_count
+    :end_of_input(expectation) => expectation < @expectation_count and @is_nullable(id)
+    :then(first, second) => {
+      @may_begin_with(id, first)
+        and if @is_nullable(Int(first)) { @may_end_with(id, second) } else { Int(second) < id }
+    }
+    :either(first, second) | :recover(first, second) => {
+      @may_end_with(id, first) and @may_end_with(id, second)
+    }
+    :repeat(number) => {
+      repetition = @repetitions.get(number) else return false
+      needs_none = repetition.least == 0 or repetition.most == 0
+      @may_end_with(id, repetition.item) and (@is_nullable(id) or not needs_none)
+    }
+    :peek(item, _) => @may_begin_with(id, item) and @is_nullable(id)
+    :node(_, item) | :silence(item) => @may_end_with(id, item)
+    :describe(expectation, item) => expectation < @expectation_count and @may_end_with(id, item)
+    :advance(item) => @may_begin_with(id, item)
+    :call(rule) => @is_valid_call(id, rule)
+  }
+}
+
+fn Program.is_valid_call(self, id: Int, rule: Size) -> Bool {
+  body = Int(@bodies.get(rule) else return false)
+  if body >= @ops.size or (@is_nullable(body) and not @is_nullable(id)) { return false }
+  match @cycles.get(rule) else return false {
+    some(cycle) => cycle == @rank(body) and @rank(body) <= @rank(id)
+    none => @rank(body) < @rank(id)
+  }
+}
+
+// Whether an op may enter this operand before it has consumed anything.
+fn Program.may_begin_with(self, id: Int, operand: OpId) -> Bool {
+  Int(operand) < id and @rank(Int(operand)) <= @rank(id)
+}
+
+// Whether it may also match as soon as the operand has.
+fn Program.may_end_with(self, id: Int, operand: OpId) -> Bool {
+  @may_begin_with(id, operand) and (@is_nullable(id) or not @is_nullable(Int(operand)))
+}
+
+pub fn Program.rank(self, id: Int) -> u32 { @ranks.get(id) else 0 }
+
+// Whether an op may match without consuming anything.
+pub fn Program.is_nullable(self, id: Int) -> Bool { @may_be_empty.get(id) else true }
