@@ -1,0 +1,358 @@
+// What a program means, as plain recursion with no cache and no stack. Every rule is grown from a
+// seed, whether or not it was found to be on a cycle. Nothing here is compiled. The machine is
+// proved to give these answers, with its cache on or off.
+
+part proofs/meaning
+
+import ./program { OpId, Program, Repetition }
+
+// A program and all of its input.
+pub spec data Question {
+  program: Program,
+  end: Size,
+  // Where the token at a position ends, for each expectation and position at which there is one.
+  token_ends: SpecMap<(Size, Size), Size>,
+  // An answer says whether this is expected. Claims are about every question, so they cover each
+  // expectation in turn.
+  expectation: Size,
+}
+
+// Where an attempt failed, and whether the question's expectation would have let it go on.
+pub spec data Miss { position: Int, is_expected: Bool } where position >= -1
+
+pub spec type Kind = matched(Size) | skipped(Miss)
+
+pub spec data Node { kind: Kind, start: Size, end: Size, descendant_count: Int }
+
+// Each node comes before its descendants, as in a tree.
+pub spec data Match { end: Size, nodes: List<Node> }
+
+// A call in progress, and whether an inner call has been answered with its longest match.
+pub spec data Call { rule: Size, start: Size, longest: Match?, was_read: Bool }
+
+// The innermost call is first.
+pub spec type Calls = outermost | inside(Call, Calls)
+
+pub spec data Answer { found: Match?, furthest: Miss, calls: Calls }
+
+// The answer of the op `id` at a position.
+pub spec fn Question.answer(self, id: OpId, at: Size, calls: Calls, recovers: Bool) -> Answer {
+  decreases (
+    max(@end - at, 0),
+    calls.unread().idle_count(at, @program.bodies.size),
+    2 * Int(id) + 1,
+    0,
+  )
+  claim @is_plausible(result, at, calls)
+  claim if not recovers and calls.unread().are_whole() { is_whole(result.found) }
+  claim if result.furthest.is_expected { @is_absent_at(result.furthest.position) }
+  claim if calls.unread().are_sound(@program, at) {
+    is_sound(result.found, at, @program.is_nullable(Int(id)))
+  }
+
+  if not @program.is_valid_op(Int(id)) { return missed(at, false, calls) }
+  match @program.ops[id] {
+    :succeed => matched(at, calls)
+    :refuse => missed(at, false, calls)
+    :token(expectation) => {
+      if @token_end(expectation, at) is some(end) { return matched(end, calls) }
+      missed(at, expectation == @expectation, calls)
+    }
+    :end_of_input(expectation) => {
+      if at >= @end { matched(at, calls) } else { missed(at, expectation == @expectation, calls) }
+    }
+    :then(first, second) => {
+      answer = @answer(first, at, calls, recovers)
+      found = answer.found else return answer
+      @answer(second, found.end, answer.calls, recovers).after(found.nodes, answer.furthest)
+    }
+    :either(first, second) => {
+      answer = @answer(first, at, calls, recovers)
+      if answer.found is not none { return answer }
+      @answer(second, at, answer.calls, recovers).after([], answer.furthest)
+    }
+    :repeat(number) => @repeated(@program.repetitions[number], 0, at, calls, recovers)
+    :peek(item, should_match) => @answer(item, at, calls, false).peeked(at, should_match)
+    :node(label, item) => @answer(item, at, calls, recovers).labeled(at, label)
+    :describe(expectation, item) => {
+      @answer(item, at, calls, recovers)
+        .described(Miss { position: at, is_expected: expectation == @expectation })
+    }
+    :silence(item) => @answer(item, at, calls, recovers).silenced(at)
+    :recover(item, fallback) => {
+      answer = @answer(item, at, calls, recovers)
+      if answer.found is not none or not recovers { return answer }
+      @answer(fallback, at, answer.calls, false)
+        .skipped(at, answer.furthest)
+        .after([], answer.furthest)
+    }
+    :advance(item) => @answer(item, at, calls, recovers).advanced(at)
+    :call(rule) => {
+      call = calls.find(rule, at) else return @grown(rule, none, at, calls, recovers)
+      if call.longest is some(longest) and at <= longest.end <= max(at, @end) {
+        Answer { found: longest, furthest: no_miss(), calls: calls.read(rule, at) }
+      } else {
+        missed(at, false, calls.read(rule, at))
+      }
+    }
+  }
+}
+
+// The rest of a repetition that has matched `count` times.
+pub spec fn Question.repeated(
+  self,
+  repetition: Repetition,
+  count: Int,
+  at: Size,
+  calls: Calls,
+  recovers: Bool,
+) -> Answer {
+  decreases (
+    max(@end - at, 0),
+    calls.unread().idle_count(at, @program.bodies.size),
+    2 * Int(repetition.item) + 2,
+    0,
+  )
+  claim @is_plausible(result, at, calls)
+  claim if not recovers and calls.unread().are_whole() { is_whole(result.found) }
+  claim if result.furthest.is_expected { @is_absent_at(result.furthest.position) }
+  claim if calls.unread().are_sound(@program, at) and count >= 0 {
+    is_sound(
+      result.found,
+      at,
+      count > 0
+        or repetition.least == 0
+        or repetition.most == 0
+        or @program.is_nullable(Int(repetition.item)),
+    )
+  }
+
+  if repetition.most is some(most) and most == count { return matched(at, calls) }
+
+  answer = @answer(repetition.item, at, calls, recovers)
+  if answer.found is some(found) and found.end > at {
+    rest = @repeated(repetition, count + 1, found.end, answer.calls, recovers)
+    return rest.after(found.nodes, answer.furthest)
+  }
+
+  if count < repetition.least {
+    answer
+  } else {
+    Answer { ..answer, found: Match { end: at, nodes: [] } }
+  }
+}
+
+// Runs a rule with `longest` standing for its inner calls, and again while that's bettered.
+pub spec fn Question.grown(
+  self,
+  rule: Size,
+  longest: Match?,
+  at: Size,
+  calls: Calls,
+  recovers: Bool,
+) -> Answer {
+  require rule < @program.bodies.size
+  decreases (
+    max(@end - at, 0),
+    calls.unread().begin(rule, at, none).idle_count(at, @program.bodies.size),
+    2 * Int(@program.bodies[rule]) + 2,
+    max(max(at, @end) - end_of(longest), 0),
+  )
+  claim if longest is none or at <= end_of(longest) <= max(at, @end) {
+    @is_plausible(result, at, calls)
+  }
+
+  claim if not recovers and calls.unread().are_whole() and is_whole(longest) {
+    is_whole(result.found)
+  }
+
+  claim if result.furthest.is_expected { @is_absent_at(result.furthest.position) }
+  claim if calls.unread().begin(rule, at, longest).are_sound(@program, at) {
+    is_sound(result.found, at, @program.is_nullable(Int(@program.bodies[rule])))
+  }
+
+  answer = @answer(@program.bodies[rule], at, calls.begin(rule, at, longest), recovers)
+  outer = answer.calls.outer()
+  if end_of(answer.found) <= end_of(longest) {
+    return Answer { ..answer, found: longest, calls: outer }
+  }
+
+  if not answer.calls.was_read() { return Answer { ..answer, calls: outer } }
+  @grown(rule, answer.found, at, outer, recovers).after([], answer.furthest)
+}
+
+// An answer stays between its start and the input's end, and a failure is never without a position.
+pub spec fn Question.is_plausible(self, answer: Answer, at: Size, calls: Calls) -> Bool {
+  last = max(at, @end)
+  has_position = at <= answer.furthest.position <= last
+  answer.calls.unread() == calls.unread()
+    and if answer.found is some(found) {
+      at <= found.end <= last and (has_position or answer.furthest == no_miss())
+    } else {
+      has_position
+    }
+}
+
+// Each node lies between `start` and `end`, inside its ancestors, and after every other node that
+// comes before it.
+pub spec fn is_nested(nodes: [Node], start: Int, end: Int) -> Bool {
+  opaque
+  start <= end and every i, node in nodes {
+    start <= node.start <= node.end <= end
+      and 0 <= node.descendant_count < nodes.size - i
+      and every j in i + 1..nodes.size {
+        if j <= i + node.descendant_count {
+          node.start <= nodes[j].start and nodes[j].end <= node.end
+        } else {
+          node.end <= nodes[j].start
+        }
+      }
+  }
+}
+
+// A match has nested spans, and only consumes nothing if it's known that it may.
+pub spec fn is_sound(found: Match?, at: Size, is_nullable: Bool) -> Bool {
+  known = found else return true
+  is_nested(known.nodes, at, known.end) and (known.end > at or (known.end == at and is_nullable))
+}
+
+// No call starts before its caller or after `at`, and each one's longest match is sound.
+pub spec fn Calls.are_sound(self, program: Program, at: Size) -> Bool {
+  :inside(call, outer) = self else return true
+  body = program.bodies.get(call.rule) else return false
+  call.start <= at
+    and is_sound(call.longest, call.start, program.is_nullable(Int(body)))
+    and outer.are_sound(program, call.start)
+}
+
+// Whether a match skipped nothing, and so has no errors.
+pub spec fn is_whole(found: Match?) -> Bool {
+  known = found else return true
+  every node in known.nodes { node.kind is :matched(_) }
+}
+
+pub spec fn Calls.are_whole(self) -> Bool {
+  :inside(call, outer) = self else return true
+  is_whole(call.longest) and outer.are_whole()
+}
+
+// If the question's expectation is a class of tokens, the input has no such token at this position.
+pub spec fn Question.is_absent_at(self, position: Int) -> Bool {
+  opaque
+  is_class = every op in @program.ops {
+    not (op is :describe(number, _) | :end_of_input(number) and number == @expectation)
+  }
+
+  not is_class or (Size.of(position) is some(at) and @token_end(@expectation, at) is none)
+}
+
+pub spec fn Question.token_end(self, expectation: Size, at: Size) -> Size? {
+  end = try @token_ends.get((expectation, at))
+  if at < end <= @end { end } else { none }
+}
+
+pub spec fn no_miss() -> Miss { Miss { position: -1, is_expected: false } }
+
+// The further of two misses. At one position, it expects what either did.
+pub spec fn further(a: Miss, b: Miss) -> Miss {
+  position = max(a.position, b.position)
+  is_expected =
+    (a.position == position and a.is_expected) or (b.position == position and b.is_expected)
+  Miss { position, is_expected }
+}
+
+pub spec fn end_of(found: Match?) -> Int {
+  if found is some(known) { known.end } else { -1 }
+}
+
+pub spec fn matched(end: Size, calls: Calls) -> Answer {
+  Answer { found: Match { end, nodes: [] }, furthest: no_miss(), calls }
+}
+
+pub spec fn missed(position: Size, is_expected: Bool, calls: Calls) -> Answer {
+  Answer { found: none, furthest: Miss { position, is_expected }, calls }
+}
+
+// Adds the nodes and the furthest miss of what came before.
+pub spec fn Answer.after(self, nodes: List<Node>, earlier: Miss) -> Answer {
+  furthest = further(earlier, @furthest)
+  found = @found else return Answer { ..self, furthest }
+  Answer { found: Match { end: found.end, nodes: nodes + found.nodes }, furthest, calls: @calls }
+}
+
+// A lookahead leaves no nodes and no misses. If it isn't satisfied, it misses where it stands.
+pub spec fn Answer.peeked(self, at: Size, should_match: Bool) -> Answer {
+  if (@found is not none) == should_match { matched(at, @calls) } else { missed(at, false, @calls) }
+}
+
+pub spec fn Answer.labeled(self, start: Size, label: Size) -> Answer {
+  found = @found else return self
+  node = Node { kind: :matched(label), start, end: found.end, descendant_count: found.nodes.size }
+  Answer { ..self, found: Match { end: found.end, nodes: [node] + found.nodes } }
+}
+
+pub spec fn Answer.described(self, description: Miss) -> Answer {
+  if @furthest.position == description.position {
+    Answer { ..self, furthest: description }
+  } else {
+    self
+  }
+}
+
+pub spec fn Answer.silenced(self, at: Size) -> Answer {
+  if @found is none { missed(at, false, @calls) } else { Answer { ..self, furthest: no_miss() } }
+}
+
+// What a fallback matches becomes one node, which holds the error.
+pub spec fn Answer.skipped(self, start: Size, cause: Miss) -> Answer {
+  found = @found else return self
+  node = Node { kind: :skipped(cause), start, end: found.end, descendant_count: 0 }
+  Answer { ..self, found: Match { end: found.end, nodes: [node] } }
+}
+
+pub spec fn Answer.advanced(self, start: Size) -> Answer {
+  if @found is none or end_of(@found) > start { return self }
+  missed(start, false, @calls).after([], @furthest)
+}
+
+pub spec fn Calls.begin(self, rule: Size, start: Size, longest: Match?) -> Calls {
+  :inside(Call { rule, start, longest, was_read: false }, self)
+}
+
+pub spec fn Calls.outer(self) -> Calls {
+  if self is :inside(_, outer) { outer } else { self }
+}
+
+pub spec fn Calls.was_read(self) -> Bool { self is :inside(call, _) and call.was_read }
+
+// The call of a rule that started at the current position. No call starts before its caller.
+pub spec fn Calls.find(self, rule: Size, at: Size) -> Call? {
+  :inside(call, outer) = self else return none
+  if call.start < at { none } else if call.rule == rule { call } else { outer.find(rule, at) }
+}
+
+// Notes that the call which `find` finds has been read.
+pub spec fn Calls.read(self, rule: Size, at: Size) -> Calls {
+  claim result.unread() == @unread()
+
+  :inside(call, outer) = self else return self
+  if call.start < at { return self }
+  if call.rule == rule {
+    :inside(Call { ..call, was_read: true }, outer)
+  } else {
+    :inside(call, outer.read(rule, at))
+  }
+}
+
+pub spec fn Calls.unread(self) -> Calls {
+  :inside(call, outer) = self else return self
+  :inside(Call { ..call, was_read: false }, outer.unread())
+}
+
+// How many of the first `count` rules have no call at this position. It's why the recursion ends.
+pub spec fn Calls.idle_count(self, at: Size, count: Size) -> Int {
+  claim result >= 0
+
+  if count == 0 { return 0 }
+  @idle_count(at, count - 1) + Int(@find(count - 1, at) is none)
+}
