@@ -46,7 +46,7 @@ pub spec fn Question.answer(self, id: OpId, at: Size, calls: Calls, recovers: Bo
   claim @is_plausible(result, at, calls)
   claim if not recovers and calls.unread().are_whole() { is_whole(result.found) }
   claim if result.furthest.is_expected { @is_absent_at(result.furthest.position) }
-  claim if calls.unread().are_sound(@program, at) {
+  claim if calls.unread().are_sound(self, at) {
     is_sound(result.found, at, @program.is_nullable(Int(id)))
   }
 
@@ -116,7 +116,7 @@ pub spec fn Question.repeated(
   claim @is_plausible(result, at, calls)
   claim if not recovers and calls.unread().are_whole() { is_whole(result.found) }
   claim if result.furthest.is_expected { @is_absent_at(result.furthest.position) }
-  claim if calls.unread().are_sound(@program, at) and count >= 0 {
+  claim if calls.unread().are_sound(self, at) and count >= 0 {
     is_sound(
       result.found,
       at,
@@ -167,7 +167,7 @@ pub spec fn Question.grown(
   }
 
   claim if result.furthest.is_expected { @is_absent_at(result.furthest.position) }
-  claim if calls.unread().begin(rule, at, longest).are_sound(@program, at) {
+  claim if calls.unread().begin(rule, at, longest).are_sound(self, at) {
     is_sound(result.found, at, @program.is_nullable(Int(@program.bodies[rule])))
   }
 
@@ -217,12 +217,14 @@ pub spec fn is_sound(found: Match?, at: Size, is_nullable: Bool) -> Bool {
 }
 
 // No call starts before its caller or after `at`, and each one's longest match is sound.
-pub spec fn Calls.are_sound(self, program: Program, at: Size) -> Bool {
+pub spec fn Calls.are_sound(self, question: Question, at: Size) -> Bool {
   :inside(call, outer) = self else return true
+  program = question.program
   body = program.bodies.get(call.rule) else return false
   call.start <= at
+    and end_of(call.longest) <= max(call.start, question.end)
     and is_sound(call.longest, call.start, program.is_nullable(Int(body)))
-    and outer.are_sound(program, call.start)
+    and outer.are_sound(question, call.start)
 }
 
 // Whether a match skipped nothing, and so has no errors.

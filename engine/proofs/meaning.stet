@@ -34,14 +34,19 @@ proof fn a_parent_is_nested(answer: Answer, start: Size, label: Size, is_nullabl
   claim is_sound(answer.labeled(start, label).found, start, is_nullable)
 }
 
-proof fn found_call_is_sound(calls: Calls, program: Program, rule: Size, at: Size) {
-  about calls.find(rule, at), calls.unread().are_sound(program, at)
+proof fn found_call_is_sound(calls: Calls, question: Question, rule: Size, at: Size) {
+  about calls.find(rule, at), calls.unread().are_sound(question, at)
 
-  require calls.unread().are_sound(program, at)
+  require calls.unread().are_sound(question, at)
 
   claim if calls.find(rule, at) is some(call) {
-    rule < program.bodies.size
-      and is_sound(call.longest, at, program.is_nullable(Int(program.bodies[rule])))
+    rule < question.program.bodies.size
+      and is_sound(
+        call.longest,
+        at,
+        question.program.is_nullable(Int(question.program.bodies[rule])),
+      )
+      and end_of(call.longest) <= max(at, question.end)
   }
 }
 
@@ -51,4 +56,12 @@ proof fn found_call_is_whole(calls: Calls, rule: Size, at: Size) {
   require calls.unread().are_whole()
 
   claim if calls.find(rule, at) is some(call) { is_whole(call.longest) }
+}
+
+pub proof fn later_calls_are_sound(calls: Calls, question: Question, at: Size, later: Size) {
+  about calls.are_sound(question, at), calls.are_sound(question, later)
+
+  require calls.are_sound(question, at), at <= later
+
+  claim calls.are_sound(question, later)
 }
