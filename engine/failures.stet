@@ -6,7 +6,7 @@
 // 0 is the empty set, the sets with one member come next, and then the larger ones.
 pub type SetId = Size
 
-pub data Failure { position: Int, expected: SetId }
+pub data Failure { position: Int, expected: SetId } where position >= -1
 
 // It's before every position, so any real failure replaces it.
 pub const no_failure = Failure { position: -1, expected: 0 }
@@ -19,7 +19,7 @@ pub fn Failure.expecting(expectation: Size, position: Size) -> Failure {
 }
 
 pub type ExpectedSets {
-  expectation_count: Size,
+  pub readonly expectation_count: Size,
   larger: List<List<Size>> = [],
   ids: Map<List<Size>, SetId> = Map(),
   unions: Map<(SetId, SetId), SetId> = Map(),
@@ -62,6 +62,13 @@ pub fn ExpectedSets.furthest(edit self, a: Failure, b: Failure) -> Failure {
 
   // The failures that are already stored, as in the cache, keep their meaning.
   claim @extends(old self)
+  claim every later: ExpectedSets, expectation: Size {
+    if later.extends(self) {
+      later.has(result.expected, expectation)
+        == ((a.position == result.position and later.has(a.expected, expectation))
+          or (b.position == result.position and later.has(b.expected, expectation)))
+    }
+  }
 
   if a.position > b.position { return a }
   if b.position > a.position { return b }

@@ -5,6 +5,7 @@
 // instead would make a backtracking parse quadratic.
 
 import ./failures { Failure }
+import ./hindsight { Hindsight }
 
 pub type PieceId = index of Forest.pieces
 
@@ -13,6 +14,15 @@ pub type Piece =
   | pair(PieceId, PieceId)  // Neither half is empty, so a run has fewer pairs than nodes.
   | node(Branch)
   | skipped(Damage)
+
+// Whether the pieces that it refers to are among the first `count`.
+pub fn Piece.is_made_from_first(self, count: Int) -> Bool {
+  match self {
+    :empty | :skipped(_) => true
+    :pair(first, second) => Int(first) < count and Int(second) < count
+    :node(branch) => Int(branch.children) < count
+  }
+}
 
 pub data Branch { label: Size, start: Size, end: Size, children: PieceId }
 
@@ -24,18 +34,30 @@ pub data Mark { position: Size, built: PieceId }
 pub const no_nodes = PieceId(0)
 
 pub type Forest { pub readonly pieces: List<Piece> = [:empty] }
+  claim @pieces.first() == :empty
+  claim every index, piece in @pieces { piece.is_made_from_first(index) }
 
 pub fn Forest.new() -> Forest { Forest {} }
 
 pub fn Forest.clear(edit self) { @pieces.truncate(1) }
 
 pub fn Forest.add(edit self, piece: Piece) -> PieceId {
+  require piece.is_made_from_first(@pieces.size)
+  claim @pieces == old @pieces + [piece] and Int(result) == old @pieces.size
+
   @pieces.push(piece)
   PieceId.at(@pieces, @pieces.size - 1)
 }
 
 // Returns the run that has the nodes of `first`, and then those of `second`.
 pub fn Forest.join(edit self, first: PieceId, second: PieceId) -> PieceId {
+  claim (old @pieces).is_prefix_of(@pieces)
+  claim every later: Hindsight {
+    if @pieces.is_prefix_of(later.pieces) {
+      later.nodes(result) == later.nodes(first) + later.nodes(second)
+    }
+  }
+
   if first == no_nodes { return second }
   if second == no_nodes { return first }
   @add(:pair(first, second))

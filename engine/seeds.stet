@@ -17,7 +17,7 @@ pub data Seed {
 
 // The innermost call is last. A call never starts before its caller, so those that started at the
 // machine's position are all at the end, and there's at most one of them for each rule.
-pub type Seeds { calls: List<Seed> = [] }
+pub type Seeds { pub readonly calls: List<Seed> = [] }
 
 pub fn Seeds.new() -> Seeds { Seeds {} }
 
@@ -27,7 +27,18 @@ pub fn Seeds.pop(edit self) -> Seed { @calls.pop() else panic("each growing call
 
 // Returns the seed of the call of `rule` that started at the machine's position, if there is one.
 pub fn Seeds.read(edit self, rule: Size, position: Size) -> Seed? {
+  claim if index_of_call(old @calls, rule, position) is some(index) {
+    seed = Seed { ..(old @calls)[index], was_read: true }
+    result == seed and @calls == (old @calls).with_item_at(index, seed)
+  } else {
+    result is none and @calls == old @calls
+  }
+
   for index in reverse 0..@calls.size {
+    invariant @calls == old @calls
+    invariant index_of_call(@calls, rule, position)
+      == index_of_call(@calls[..index], rule, position)
+
     edit seed = @calls[index]
     if seed.start < position { break }
     if seed.rule == rule {
@@ -41,10 +52,40 @@ pub fn Seeds.read(edit self, rule: Size, position: Size) -> Seed? {
 
 // Whether any rule of a cycle has a call in progress that started at the machine's position.
 pub fn Seeds.is_growing(self, cycle: Int, position: Size) -> Bool {
-  for seed in reverse @calls {
+  claim result == has_call_in_cycle(@calls, cycle, position)
+
+  // A rule on another cycle never stops this one from being cached.
+  claim if result {
+    any seed in @calls { seed.cycle == cycle and seed.start >= position }
+  }
+
+  for index, seed in reverse @calls {
+    invariant has_call_in_cycle(@calls, cycle, position)
+      == has_call_in_cycle(@calls[..index], cycle, position)
+
     if seed.start < position { break }
     if seed.cycle == cycle { return true }
   }
 
   false
+}
+
+// The claims above are written in terms of these definitions, which are never compiled.
+
+pub spec fn index_of_call(calls: [Seed], rule: Size, position: Size) -> Int? {
+  claim if result is some(index) { 0 <= index < calls.size }
+
+  seed = try calls.last()
+  if seed.start < position { return none }
+  if seed.rule == rule {
+    calls.size - 1
+  } else {
+    index_of_call(calls[..calls.size - 1], rule, position)
+  }
+}
+
+pub spec fn has_call_in_cycle(calls: [Seed], cycle: Int, position: Size) -> Bool {
+  seed = calls.last() else return false
+  seed.start >= position
+    and (seed.cycle == cycle or has_call_in_cycle(calls[..calls.size - 1], cycle, position))
 }

@@ -1,0 +1,92 @@
+// Says what the machine's numbered pieces, sets and seeds stand for. Nothing here is compiled.
+//
+// The forest and the sets only grow during a run. So the proof looks everything up in them as they
+// will be when it ends, and then nothing that's on the stack or in the cache ever changes its
+// meaning.
+
+import ./failures { ExpectedSets, Failure }
+import ./forest { Forest, Mark, Piece, PieceId, no_nodes }
+import ./meaning { Call, Calls, Match, Miss, Node, Question }
+import ./seeds { Seed, index_of_call }
+
+pub spec data Hindsight { question: Question, pieces: List<Piece>, sets: ExpectedSets }
+
+// Whether a run that has got this far could end like that.
+pub spec fn Hindsight.covers(self, forest: Forest, sets: ExpectedSets) -> Bool {
+  forest.pieces.is_prefix_of(@pieces)
+    and @sets.extends(sets)
+    and sets.expectation_count == @question.program.expectation_count
+}
+
+pub spec fn Hindsight.miss(self, failure: Failure) -> Miss {
+  Miss {
+    position: failure.position,
+    is_expected: @sets.has(failure.expected, @question.expectation),
+  }
+}
+
+pub spec fn Hindsight.nodes(self, id: PieceId) -> List<Node> {
+  decreases Int(id)
+
+  piece = @pieces.get(Int(id)) else return []
+  if id == no_nodes or not piece.is_made_from_first(Int(id)) { return [] }
+  match piece {
+    :empty => []
+    :pair(first, second) => @nodes(first) + @nodes(second)
+    :node(branch) => {
+      children = @nodes(branch.children)
+      [
+        Node {
+          kind: :matched(branch.label),
+          start: branch.start,
+          end: branch.end,
+          descendant_count: children.size,
+        },
+      ] + children
+    }
+    :skipped(damage) => {
+      [
+        Node {
+          kind: :skipped(@miss(damage.cause)),
+          start: damage.start,
+          end: damage.end,
+          descendant_count: 0,
+        },
+      ]
+    }
+  }
+}
+
+pub spec fn Hindsight.found(self, end: Mark?) -> Match? {
+  mark = try end
+  Match { end: mark.position, nodes: @nodes(mark.built) }
+}
+
+pub spec fn Hindsight.call(self, seed: Seed) -> Call {
+  Call {
+    rule: seed.rule,
+    start: seed.start,
+    longest: @found(seed.longest),
+    was_read: seed.was_read,
+  }
+}
+
+pub spec fn Hindsight.calls(self, seeds: [Seed]) -> Calls {
+  seed = seeds.last() else return :outermost
+  :inside(@call(seed), @calls(seeds[..seeds.size - 1]))
+}
+
+// What `Seeds.read` does is what `Calls.find` and `Calls.read` say.
+pub proof fn seeds_are_read_as_calls(later: Hindsight, seeds: [Seed], rule: Size, at: Size) {
+  claim if index_of_call(seeds, rule, at) is some(index) {
+    later.calls(seeds).find(rule, at) == later.call(seeds[index])
+      and later.calls(seeds).read(rule, at)
+        == later.calls(seeds.with_item_at(index, Seed { ..seeds[index], was_read: true }))
+  } else {
+    later.calls(seeds).find(rule, at) is none
+  }
+
+  if not seeds.is_empty() {
+    seeds_are_read_as_calls(later, seeds[..seeds.size - 1], rule, at)
+  }
+}
