@@ -5,7 +5,7 @@
 // meaning.
 
 import ./failures { ExpectedSets, Failure }
-import ./forest { Forest, Mark, Piece, PieceId, no_nodes }
+import ./forest { Branch, Damage, Forest, Mark, Piece, PieceId, no_nodes }
 import ./meaning { Call, Calls, Match, Miss, Node, Question }
 import ./seeds { Seed, index_of_call }
 
@@ -13,12 +13,14 @@ pub spec data Hindsight { question: Question, pieces: List<Piece>, sets: Expecte
 
 // Whether a run that has got this far could end like that.
 pub spec fn Hindsight.covers(self, forest: Forest, sets: ExpectedSets) -> Bool {
+  opaque
   forest.pieces.is_prefix_of(@pieces)
     and @sets.extends(sets)
     and sets.expectation_count == @question.program.expectation_count
 }
 
 pub spec fn Hindsight.miss(self, failure: Failure) -> Miss {
+  opaque
   Miss {
     position: failure.position,
     is_expected: @sets.has(failure.expected, @question.expectation),
@@ -26,6 +28,8 @@ pub spec fn Hindsight.miss(self, failure: Failure) -> Miss {
 }
 
 pub spec fn Hindsight.nodes(self, id: PieceId) -> List<Node> {
+  opaque
+
   decreases Int(id)
 
   piece = @pieces.get(Int(id)) else return []
@@ -33,27 +37,38 @@ pub spec fn Hindsight.nodes(self, id: PieceId) -> List<Node> {
   match piece {
     :empty => []
     :pair(first, second) => @nodes(first) + @nodes(second)
-    :node(branch) => {
-      children = @nodes(branch.children)
-      [
-        Node {
-          kind: :matched(branch.label),
-          start: branch.start,
-          end: branch.end,
-          descendant_count: children.size,
-        },
-      ] + children
-    }
-    :skipped(damage) => {
-      [
-        Node {
-          kind: :skipped(@miss(damage.cause)),
-          start: damage.start,
-          end: damage.end,
-          descendant_count: 0,
-        },
-      ]
-    }
+    :node(branch) => with_parent(branch, @nodes(branch.children))
+    :skipped(damage) => [@skipped(damage)]
+  }
+}
+
+// The nodes of a piece that's about to be added.
+pub spec fn Hindsight.nodes_in(self, piece: Piece) -> List<Node> {
+  match piece {
+    :empty => []
+    :pair(first, second) => @nodes(first) + @nodes(second)
+    :node(branch) => with_parent(branch, @nodes(branch.children))
+    :skipped(damage) => [@skipped(damage)]
+  }
+}
+
+pub spec fn with_parent(branch: Branch, children: List<Node>) -> List<Node> {
+  [
+    Node {
+      kind: :matched(branch.label),
+      start: branch.start,
+      end: branch.end,
+      descendant_count: children.size,
+    },
+  ] + children
+}
+
+pub spec fn Hindsight.skipped(self, damage: Damage) -> Node {
+  Node {
+    kind: :skipped(@miss(damage.cause)),
+    start: damage.start,
+    end: damage.end,
+    descendant_count: 0,
   }
 }
 
@@ -89,4 +104,29 @@ pub proof fn seeds_are_read_as_calls(later: Hindsight, seeds: [Seed], rule: Size
   if not seeds.is_empty() {
     seeds_are_read_as_calls(later, seeds[..seeds.size - 1], rule, at)
   }
+}
+
+pub proof fn plain_failures(later: Hindsight, failure: Failure) {
+  about later.miss(failure)
+  claim later.miss(failure).position == failure.position
+  claim if failure.expected <= later.sets.expectation_count {
+    later.miss(failure).is_expected == (failure.expected == later.question.expectation + 1)
+  }
+}
+
+pub proof fn empty_run(later: Hindsight, id: PieceId) {
+  about later.nodes(id)
+  claim if id == no_nodes { later.nodes(id).is_empty() }
+}
+
+pub proof fn counts_agree(later: Hindsight, forest: Forest, sets: ExpectedSets) {
+  about later.covers(forest, sets)
+  claim if later.covers(forest, sets) {
+    later.sets.expectation_count == later.question.program.expectation_count
+  }
+}
+
+pub proof fn pushed_seed_is_innermost(later: Hindsight, seeds: [Seed], seed: Seed) {
+  about later.calls(seeds + [seed])
+  claim later.calls(seeds + [seed]) == :inside(later.call(seed), later.calls(seeds))
 }

@@ -2,12 +2,24 @@
 //
 // The machine keeps its own stack and never recurses, so only memory limits how deeply the input
 // may nest, and it can pause anywhere to wait for more.
+//
+// `run` is proved to give the answer that meaning.stet defines. The claims on the private methods
+// say that each step keeps the invariant in proofs/machine.stet. To read the code without them, use
+// `stet doc engine/machine.stet --code`.
+
+part proofs/machine
 
 import ./cache { Cache, Outcome }
 import ./failures { ExpectedSets, Failure, no_failure }
-import ./forest { Branch, Damage, Forest, Mark, PieceId, no_nodes }
-import ./program { OpId, Program }
-import ./seeds { Seed, Seeds }
+import ./forest { Branch, Damage, Forest, Mark, Piece, PieceId, no_nodes }
+import ./hindsight { Hindsight, seeds_are_read_as_calls }
+import ./isolation {
+  among, are_above, levels_fall, op_level, plain_rule_is_its_body, repetition_starts_afresh,
+  rule_level, rule_starts_afresh,
+}
+import ./meaning { Answer, Calls, Goal, Match, Miss, Question, end_of, further, missed, no_miss }
+import ./program { Op, OpId, Program }
+import ./seeds { Seed, Seeds, has_call_in_cycle }
 
 // How many positions a token takes up.
 type Width = Int where it >= 1
@@ -52,17 +64,30 @@ pub type Machine {
   stack: List<Frame> = [],
   seeds: Seeds = Seeds.new(),
   memoises: Bool,
-  may_recover: Bool,
+  pub readonly may_recover: Bool,
   cache: Cache = Cache.new(),
+  pub readonly goal: ProofOnly<Goal> = proof_only(Goal { id: OpId(0), start: 0 }),
 }
 
 pub fn Machine.new(expectation_count: Size, memoises: Bool, may_recover: Bool) -> Machine {
+  claim result.may_recover == may_recover and not result.is_paused()
+  claim every question: Question { result.is_ready_for(question) }
+
   Machine { sets: ExpectedSets.new(expectation_count), memoises, may_recover }
 }
 
 // Gets ready to match `goal` at a position, and gives up any match that's in progress. The
 // position is never before the last one.
 pub fn Machine.begin(edit self, goal: OpId, position: Size) {
+  claim @goal == Goal { id: goal, start: position }
+    and @may_recover == old @may_recover
+    and @is_paused()
+  claim every question: Question {
+    if (old self).is_ready_for(question) and Int(goal) < question.program.ops.size {
+      @is_ready_for(question)
+    }
+  }
+
   // A stream's memory mustn't grow with each message. But a message may have looked far past its
   // end, and forgetting that work every time would be quadratic. This only forgets as much as has
   // been consumed. The cache refers to the forest, so they go together.
@@ -79,6 +104,7 @@ pub fn Machine.begin(edit self, goal: OpId, position: Size) {
   @recovery_blocks = 1
   @stack.push(:retry(goal, position))
   @paused_at = goal
+  @goal = proof_only(Goal { id: goal, start: position })
 }
 
 // Whether it has begun a goal and not yet finished it.
@@ -95,8 +121,26 @@ pub fn Machine.run(
   input: Extent,
   measure: fn(Size, Size) -> Width?,
 ) -> Bool? {
+  claim @goal == old @goal and @may_recover == old @may_recover and @is_paused() == (result is none)
+  claim every later: Hindsight {
+    if @may_end_as(later, program)
+        and agrees(later.question, input, measure)
+        and (old self).is_ready_for(later.question) {
+      @is_ready(later) and if result is some(is_match) { @reports(later, is_match) }
+    }
+  }
+
   var step = Step.enter(@paused_at.take() else panic("a run follows a begin or a pause"))
   loop {
+    invariant @follows(old self) and @paused_at is none
+    invariant every later: Hindsight {
+      if @may_end_as(later, program)
+          and agrees(later.question, input, measure)
+          and (old self).is_ready_for(later.question) {
+        @is_on_course(later, step)
+      }
+    }
+
     step = match step {
       :enter(id) => @enter(program, id, input, measure) else {
         @paused_at = id
@@ -110,6 +154,14 @@ pub fn Machine.run(
 
 // Begins the second pass, if there's to be one, now that the first has failed.
 fn Machine.retry(edit self, goal: OpId, start: Size) -> Step {
+  claim @follows(old self)
+  claim every later: Hindsight {
+    if later.covers(@forest, @sets)
+        and (old self).was_on_course(later, :retry(goal, start), :failed) {
+      @is_on_course(later, result)
+    }
+  }
+
   @rejection = @take_furthest()
   if not @may_recover { return :failed }
 
@@ -126,6 +178,21 @@ fn Machine.enter(
   input: Extent,
   measure: fn(Size, Size) -> Width?,
 ) -> Step? {
+  claim @follows(old self)
+  claim every later: Hindsight {
+    if @may_end_as(later, program)
+        and agrees(later.question, input, measure)
+        and (old self).is_on_course(later, :enter(id)) {
+      @is_on_course(later, result else :enter(id))
+    }
+  } by {
+    if @may_end_as(later, program) and (old self).is_on_course(later, :enter(id)) {
+      leaves_mean(later, old self, id)
+      frames_finish_their_ops(later, old self, id)
+      cases program.ops[id]
+    }
+  }
+
   match program.ops[id] {
     :succeed => :matched
     :refuse => @fail_with(Failure.at(@position))
@@ -151,6 +218,13 @@ fn Machine.enter(
 }
 
 fn Machine.after_match(edit self, program: Program, frame: Frame) -> Step {
+  claim @follows(old self)
+  claim every later: Hindsight {
+    if @may_end_as(later, program) and (old self).was_on_course(later, frame, :matched) {
+      @is_on_course(later, result)
+    }
+  }
+
   match frame {
     :then(second) => :enter(second)
     :otherwise(_, _) | :retry(_, _) => :matched
@@ -162,7 +236,7 @@ fn Machine.after_match(edit self, program: Program, frame: Frame) -> Step {
     :peek(should_match, start, earlier) => @end_peek(should_match, start, earlier)
     :build(label, start) => {
       branch = Branch { label, start: start.position, end: @position, children: @built }
-      @built = @forest.join(start.built, @forest.add(:node(branch)))
+      @add_node(start.built, :node(branch))
       :matched
     }
     :describe(described, earlier) => {
@@ -180,7 +254,7 @@ fn Machine.after_match(edit self, program: Program, frame: Frame) -> Step {
     :skip(cause, start) => {
       @recovery_blocks -= 1
       damage = Damage { start: start.position, end: @position, cause }
-      @built = @forest.join(start.built, @forest.add(:skipped(damage)))
+      @add_node(start.built, :skipped(damage))
       :matched
     }
     :grow(before) => @grow(program, before)
@@ -191,6 +265,15 @@ fn Machine.after_match(edit self, program: Program, frame: Frame) -> Step {
 
 // `position` and `built` mean nothing after a failure, so a frame that carries on has to rewind.
 fn Machine.after_failure(edit self, program: Program, frame: Frame) -> Step {
+  claim @follows(old self)
+  claim every later: Hindsight {
+    if @may_end_as(later, program) and (old self).was_on_course(later, frame, :failed) {
+      @is_on_course(later, result)
+    }
+  } by {
+    cases frame
+  }
+
   match frame {
     :then(_) | :build(_, _) | :advance(_) => :failed
     :otherwise(second, start) => {
@@ -229,6 +312,24 @@ fn Machine.after_failure(edit self, program: Program, frame: Frame) -> Step {
 
 // Carries on with a repetition that has matched `count` times.
 fn Machine.repeat(edit self, program: Program, number: Size, count: Size) -> Step {
+  claim @follows(old self)
+  claim every later: Hindsight {
+    if @may_end_as(later, program) and (old self).may_repeat(later, number, count) {
+      @is_on_course(later, result)
+    }
+  } by {
+    if @may_end_as(later, program) and (old self).may_repeat(later, number, count) {
+      (calls, recovers) = ((old self).calls(later), old @recovery_blocks == 0)
+      if count > 0 {
+        repetition_is_fresh(later.question, number, count, old @position, calls, recovers)
+      }
+
+      if result is :enter(_) or @stack == old @stack {
+        frame_finishes_repetition(later, number, count, @mark(), @furthest, calls, recovers)
+      }
+    }
+  }
+
   repetition = program.repetitions[number]
   if repetition.most == count { return :matched }
 
@@ -246,6 +347,30 @@ fn Machine.repeat(edit self, program: Program, number: Size, count: Size) -> Ste
 // at its own position. So the cache is only read or written when there are none. Every entry is
 // then what its rule does from a fresh start, which is why turning the cache off changes nothing.
 fn Machine.call(edit self, program: Program, rule: Size) -> Step {
+  claim @follows(old self)
+  claim every later: Hindsight, id: OpId {
+    if @may_end_as(later, program) and (old self).is_entering(later, id, :call(rule)) {
+      @is_on_course(later, result)
+    }
+  } by {
+    if @may_end_as(later, program) and (old self).is_entering(later, id, :call(rule)) {
+      (calls, recovers) = ((old self).calls(later), old @recovery_blocks == 0)
+      call_means(later, id, rule, old @position, old @seeds.calls, recovers)
+      seeds_are_read_as_calls(later, old @seeds.calls, rule, old @position)
+      if result is :enter(_)
+          and @stack.last() is some(:grow(before))
+          and program.cycles[rule] is not none {
+        frame_finishes_growth(later, rule, none, old @position, before, @furthest, calls, recovers)
+        prove @calls(later) == calls.begin(rule, @position, none)
+        prove @is_on_course(later, result)
+      } else if program.cycles[rule] is some(cycle)
+          and has_call_in_cycle(old @seeds.calls, cycle, old @position) {
+        prove @outlook(later, result) == (old self).outlook(later, :enter(id))
+        prove @is_on_course(later, result)
+      }
+    }
+  }
+
   body = program.bodies[rule]
   cycle = program.cycles[rule] else return @recall(rule) else :enter(body)
   if @seeds.is_growing(cycle, @position) {
@@ -264,6 +389,28 @@ fn Machine.call(edit self, program: Program, rule: Size) -> Step {
 // Replays what's cached for a rule or a repetition at this position, and returns its verdict. If
 // there's nothing, it returns none, and the outcome of what the caller runs next will be cached.
 fn Machine.recall(edit self, subject: Size) -> Step? {
+  claim @follows(old self)
+  claim @position == old @position or result is not none
+  claim @seeds == old @seeds and @recovery_blocks == old @recovery_blocks
+  claim every later: Hindsight {
+    fresh = among(
+      fresh_answer(later.question, 2 * subject + Int(old @recovery_blocks == 0), old @position),
+      (old self).calls(later),
+    )
+    if later.covers(@forest, @sets)
+        and (old self).may_give(later, (old self).so_far(later, fresh)) {
+      if result is some(verdict) {
+        @is_on_course(later, verdict)
+      } else {
+        @may_give(later, @so_far(later, fresh))
+      }
+    }
+  } by {
+    if @stack.last() is some(:remember(key, start, earlier)) {
+      frame_remembers_fresh_answer(later, key, start, earlier, @calls(later), @recovery_blocks == 0)
+    }
+  }
+
   if not @memoises { return none }
 
   // The same rule may do something else where it can recover.
@@ -278,6 +425,16 @@ fn Machine.recall(edit self, subject: Size) -> Step? {
 }
 
 fn Machine.remember(edit self, key: Size, start: Mark, earlier: Failure, end: Mark?) -> Step {
+  spec verdict = if end is none { Step.failed } else { Step.matched }
+  claim @follows(old self)
+  claim every later: Hindsight {
+    if later.covers(@forest, @sets)
+        and (end is none or end == (old self).mark())
+        and (old self).was_on_course(later, :remember(key, start, earlier), verdict) {
+      @is_on_course(later, result)
+    }
+  }
+
   @cache.put(key, start.position, Outcome { end, furthest: @furthest })
   @note(earlier)
   @resume(start.built, end)
@@ -285,6 +442,23 @@ fn Machine.remember(edit self, key: Size, start: Mark, earlier: Failure, end: Ma
 
 // Decides what to do now that the body of the top seed's rule has matched.
 fn Machine.grow(edit self, program: Program, before: PieceId) -> Step {
+  claim @follows(old self)
+  claim every later: Hindsight {
+    if @may_end_as(later, program) and (old self).was_on_course(later, :grow(before), :matched) {
+      @is_on_course(later, result)
+    }
+  } by {
+    if @may_end_as(later, program) and (old self).was_on_course(later, :grow(before), :matched) {
+      growth_goes_on(later, old self, before)
+      if result is :enter(_) {
+        (seeds, last) = (old @seeds.calls, @seeds.calls.size - 1)
+        prove @calls(later) == later.calls(seeds[..last])
+          .begin(seeds[last].rule, seeds[last].start, later.found((old self).mark()))
+        prove @may_give(later, @outlook(later, result))
+      }
+    }
+  }
+
   seed = @seeds.pop()
   if seed.longest is some(longest) and @position <= longest.position {
     return @resume(before, longest)
@@ -301,7 +475,7 @@ fn Machine.grow(edit self, program: Program, before: PieceId) -> Step {
 fn Machine.resume(edit self, before: PieceId, end: Mark?) -> Step {
   mark = end else return :failed
   @position = mark.position
-  @built = @forest.join(before, mark.built)
+  @join(before, mark.built)
   :matched
 }
 
@@ -340,6 +514,19 @@ fn Machine.read_token(
   input: Extent,
   measure: fn(Size, Size) -> Width?,
 ) -> Step? {
+  claim @follows(old self)
+  claim every later: Hindsight, id: OpId {
+    if @may_end_as(later, later.question.program)
+        and agrees(later.question, input, measure)
+        and (old self).is_entering(later, id, :token(expectation)) {
+      @is_on_course(later, result else :enter(id))
+    }
+  } by {
+    if later.question.program.is_valid() and (old self).is_on_course(later, :enter(id)) {
+      leaves_mean(later, old self, id)
+    }
+  }
+
   available = input.end - @position
   wanted: Width? = if available > 0 { measure(expectation, @position) } else { 1 }
   if wanted is some(width) {
@@ -355,6 +542,19 @@ fn Machine.read_token(
 }
 
 fn Machine.read_end(edit self, expectation: Size, input: Extent) -> Step? {
+  claim @follows(old self)
+  claim every later: Hindsight, id: OpId {
+    if @may_end_as(later, later.question.program)
+        and input.is_start_of(later.question)
+        and (old self).is_entering(later, id, :end_of_input(expectation)) {
+      @is_on_course(later, result else :enter(id))
+    }
+  } by {
+    if later.question.program.is_valid() and (old self).is_on_course(later, :enter(id)) {
+      leaves_mean(later, old self, id)
+    }
+  }
+
   if @position < input.end { return @fail_with(Failure.expecting(expectation, @position)) }
   if input.is_complete { :matched } else { none }
 }
@@ -367,4 +567,81 @@ fn Machine.fail_with(edit self, failure: Failure) -> Step {
 // Returns the furthest failure so far and forgets it, so that the next op's can be seen alone.
 fn Machine.take_furthest(edit self) -> Failure { replace(edit @furthest, no_failure) }
 
-fn Machine.note(edit self, failure: Failure) { @furthest = @sets.furthest(@furthest, failure) }
+fn Machine.note(edit self, failure: Failure) {
+  claim every later: Hindsight {
+    if later.covers(@forest, @sets) {
+      later.covers(@forest, old @sets)
+        and later.miss(@furthest) == further(later.miss(old @furthest), later.miss(failure))
+    }
+  }
+
+  @furthest = @sets.furthest(@furthest, failure)
+}
+
+// Makes the nodes so far be those of `before`, and then those of `run`.
+fn Machine.join(edit self, before: PieceId, run: PieceId) {
+  claim every later: Hindsight {
+    if later.covers(@forest, @sets) {
+      later.covers(old @forest, @sets)
+        and later.nodes(@built) == later.nodes(before) + later.nodes(run)
+    }
+  }
+
+  @built = @forest.join(before, run)
+}
+
+// Makes the nodes so far be those of `before`, and then a new one.
+fn Machine.add_node(edit self, before: PieceId, node: Piece) {
+  claim every later: Hindsight {
+    if later.covers(@forest, @sets) {
+      later.covers(old @forest, @sets)
+        and later.nodes(@built) == later.nodes(before) + later.nodes_in(node)
+    }
+  }
+
+  @join(before, @forest.add(node))
+}
+
+// The claims on the public methods are written in terms of these, which are never compiled.
+
+pub spec fn Extent.is_start_of(self, question: Question) -> Bool {
+  @end == question.end or (@end < question.end and not @is_complete)
+}
+
+// Whether the input so far, and what `measure` says of it, are those of the question. An answer
+// that asks for more input than has come says nothing until the input is complete.
+pub spec fn agrees(question: Question, input: Extent, measure: fn(Size, Size) -> Width?) -> Bool {
+  input.is_start_of(question) and every expectation: Size, at: Size {
+    if expectation < question.program.expectation_count
+        and at < input.end
+        and measure(expectation, at) returns wanted {
+      if wanted is some(width) and at + width <= input.end {
+        question.token_end(expectation, at) == at + width
+      } else if wanted is none or input.is_complete {
+        question.token_end(expectation, at) is none
+      }
+    }
+  }
+}
+
+// Whether all that the machine has cached is right for the question, and so is any match that it
+// has paused in.
+pub spec fn Machine.is_ready_for(self, question: Question) -> Bool {
+  every later: Hindsight {
+    if later.question == question and later.covers(@forest, @sets) { @is_ready(later) }
+  }
+}
+
+pub spec fn Machine.is_ready(self, later: Hindsight) -> Bool {
+  if @paused_at is some(id) { @is_on_course(later, :enter(id)) } else { is_fresh(later, @cache) }
+}
+
+// Whether a machine that has finished holds what the meaning says of its goal.
+pub spec fn Machine.reports(self, later: Hindsight, is_match: Bool) -> Bool {
+  first = later.question.first_pass(@goal)
+  found = if is_match { later.found(Mark { position: @position, built: @built }) } else { none }
+  rejection = @rejection else return is_match and found == first.found
+  first.found is none
+    and later.miss(rejection) == first.furthest
+    and found == later.question.second_pass(@goal, @may_recover)
+}

@@ -35,6 +35,21 @@ pub spec type Calls = outermost | inside(Call, Calls)
 
 pub spec data Answer { found: Match?, furthest: Miss, calls: Calls }
 
+// An op to match, and where.
+pub data Goal { id: OpId, start: Size }
+
+// A goal is first tried as if there were no recovery points.
+pub spec fn Question.first_pass(self, goal: Goal) -> Answer {
+  claim result.calls == :outermost
+
+  @answer(goal.id, goal.start, :outermost, false)
+}
+
+// What's found if that fails.
+pub spec fn Question.second_pass(self, goal: Goal, may_recover: Bool) -> Match? {
+  if may_recover { @answer(goal.id, goal.start, :outermost, true).found } else { none }
+}
+
 // The answer of the op `id` at a position.
 pub spec fn Question.answer(self, id: OpId, at: Size, calls: Calls, recovers: Bool) -> Answer {
   decreases (
@@ -229,6 +244,7 @@ pub spec fn Calls.are_sound(self, question: Question, at: Size) -> Bool {
 
 // Whether a match skipped nothing, and so has no errors.
 pub spec fn is_whole(found: Match?) -> Bool {
+  opaque
   known = found else return true
   every node in known.nodes { node.kind is :matched(_) }
 }

@@ -65,3 +65,8 @@ pub proof fn later_calls_are_sound(calls: Calls, question: Question, at: Size, l
 
   claim calls.are_sound(question, later)
 }
+
+pub proof fn nothing_came_before(answer: Answer, nodes: List<Node>, earlier: Miss) {
+  about answer.after(nodes, earlier)
+  claim if nodes.is_empty() and earlier == no_miss() { answer.after(nodes, earlier) == answer }
+}
