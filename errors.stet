@@ -40,6 +40,12 @@ pub fn ParseError.message<Label: Shown, Class: Shown>(self) -> Text {
 }
 
 fn Grammar.error_for(self, failure: Failure, machine: Machine) -> ParseError<Label, Class> {
+  claim every later: Hindsight {
+    if later.sets.extends(machine.sets) {
+      @is_error_for(later.question, result, later.miss(failure))
+    }
+  }
+
   expected = machine.sets.members(failure.expected).map(number => @expectations[number])
   ParseError { position: failure.position, expected }
 }

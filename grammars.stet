@@ -47,6 +47,11 @@ pub type Grammar<Label: Key + Copy + Owned, Class: Key + Copy + Owned> {
   labels: List<Label>,
   expectations: List<Expected<Label, Class>>,
 }
+  claim @program.is_valid() and max(Int(@whole_input), Int(@one_message)) < @program.ops.size
+  claim @expectations.size == @program.expectation_count
+  claim every j in 0..@expectations.size {
+    every i in 0..j { @expectations[i] != @expectations[j] }
+  }
 
 // Builds a grammar whose parses begin at the rule `start`.
 pub fn Grammar.new(start: Label, rules: [Rule<Label, Class>]) -> Grammar<Label, Class>

@@ -5,14 +5,16 @@
 
 pub module
 
-part patterns, recovery, grammars, errors, trees, texts, streams
+part patterns, recovery, grammars, errors, trees, texts, streams, claims
 
 import json
 import ./engine/backlog { Backlog }
 import ./engine/cycles { find_left_cycles }
 import ./engine/failures { Failure }
 import ./engine/forest { PieceId }
+import ./engine/hindsight { Hindsight }
 import ./engine/machine { Extent, Machine }
+import ./engine/meaning { Goal, Match, Miss, Question, is_whole }
 import ./engine/program { Op, OpId, Program, Repetition }
 
 // How many tokens a class takes.
@@ -65,6 +67,18 @@ fn Grammar.parse(
   options: Options,
   measure: fn(read Class?, Size) -> Width?,
 ) -> Tree<Label, Class> fails ParseError<Label, Class> {
+  // The tree or the error is what the grammar means for this input, whatever `memoise` is.
+  claim every question: Question {
+    if @is_asked(question, Extent { end: size, is_complete: true }, measure) {
+      goal = Goal { id: @whole_input, start: 0 }
+      if question.outcome(goal, options.recover and @has_recovery_points) is some(found) {
+        succeeds and @is_tree_for(question, result, found.nodes)
+      } else {
+        fails error and @is_error_for(question, error, question.first_pass(goal).furthest)
+      }
+    }
+  }
+
   var machine = @new_machine(options)
   machine.begin(@whole_input, 0)
   tree = @run(edit machine, Extent { end: size, is_complete: true }, measure)
@@ -82,9 +96,33 @@ fn Grammar.run(
   input: Extent,
   measure: fn(read Class?, Size) -> Width?,
 ) -> Tree<Label, Class>? fails ParseError<Label, Class> {
+  claim machine.goal == old machine.goal and machine.may_recover == old machine.may_recover
+  claim machine.is_paused() == (succeeds and result is none)
+  claim every question: Question {
+    if @is_asked(question, input, measure) and (old machine).is_ready_for(question) {
+      outcome = question.outcome(machine.goal, machine.may_recover)
+      machine.is_ready_for(question)
+        and if succeeds {
+          if result is some(tree) {
+            outcome is some(found) and @is_tree_for(question, tree, found.nodes)
+          }
+        } else {
+          outcome is none
+            and fails error
+            and @is_error_for(question, error, question.first_pass(machine.goal).furthest)
+        }
+    }
+  }
+
   is_match = try machine.run(@program, input, (expectation, position) => {
     measure(@class_of(expectation), position)
   })
+
+  prove every question: Question {
+    if @is_asked(question, input, measure) and (old machine).is_ready_for(question) {
+      machine.is_ready_for(question) and machine.reports(machine.hindsight(question), is_match)
+    }
+  }
 
   @result_of(machine, is_match)
 }
@@ -93,6 +131,21 @@ fn Grammar.run(
 // another alternative. That mustn't make invalid input look valid, so it counts as a failure.
 fn Grammar.result_of(self, machine: Machine, is_match: Bool) -> Tree<Label, Class>
     fails ParseError<Label, Class> {
+  claim every later: Hindsight {
+    question = later.question
+    if later.covers(machine.forest, machine.sets) and machine.reports(later, is_match) {
+      if question.outcome(machine.goal, machine.may_recover) is some(found) {
+        succeeds and @is_tree_for(question, result, found.nodes)
+      } else {
+        fails error and @is_error_for(question, error, question.first_pass(machine.goal).furthest)
+      }
+    }
+  } by {
+    if later.question.second_pass(machine.goal, machine.may_recover) is some(found) {
+      whole_match_skips_nothing(found)
+    }
+  }
+
   rejection = machine.rejection else return @tree_of(machine)
   if is_match {
     tree = @tree_of(machine)

@@ -117,9 +117,21 @@ type FlattenStep = visit(PieceId) | close(Size)
 
 // Copies out the nodes that the machine kept, and leaves those of the attempts that it gave up.
 fn Grammar.tree_of(self, machine: Machine) -> Tree<Label, Class> {
+  claim every later: Hindsight {
+    if later.covers(machine.forest, machine.sets) {
+      @is_tree_for(later.question, result, later.nodes(machine.built))
+    }
+  }
+
   var nodes = List<Node<Label>>(), errors = List<ParseError<Label, Class>>()
   var steps: List<FlattenStep> = [:visit(machine.built)]
   while steps.pop() is some(step) {
+    invariant every later: Hindsight {
+      if later.covers(machine.forest, machine.sets) {
+        @is_flattening(later, steps, nodes, errors, later.nodes(machine.built))
+      }
+    }
+
     match step {
       :close(index) => nodes[index].descendant_count = nodes.size - index - 1
       :visit(id) => match machine.forest.pieces[id] {

@@ -130,3 +130,10 @@ pub proof fn pushed_seed_is_innermost(later: Hindsight, seeds: [Seed], seed: See
   about later.calls(seeds + [seed])
   claim later.calls(seeds + [seed]) == :inside(later.call(seed), later.calls(seeds))
 }
+
+// Once a run has ended, its own forest and sets will do.
+pub proof fn own_hindsight(question: Question, forest: Forest, sets: ExpectedSets) {
+  claim if sets.expectation_count == question.program.expectation_count {
+    Hindsight { question, pieces: forest.pieces, sets }.covers(forest, sets)
+  }
+}

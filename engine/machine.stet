@@ -12,7 +12,7 @@ part proofs/machine
 import ./cache { Cache, Outcome }
 import ./failures { ExpectedSets, Failure, no_failure }
 import ./forest { Branch, Damage, Forest, Mark, Piece, PieceId, no_nodes }
-import ./hindsight { Hindsight, seeds_are_read_as_calls }
+import ./hindsight { Hindsight, own_hindsight, seeds_are_read_as_calls }
 import ./isolation {
   among, are_above, levels_fall, op_level, plain_rule_is_its_body, repetition_starts_afresh,
   rule_level, rule_starts_afresh,
@@ -71,7 +71,9 @@ pub type Machine {
 
 pub fn Machine.new(expectation_count: Size, memoises: Bool, may_recover: Bool) -> Machine {
   claim result.may_recover == may_recover and not result.is_paused()
-  claim every question: Question { result.is_ready_for(question) }
+  claim every question: Question {
+    if question.program.expectation_count == expectation_count { result.is_ready_for(question) }
+  }
 
   Machine { sets: ExpectedSets.new(expectation_count), memoises, may_recover }
 }
@@ -122,11 +124,41 @@ pub fn Machine.run(
   measure: fn(Size, Size) -> Width?,
 ) -> Bool? {
   claim @goal == old @goal and @may_recover == old @may_recover and @is_paused() == (result is none)
+  claim @sets.expectation_count == old @sets.expectation_count
   claim every later: Hindsight {
     if @may_end_as(later, program)
         and agrees(later.question, input, measure)
         and (old self).is_ready_for(later.question) {
       @is_ready(later) and if result is some(is_match) { @reports(later, is_match) }
+    }
+  }
+
+  claim every question: Question {
+    if question.program == program
+        and program.is_valid()
+        and agrees(question, input, measure)
+        and (old self).is_ready_for(question) {
+      later = @hindsight(question)
+      @is_ready_for(question)
+        and later.covers(@forest, @sets)
+        and if result is some(is_match) { @reports(later, is_match) }
+    }
+  } by {
+    if question.program == program
+        and program.is_valid()
+        and agrees(question, input, measure)
+        and (old self).is_ready_for(question) {
+      prove @sets.expectation_count == question.program.expectation_count by {
+        unfold (old self).is_ready_for(question)
+      }
+
+      prove every later: Hindsight {
+        if later.question == question and later.covers(@forest, @sets) { @is_ready(later) }
+      }
+
+      prove @is_ready_for(question) by { unfold @is_ready_for(question) }
+      own_hindsight(question, @forest, @sets)
+      prove @may_end_as(@hindsight(question), program)
     }
   }
 
@@ -608,36 +640,49 @@ pub spec fn Extent.is_start_of(self, question: Question) -> Bool {
   @end == question.end or (@end < question.end and not @is_complete)
 }
 
-// Whether the input so far, and what `measure` says of it, are those of the question. An answer
-// that asks for more input than has come says nothing until the input is complete.
+// Whether the input so far, and what `measure` says of it, are those of the question.
 pub spec fn agrees(question: Question, input: Extent, measure: fn(Size, Size) -> Width?) -> Bool {
+  opaque
   input.is_start_of(question) and every expectation: Size, at: Size {
     if expectation < question.program.expectation_count
         and at < input.end
         and measure(expectation, at) returns wanted {
-      if wanted is some(width) and at + width <= input.end {
-        question.token_end(expectation, at) == at + width
-      } else if wanted is none or input.is_complete {
-        question.token_end(expectation, at) is none
-      }
+      input.confirms(question.token_end(expectation, at), at, wanted)
     }
   }
+}
+
+// Whether a matching function's answer fits where a token really ends. One that asks for more input
+// than has come says nothing until the input is complete.
+pub spec fn Extent.confirms(self, token_end: Size?, at: Size, wanted: Int?) -> Bool {
+  if wanted is some(width) and at + width <= @end {
+    return token_end is some(end) and end == at + width
+  }
+
+  token_end is none or (wanted is not none and not @is_complete)
 }
 
 // Whether all that the machine has cached is right for the question, and so is any match that it
 // has paused in.
 pub spec fn Machine.is_ready_for(self, question: Question) -> Bool {
-  every later: Hindsight {
+  opaque
+  @sets.expectation_count == question.program.expectation_count and every later: Hindsight {
     if later.question == question and later.covers(@forest, @sets) { @is_ready(later) }
   }
 }
 
 pub spec fn Machine.is_ready(self, later: Hindsight) -> Bool {
+  opaque
   if @paused_at is some(id) { @is_on_course(later, :enter(id)) } else { is_fresh(later, @cache) }
+}
+
+pub spec fn Machine.hindsight(self, question: Question) -> Hindsight {
+  Hindsight { question, pieces: @forest.pieces, sets: @sets }
 }
 
 // Whether a machine that has finished holds what the meaning says of its goal.
 pub spec fn Machine.reports(self, later: Hindsight, is_match: Bool) -> Bool {
+  opaque
   first = later.question.first_pass(@goal)
   found = if is_match { later.found(Mark { position: @position, built: @built }) } else { none }
   rejection = @rejection else return is_match and found == first.found

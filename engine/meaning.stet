@@ -50,6 +50,13 @@ pub spec fn Question.second_pass(self, goal: Goal, may_recover: Bool) -> Match? 
   if may_recover { @answer(goal.id, goal.start, :outermost, true).found } else { none }
 }
 
+// What a parse returns a tree for. Otherwise it fails, with the first pass's furthest miss.
+pub spec fn Question.outcome(self, goal: Goal, may_recover: Bool) -> Match? {
+  if @first_pass(goal).found is some(valid) { return valid }
+  recovered = @second_pass(goal, may_recover)
+  if is_whole(recovered) { none } else { recovered }
+}
+
 // The answer of the op `id` at a position.
 pub spec fn Question.answer(self, id: OpId, at: Size, calls: Calls, recovers: Bool) -> Answer {
   decreases (

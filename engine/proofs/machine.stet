@@ -245,9 +245,12 @@ spec fn Machine.may_end_as(self, later: Hindsight, program: Program) -> Bool {
 
 // Whatever is true in hindsight of the machine was true of it earlier in its run.
 spec fn Machine.follows(self, earlier: Machine) -> Bool {
-  @goal == earlier.goal and @may_recover == earlier.may_recover and every later: Hindsight {
-    if later.covers(@forest, @sets) { later.covers(earlier.forest, earlier.sets) }
-  }
+  @goal == earlier.goal
+    and @may_recover == earlier.may_recover
+    and @sets.expectation_count == earlier.sets.expectation_count
+    and every later: Hindsight {
+      if later.covers(@forest, @sets) { later.covers(earlier.forest, earlier.sets) }
+    }
 }
 
 // A rule whose cycle isn't growing can't reach any of the calls in progress.
