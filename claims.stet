@@ -10,6 +10,7 @@ spec fn Grammar.is_asked(
   input: Extent,
   measure: fn(read Class?, Size) -> Width?,
 ) -> Bool {
+  opaque
   question.program == @program
     and input.is_start_of(question)
     and every expectation: Size, at: Size {
@@ -36,13 +37,28 @@ spec fn Grammar.is_error_for(
     }
 }
 
+// Whether a tree is that of a goal's match. The last two conditions follow from the first.
+spec fn Grammar.is_tree_of(
+  self,
+  question: Question,
+  tree: Tree<Label, Class>,
+  goal: Goal,
+  found: Match,
+) -> Bool {
+  opaque
+  @is_flat_copy(question, tree, found.nodes)
+    and tree.is_nested_in(goal.start, found.end)
+    and tree.errors.is_empty() == is_whole(found)
+}
+
 // Whether a tree has just these nodes, and an error for each skipped one, in order.
-spec fn Grammar.is_tree_for(
+spec fn Grammar.is_flat_copy(
   self,
   question: Question,
   tree: Tree<Label, Class>,
   wanted: [meaning.Node],
 ) -> Bool {
+  opaque
   tree.nodes.size == wanted.size
     and tree.errors.size == skipped_count(wanted)
     and every index, node in tree.nodes {
@@ -120,4 +136,53 @@ spec fn Grammar.is_flattening(
 
 proof fn whole_match_skips_nothing(found: Match) {
   claim is_whole(found) == (skipped_count(found.nodes) == 0)
+}
+
+// Whether each node lies between two positions, inside its ancestors, and after every other node
+// that comes before it.
+spec fn Tree.is_nested_in(self, start: Int, end: Int) -> Bool {
+  every i, node in @nodes {
+    start <= node.span.start
+      and node.span.end <= end
+      and i + node.descendant_count < @nodes.size
+      and every j in i + 1..@nodes.size {
+        later = @nodes[j].span
+        if j <= i + node.descendant_count {
+          node.span.start <= later.start and later.end <= node.span.end
+        } else {
+          node.span.end <= later.start
+        }
+      }
+  }
+}
+
+proof fn flat_tree_is_nested<Label: Key + Copy + Owned, Class: Key + Copy + Owned>(
+  grammar: Grammar<Label, Class>,
+  question: Question,
+  tree: Tree<Label, Class>,
+  goal: Goal,
+  found: Match,
+) {
+  spec applies = grammar.is_flat_copy(question, tree, found.nodes)
+    and is_nested(found.nodes, goal.start, found.end)
+  claim if applies { grammar.is_tree_of(question, tree, goal, found) }
+
+  if not applies { return }
+  unfold is_nested(found.nodes, goal.start, found.end)
+  unfold grammar.is_flat_copy(question, tree, found.nodes)
+  whole_match_skips_nothing(found)
+  prove every i, node in tree.nodes {
+    node.span.start == found.nodes[i].start
+      and node.span.end == found.nodes[i].end
+      and node.descendant_count == found.nodes[i].descendant_count
+  }
+
+  prove tree.nodes.size == found.nodes.size
+  prove every i, node in tree.nodes {
+    goal.start <= node.span.start
+      and node.span.end <= found.end
+      and i + node.descendant_count < tree.nodes.size
+  }
+
+  prove tree.is_nested_in(goal.start, found.end)
 }

@@ -13,8 +13,8 @@ import ./engine/cycles { find_left_cycles }
 import ./engine/failures { Failure }
 import ./engine/forest { PieceId }
 import ./engine/hindsight { Hindsight }
-import ./engine/machine { Extent, Machine }
-import ./engine/meaning { Goal, Match, Miss, Question, is_whole }
+import ./engine/machine { Extent, Machine, outcome_is_reported }
+import ./engine/meaning { Goal, Match, Miss, Question, is_nested, is_whole }
 import ./engine/program { Op, OpId, Program, Repetition }
 
 // How many tokens a class takes.
@@ -72,15 +72,24 @@ fn Grammar.parse(
     if @is_asked(question, Extent { end: size, is_complete: true }, measure) {
       goal = Goal { id: @whole_input, start: 0 }
       if question.outcome(goal, options.recover and @has_recovery_points) is some(found) {
-        succeeds and @is_tree_for(question, result, found.nodes)
+        succeeds and @is_tree_of(question, result, goal, found)
       } else {
         fails error and @is_error_for(question, error, question.first_pass(goal).furthest)
       }
     }
+  } by {
+    unfold @is_asked(question, Extent { end: size, is_complete: true }, measure)
   }
 
   var machine = @new_machine(options)
   machine.begin(@whole_input, 0)
+  prove every question: Question {
+    if question.program == @program { machine.is_ready_for(question) }
+  }
+
+  prove machine.goal == Goal { id: @whole_input, start: 0 }
+    and machine.may_recover == (options.recover and @has_recovery_points)
+
   tree = @run(edit machine, Extent { end: size, is_complete: true }, measure)
   tree else panic("complete input needs no waiting")
 }
@@ -104,7 +113,7 @@ fn Grammar.run(
       machine.is_ready_for(question)
         and if succeeds {
           if result is some(tree) {
-            outcome is some(found) and @is_tree_for(question, tree, found.nodes)
+            outcome is some(found) and @is_tree_of(question, tree, machine.goal, found)
           }
         } else {
           outcome is none
@@ -135,14 +144,16 @@ fn Grammar.result_of(self, machine: Machine, is_match: Bool) -> Tree<Label, Clas
     question = later.question
     if later.covers(machine.forest, machine.sets) and machine.reports(later, is_match) {
       if question.outcome(machine.goal, machine.may_recover) is some(found) {
-        succeeds and @is_tree_for(question, result, found.nodes)
+        succeeds and @is_tree_of(question, result, machine.goal, found)
       } else {
         fails error and @is_error_for(question, error, question.first_pass(machine.goal).furthest)
       }
     }
   } by {
-    if later.question.second_pass(machine.goal, machine.may_recover) is some(found) {
-      whole_match_skips_nothing(found)
+    found = Match { end: machine.position, nodes: later.nodes(machine.built) }
+    outcome_is_reported(later, machine, is_match)
+    if succeeds {
+      flat_tree_is_nested(self, later.question, result, machine.goal, found)
     }
   }
 
@@ -150,6 +161,17 @@ fn Grammar.result_of(self, machine: Machine, is_match: Bool) -> Tree<Label, Clas
   if is_match {
     tree = @tree_of(machine)
     if not tree.errors.is_empty() { return tree }
+  }
+
+  prove every later: Hindsight {
+    if later.covers(machine.forest, machine.sets) and machine.reports(later, is_match) {
+      later.sets.extends(machine.sets)
+        and later.question.outcome(machine.goal, machine.may_recover) is none
+        and later.miss(rejection) == later.question.first_pass(machine.goal).furthest
+    }
+  } by {
+    outcome_is_reported(later, machine, is_match)
+    unfold later.covers(machine.forest, machine.sets)
   }
 
   fail @error_for(rejection, machine)

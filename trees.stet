@@ -119,8 +119,12 @@ type FlattenStep = visit(PieceId) | close(Size)
 fn Grammar.tree_of(self, machine: Machine) -> Tree<Label, Class> {
   claim every later: Hindsight {
     if later.covers(machine.forest, machine.sets) {
-      @is_tree_for(later.question, result, later.nodes(machine.built))
+      found = Match { end: machine.position, nodes: later.nodes(machine.built) }
+      @is_flat_copy(later.question, result, found.nodes)
+        and result.errors.is_empty() == is_whole(found)
     }
+  } by {
+    whole_match_skips_nothing(Match { end: machine.position, nodes: later.nodes(machine.built) })
   }
 
   var nodes = List<Node<Label>>(), errors = List<ParseError<Label, Class>>()

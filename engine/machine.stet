@@ -17,7 +17,9 @@ import ./isolation {
   among, are_above, levels_fall, op_level, plain_rule_is_its_body, repetition_starts_afresh,
   rule_level, rule_starts_afresh,
 }
-import ./meaning { Answer, Calls, Goal, Match, Miss, Question, end_of, further, missed, no_miss }
+import ./meaning {
+  Answer, Calls, Goal, Match, Miss, Question, end_of, further, is_whole, missed, no_miss,
+}
 import ./program { Op, OpId, Program }
 import ./seeds { Seed, Seeds, has_call_in_cycle }
 

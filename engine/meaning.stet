@@ -52,6 +52,19 @@ pub spec fn Question.second_pass(self, goal: Goal, may_recover: Bool) -> Match? 
 
 // What a parse returns a tree for. Otherwise it fails, with the first pass's furthest miss.
 pub spec fn Question.outcome(self, goal: Goal, may_recover: Bool) -> Match? {
+  opaque
+
+  claim if result is some(found) {
+    is_nested(found.nodes, goal.start, found.end) and found.end <= max(goal.start, @end)
+  }
+
+  // Recovery never invents an error for valid input, and never hides that input is invalid.
+  claim if @first_pass(goal).found is none {
+    result is none or (may_recover and not is_whole(result))
+  } else {
+    result is not none and is_whole(result)
+  }
+
   if @first_pass(goal).found is some(valid) { return valid }
   recovered = @second_pass(goal, may_recover)
   if is_whole(recovered) { none } else { recovered }

@@ -814,3 +814,20 @@ proof fn leaves_mean(later: Hindsight, machine: Machine, id: OpId) {
   prove question.program.is_valid_op(Int(id))
   unfold question.answer(id, at, calls, recovers)
 }
+
+// How the outcome of a goal is read from a machine that has finished it.
+pub proof fn outcome_is_reported(later: Hindsight, machine: Machine, is_match: Bool) {
+  spec found = Match { end: machine.position, nodes: later.nodes(machine.built) }
+  spec outcome = later.question.outcome(machine.goal, machine.may_recover)
+  claim if machine.reports(later, is_match) {
+    if machine.rejection is some(rejection) {
+      later.miss(rejection) == later.question.first_pass(machine.goal).furthest
+        and if is_match and not is_whole(found) { outcome == found } else { outcome is none }
+    } else {
+      outcome == found
+    }
+  }
+
+  unfold machine.reports(later, is_match)
+  unfold later.question.outcome(machine.goal, machine.may_recover)
+}
