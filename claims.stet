@@ -186,3 +186,34 @@ proof fn flat_tree_is_nested<Label: Key + Copy + Owned, Class: Key + Copy + Owne
 
   prove tree.is_nested_in(goal.start, found.end)
 }
+
+// Whether all that a stream has worked out so far is right for the question.
+spec fn Stream.is_reading(self, question: Question) -> Bool {
+  question.program == @grammar.program
+    and @machine.is_ready_for(question)
+    and if @machine.is_paused() {
+      @machine.goal == Goal { id: @grammar.one_message, start: @position() }
+    }
+}
+
+// Whether the question's input could begin with the tokens so far.
+spec fn Stream.has_come_from(
+  self,
+  question: Question,
+  measure: fn(Class, [Token]) -> Width?,
+) -> Bool {
+  end = Size.of(@position() + @pending().size) else return false
+  input = Extent { end, is_complete: @is_closed }
+  input.is_start_of(question) and every expectation: Size, at: Size {
+    if expectation < @grammar.expectations.size and at < end {
+      token_end = question.token_end(expectation, at)
+      if @grammar.expectations[expectation] is :token(class) {
+        if at >= @position() and measure(class, @pending()[at - @position()..]) returns wanted {
+          input.confirms(token_end, at, wanted)
+        }
+      } else {
+        input.confirms(token_end, at, 1)
+      }
+    }
+  }
+}

@@ -107,6 +107,7 @@ fn Grammar.run(
 ) -> Tree<Label, Class>? fails ParseError<Label, Class> {
   claim machine.goal == old machine.goal and machine.may_recover == old machine.may_recover
   claim machine.is_paused() == (succeeds and result is none)
+  claim if input.is_complete { not machine.is_paused() }
   claim every question: Question {
     if @is_asked(question, input, measure) and (old machine).is_ready_for(question) {
       outcome = question.outcome(machine.goal, machine.may_recover)

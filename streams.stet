@@ -24,12 +24,26 @@ pub type Stream<Label: Key + Copy + Owned, Class: Key + Copy + Owned, Token: Cop
   backlog: Backlog<Token>,
   pub readonly is_closed: Bool,
 }
+  claim every method {
+    identical(@grammar, old @grammar) and @machine.may_recover == old @machine.may_recover
+  }
+  // Only `next` looks at the tokens, so nothing else can lead a stream astray.
+  claim every method except [next] {
+    every question: Question {
+      if (old self).is_reading(question) { @is_reading(question) }
+    }
+  }
 
 // Each message is a match of the grammar's start rule that consumes at least one token.
 pub fn Stream.new(
   take grammar: Grammar<Label, Class>,
   options: Options = Options {},
 ) -> Stream<Label, Class, Token> {
+  claim result.machine.may_recover == (options.recover and result.grammar.has_recovery_points)
+  claim every question: Question {
+    if question.program == result.grammar.program { result.is_reading(question) }
+  }
+
   Stream {
     machine: grammar.new_machine(options),
     grammar,
@@ -72,12 +86,46 @@ pub fn Stream.next(
     identical(@pending(), (old self).pending()) and @position() == (old self).position()
   }
 
+  // A message or a failure is what the grammar means here for the whole of the input, including
+  // what's still to come. So it's the same however that's cut into chunks.
+  claim every question: Question {
+    if (old self).is_reading(question) and (old self).has_come_from(question, measure) {
+      goal = Goal { id: @grammar.one_message, start: (old self).position() }
+      outcome = question.outcome(goal, @machine.may_recover)
+      @is_reading(question)
+        and if succeeds {
+          if result is some(message) {
+            outcome is some(found) and @grammar.is_tree_of(question, message.tree, goal, found)
+          }
+        } else {
+          outcome is none
+            and fails error
+            and @grammar.is_error_for(question, error, question.first_pass(goal).furthest)
+        }
+    }
+  }
+
+  // A message is its tree's root, and a closed stream keeps nothing waiting.
+  claim if succeeds {
+    if result is some(message) {
+      message.tree.nodes.first()?.span == message.span and message.span.end == @position()
+    } else {
+      not @is_closed or @pending().is_empty()
+    }
+  }
+
   start = @backlog.start
   pending = @backlog.pending()
   if pending.is_empty() { return none }
   if not @machine.is_paused() { @machine.begin(@grammar.one_message, start) }
 
   input = Extent { end: start + pending.size, is_complete: @is_closed }
+  prove every question: Question {
+    if (old self).is_reading(question) {
+      @machine.is_ready_for(question) and @machine.goal == Goal { id: @grammar.one_message, start }
+    }
+  }
+
   tree = try @grammar.run(edit @machine, input, (class, position) => {
     measure(class else return 1, pending[position - start..])
   })

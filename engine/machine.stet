@@ -127,6 +127,7 @@ pub fn Machine.run(
 ) -> Bool? {
   claim @goal == old @goal and @may_recover == old @may_recover and @is_paused() == (result is none)
   claim @sets.expectation_count == old @sets.expectation_count
+  claim if input.is_complete { result is not none }
   claim every later: Hindsight {
     if @may_end_as(later, program)
         and agrees(later.question, input, measure)
@@ -213,6 +214,7 @@ fn Machine.enter(
   measure: fn(Size, Size) -> Width?,
 ) -> Step? {
   claim @follows(old self)
+  claim if input.is_complete { result is not none }
   claim every later: Hindsight {
     if @may_end_as(later, program)
         and agrees(later.question, input, measure)
