@@ -70,6 +70,12 @@ pub spec fn Cache.stored(self, key: Size, position: Size) -> Outcome? {
   along_chain(@entries, try @chains.get(position - @base), key)
 }
 
+pub spec fn Cache.has_all_of(self, earlier: Cache) -> Bool {
+  every key: Size, position: Size {
+    earlier.stored(key, position) is none or @stored(key, position) is not none
+  }
+}
+
 spec fn along_chain(entries: [Entry], link: Int, key: Size) -> Outcome? {
   decreases max(link, 0)
 

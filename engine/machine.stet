@@ -70,6 +70,8 @@ pub type Machine {
   cache: Cache = Cache.new(),
   pub readonly goal: ProofOnly<Goal> = proof_only(Goal { id: OpId(0), start: 0 }),
 }
+  // Nothing that's been cached is forgotten before the next goal.
+  claim every method except [begin] { @cache.has_all_of(old @cache) and @memoises == old @memoises }
 
 pub fn Machine.new(expectation_count: Size, memoises: Bool, may_recover: Bool) -> Machine {
   claim result.may_recover == may_recover and not result.is_paused()
@@ -168,6 +170,7 @@ pub fn Machine.run(
   var step = Step.enter(@paused_at.take() else panic("a run follows a begin or a pause"))
   loop {
     invariant @follows(old self) and @paused_at is none
+    invariant @cache.has_all_of(old @cache) and @memoises == old @memoises
     invariant every later: Hindsight {
       if @may_end_as(later, program)
           and agrees(later.question, input, measure)
@@ -254,6 +257,7 @@ fn Machine.enter(
 }
 
 fn Machine.after_match(edit self, program: Program, frame: Frame) -> Step {
+  claim if frame is :remember(key, start, _) { @cache.stored(key, start.position) is not none }
   claim @follows(old self)
   claim every later: Hindsight {
     if @may_end_as(later, program) and (old self).was_on_course(later, frame, :matched) {
@@ -301,6 +305,7 @@ fn Machine.after_match(edit self, program: Program, frame: Frame) -> Step {
 
 // `position` and `built` mean nothing after a failure, so a frame that carries on has to rewind.
 fn Machine.after_failure(edit self, program: Program, frame: Frame) -> Step {
+  claim if frame is :remember(key, start, _) { @cache.stored(key, start.position) is not none }
   claim @follows(old self)
   claim every later: Hindsight {
     if @may_end_as(later, program) and (old self).was_on_course(later, frame, :failed) {
@@ -348,6 +353,12 @@ fn Machine.after_failure(edit self, program: Program, frame: Frame) -> Step {
 
 // Carries on with a repetition that has matched `count` times.
 fn Machine.repeat(edit self, program: Program, number: Size, count: Size) -> Step {
+  claim if program.repetitions.get(number) is some(rest)
+      and count >= max(rest.least, 1)
+      and rest.most is none {
+    @went_to_cache(old self, program.bodies.size + number, result)
+  }
+
   claim @follows(old self)
   claim every later: Hindsight {
     if @may_end_as(later, program) and (old self).may_repeat(later, number, count) {
@@ -383,6 +394,12 @@ fn Machine.repeat(edit self, program: Program, number: Size, count: Size) -> Ste
 // at its own position. So the cache is only read or written when there are none. Every entry is
 // then what its rule does from a fresh start, which is why turning the cache off changes nothing.
 fn Machine.call(edit self, program: Program, rule: Size) -> Step {
+  // Only a call of its own cycle, at this position, keeps a rule out of the cache.
+  claim if not (program.cycles.get(rule) is some(some(own))
+      and any seed in old @seeds.calls { seed.cycle == own and seed.start >= old @position }) {
+    @went_to_cache(old self, rule, result)
+  }
+
   claim @follows(old self)
   claim every later: Hindsight, id: OpId {
     if @may_end_as(later, program) and (old self).is_entering(later, id, :call(rule)) {
@@ -425,6 +442,7 @@ fn Machine.call(edit self, program: Program, rule: Size) -> Step {
 // Replays what's cached for a rule or a repetition at this position, and returns its verdict. If
 // there's nothing, it returns none, and the outcome of what the caller runs next will be cached.
 fn Machine.recall(edit self, subject: Size) -> Step? {
+  claim @went_to_cache(old self, subject, result)
   claim @follows(old self)
   claim @position == old @position or result is not none
   claim @seeds == old @seeds and @recovery_blocks == old @recovery_blocks
@@ -462,6 +480,7 @@ fn Machine.recall(edit self, subject: Size) -> Step? {
 
 fn Machine.remember(edit self, key: Size, start: Mark, earlier: Failure, end: Mark?) -> Step {
   spec verdict = if end is none { Step.failed } else { Step.matched }
+  claim @cache.stored(key, start.position) is not none
   claim @follows(old self)
   claim every later: Hindsight {
     if later.covers(@forest, @sets)
@@ -693,4 +712,20 @@ pub spec fn Machine.reports(self, later: Hindsight, is_match: Bool) -> Bool {
   first.found is none
     and later.miss(rejection) == first.furthest
     and found == later.question.second_pass(@goal, @may_recover)
+}
+
+// Whether a rule, or the rest of a repetition, was answered from the cache without being run, or
+// else is being run under a frame that will cache it. So once it has ended, it's never run there
+// again.
+spec fn Machine.went_to_cache(self, earlier: Machine, subject: Int, next: Step?) -> Bool {
+  key = Size.of(2 * subject + Int(earlier.recovery_blocks == 0)) else return true
+  if not earlier.memoises { return true }
+  if earlier.cache.stored(key, earlier.position) is not none {
+    return next is some(:matched | :failed) and @stack == earlier.stack
+  }
+
+  next is not some(:matched | :failed)
+    and @stack.get(earlier.stack.size) is some(:remember(pushed, start, _))
+    and pushed == key
+    and start.position == earlier.position
 }
