@@ -71,7 +71,10 @@ pub fn Grammar.new(start: Label, rules: [Rule<Label, Class>]) -> Grammar<Label, 
 
   var root = compiler.compile(rule(start))
   if rules.any(definition => definition.label == start and not definition.makes_node) {
-    root = compiler.add_node(start, root)
+    // The root's node gets a rule, so that it's cached. Otherwise a stream would build another each
+    // time that it failed at one position.
+    compiler.program.bodies.push(compiler.add_node(start, root))
+    root = compiler.program.add(:call(rules.size))
   }
 
   end = compiler.compile(end_of_input())

@@ -15,3 +15,17 @@ test "a stream's memory doesn't grow with the messages that it has returned" {
     expect stream.machine.forest.pieces.size < 20
   }
 }
+
+test "a stream's memory doesn't grow while it goes on failing" {
+  letters = zero_or_more<Label, Char>(token('a'))
+  start = each(define(:line, letters), define_inline(:line, letters))
+  var stream = Stream<Label, Char, Char>.new(Grammar.new(:line, [start]), Options {
+    memoise: each(true, false),
+  })
+
+  stream.push(['b'])
+  for _ in 0..1_000 {
+    expect stream.next((class, rest) => if rest[0] == class { 1 } else { none }) fails _
+    expect stream.machine.forest.pieces.size < 20
+  }
+}
