@@ -7,7 +7,7 @@
 // say that each step keeps the invariant in proofs/machine.stet. To read the code without them, use
 // `stet doc engine/machine.stet --code`.
 
-part proofs/machine
+part proofs/machine, proofs/steps
 
 import ./cache { Cache, Outcome }
 import ./failures { ExpectedSets, Failure, no_failure }
