@@ -198,6 +198,8 @@ fn Machine.retry(edit self, goal: OpId, start: Size) -> Step {
         and (old self).was_on_course(later, :retry(goal, start), :failed) {
       @is_on_course(later, result)
     }
+  } by {
+    first_pass_has_failed(later, old self, goal, start)
   }
 
   @rejection = @take_furthest()

@@ -167,6 +167,11 @@ pub spec fn Question.repeated(
   answer = @answer(repetition.item, at, calls, recovers)
   if answer.found is some(found) and found.end > at {
     rest = @repeated(repetition, count + 1, found.end, answer.calls, recovers)
+    prove if calls.unread().are_sound(self, at) and count >= 0 {
+      is_nested(found.nodes, at, found.end) and is_sound(rest.found, found.end, true)
+    }
+
+    proof longer_match_is_sound(found, rest, answer.furthest, at)
     return rest.after(found.nodes, answer.furthest)
   }
 

@@ -70,3 +70,12 @@ pub proof fn nothing_came_before(answer: Answer, nodes: List<Node>, earlier: Mis
   about answer.after(nodes, earlier)
   claim if nodes.is_empty() and earlier == no_miss() { answer.after(nodes, earlier) == answer }
 }
+
+// A match that has consumed something is sound with any sound match after it.
+proof fn longer_match_is_sound(first: Match, rest: Answer, earlier: Miss, at: Size) {
+  claim if first.end > at
+      and is_nested(first.nodes, at, first.end)
+      and is_sound(rest.found, first.end, true) {
+    is_sound(rest.after(first.nodes, earlier).found, at, false)
+  }
+}

@@ -581,3 +581,19 @@ pub proof fn outcome_is_reported(later: Hindsight, machine: Machine, is_match: B
   unfold machine.reports(later, is_match)
   unfold later.question.outcome(machine.goal, machine.may_recover)
 }
+
+// When the first pass fails, no calls are left, and the machine holds that pass's furthest miss.
+proof fn first_pass_has_failed(later: Hindsight, machine: Machine, id: OpId, start: Size) {
+  spec first = later.question.first_pass(machine.goal)
+  spec second = later.question.answer(id, start, :outermost, true)
+  claim if machine.was_on_course(later, :retry(id, start), :failed) {
+    machine.stack.is_empty()
+      and machine.goal == Goal { id, start }
+      and machine.calls(later) == :outermost
+      and first.found is none
+      and first.furthest == later.miss(machine.furthest)
+      and may_enter(later.question, id, start, :outermost)
+  }
+
+  claim second.after(later.nodes(no_nodes), later.miss(no_failure)) == second
+}
