@@ -99,14 +99,25 @@ Left recursion can cost more. Rules that are left-recursive through each other a
 Input may nest as deeply as memory allows. A parse numbers the pieces of its tree with 32 bits, and panics if they run out, which would take over 100 GB. Building a grammar does recurse, over the nesting of its patterns.
 
 ## What's proved, and what's tested
-Proved:
-- Merging two failures gives the further position, and exactly the expectations that either had there.
-- The cache's table returns what was last stored under a key and a position, and storing leaves its other entries alone.
-- A stream loses, repeats and reorders no tokens. Each one is pending until it's in a message or you skip it. This is proved for the token types and matching functions that the demos use.
+[engine/meaning.stet](engine/meaning.stet) defines what a compiled grammar means for an input, as plain recursion with no cache and no stack. The parser is proved against it, with left recursion, lookahead and recovery.
 
-What the parser does with those parts is only tested:
-- Thousands of random grammars give the same trees, spans and errors as a plain model that has no cache (tests/model.tests), with memoisation on and off. They have left recursion, lookahead and recovery, and are also run as streams in chunks of several sizes. Their inputs have up to eight tokens.
-- Linear time is tested by counting the matching function's calls. test/large.stet runs a million tokens of deep nesting, backtracking, left recursion, errors and streams. Memory was only measured by hand.
-- That every parse ends without a panic is tested by the same runs.
+Proved, of every parse that ends without a panic:
+- **Memoisation changes nothing.** With it on or off, you get the nodes, labels, spans and errors that the definition gives, or else its failure.
+- **A failure is the furthest one.** It has the furthest position at which an attempt failed, and just the expectations that failed there. Attempts inside a lookahead are left out, and `quiet` and `expecting` apply as described above. The position is inside the input or at its end, and a token that's expected there isn't there.
+- **Spans nest.** A node lies inside its ancestors, and after every other node that comes before it.
+- **Recovery invents and hides no error.** Input that matches without recovery gets that tree and no errors. Any other input fails, or gets at least one error.
+- **Chunks don't matter.** Each message or failure of a stream is the one that the definition gives at that position, for the whole input. A stream loses, repeats and reorders no tokens, and doesn't wait once it's closed.
+- **Work isn't repeated.** With the cache on, a rule that has ended at a position isn't run there again, apart from once where recovery is allowed and once where it isn't. Nor is the rest of a repetition that has no `most`, once it has matched at least once and reached `least`. The only exception is a call that's made while a rule of its own cycle is growing at that position. A stream may forget this between messages.
 
-Checked on every call: a tree that needed recovery has at least one error, a span doesn't end before it starts, and `repeat`, `push`, `skip` and the slicing methods are given arguments that make sense.
+Where the proofs stop:
+- They begin at the compiled grammar, and at the width of each token. Turning patterns into that grammar is only tested. So is the way that `parse_text`, `parse_tokens` and `parse_runs` get widths from your matching function, and pass on your options.
+- They take it as given that the matching function returns, changes nothing, and in a stream never goes back on an answer. They're checked for the types and matching functions that the demos and test/large.stet use.
+- They treat an error's expectations as a set. Their order, and that each is listed once, are only tested.
+- They end at a tree's `nodes` and `errors`. `fold`, `children`, `enclosing` and printing are only tested.
+
+Only tested:
+- **That the definition is what this page describes.** Thousands of random grammars give the same trees, spans and errors as a separate model (tests/model.tests), with memoisation on and off. They read tokens, text with literals and characters of up to four bytes, runs of tokens, and streams whose chunks cut those runs anywhere. Their inputs have up to 17 tokens. About 1% of the longest are left out, because the model is too slow on them.
+- **Linear time and memory.** tests/costs.tests counts every step and every byte that's allocated, at two sizes of input, for random grammars and for the worst shapes that we know. It also checks that levels of precedence are cached. test/large.stet runs a million tokens of deep nesting, backtracking, left recursion, errors and streams, under limits on memory and time.
+- **That every parse ends, and without a panic,** by the same runs.
+
+Checked at run time: `Grammar.new` checks that it missed no left recursion, which the proofs rely on, and panics if it did. A span doesn't end before it starts, and `repeat`, `push`, `skip` and the slicing methods are given arguments that make sense.
