@@ -169,13 +169,7 @@ proof fn flat_tree_is_nested<Label: Key + Copy + Owned, Class: Key + Copy + Owne
 
   if not applies { return }
   unfold is_nested(found.nodes, goal.start, found.end)
-  unfold grammar.is_flat_copy(question, tree, found.nodes)
   whole_match_skips_nothing(found)
-  prove every i, node in tree.nodes {
-    node.span.start == found.nodes[i].start
-      and node.span.end == found.nodes[i].end
-      and node.descendant_count == found.nodes[i].descendant_count
-  }
 
   prove tree.nodes.size == found.nodes.size
   prove every i, node in tree.nodes {

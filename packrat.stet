@@ -128,12 +128,6 @@ fn Grammar.run(
     measure(@class_of(expectation), position)
   })
 
-  prove every question: Question {
-    if @is_asked(question, input, measure) and (old machine).is_ready_for(question) {
-      machine.is_ready_for(question) and machine.reports(machine.hindsight(question), is_match)
-    }
-  }
-
   @result_of(machine, is_match)
 }
 
@@ -152,7 +146,6 @@ fn Grammar.result_of(self, machine: Machine, is_match: Bool) -> Tree<Label, Clas
     }
   } by {
     found = Match { end: machine.position, nodes: later.nodes(machine.built) }
-    outcome_is_reported(later, machine, is_match)
     if succeeds {
       flat_tree_is_nested(self, later.question, result, machine.goal, found)
     }
@@ -172,7 +165,6 @@ fn Grammar.result_of(self, machine: Machine, is_match: Bool) -> Tree<Label, Clas
     }
   } by {
     outcome_is_reported(later, machine, is_match)
-    unfold later.covers(machine.forest, machine.sets)
   }
 
   fail @error_for(rejection, machine)

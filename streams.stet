@@ -120,12 +120,6 @@ pub fn Stream.next(
   if not @machine.is_paused() { @machine.begin(@grammar.one_message, start) }
 
   input = Extent { end: start + pending.size, is_complete: @is_closed }
-  prove every question: Question {
-    if (old self).is_reading(question) {
-      @machine.is_ready_for(question) and @machine.goal == Goal { id: @grammar.one_message, start }
-    }
-  }
-
   tree = try @grammar.run(edit @machine, input, (class, position) => {
     measure(class else return 1, pending[position - start..])
   })

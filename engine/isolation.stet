@@ -219,7 +219,6 @@ pub proof fn rule_starts_afresh(
     == among(question.grown(rule, none, at, :outermost, recovers), calls)
 
   flags_change_no_level(calls, question.program, at, rule_level(question.program, rule))
-  calls_above_are_not_read(:outermost, calls, question.program, rule, at)
   growth_is_isolated(question, rule, none, at, :outermost, calls, recovers)
 }
 

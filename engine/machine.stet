@@ -153,24 +153,23 @@ pub fn Machine.run(
         and program.is_valid()
         and agrees(question, input, measure)
         and (old self).is_ready_for(question) {
-      prove @sets.expectation_count == question.program.expectation_count by {
-        unfold (old self).is_ready_for(question)
-      }
+      prove @sets.expectation_count == question.program.expectation_count
 
       prove every later: Hindsight {
         if later.question == question and later.covers(@forest, @sets) { @is_ready(later) }
       }
 
-      prove @is_ready_for(question) by { unfold @is_ready_for(question) }
       own_hindsight(question, @forest, @sets)
-      prove @may_end_as(@hindsight(question), program)
     }
   }
 
   var step = Step.enter(@paused_at.take() else panic("a run follows a begin or a pause"))
   loop {
+    // A step only adds to the forest, the sets and the cache.
     invariant @follows(old self) and @paused_at is none
     invariant @cache.has_all_of(old @cache) and @memoises == old @memoises
+
+    // And it leaves the machine on course for its goal's answer.
     invariant every later: Hindsight {
       if @may_end_as(later, program)
           and agrees(later.question, input, measure)
@@ -230,7 +229,6 @@ fn Machine.enter(
     if @may_end_as(later, program) and (old self).is_on_course(later, :enter(id)) {
       leaves_mean(later, old self, id)
       frames_finish_their_ops(later, old self, id)
-      cases program.ops[id]
     }
   }
 
@@ -417,7 +415,6 @@ fn Machine.call(edit self, program: Program, rule: Size) -> Step {
           and program.cycles[rule] is not none {
         frame_finishes_growth(later, rule, none, old @position, before, @furthest, calls, recovers)
         prove @calls(later) == calls.begin(rule, @position, none)
-        prove @is_on_course(later, result)
       } else if program.cycles[rule] is some(cycle)
           and has_call_in_cycle(old @seeds.calls, cycle, old @position) {
         prove @outlook(later, result) == (old self).outlook(later, :enter(id))
@@ -511,7 +508,6 @@ fn Machine.grow(edit self, program: Program, before: PieceId) -> Step {
         (seeds, last) = (old @seeds.calls, @seeds.calls.size - 1)
         prove @calls(later) == later.calls(seeds[..last])
           .begin(seeds[last].rule, seeds[last].start, later.found((old self).mark()))
-        prove @may_give(later, @outlook(later, result))
       }
     }
   }

@@ -35,7 +35,6 @@ pub fn Seeds.read(edit self, rule: Size, position: Size) -> Seed? {
   }
 
   for index in reverse 0..@calls.size {
-    invariant @calls == old @calls
     invariant index_of_call(@calls, rule, position)
       == index_of_call(@calls[..index], rule, position)
 
@@ -59,10 +58,7 @@ pub fn Seeds.is_growing(self, cycle: Int, position: Size) -> Bool {
     any seed in @calls { seed.cycle == cycle and seed.start >= position }
   }
 
-  for index, seed in reverse @calls {
-    invariant has_call_in_cycle(@calls, cycle, position)
-      == has_call_in_cycle(@calls[..index], cycle, position)
-
+  for seed in reverse @calls {
     if seed.start < position { break }
     if seed.cycle == cycle { return true }
   }

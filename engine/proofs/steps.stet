@@ -318,20 +318,11 @@ proof fn frame_finishes_growth(
     question.grown(rule, longest, at, calls, recovers).after(later.nodes(before), miss),
   )
 
-  unfold question.grown(rule, longest, at, calls, recovers)
   answer = question.answer(body, at, calls.begin(rule, at, longest), recovers)
   given = answer.after(later.nodes(no_nodes), miss)
   prove given == Answer { ..answer, furthest: further(miss, answer.furthest) }
   prove answer.calls.unread() == calls.unread().begin(rule, at, longest)
-  prove answer.calls is :inside(call, outer)
-    and call.rule == rule
-    and call.start == at
-    and call.longest == longest
-    and outer.unread() == calls.unread()
-  prove may_enter(question, body, at, answer.calls.outer().begin(rule, at, answer.found))
   prove Frame.grow(before).accepts(later, given)
-  prove regrown(question, given, recovers)
-    == question.grown(rule, longest, at, calls, recovers).after([], miss)
 }
 
 // What the meaning says of a call, in the terms that the machine uses.
@@ -383,7 +374,6 @@ proof fn call_means(
   prove fresh_answer(question, 2 * rule + Int(recovers), at)
     == question.grown(rule, none, at, :outermost, recovers)
   level = op_level(program, id) - 1
-  levels_fall(calls.unread(), program, at, level, at, op_level(program, program.bodies[rule]) - 1)
   if program.cycles[rule] is some(cycle) {
     if not has_call_in_cycle(seeds, cycle, at) {
       other_cycles_are_above(later, seeds, cycle, at, level)
@@ -577,9 +567,6 @@ pub proof fn outcome_is_reported(later: Hindsight, machine: Machine, is_match: B
       outcome == found
     }
   }
-
-  unfold machine.reports(later, is_match)
-  unfold later.question.outcome(machine.goal, machine.may_recover)
 }
 
 // When the first pass fails, no calls are left, and the machine holds that pass's furthest miss.
