@@ -107,7 +107,7 @@ Proved, of every parse that ends without a panic:
 - **Spans nest.** A node lies inside its ancestors, and after every other node that comes before it.
 - **Recovery invents and hides no error.** Input that matches without recovery gets that tree and no errors. Any other input fails, or gets at least one error.
 - **Chunks don't matter.** Each message or failure of a stream is the one that the definition gives at that position, for the whole input. A stream loses, repeats and reorders no tokens, and doesn't wait once it's closed.
-- **Work isn't repeated.** With the cache on, a rule that has ended at a position isn't run there again, apart from once where recovery is allowed and once where it isn't. Nor is the rest of a repetition that has no `most`, once it has matched at least once and reached `least`. The only exception is a call that's made while a rule of its own cycle is growing at that position. A stream may forget this between messages.
+- **Calls go through the cache.** With it on, the step that calls a rule either replays what's cached at that position, or arranges to cache the outcome. The only exception is while a rule of its own cycle is growing there. The same goes for the rest of a repetition that has no `most`, once it has matched and reached `least`. Nothing that's cached is forgotten during a parse or a message. That this adds up to linear cost is only tested.
 
 Where the proofs stop:
 - They begin at the compiled grammar, and at the width of each token. Turning patterns into that grammar is only tested. So is the way that `parse_text`, `parse_tokens` and `parse_runs` get widths from your matching function, and pass on your options.
