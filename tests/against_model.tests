@@ -12,7 +12,7 @@ import ./random_grammars {
 const every_cache_setting = [Options { memoise: true }, Options { memoise: false }]
 
 fn complaint_of<Class: Shown + Owned>(error: ParseError<Label, Class>) -> Complaint {
-  Complaint { position: error.position, expected: error.expected.map(each => "{each}").sorted() }
+  Complaint { position: error.position, expected: error.expected.map(each => "{each}") }
 }
 
 fn report_of(grammar: LetterGrammar, input: Str, options: Options) -> Report {

@@ -24,7 +24,7 @@ pub type Expression =
 
 pub data Definition { body: Expression, is_inline: Bool }
 
-// What was expected is sorted by its text.
+// What was expected is in the order that the grammar first mentions it.
 pub data Complaint { position: Int, expected: List<Text> }
 
 pub type Report = parsed(Text, List<Complaint>) | refused(Complaint)
@@ -106,7 +106,31 @@ fn Model.span(self, start: Int, end: Int) -> Text { "{@place(start)}..{@place(en
 fn Model.complaint(self, attempts: [Attempt]) -> Complaint {
   position = furthest_position(attempts) else panic("a failure has an attempt")
   expected = attempts.filter(each => each.position == position).filter_map(each => each.expected)
-  Complaint { position: @place(position), expected: Set.of(expected).keys().sorted() }
+  mentioned = mentions(:all_of(@rules.map(definition => definition.body) + [:end]))
+  Complaint {
+    position: @place(position),
+    expected: Set.of(expected).keys().sorted_by(name => {
+      mentioned.find(name) else panic("only what's mentioned is expected")
+    }),
+  }
+}
+
+// Names all that an expression could expect, from left to right.
+fn mentions(expression: Expression) -> List<Text> {
+  match expression {
+    :letter(c) => ["{c}"]
+    :spelled(text) => [`"` + text + `"`]
+    :counted => ["counted"]
+    :through(c) => ["...{c}"]
+    :anything => ["anything"]
+    :end => ["end of input"]
+    :call(_) => []
+    :all_of(items) | :first_of(items) => items.flat_map(item => mentions(item))
+    :times(item, _, _) | :ahead(item, _) | :labeled(_, item) | :hushed(item) | :nonempty(item) =>
+      mentions(item)
+    :described(label, item) => ["{label}"] + mentions(item)
+    :rescued(first, second) => mentions(first) + mentions(second)
+  }
 }
 
 fn matched(end: Int) -> Answer { Answer { found: Match { end } } }
