@@ -6,7 +6,8 @@ import random { Rng }
 import ./letters { Label, LetterGrammar, parse }
 import ./model { Complaint, Definition, Report, TooSlow }
 import ./random_grammars {
-  Terminals, build, build_with, draw_input, draw_looping_rules, draw_rules, words_up_to,
+  Terminals, build, build_with, draw_input, draw_listing_rules, draw_looping_rules, draw_rules,
+  words_up_to,
 }
 
 const every_cache_setting = [Options { memoise: true }, Options { memoise: false }]
@@ -94,6 +95,16 @@ test "longer inputs give the model's answers too" {
   }
 
   tally.expect_variety(100)
+}
+
+test "separated lists, and skipping past a pattern, give the model's answers" {
+  set_time_limit(120s)
+  var tally = Tally {}
+  for seed in 0..1_000 {
+    compare(seed, draw_listing_rules(seed), words_up_to(4), edit tally)
+  }
+
+  tally.expect_variety(500)
 }
 
 // These take from one to four bytes. Two letters begin with the same byte, and two literals with

@@ -14,6 +14,8 @@ pub type Expression =
   | all_of(List<Expression>)
   | first_of(List<Expression>)
   | times(Expression, Size, Size?)
+  | listed(Expression, Expression)  // Items, and what's between them.
+  | past(Expression)                // Everything up to the end of its first match.
   | ahead(Expression, Bool)
   | call(Label)
   | labeled(Label, Expression)
@@ -129,7 +131,8 @@ fn mentions(expression: Expression) -> List<Text> {
     :times(item, _, _) | :ahead(item, _) | :labeled(_, item) | :hushed(item) | :nonempty(item) =>
       mentions(item)
     :described(label, item) => ["{label}"] + mentions(item)
-    :rescued(first, second) => mentions(first) + mentions(second)
+    :listed(first, second) | :rescued(first, second) => mentions(first) + mentions(second)
+    :past(stop) => mentions(stop) + mentions(:anything)
   }
 }
 
@@ -162,6 +165,11 @@ fn Model.answer(edit self, expression: Expression, at: Int) -> Answer fails TooS
     :all_of(items) => @all_of(items, at)
     :first_of(items) => @first_of(items, at)
     :times(item, least, most) => @times(item, least, most, at)
+    :listed(item, separator) => @all_of([item, :times(:all_of([separator, item]), 0, none)], at)
+    :past(stop) => {
+      other = Expression.all_of([:ahead(stop, false), :anything])
+      @all_of([:times(other, 0, none), :first_of([stop, :all_of([])])], at)
+    }
     :ahead(item, should_match) => {
       did_match = @answer_strictly(item, at).found is not none
       if did_match == should_match { matched(at) } else { missed(at, none) }

@@ -2,7 +2,7 @@
 
 import packrat {
   Grammar, Pattern, any_token, choice, define, define_inline, end_of_input, expecting, followed_by,
-  node, not_followed_by, quiet, recover, repeat, rule, sequence, token,
+  node, not_followed_by, quiet, recover, repeat, rule, separated, sequence, skip_past, token,
 }
 import random { Rng }
 import ./letters { Label, LetterGrammar }
@@ -77,6 +77,18 @@ pub fn draw_looping_rules(seed: Int) -> List<Definition> {
   rules
 }
 
+// The rule s is a separated list, t skips past something, and u recovers by doing so.
+pub fn draw_listing_rules(seed: Int) -> List<Definition> {
+  var rng = random.new(seed)
+  parts = List.filled_by(5, _ => draw(edit rng, [:letter('a'), :letter('b')], 2))
+  bodies: List<Expression> = [
+    :listed(parts[0], parts[1]),
+    :past(parts[2]),
+    :rescued(parts[3], :past(parts[4])),
+  ]
+  bodies.map(body => Definition { body, is_inline: rng.chance(0.3) })
+}
+
 fn replace_calls(edit expression: Expression, replacement: fn(Label) -> Expression) {
   match edit expression {
     :letter(_) | :spelled(_) | :counted | :through(_) | :anything | :end => {}
@@ -85,14 +97,15 @@ fn replace_calls(edit expression: Expression, replacement: fn(Label) -> Expressi
       replace_calls(edit item, replacement)
     }
     :times(item, _, _)
+      | :past(item)
       | :ahead(item, _)
       | :labeled(_, item)
       | :described(_, item)
       | :hushed(item)
       | :nonempty(item) => replace_calls(edit item, replacement)
-    :rescued(item, fallback) => {
-      replace_calls(edit item, replacement)
-      replace_calls(edit fallback, replacement)
+    :listed(first, second) | :rescued(first, second) => {
+      replace_calls(edit first, replacement)
+      replace_calls(edit second, replacement)
     }
   }
 }
@@ -149,7 +162,7 @@ pub fn build_with<Class: Key + Copy + Owned>(
   }))
 }
 
-fn pattern_of<Class: Owned>(
+fn pattern_of<Class: Copy + Owned>(
   expression: Expression,
   terminal_of: fn(Expression) -> Pattern<Label, Class>,
 ) -> Pattern<Label, Class> {
@@ -160,6 +173,9 @@ fn pattern_of<Class: Owned>(
     :all_of(items) => sequence(items.map(item => pattern_of(item, terminal_of)))
     :first_of(items) => choice(items.map(item => pattern_of(item, terminal_of)))
     :times(item, least, most) => repeat(pattern_of(item, terminal_of), least, most)
+    :listed(item, separator) =>
+      separated(pattern_of(item, terminal_of), pattern_of(separator, terminal_of))
+    :past(stop) => skip_past(pattern_of(stop, terminal_of))
     :ahead(item, true) => followed_by(pattern_of(item, terminal_of))
     :ahead(item, false) => not_followed_by(pattern_of(item, terminal_of))
     :call(label) => rule(label)
