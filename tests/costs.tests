@@ -3,7 +3,7 @@
 
 import packrat {
   Grammar, Options, Stream, any_token, choice, define, expecting, followed_by, node, one_or_more,
-  parse_tokens, rule, sequence, token, zero_or_more,
+  parse_tokens, rule, separated, sequence, token, zero_or_more,
 }
 import runtime
 import sim
@@ -140,4 +140,14 @@ test "levels of precedence are cached, even while the levels above them are grow
 test "without the cache, each level of precedence doubles the work" {
   uncached = Options { memoise: false }
   expect steps_with_levels(12, "1", uncached) >= 50 * steps_with_levels(6, "1", uncached)
+}
+
+test "sixteen levels of operators, each a separated list of the last, make a small grammar" {
+  cost = cost_of(() => {
+    var level = word("1")
+    for operator in "ABCDEFGHIJKLMNOP".chars { level = separated(level, token(operator)) }
+    expect outcome(grammar_of(level), "1A1P1") == "ok"
+  })
+
+  expect cost.bytes < 1 << 20
 }
