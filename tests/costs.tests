@@ -2,8 +2,9 @@
 // test runner counts the steps, so they're the same on any machine.
 
 import packrat {
-  Grammar, Options, Stream, any_token, choice, define, expecting, followed_by, node, one_or_more,
-  parse_tokens, rule, separated, sequence, token, zero_or_more,
+  Grammar, Options, Stream, any_token, choice, define, expecting, followed_by, node,
+  not_followed_by, one_or_more, optional, parse_tokens, quiet, recover, repeat, rule, separated,
+  sequence, skip_groups_until, skip_past, skip_until, token, zero_or_more,
 }
 import runtime
 import sim
@@ -150,4 +151,43 @@ test "sixteen levels of operators, each a separated list of the last, make a sma
   })
 
   expect cost.bytes < 1 << 20
+}
+
+// Numbers the places where a combinator takes a pattern.
+const place_count = 19
+
+type Place = Int where 0 <= it < place_count
+
+fn wrap(take inner: LetterPattern, place: Place) -> LetterPattern {
+  other = word("b")
+  match place {
+    0 => sequence([inner, other])
+    1 => choice([inner, other])
+    2 => optional(inner)
+    3 => zero_or_more(inner)
+    4 => one_or_more(inner)
+    5 => repeat(inner, 2, 3)
+    6 => separated(inner, other)
+    7 => separated(other, inner)
+    8 => followed_by(inner)
+    9 => not_followed_by(inner)
+    10 => node(:t, inner)
+    11 => expecting(:t, inner)
+    12 => quiet(inner)
+    13 => recover(inner, other)
+    14 => recover(other, inner)
+    15 => skip_until(inner)
+    16 => skip_past(inner)
+    17 => skip_groups_until(inner, other)
+    18 => skip_groups_until(other, inner)
+  }
+}
+
+test "building a grammar takes time and memory linear in its nesting, with any combinator" {
+  place = each(0..place_count)
+  expect_linear(1, depth => {
+    var pattern = word("a")
+    for _ in 0..depth { pattern = wrap(pattern, place) }
+    _ = grammar_of(pattern)
+  })
 }
