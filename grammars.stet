@@ -110,6 +110,9 @@ fn Compiler.compile(edit self, pattern: Pattern<Label, Class>) -> OpId fails Gra
     :repeat(item, least, most) => {
       return @program.add_repetition(Repetition { item: @compile(item), least, most })
     }
+    :separated(item, separator) =>
+      return @program.add_separated(@compile(item), @compile(separator))
+    :skip_past(stop) => return @program.add_skip_past(@compile(stop), @compile(any_token()))
     :lookahead(item, should_match) => :peek(@compile(item), should_match)
     :node(label, item) => return @add_node(label, @compile(item))
     :expecting(label, item) => :describe(@number_expected(:label(label)), @compile(item))

@@ -6,6 +6,8 @@ part of packrat
 // naming sets of tokens.
 pub type Pattern<Label: Owned, Class: Owned> { shape: Shape<Label, Class> }
 
+// A combinator that uses an operand twice has a case of its own. If it copied the operand, each
+// level of nesting would double the grammar.
 type Shape<Label: Owned, Class: Owned> =
   | token(Class)
   | any_token
@@ -13,6 +15,8 @@ type Shape<Label: Owned, Class: Owned> =
   | sequence(List<Pattern<Label, Class>>)
   | choice(List<Pattern<Label, Class>>)
   | repeat(Pattern<Label, Class>, Size, Size?)
+  | separated(Pattern<Label, Class>, Pattern<Label, Class>)
+  | skip_past(Pattern<Label, Class>)
   | lookahead(Pattern<Label, Class>, Bool)
   | rule(Label)
   | node(Label, Pattern<Label, Class>)
@@ -86,11 +90,11 @@ pub fn one_or_more<Label: Owned, Class: Owned>(
 }
 
 // Matches one or more items with a separator between them. It leaves a trailing separator unread.
-pub fn separated<Label: Copy + Owned, Class: Copy + Owned>(
+pub fn separated<Label: Owned, Class: Owned>(
   take item: Pattern<Label, Class>,
   take separator: Pattern<Label, Class>,
 ) -> Pattern<Label, Class> {
-  sequence([item, zero_or_more(sequence([separator, item]))])
+  Pattern { shape: :separated(item, separator) }
 }
 
 // Matches where `item` does, but consumes nothing. What happens inside a lookahead leaves no trace

@@ -27,10 +27,10 @@ pub fn skip_until<Label: Owned, Class: Owned>(
 }
 
 // Like `skip_until`, but skips `stop` too.
-pub fn skip_past<Label: Copy + Owned, Class: Copy + Owned>(
+pub fn skip_past<Label: Owned, Class: Owned>(
   take stop: Pattern<Label, Class>,
 ) -> Pattern<Label, Class> {
-  sequence([skip_until(stop), optional(stop)])
+  Pattern { shape: :skip_past(stop) }
 }
 
 // Like `skip_until`, but doesn't look for `stop` inside a `group`, such as a string or a pair of

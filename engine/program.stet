@@ -59,6 +59,21 @@ pub fn Program.add_repetition(edit self, repetition: Repetition) -> OpId {
   @add(:repeat(@repetitions.size - 1))
 }
 
+// Adds ops that match one or more items, with a separator between them.
+pub fn Program.add_separated(edit self, item: OpId, separator: OpId) -> OpId {
+  @add_sequence([item, @add_zero_or_more([separator, item])])
+}
+
+// Adds ops that take one `step` after another until `stop` matches, and then take that too.
+pub fn Program.add_skip_past(edit self, stop: OpId, step: OpId) -> OpId {
+  steps = @add_zero_or_more([@add(:peek(stop, false)), step])
+  @add_sequence([steps, @add_choice([stop, @add(:succeed)])])
+}
+
+fn Program.add_zero_or_more(edit self, sequence: [OpId]) -> OpId {
+  @add_repetition(Repetition { item: @add_sequence(sequence), least: 0, most: none })
+}
+
 pub fn Program.has_recovery_points(self) -> Bool { @ops.any(op => op is :recover(_, _)) }
 
 // Whether each op's operands exist, and what's recorded of it follows from what's recorded of them.

@@ -162,7 +162,7 @@ pub fn build_with<Class: Key + Copy + Owned>(
   }))
 }
 
-fn pattern_of<Class: Copy + Owned>(
+fn pattern_of<Class: Owned>(
   expression: Expression,
   terminal_of: fn(Expression) -> Pattern<Label, Class>,
 ) -> Pattern<Label, Class> {
