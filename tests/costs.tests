@@ -191,3 +191,21 @@ test "building a grammar takes time and memory linear in its nesting, with any c
     _ = grammar_of(pattern)
   })
 }
+
+type Numbered = packrat.Pattern<Int, Int>
+
+// Returns how many things a grammar expects, at a token that's in no class.
+fn expected_count(take body: Numbered) -> Int {
+  grammar = Grammar<Int, Int>.new(0, [define(0, body)])
+  _ = parse_tokens(grammar, [-1], (class, number) => class == number) catch error {
+    return error.expected.size
+  }
+
+  0
+}
+
+test "a choice of 3,000 keywords takes a few megabytes" {
+  keywords = List<Numbered>.filled_by(3_000, number => token(number))
+  cost = cost_of(() => { expect expected_count(choice(keywords)) == 3_000 })
+  expect cost.bytes < 16 << 20
+}
