@@ -6,6 +6,7 @@ import packrat {
   not_followed_by, one_or_more, optional, parse_tokens, quiet, recover, repeat, rule, separated,
   sequence, skip_groups_until, skip_past, skip_until, token, zero_or_more,
 }
+import random
 import runtime
 import sim
 import ./letters { Label, LetterGrammar, LetterPattern, grammar_of, outcome, parse, word }
@@ -208,4 +209,39 @@ test "a choice of 3,000 keywords takes a few megabytes" {
   keywords = List<Numbered>.filled_by(3_000, number => token(number))
   cost = cost_of(() => { expect expected_count(choice(keywords)) == 3_000 })
   expect cost.bytes < 16 << 20
+}
+
+type Order = rising | falling | shuffled
+type Gathering = alternatives | optionals | labels | repeats
+
+// Tries each of the classes at one position.
+fn gather(classes: [Int], gathering: Gathering) -> Numbered {
+  match gathering {
+    :alternatives => choice(classes.map(class => token(class)))
+    :optionals => sequence(classes.map(class => optional(token(class))) + [choice([])])
+    :labels => choice(classes.map(class => expecting(class, token(class))))
+    :repeats => choice(classes.flat_map(class => [token<Int, Int>(class), token(class / 2)]))
+  }
+}
+
+fn cost_of_gathering(count: Size, gathering: Gathering, order: Order) -> Cost {
+  var classes = List.filled_by(count, class => Int(class)), rng = random.new(1)
+  first_mentions = not_followed_by(gather(classes, gathering))
+  match order {
+    :rising => {}
+    :falling => classes.reverse()
+    :shuffled => rng.shuffle(edit classes)
+  }
+
+  body = sequence([first_mentions, gather(classes, gathering)])
+  cost_of(() => { expect expected_count(body) == count })
+}
+
+// Sixteen times as many may cost a logarithm more than sixteen times as much, but not 256 times.
+test "expectations are gathered in nearly linear time and memory, in any order" {
+  (gathering, order) = (each(Gathering.all), each(Order.all))
+  few = cost_of_gathering(128, gathering, order)
+  many = cost_of_gathering(16 * 128, gathering, order)
+  expect many.steps <= 32 * few.steps
+  expect many.bytes <= 64 * few.bytes
 }
