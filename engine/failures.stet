@@ -1,7 +1,8 @@
 // Keeps track of the furthest failure, and of everything that was expected there.
 //
 // Failures are merged at almost every step of a parse, and each cached result holds one. So each
-// distinct set of expectations is stored once, and a failure holds only its number.
+// distinct set of expectations is stored once, and a failure holds only its number. Sets share
+// their halves, so adding a member to one doesn't copy the others.
 
 // 0 is the empty set, the sets with one member come next, and then the larger ones.
 pub type SetId = Size
@@ -18,21 +19,30 @@ pub fn Failure.expecting(expectation: Size, position: Size) -> Failure {
   Failure { position, expected: expectation + 1 }
 }
 
+// A set's members in the lower and the upper half of a range of numbers. That's all of the
+// expectations for a failure's set, and for each half it's that half of the range.
+data Halves { low: SetId, high: SetId }
+
 pub type ExpectedSets {
   pub readonly expectation_count: Size,
-  larger: List<List<Size>> = [],
-  ids: Map<List<Size>, SetId> = Map(),
+  larger: List<Halves> = [],
+  ids: Map<Halves, SetId> = Map(),
   unions: Map<(SetId, SetId), SetId> = Map(),
 }
+  // A set is made from older ones.
+  claim every index, halves in @larger {
+    max(halves.low, halves.high) <= @expectation_count + index
+  }
   // Neither Map can give a wrong answer.
-  claim every members, set in @ids {
+  claim every halves, set in @ids {
     @expectation_count < set <= @expectation_count + @larger.size
-      and @larger[set - @expectation_count - 1] == members
+      and @larger[set - @expectation_count - 1] == halves
   }
   claim every (a, b), set in @unions {
-    @is_known(a) and @is_known(b) and @is_known(set) and every expectation: Size {
-      @has(set, expectation) == (@has(a, expectation) or @has(b, expectation))
-    }
+    @is_known(a)
+      and @is_known(b)
+      and @is_known(set)
+      and is_union(@expectation_count, @larger, set, a, b)
   }
 
 pub fn ExpectedSets.new(expectation_count: Size) -> ExpectedSets {
@@ -40,13 +50,17 @@ pub fn ExpectedSets.new(expectation_count: Size) -> ExpectedSets {
 }
 
 // Returns the numbers of the set's expectations, in rising order.
+// allow(may-not-terminate): each call halves the range.
 pub fn ExpectedSets.members(self, set: SetId) -> List<Size> {
   require set <= @expectation_count + @larger.size
-  claim every expectation: Size { result.has(expectation) == @has(set, expectation) }
+  claim every later: ExpectedSets, expectation: Size {
+    if later.extends(self) { result.has(expectation) == later.has(set, expectation) }
+  }
 
   if set == 0 { return [] }
   if set <= @expectation_count { return [set - 1] }
-  @larger[set - @expectation_count - 1]
+  halves = @larger[set - @expectation_count - 1]
+  @members(halves.low) + @members(halves.high)
 }
 
 // Returns the further of two failures. If they're at one position, it expects what either did.
@@ -58,6 +72,9 @@ pub fn ExpectedSets.furthest(edit self, a: Failure, b: Failure) -> Failure {
         == ((a.position == result.position and (old self).has(a.expected, expectation))
           or (b.position == result.position and (old self).has(b.expected, expectation)))
     }
+  } by {
+    set_keeps_its_members(old self, self, a.expected)
+    set_keeps_its_members(old self, self, b.expected)
   }
 
   // The failures that are already stored, as in the cache, keep their meaning.
@@ -80,26 +97,46 @@ fn ExpectedSets.union(edit self, a: SetId, b: SetId) -> SetId {
   if a == 0 { return b }
   if @unions.get((a, b)) is some(known) { return known }
 
-  var members = (@members(a) + @members(b)).sorted()
-  members.dedup()
-  prove every expectation: Size {
-    members.has(expectation) == (@has(a, expectation) or @has(b, expectation))
-  }
-
-  set = @intern(members)
+  set = @merge(a, b, 0, @expectation_count)
   @unions[(a, b)] = set
   set
 }
 
-fn ExpectedSets.intern(edit self, take members: List<Size>) -> SetId {
-  claim @is_known(result) and @extends(old self) and identical(@unions, old @unions)
-  claim every expectation: Size { @has(result, expectation) == (old members).has(expectation) }
+// Returns the union of two sets whose members are in `start..end`.
+// allow(may-not-terminate): each call halves the range.
+fn ExpectedSets.merge(edit self, a: SetId, b: SetId, start: Size, end: Size) -> SetId {
+  require max(a, b) <= @expectation_count + @larger.size
+  claim @is_known(result) and @extends(old self)
+  claim is_union(@expectation_count, @larger, result, a, b)
 
-  if @ids.get(members) is some(known) { return known }
+  if a == b or b == 0 { return a }
+  if a == 0 { return b }
+
+  middle = (start + end) / 2
+  (first, second) = (@split(a, middle), @split(b, middle))
+  low = @merge(first.low, second.low, start, middle)
+  high = @merge(first.high, second.high, middle, end)
+  @intern(Halves { low, high })
+}
+
+fn ExpectedSets.split(self, set: SetId, middle: Size) -> Halves {
+  claim @is_known(result.low) and @is_known(result.high)
+  claim is_union(@expectation_count, @larger, set, result.low, result.high)
+
+  if set > @expectation_count { return @larger[set - @expectation_count - 1] }
+  if set - 1 < middle { Halves { low: set, high: 0 } } else { Halves { low: 0, high: set } }
+}
+
+fn ExpectedSets.intern(edit self, halves: Halves) -> SetId {
+  require max(halves.low, halves.high) <= @expectation_count + @larger.size
+  claim @is_known(result) and @extends(old self)
+  claim is_union(@expectation_count, @larger, result, halves.low, halves.high)
+
+  if @ids.get(halves) is some(known) { return known }
 
   set = @expectation_count + 1 + @larger.size
-  @ids[members] = set
-  @larger.push(members)
+  @ids[halves] = set
+  @larger.push(halves)
   set
 }
 
@@ -110,12 +147,41 @@ pub spec fn ExpectedSets.is_known(self, set: Int) -> Bool {
 }
 
 pub spec fn ExpectedSets.has(self, set: Int, expectation: Size) -> Bool {
-  if set <= @expectation_count { return set == expectation + 1 }
-  @is_known(set) and @larger[set - @expectation_count - 1].has(expectation)
+  is_member(@expectation_count, @larger, set, expectation)
+}
+
+spec fn is_member(count: Size, larger: [Halves], set: Int, expectation: Size) -> Bool {
+  decreases max(set, 0)
+
+  if set <= count { return set == expectation + 1 }
+  halves = larger.get(set - count - 1) else return false
+  max(halves.low, halves.high) < set
+    and (is_member(count, larger, halves.low, expectation)
+      or is_member(count, larger, halves.high, expectation))
+}
+
+// Whether `set` is the union of `a` and `b`, whatever sets are added later.
+spec fn is_union(count: Size, larger: [Halves], set: Int, a: Int, b: Int) -> Bool {
+  every later: List<Halves>, expectation: Size {
+    if larger.is_prefix_of(later) {
+      is_member(count, later, set, expectation)
+        == (is_member(count, later, a, expectation) or is_member(count, later, b, expectation))
+    }
+  }
 }
 
 pub spec fn ExpectedSets.extends(self, earlier: ExpectedSets) -> Bool {
-  @expectation_count == earlier.expectation_count
-    and @larger.size >= earlier.larger.size
-    and every index, members in earlier.larger { @larger[index] == members }
+  @expectation_count == earlier.expectation_count and earlier.larger.is_prefix_of(@larger)
+}
+
+proof fn set_keeps_its_members(earlier: ExpectedSets, later: ExpectedSets, set: SetId) {
+  decreases set
+  claim if later.extends(earlier) and earlier.is_known(set) {
+    every expectation: Size { later.has(set, expectation) == earlier.has(set, expectation) }
+  }
+
+  if earlier.larger.get(set - earlier.expectation_count - 1) is some(halves) {
+    set_keeps_its_members(earlier, later, halves.low)
+    set_keeps_its_members(earlier, later, halves.high)
+  }
 }
