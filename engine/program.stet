@@ -64,9 +64,9 @@ pub fn Program.add_separated(edit self, item: OpId, separator: OpId) -> OpId {
   @add_sequence([item, @add_zero_or_more([separator, item])])
 }
 
-// Adds ops that take one `step` after another until `stop` matches, and then take that too.
-pub fn Program.add_skip_past(edit self, stop: OpId, step: OpId) -> OpId {
-  steps = @add_zero_or_more([@add(:peek(stop, false)), step])
+// Adds ops that take tokens until `stop` matches, and then take that too.
+pub fn Program.add_skip_past(edit self, stop: OpId, any_token: Size) -> OpId {
+  steps = @add_zero_or_more([@add(:peek(stop, false)), @add(:token(any_token))])
   @add_sequence([steps, @add_choice([stop, @add(:succeed)])])
 }
 
