@@ -1,0 +1,57 @@
+// Measures all that a stream holds between its messages.
+
+import packrat {
+  Grammar, Options, Pattern, Stream, choice, define, optional, rule, sequence, token,
+}
+import random
+import sim
+
+type Numbers = Stream<Int, Int, Int>
+
+const kind_count = 24
+
+// A message is the token 0, inside any number of envelopes. Each kind of envelope has a header,
+// from 1 to `kind_count`, and may have a trailer.
+fn envelopes() -> Pattern<Int, Int> {
+  kinds = List.filled_by(kind_count, kind => {
+    sequence<Int, Int>([token(1 + kind), rule(0), optional(token(100 + kind))])
+  })
+
+  choice(kinds + [token(0)])
+}
+
+// A copy allocates as much as the stream holds, whichever of its parts that's in.
+fn bytes_held(stream: Numbers) -> Int {
+  var copies = List<Numbers>()
+  bytes = sim.bytes_allocated(() => copies.push(stream))
+  expect copies[0].position() == stream.position()
+  bytes
+}
+
+// Returns the most that the stream held after any of the messages. It skips a token after a
+// failure.
+fn feed(edit stream: Numbers, count: Size, message: fn() -> List<Int>) -> Int {
+  var most = 0
+  for _ in 0..count {
+    stream.push(message())
+    loop {
+      next = stream.next((class, rest) => if rest[0] == class { 1 } else { none }) catch _ {
+        stream.skip(1)
+        continue
+      }
+
+      if next is none { break }
+    }
+
+    most = max(most, bytes_held(stream))
+  }
+
+  most
+}
+
+test "a stream of short, valid messages holds less than a megabyte" {
+  set_time_limit(120s)
+  var stream = Numbers.new(Grammar.new(0, [define(0, envelopes())])), rng = random.new(1)
+  most = feed(edit stream, 3_000, () => List.filled_by(12, _ => 1 + rng.below(kind_count)) + [0])
+  expect most < 1 << 20
+}
