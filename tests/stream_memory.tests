@@ -1,7 +1,8 @@
 // Measures all that a stream holds between its messages.
 
 import packrat {
-  Grammar, Options, Pattern, Stream, choice, define, optional, rule, sequence, token,
+  Grammar, Options, Pattern, Stream, any_token, choice, define, followed_by, optional, recover,
+  repeat, rule, sequence, token,
 }
 import random
 import sim
@@ -54,4 +55,23 @@ test "a stream of short, valid messages holds less than a megabyte" {
   var stream = Numbers.new(Grammar.new(0, [define(0, envelopes())])), rng = random.new(1)
   most = feed(edit stream, 3_000, () => List.filled_by(12, _ => 1 + rng.below(kind_count)) + [0])
   expect most < 1 << 20
+}
+
+test "what a stream holds levels off, whatever its messages are and whether or not they're valid" {
+  set_time_limit(120s)
+  body = each<Pattern<Int, Int>>(
+    envelopes(),
+    recover(envelopes(), any_token()),
+    sequence([envelopes(), followed_by(repeat(any_token(), 20, 20))]),
+  )
+
+  options = Options { memoise: each(true, false) }
+  endings: List<Int> = each([0], [0, -1, 100])
+  var stream = Numbers.new(Grammar.new(0, [define(0, body)]), options), rng = random.new(2)
+  most = [1_000, 4_000].map(count => feed(edit stream, count, () => {
+    headers = List.filled_by(rng.below(16), _ => 1 + rng.below(kind_count))
+    headers + [endings[rng.below(endings.size)]]
+  }))
+
+  expect most[1] <= 2 * most[0]
 }
