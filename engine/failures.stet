@@ -12,6 +12,9 @@ pub data Failure { position: Int, expected: SetId } where position >= -1
 // It's before every position, so any real failure replaces it.
 pub const no_failure = Failure { position: -1, expected: 0 }
 
+// A choice of n expectations needs about log2(n) entries for each, so this has room for several.
+const entries_kept_per_expectation = 64
+
 // A failure that has nothing to suggest.
 pub fn Failure.at(position: Size) -> Failure { Failure { position, expected: 0 } }
 
@@ -47,6 +50,13 @@ pub type ExpectedSets {
 
 pub fn ExpectedSets.new(expectation_count: Size) -> ExpectedSets {
   ExpectedSets { expectation_count }
+}
+
+// Whether it holds more than is worth keeping for a stream's next message. Most grammars use the
+// same few sets again and again, but where the input decides what's tried together, there's no end
+// to them.
+pub fn ExpectedSets.is_overgrown(self) -> Bool {
+  @larger.size + @unions.size > entries_kept_per_expectation * @expectation_count
 }
 
 // Returns the numbers of the set's expectations, in rising order.

@@ -96,10 +96,11 @@ pub fn Machine.begin(edit self, goal: OpId, position: Size) {
 
   // A stream's memory mustn't grow with each message. But a message may have looked far past its
   // end, and forgetting that work every time would be quadratic. This only forgets as much as has
-  // been consumed. The cache refers to the forest, so they go together.
+  // been consumed. The cache refers to the forest and the sets, so they can only go with it.
   if @cache.is_mostly_before(position) {
     @cache.clear(position)
     @forest.clear()
+    if @sets.is_overgrown() { @sets = ExpectedSets.new(@sets.expectation_count) }
   }
 
   @stack.clear()
