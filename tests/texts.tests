@@ -1,7 +1,8 @@
 import packrat {
   Grammar, Terminal, Tree, any_token, char, choice, define, literal, node, not_followed_by,
-  one_or_more, parse_text, rule, separated, sequence, zero_or_more,
+  one_or_more, parse_text, rule, separated, sequence, token, zero_or_more,
 }
+import tasks
 import unicode
 
 type Label = list | name | quoted
@@ -51,4 +52,10 @@ test "no span or error splits a character" (inside: Text, after: Text) {
   expect tree.nodes.all(
     each => text.is_boundary(each.span.start) and text.is_boundary(each.span.end)
   )
+}
+
+fn raw_literal(text: Str) -> packrat.Pattern<Label, Terminal<Class>> { token(:literal(text)) }
+
+test "a token can't be an empty literal, which no text could ever match" {
+  expect tasks.isolated(() => { _ = raw_literal("") }) fails tasks.StopReport(_)
 }
