@@ -4,7 +4,10 @@
 part of packrat
 
 // The classes of a text grammar: exact strings, and the user's own classes of characters.
-pub type Terminal<Class: Owned> = literal(Text) | char(Class)
+pub type Terminal<Class: Owned> = literal(Spelling) | char(Class)
+
+// A token always consumes something. Use `literal` for a text that may be empty.
+pub type Spelling = Text where it.size > 0
 
 Terminal<Class: Shown> is Shown {
   fn text(self) -> Text {
@@ -35,7 +38,7 @@ pub fn parse_text<Label: Key + Copy + Owned, Class: Key + Copy + Owned>(
 ) -> Tree<Label, Terminal<Class>> fails ParseError<Label, Terminal<Class>> {
   grammar.parse(text.size, options, (terminal, position) => match terminal {
     some(:literal(wanted)) => {
-      if text.bytes[position..].starts_with(wanted) { Width.of(wanted.size) } else { none }
+      if text.bytes[position..].starts_with(wanted) { wanted.size } else { none }
     }
     some(:char(class)) => {
       (c, width) = char_at(text, position)

@@ -2,6 +2,7 @@ import packrat {
   Grammar, Terminal, Tree, any_token, char, choice, define, literal, node, not_followed_by,
   one_or_more, parse_text, rule, separated, sequence, token, zero_or_more,
 }
+import sim
 import tasks
 import unicode
 
@@ -57,5 +58,6 @@ test "no span or error splits a character" (inside: Text, after: Text) {
 fn raw_literal(text: Str) -> packrat.Pattern<Label, Terminal<Class>> { token(:literal(text)) }
 
 test "a token can't be an empty literal, which no text could ever match" {
+  sim.allow_panics(1)
   expect tasks.isolated(() => { _ = raw_literal("") }) fails tasks.StopReport(_)
 }
