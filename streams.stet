@@ -27,6 +27,8 @@ pub type Stream<Label: Key + Copy + Owned, Class: Key + Copy + Owned, Token: Cop
   claim every method {
     identical(@grammar, old @grammar) and @machine.may_recover == old @machine.may_recover
   }
+  // Only `close` ends the input, and nothing opens it again.
+  claim every method except [close] { @is_closed == old @is_closed }
   // Only `next` looks at the tokens, so nothing else can lead a stream astray.
   claim every method except [next] {
     every question: Question {
@@ -39,6 +41,8 @@ pub fn Stream.new(
   take grammar: Grammar<Label, Class>,
   options: Options = Options {},
 ) -> Stream<Label, Class, Token> {
+  claim identical(result.grammar, old grammar)
+  claim result.position() == 0 and result.pending().is_empty() and not result.is_closed
   claim result.machine.may_recover == (options.recover and result.grammar.has_recovery_points)
   claim every question: Question {
     if question.program == result.grammar.program { result.is_reading(question) }
@@ -67,7 +71,12 @@ pub fn Stream.push(edit self, chunk: [Token]) {
 }
 
 // Says that no more tokens will come. Call `next` again afterward, for the last messages.
-pub fn Stream.close(edit self) { @is_closed = true }
+pub fn Stream.close(edit self) {
+  claim @is_closed
+  claim identical(@pending(), (old self).pending()) and @position() == (old self).position()
+
+  @is_closed = true
+}
 
 // Returns the next message, or none if there are no tokens left or more are needed to be sure of
 // it. If the tokens aren't a message, it fails, and goes on failing until you `skip` some.
