@@ -213,6 +213,10 @@ fn drain<Class: Key + Copy + Owned + Shown>(
   }
 }
 
+fn measure_letter(class: Char, rest: [Char]) -> Width? {
+  if rest[0] == class { 1 } else { none }
+}
+
 fn compare_streams(seed: Int, edit tally: Tally) {
   rules = draw_rules(seed)
   grammar = build(rules)
@@ -226,12 +230,7 @@ fn compare_streams(seed: Int, edit tally: Tally) {
     for chunk_size in [1, 2, 3, input.size] {
       chunks = input.char_list().chunks(chunk_size).map(chunk => copy chunk)
       for options in every_cache_setting {
-        found = messages_of(grammar, chunks, options, (class, rest) => if rest[0] == class {
-          1
-        } else {
-          none
-        })
-
+        found = messages_of(grammar, chunks, options, measure_letter)
         expect (seed, chunks, options, found) == (seed, chunks, options, expected)
       }
     }
@@ -248,6 +247,31 @@ test "thousands of streams give the model's messages, of every kind" {
   var tally = Tally {}
   for seed in 0..2_000 { compare_streams(seed, edit tally) }
   tally.expect_variety()
+}
+
+// The claims would let an open stream wait forever.
+test "a stream waits for just the letters that its parse looks at" {
+  set_time_limit(120s)
+  var too_slow = 0
+  for seed in 0..500 {
+    rules = draw_rules(seed)
+    grammar = build(rules)
+    for input in ["aaaa", "abab", "baab", "bbba"] {
+      needed = model.letters_needed(rules, input) catch TooSlow(_) {
+        too_slow += 1
+        continue
+      }
+
+      var stream = Stream<Label, Char, Char>.new(grammar)
+      for index, c in input.char_list().first_items(needed) {
+        stream.push([c])
+        is_waiting = (stream.next(measure_letter) is none) catch _ { false }
+        expect (seed, input, index, is_waiting) == (seed, input, index, index + 1 < needed)
+      }
+    }
+  }
+
+  expect too_slow < 20
 }
 
 // The classes of a protocol. One says its length first, and two only know theirs once it has come.

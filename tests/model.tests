@@ -48,6 +48,8 @@ type Model {
   growing: Map<(Label, Int), Match?> = Map(),
   may_recover: Bool = false,
   steps_left: Int = 200_000,
+  // The furthest position at which it has looked for a letter or for the end.
+  last_look: Int = 0,
 }
 
 // Parses the whole input. The rules are in the order of their labels, and the parse starts at s.
@@ -65,6 +67,18 @@ pub fn messages(rules: [Definition], input: Str) -> List<Report> {
   }
 
   reports
+}
+
+// How many letters settle the first message or failure. The end of the input counts as one more.
+pub fn letters_needed(rules: [Definition], input: Str) -> Int {
+  var model = Model { rules, input: input.char_list(), unit: :letters }
+  goal = Expression.nonempty(root_of(rules))
+  if model.answer(goal, 0).found is none {
+    model.may_recover = true
+    _ = model.answer(goal, 0)
+  }
+
+  model.last_look + 1
 }
 
 fn root_of(rules: [Definition]) -> Expression {
@@ -145,6 +159,7 @@ fn missed(position: Int, expected: Text?) -> Answer {
 fn Model.answer(edit self, expression: Expression, at: Int) -> Answer fails TooSlow {
   if @steps_left == 0 { fail TooSlow {} }
   @steps_left -= 1
+  if expression is :letter(_) | :anything | :end { @last_look = max(@last_look, at) }
 
   match expression {
     :letter(c) => if @input.get(at) == c { matched(at + 1) } else { missed(at, "{c}") }
