@@ -1,5 +1,6 @@
 import packrat { choice, define, define_inline, node, rule, sequence }
 import ./letters { Label, LetterGrammar, grammar_of, outline, parse, word }
+import ./random_grammars { build, draw_looping_rules }
 
 // s is a pair in brackets, or else a t.
 fn pairs() -> LetterGrammar {
@@ -59,4 +60,26 @@ test "a deep tree can be folded, printed and searched" {
   expect tree.fold<Int>((_, children) => 1 + (children.max() else 0)) == depth + 2
   expect "{tree}".count("t ") == depth + 1
   expect tree.enclosing(depth).size == depth + 2
+}
+
+// These trees have empty nodes and skipped ones, side by side and inside each other.
+test "in any tree, a search finds just the nodes at a position, and a fold gets just the children" {
+  grammar = build(draw_looping_rules(each(0..200)))
+  for input in ["", "ab", "abaab"] {
+    tree = parse(grammar, input) catch _ { continue }
+    indexes = List<Size>.filled_by(tree.nodes.size, index => index)
+    for position in -1..=input.size {
+      expect tree.enclosing(position) == indexes.filter(index => {
+        tree.nodes[index].span.start <= position < tree.nodes[index].span.end
+      })
+    }
+
+    folded = tree.fold<List<packrat.Node<Label>>>((found, children) => {
+      descendants = children.flat_map(subtree => subtree)
+      expect descendants.size == found.descendant_count
+      List.filled(1, found) + descendants
+    })
+
+    expect folded == tree.nodes
+  }
 }
