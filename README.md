@@ -65,7 +65,7 @@ A match that consumes nothing ends a repetition, which then succeeds. That match
 | `parse_runs` | The same, where a class may take several tokens, such as a field with a length | `(class, rest) -> Width?` |
 | `Stream` | Chunks of tokens. Call `push` and `next` as they come, and `close` and `next` at the end | The same. Ask for more tokens than there are, to wait for them |
 
-The first three have to match all of the input. A stream matches the start rule again and again, and returns each message as soon as later tokens can't change it. After a bad message it fails until you `skip` some tokens, unless a recovery point gets past it.
+The first three have to match all of the input. A stream matches the start rule again and again, and returns each message as soon as every token that its parse looks at has come. After a bad message it fails until you `skip` some tokens, unless a recovery point gets past it. A run that's still asking for more at `close` doesn't match, so use a repetition for one that may end with the input, such as a number's digits.
 
 The matching function has to give the same answer to the same question. Each call takes `Options { memoise, recover }`, which are both on by default.
 
@@ -89,14 +89,18 @@ Input is first parsed as if there were no recovery points, so valid input is nev
 | `skip_groups_until(group, stop)` | Up to a `stop` that isn't inside a `group`, such as brackets |
 | Any other pattern | Whatever it matches |
 
-A recovery counts as a match, so later alternatives aren't tried. Put a recovery point after the tokens that settle a choice, or around the whole choice. Nothing recovers inside a lookahead or a fallback. To get a tree for any input, let the start rule recover as far as the end, as the calculator does.
+A recovery counts as a match, so later alternatives aren't tried, and an error anywhere can then have a good part of the input skipped. Put a recovery point after the tokens that settle a choice, or around the whole choice. In a repetition, have its fallback stop before whatever closes the list. Nothing recovers inside a lookahead or a fallback. To keep the second pass from failing, let the start rule recover as far as the end, as the calculator does.
 
 ## Costs
-With the cache on, a grammar without left recursion or recovery takes time and memory linear in its input, if the matching function takes constant time. A `repeat`'s counts are part of the grammar's size, so leave out `most` rather than making it huge. A JSON grammar that reads a character at a time does about 10 MB a second, with 90 bytes of memory for each byte. A stream holds only what its current message needs, and the chunks that you've pushed.
+With the cache on, a grammar without left recursion or recovery takes time and memory linear in its input, if the matching function takes constant time. A `repeat`'s counts are part of the grammar's size, so leave out `most` rather than making it huge. A JSON grammar that reads a character at a time does about 10 MB a second, with 90 bytes of memory for each byte. A stream's memory doesn't grow with the number of its messages. It keeps the room that its largest message and chunks needed.
+
+With the cache off, a grammar that backtracks can take exponential memory as well as time, since the nodes of failed attempts are kept until the parse ends.
 
 Left recursion can cost more. Rules that are left-recursive through each other aren't cached while one of them is growing, so time can be exponential in the number of rules on one such cycle. Levels of precedence that each call only themselves are cached as usual.
 
-Input may nest as deeply as memory allows. A parse numbers the pieces of its tree with 32 bits, and panics if they run out, which would take over 100 GB. Building a grammar does recurse, over the nesting of its patterns.
+The work at one position is quadratic in the number of rules that are tried there, which shows from about a hundred. So put a long list of keywords straight in a `choice`, and don't give each a rule.
+
+Input may nest as deeply as memory allows. A parse numbers the pieces of its tree with 32 bits, and panics if they run out, which would take over 100 GB. Building a grammar does recurse, over the nesting of its patterns, and a program's stack has room for 100,000 levels but not a million.
 
 ## What's proved, and what's tested
 [engine/meaning.stet](engine/meaning.stet) defines what a compiled grammar means for an input, as plain recursion with no cache and no stack. The parser is proved against it, with left recursion, lookahead and recovery.
@@ -105,19 +109,20 @@ Proved, of every parse that ends without a panic:
 - **Memoisation changes nothing.** With it on or off, you get the nodes, labels, spans and errors that the definition gives, or else its failure.
 - **A failure is the furthest one.** It has the furthest position at which an attempt failed, and just the expectations that failed there. Attempts inside a lookahead are left out, and `quiet` and `expecting` apply as described above. The position is inside the input or at its end, and a token that's expected there isn't there.
 - **Spans nest.** A node lies inside its ancestors, and after every other node that comes before it.
-- **Recovery invents and hides no error.** Input that matches without recovery gets that tree and no errors. Any other input fails, or gets at least one error.
+- **Recovery doesn't change whether input is valid.** Input that matches without recovery gets that tree and no errors. Any other input fails, or gets at least one error.
 - **Chunks don't matter.** Each message or failure of a stream is the one that the definition gives at that position, for the whole input. A stream loses, repeats and reorders no tokens, and doesn't wait once it's closed.
 - **Calls go through the cache.** With it on, the step that calls a rule either replays what's cached at that position, or arranges to cache the outcome. The only exception is while a rule of its own cycle is growing there. The same goes for the rest of a repetition that has no `most`, once it has matched and reached `least`. Nothing that's cached is forgotten during a parse or a message. That this adds up to linear cost is only tested.
 
 Where the proofs stop:
-- They begin at the compiled grammar, and at the width of each token. Turning patterns into that grammar is only tested. So is the way that `parse_text`, `parse_tokens` and `parse_runs` get widths from your matching function, and pass on your options.
-- They take it as given that the matching function returns, changes nothing, and in a stream never goes back on an answer. They're checked for the types and matching functions that the demos and test/large.stet use.
+- They begin at the compiled grammar, and at the width of each token. Turning patterns into that grammar is only tested. So is the way that `parse_text`, `parse_tokens` and `parse_runs` get widths from your matching function, and that they and `Stream` pass on your options.
+- They take it as given that the matching function returns, changes nothing, and in a stream never goes back on an answer. They're checked for a few types of labels and classes, and a stream's only for the matching functions that the demos and test/large.stet use.
 - They treat an error's expectations as a set. Their order, and that each is listed once, are only tested.
 - They end at a tree's `nodes` and `errors`. `fold`, `children`, `enclosing` and printing are only tested.
 
 Only tested:
-- **That the definition is what this page describes.** Thousands of random grammars give the same trees, spans and errors as a separate model (tests/model.tests), with memoisation on and off. They read tokens, text with literals and characters of up to four bytes, runs of tokens, and streams whose chunks cut those runs anywhere. Their inputs have up to 17 tokens. About 1% of the longest are left out, because the model is too slow on them.
-- **Linear time and memory.** tests/costs.tests counts every step and every byte that's allocated, at two sizes of input, for random grammars and for the worst shapes that we know. It also checks that levels of precedence are cached. test/large.stet runs a million tokens of deep nesting, backtracking, left recursion, errors and streams, under limits on memory and time.
+- **That the definition is what this page describes.** Thousands of random grammars give the same trees, spans, errors and order of expectations as a separate model (tests/model.tests), with memoisation on and off. They read tokens, text with literals and characters of up to four bytes, runs of tokens, and streams whose chunks cut those runs anywhere. Their inputs have up to 17 tokens. About 1% of the longest are left out, because the model is too slow on them.
+- **Linear time and memory.** tests/costs.tests counts every step and every byte that's allocated, at two sizes of input, for random grammars and for the worst shapes that we know. It also checks that levels of precedence are cached, and that nested patterns and wide choices stay cheap. tests/stream_memory.tests weighs all that a stream holds. test/large.stet runs a million tokens of deep nesting, backtracking, left recursion, errors and streams, under limits on memory and time.
+- **That an open stream doesn't hold a message back,** against the same model.
 - **That every parse ends, and without a panic,** by the same runs.
 
-Checked at run time: `Grammar.new` checks that it missed no left recursion, which the proofs rely on, and panics if it did. A span doesn't end before it starts, and `repeat`, `push`, `skip` and the slicing methods are given arguments that make sense.
+Checked at run time: `Grammar.new` checks that it missed no left recursion, which the proofs rely on, and panics if it did. A span doesn't end before it starts, a `:literal` that you build by hand isn't empty, and `repeat`, `push`, `skip` and the slicing methods are given arguments that make sense.

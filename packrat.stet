@@ -21,8 +21,8 @@ import ./engine/program { Op, OpId, Program, Repetition }
 pub type Width = Int where it >= 1
 
 pub data Options {
-  // Turning this off saves memory and never changes a result. But a grammar that backtracks may
-  // then take exponential time.
+  // Turning this off never changes a result, and saves memory if the grammar seldom backtracks. One
+  // that does may then take exponential time and memory.
   memoise: Bool = true,
   // Turn this off to have damaged input fail, even if the grammar has recovery points.
   recover: Bool = true,

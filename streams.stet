@@ -17,7 +17,7 @@ pub fn Message.tokens_in(self, span: Span) -> [Token] {
 }
 
 // A parse that runs out of tokens pauses, and later carries on from the same place. So the messages
-// and the work are the same however the input is cut into chunks.
+// are the same however the input is cut into chunks, and only a run that was cut is measured again.
 pub type Stream<Label: Key + Copy + Owned, Class: Key + Copy + Owned, Token: Copy + Owned> {
   grammar: Grammar<Label, Class>,
   machine: Machine,
@@ -82,7 +82,8 @@ pub fn Stream.close(edit self) {
 // it. If the tokens aren't a message, it fails, and goes on failing until you `skip` some.
 //
 // `measure` is as in `parse_runs`, but it only sees the tokens that have come so far. If it needs
-// more of them to decide, it has to ask for more than there are, and will be called again.
+// more of them to decide, it has to ask for more than there are, and will be called again. Once the
+// stream is closed, that's a mismatch, so use a repetition for a run that may end with the input.
 pub fn Stream.next(
   edit self,
   measure: fn(Class, [Token]) -> Width?,
