@@ -82,9 +82,6 @@ pub fn ExpectedSets.furthest(edit self, a: Failure, b: Failure) -> Failure {
         == ((a.position == result.position and (old self).has(a.expected, expectation))
           or (b.position == result.position and (old self).has(b.expected, expectation)))
     }
-  } by {
-    set_keeps_its_members(old self, self, a.expected)
-    set_keeps_its_members(old self, self, b.expected)
   }
 
   // The failures that are already stored, as in the cache, keep their meaning.
@@ -182,16 +179,4 @@ spec fn is_union(count: Size, larger: [Halves], set: Int, a: Int, b: Int) -> Boo
 
 pub spec fn ExpectedSets.extends(self, earlier: ExpectedSets) -> Bool {
   @expectation_count == earlier.expectation_count and earlier.larger.is_prefix_of(@larger)
-}
-
-proof fn set_keeps_its_members(earlier: ExpectedSets, later: ExpectedSets, set: SetId) {
-  decreases set
-  claim if later.extends(earlier) and earlier.is_known(set) {
-    every expectation: Size { later.has(set, expectation) == earlier.has(set, expectation) }
-  }
-
-  if earlier.larger.get(set - earlier.expectation_count - 1) is some(halves) {
-    set_keeps_its_members(earlier, later, halves.low)
-    set_keeps_its_members(earlier, later, halves.high)
-  }
 }

@@ -419,7 +419,6 @@ fn Machine.call(edit self, program: Program, rule: Size) -> Step {
       } else if program.cycles[rule] is some(cycle)
           and has_call_in_cycle(old @seeds.calls, cycle, old @position) {
         prove @outlook(later, result) == (old self).outlook(later, :enter(id))
-        prove @is_on_course(later, result)
       }
     }
   }
