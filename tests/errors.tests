@@ -1,0 +1,96 @@
+// Which errors a recovered tree lists, and which of them each skipped node refers to.
+
+import packrat {
+  Grammar, Options, Pattern, Stream, Terminal, Tree, Width, assume_missing, char, define, literal,
+  parse_text, recover, sequence, skip_past, zero_or_more,
+}
+
+type Label = start
+type Class = digit
+type Syntax = Pattern<Label, Terminal<Class>>
+
+fn is_in_class(class: Class, c: Char) -> Bool {
+  match class {
+    :digit => c.is_digit()
+  }
+}
+
+fn grammar_of(take body: Syntax) -> Grammar<Label, Terminal<Class>> {
+  Grammar.new(:start, [define(:start, body)])
+}
+
+// Each skipped node's span and the index of its error, and then the errors.
+fn damage_in(tree: Tree<Label, Terminal<Class>>) -> List<Text> {
+  skipped = tree.nodes.filter_map(node => {
+    if node.kind is :skipped(index) { "{node.span} ({index})" } else { none }
+  })
+
+  skipped + tree.errors.map(error => "{error}")
+}
+
+fn damage(take body: Syntax, text: Str) -> List<Text> {
+  options = Options { memoise: each(true, false) }
+  damage_in(parse_text(grammar_of(body), text, is_in_class, options))
+}
+
+fn sum() -> Syntax {
+  sequence([
+    char(:digit),
+    zero_or_more(sequence([literal("+"), char(:digit)])),
+    recover(literal(";"), skip_past(literal(";"))),
+  ])
+}
+
+test "the first error is the furthest failure, even if that was outside the recovery point" {
+  expect damage(zero_or_more(sum()), "1+;") == ["1..3 (0)", "expected digit at position 2"]
+  expect damage(zero_or_more(sum()), "1x;") == ["1..3 (0)", `expected "+" or ";" at position 1`]
+}
+
+test "a later error lists only what its own recovery point expected" {
+  expect damage(zero_or_more(sum()), "1+;2;3+;")
+    == ["1..3 (0)", "6..8 (1)", "expected digit at position 2", `expected ";" at position 6`]
+}
+
+test "the first error isn't moved by a recovery that was given up" {
+  pair: Syntax = sequence([
+    literal("("),
+    recover(char(:digit), assume_missing()),
+    literal(","),
+    char(:digit),
+    literal(")"),
+  ])
+
+  expect damage(zero_or_more(recover(pair, skip_past(literal(")")))), "(,x)")
+    == ["0..4 (0)", "expected digit at position 1"]
+}
+
+// The literals that are streamed here are all one character long.
+fn measure(terminal: Terminal<Class>, rest: [Char]) -> Width? {
+  is_match = match terminal {
+    :literal(text) => text == "{rest[0]}"
+    :char(class) => is_in_class(class, rest[0])
+  }
+
+  if is_match { 1 } else { none }
+}
+
+test "each message of a stream has its own first error, however it's cut" {
+  options = Options { memoise: each(true, false) }
+  var stream = Stream<Label, Terminal<Class>, Char>.new(grammar_of(sum()), options)
+  var messages = List<(Text, List<Text>)>(), chunk = List<Char>()
+  input = "1+;2;3+;".char_list()
+  for index, c in input {
+    chunk.push(c)
+    if index + 1 < input.size and each(true, false) { continue }
+    stream.push(replace(edit chunk, []))
+    while stream.next(measure) is some(message) {
+      messages.push(("{message.span}", damage_in(message.tree)))
+    }
+  }
+
+  expect messages == [
+    ("0..3", ["1..3 (0)", "expected digit at position 2"]),
+    ("3..5", []),
+    ("5..8", ["6..8 (0)", "expected digit at position 7"]),
+  ]
+}
