@@ -162,15 +162,39 @@ test "thousands of text grammars give the model's answers, of every kind" {
 }
 
 // This says what recovery mustn't do, without the model's rule for how it works.
-test "a parse has no errors exactly when it would succeed without recovery" (seed: Int) {
+test "a parse has errors just when it would fail without recovery, that one first" (seed: Int) {
   grammar = build(draw_rules(seed))
   for input in words_up_to(5) {
     strict = report_of(grammar, input, Options { recover: false })
     match report_of(grammar, input, Options {}) {
-      :parsed(_, [_, ..]) => expect strict is :refused(_)
+      :parsed(_, [first, ..]) => expect strict == :refused(first)
       other => expect other == strict
     }
   }
+}
+
+test "a message's first error is the failure without recovery, from where it starts" (seed: Int) {
+  grammar = build(draw_rules(seed))
+  for input in words_up_to(5) {
+    var stream = closed_stream(grammar, input, Options {})
+    while (stream.next(measure_letter) catch _ { none }) is some(message) {
+      first = message.tree.errors.first() else continue
+      var strict = closed_stream(grammar, input, Options { recover: false })
+      strict.skip(message.span.start)
+      expect strict.next(measure_letter) fails ParseError(failure) and failure == first
+    }
+  }
+}
+
+fn closed_stream(
+  grammar: LetterGrammar,
+  input: Str,
+  options: Options,
+) -> Stream<Label, Char, Char> {
+  var stream = Stream<Label, Char, Char>.new(grammar, options)
+  stream.push(input.char_list())
+  stream.close()
+  stream
 }
 
 // Pushes each chunk, and reads all that it can after it. It skips a letter after a failure.

@@ -99,12 +99,13 @@ fn attempt_goal(
     return (:parsed(valid.nodes.join(", "), valid.errors), valid.end)
   }
 
+  failure = first.complaint(answer.attempts)
   var second = Model { rules, input: input.char_list(), unit, may_recover: true }
   if second.answer(goal, at).found is some(found) and not found.errors.is_empty() {
-    return (:parsed(found.nodes.join(", "), found.errors), found.end)
+    return (:parsed(found.nodes.join(", "), [failure] + found.errors[1..]), found.end)
   }
 
-  (:refused(first.complaint(answer.attempts)), none)
+  (:refused(failure), none)
 }
 
 fn furthest_position(attempts: [Attempt]) -> Int? { attempts.map(each => each.position).max() }
