@@ -2,7 +2,6 @@
 
 ## Open questions about the spec
 - **Does a lookahead that fails count as reaching its position?** The spec leaves out "attempts inside lookahead". Here the place where the lookahead stood still counts as reached, with nothing expected, so an error may have an empty list. `"if" !digit / digit` on `if1` gives "unexpected input at position 2". The alternative is "expected digit at position 0".
-- **What does a recovered error expect?** Here it's the furthest failure of the recovery point's own pattern. It leaves out what earlier patterns, outside that point, would have accepted, even if they got further. With a recovery point around only the `;` of a statement, `1+;` gets `expected ";" at position 1`. The alternative is `expected digit at position 2`, as it is without recovery.
 - **May one error cause another in a good part of the input?** Here every recovery point is live in the second pass. With `(recover("a;") / "b;")*`, `b;x;` gets an error for its good `b;` too. The alternative is to recover only where the parse would otherwise fail, at the cost of more passes.
 - **Does memory have to stay linear with memoisation off?** Here the nodes of failed attempts are kept, so a grammar that restarts a repetition at each of 8,000 tokens takes 2.4 GB. The alternative is to free them on backtracking, but the machine's proof takes it that no node is freed.
 - **How much more may left recursion cost?** Here it's exponential in the rules of one cycle. Twenty levels of precedence on one cycle take 0.8 s and 260 MB for five tokens. The alternative is to cache within each round of growth.
@@ -18,6 +17,7 @@
 6. A node's span lies inside its parent's, and after its elder sibling's.
 7. A stream gives me the same messages however its tokens were cut into chunks.
 8. A stream's memory doesn't grow with the number of messages that it has read, whatever a sender puts in them.
+9. The first error in my tree is exactly the failure that I'd get with recovery off.
 
 ## Other rules
 - An error lists each expectation once, in the order that the grammar first mentions them.
@@ -25,7 +25,7 @@
 - An empty sequence and an empty literal match without consuming anything. Building `token(:literal(""))` by hand is refused. An empty choice fails, and expects nothing.
 - The root of a tree always has the start rule's label, even if that rule is inline.
 - A recovery in an alternative that's later given up leaves no error. Nor does one that consumes nothing as a repetition's extra item.
-- A `quiet` or an `expecting` around a recovery point doesn't change the error that it records.
+- A `quiet` or an `expecting` around a recovery point doesn't change that point's own failure, so it can only change a tree's first error.
 - A left-recursive call inside a lookahead stands for the match so far, even if that match has recovered from an error.
 - A tree's errors are in the order of their skipped nodes. An error's position may be past the end of its node.
 - A stream's message has at least one token, so a start rule that matches nothing there is a failure.

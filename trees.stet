@@ -149,7 +149,12 @@ fn Grammar.tree_of(self, machine: Machine) -> Tree<Label, Class> {
         :skipped(damage) => {
           span = Span { start: damage.start, end: damage.end }
           nodes.push(Node { kind: :skipped(errors.size), span, descendant_count: 0 })
-          errors.push(@error_for(damage.cause, machine))
+          if errors.is_empty() {
+            rejection = machine.rejection else panic("only a second pass skips anything")
+            errors.push(@error_for(rejection, machine))
+          } else {
+            errors.push(@error_for(damage.cause, machine))
+          }
         }
       }
     }

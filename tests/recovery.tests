@@ -35,7 +35,8 @@ test "a recovery that skips nothing ends a repetition, and isn't an error" {
     statements(skip_until(choice([word("a"), word(")")]))),
     word(")"),
   ]))
-  expect outline(grammar, "(xab;)") == "s 0..6 (<skipped> 1..2, t 2..5); expected a at position 1"
+  expect outline(grammar, "(xab;)")
+    == "s 0..6 (<skipped> 1..2, t 2..5); expected a or ) at position 1"
 }
 
 test "skipping can step over groups" {

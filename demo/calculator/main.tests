@@ -1,7 +1,7 @@
 test "the sample's good statements are worked out, and its bad ones are explained" {
   expect report(sample) == [
     "1:1: = 5",
-    `2:11: expected ")"`,
+    `2:11: expected "+", "-", "*", "/", digit or ")"`,
     "3:5: expected operand",
     "4:1: expected statement",
     "5:1: = 2.25",
