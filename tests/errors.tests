@@ -1,8 +1,8 @@
 // Which errors a recovered tree lists, and which of them each skipped node refers to.
 
 import packrat {
-  Grammar, Options, Pattern, Stream, Terminal, Tree, Width, assume_missing, char, define, literal,
-  parse_text, recover, sequence, skip_past, zero_or_more,
+  Grammar, Options, Pattern, Stream, Terminal, Tree, Width, any_token, assume_missing, char, choice,
+  define, literal, not_followed_by, parse_text, recover, sequence, skip_past, zero_or_more,
 }
 
 type Label = start
@@ -62,6 +62,40 @@ test "the first error isn't moved by a recovery that was given up" {
 
   expect damage(zero_or_more(recover(pair, skip_past(literal(")")))), "(,x)")
     == ["0..4 (0)", "expected digit at position 1"]
+}
+
+test "a good part of the input that's skipped gets no error of its own" {
+  pair: Syntax = choice([recover(literal("a;"), skip_past(literal(";"))), literal("b;")])
+  expect damage(zero_or_more(pair), "b;x;")
+    == ["0..2 (0)", "2..4 (0)", `expected "a;", "b;" or end of input at position 2`]
+}
+
+test "recoveries at one position share an error" {
+  brackets: Syntax = zero_or_more(sequence([
+    literal("("),
+    char(:digit),
+    recover(literal(")"), assume_missing()),
+    recover(literal(";"), assume_missing()),
+  ]))
+
+  expect damage(brackets, "(1") == ["2..2 (0)", "2..2 (0)", `expected ")" at position 2`]
+  expect damage(brackets, "(1(2") == [
+    "2..2 (0)",
+    "2..2 (0)",
+    "4..4 (1)",
+    "4..4 (1)",
+    `expected ")" at position 2`,
+    `expected ")" at position 4`,
+  ]
+}
+
+test "an error that's far ahead hides those before it" {
+  inside: Syntax = zero_or_more(sequence([not_followed_by(literal(">")), any_token()]))
+  item: Syntax =
+    choice([sequence([literal("<"), inside, literal(">")]), sequence([char(:digit), literal(";")])])
+
+  expect damage(zero_or_more(recover(item, skip_past(literal(";")))), "<;1;x;")
+    == ["0..2 (0)", "4..6 (0)", `expected ">" or anything at position 6`]
 }
 
 // The literals that are streamed here are all one character long.
