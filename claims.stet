@@ -88,6 +88,8 @@ spec fn Grammar.is_node_for(
   }
 }
 
+spec fn Node.refers_to(self, error: Int) -> Bool { @kind is :skipped(index) and index == error }
+
 spec fn skipped_count(nodes: [meaning.Node]) -> Int {
   nodes.count(node => node.kind is :skipped(_))
 }

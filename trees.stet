@@ -33,9 +33,17 @@ pub type Node<Label: Owned> {
 // that's done to a tree has to recurse, however deep it is.
 pub type Tree<Label: Owned, Class: Owned> {
   pub readonly nodes: List<Node<Label>>,
-  // One for each skipped node, in order. There are none exactly when the input is valid.
+  // The first is the failure that the input gives with recovery off, so there are none exactly when
+  // the input is valid.
   pub readonly errors: List<ParseError<Label, Class>>,
 }
+  // Each error is at a greater position than the one before it.
+  claim every index in 1..@errors.size { @errors[index - 1].position < @errors[index].position }
+  // Each skipped node refers to an error, and each error has such a node.
+  claim every node in @nodes {
+    if node.kind is :skipped(index) { index < @errors.size }
+  }
+  claim every index in 0..@errors.size { any node in @nodes { node.refers_to(index) } }
 
 Node is Equal
 Tree is Equal

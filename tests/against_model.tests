@@ -24,9 +24,9 @@ fn report_of(grammar: LetterGrammar, input: Str, options: Options) -> Report {
 
 fn checked_report<Class: Shown + Owned>(tree: Tree<Label, Class>) -> Report {
   expect_nested_spans(tree)
-  expect tree.nodes.filter_map(each => if each.kind is :skipped(index) { index } else { none })
-    == List.filled_by(tree.errors.size, index => index)
-  :parsed("{tree}", tree.errors.map(error => complaint_of(error)))
+  indexes =
+    tree.nodes.filter_map<Int>(each => if each.kind is :skipped(index) { index } else { none })
+  :parsed("{tree}", tree.errors.map(error => complaint_of(error)), indexes)
 }
 
 fn expect_nested_spans<Class: Owned>(tree: Tree<Label, Class>) {
@@ -45,8 +45,8 @@ data Tally { valid: Int = 0, recovered: Int = 0, refused: Int = 0, too_slow: Int
 
 fn Tally.add(edit self, report: Report) {
   match report {
-    :parsed(_, []) => @valid += 1
-    :parsed(_, _) => @recovered += 1
+    :parsed(_, [], _) => @valid += 1
+    :parsed(_, _, _) => @recovered += 1
     :refused(_) => @refused += 1
   }
 }
@@ -167,7 +167,7 @@ test "a parse has errors just when it would fail without recovery, that one firs
   for input in words_up_to(5) {
     strict = report_of(grammar, input, Options { recover: false })
     match report_of(grammar, input, Options {}) {
-      :parsed(_, [first, ..]) => expect strict == :refused(first)
+      :parsed(_, [first, ..], _) => expect strict == :refused(first)
       other => expect other == strict
     }
   }

@@ -29,7 +29,8 @@ pub data Definition { body: Expression, is_inline: Bool }
 // What was expected is in the order that the grammar first mentions it.
 pub data Complaint { position: Int, expected: List<Text> }
 
-pub type Report = parsed(Text, List<Complaint>) | refused(Complaint)
+// A tree comes with its errors, and the index of each skipped node's error.
+pub type Report = parsed(Text, List<Complaint>, List<Int>) | refused(Complaint)
 
 // What the positions in a report count.
 pub type Unit = letters | bytes
@@ -38,7 +39,8 @@ pub type Unit = letters | bytes
 pub data TooSlow {}
 
 data Attempt { position: Int, expected: Text? }
-data Match { end: Int, nodes: List<Text> = [], errors: List<Complaint> = [] }
+// It has each skipped node's own failure.
+data Match { end: Int, nodes: List<Text> = [], failures: List<Complaint> = [] }
 data Answer { found: Match?, attempts: List<Attempt> = [] }
 
 type Model {
@@ -95,17 +97,25 @@ fn attempt_goal(
 ) -> (Report, Int?) {
   var first = Model { rules, input: input.char_list(), unit }
   answer = first.answer(goal, at)
-  if answer.found is some(valid) {
-    return (:parsed(valid.nodes.join(", "), valid.errors), valid.end)
-  }
+  if answer.found is some(valid) { return (:parsed(valid.nodes.join(", "), [], []), valid.end) }
 
   failure = first.complaint(answer.attempts)
   var second = Model { rules, input: input.char_list(), unit, may_recover: true }
-  if second.answer(goal, at).found is some(found) and not found.errors.is_empty() {
-    return (:parsed(found.nodes.join(", "), [failure] + found.errors[1..]), found.end)
+  if second.answer(goal, at).found is some(found) and not found.failures.is_empty() {
+    return (recovered(found, failure), found.end)
   }
 
   (:refused(failure), none)
+}
+
+fn recovered(found: Match, without_recovery: Complaint) -> Report {
+  var errors: List<Complaint> = [without_recovery], indexes: List<Int> = [0]
+  for own in found.failures[1..] {
+    if errors.all(listed => listed.position < own.position) { errors.push(own) }
+    indexes.push(errors.size - 1)
+  }
+
+  :parsed(found.nodes.join(", "), errors, indexes)
 }
 
 fn furthest_position(attempts: [Attempt]) -> Int? { attempts.map(each => each.position).max() }
@@ -218,7 +228,7 @@ fn Model.answer(edit self, expression: Expression, at: Int) -> Answer fails TooS
       found = Match {
         end,
         nodes: ["<skipped> {@span(at, end)}"],
-        errors: [@complaint(answer.attempts)],
+        failures: [@complaint(answer.attempts)],
       }
 
       Answer { found, attempts: answer.attempts }
@@ -234,7 +244,7 @@ fn Model.answer_strictly(edit self, expression: Expression, at: Int) -> Answer f
 }
 
 fn Match.then(self, next: Match) -> Match {
-  Match { end: next.end, nodes: @nodes + next.nodes, errors: @errors + next.errors }
+  Match { end: next.end, nodes: @nodes + next.nodes, failures: @failures + next.failures }
 }
 
 fn Model.all_of(edit self, items: [Expression], at: Int) -> Answer fails TooSlow {
