@@ -2,7 +2,6 @@
 
 ## Open questions about the spec
 - **Does a lookahead that fails count as reaching its position?** The spec leaves out "attempts inside lookahead". Here the place where the lookahead stood still counts as reached, with nothing expected, so an error may have an empty list. `"if" !digit / digit` on `if1` gives "unexpected input at position 2". The alternative is "expected digit at position 0".
-- **May one error cause another in a good part of the input?** Here every recovery point is live in the second pass. With `(recover("a;") / "b;")*`, `b;x;` gets an error for its good `b;` too. The alternative is to recover only where the parse would otherwise fail, at the cost of more passes.
 - **Does memory have to stay linear with memoisation off?** Here the nodes of failed attempts are kept, so a grammar that restarts a repetition at each of 8,000 tokens takes 2.4 GB. The alternative is to free them on backtracking, but the machine's proof takes it that no node is freed.
 - **How much more may left recursion cost?** Here it's exponential in the rules of one cycle. Twenty levels of precedence on one cycle take 0.8 s and 260 MB for five tokens. The alternative is to cache within each round of growth.
 - **How large may a grammar be?** Here a choice of 1,000 rules is 20 times as slow per call as one of 10, a chain of 30,000 rules takes 3 s to build, and patterns nested a million deep overflow the stack in `Grammar.new`. The alternatives are an index for each position's cache entries, and a compiler with work lists.
@@ -18,6 +17,7 @@
 7. A stream gives me the same messages however its tokens were cut into chunks.
 8. A stream's memory doesn't grow with the number of messages that it has read, whatever a sender puts in them.
 9. The first error in my tree is exactly the failure that I'd get with recovery off.
+10. Each error is at a greater position than the one before it, and each skipped node refers to one of them.
 
 ## Other rules
 - An error lists each expectation once, in the order that the grammar first mentions them.
@@ -27,7 +27,6 @@
 - A recovery in an alternative that's later given up leaves no error. Nor does one that consumes nothing as a repetition's extra item.
 - A `quiet` or an `expecting` around a recovery point doesn't change that point's own failure, so it can only change a tree's first error.
 - A left-recursive call inside a lookahead stands for the match so far, even if that match has recovered from an error.
-- A tree's errors are in the order of their skipped nodes. An error's position may be past the end of its node.
 - A stream's message has at least one token, so a start rule that matches nothing there is a failure.
 - A stream's positions count from its first token, including those that were skipped.
 - In a stream, `end_of_input` only matches after `close`, and pushing after `close` panics.

@@ -51,7 +51,7 @@ There are two longer demos. [demo/calculator](demo/calculator/main.stet) works o
 | `node(label, a)` | `a`, and makes a node for it |
 | `expecting(label, a)` | `a`. An error at its start names the label, as in "expected operand" |
 | `quiet(a)` | `a`, which errors don't mention. It's for spaces and comments |
-| `recover(a, fallback)` | `a`, or else it records an error and skips what `fallback` matches |
+| `recover(a, fallback)` | `a`, or else it skips what `fallback` matches, and the tree has an error |
 
 A match that consumes nothing ends a repetition, which then succeeds. That match is left out of the tree, unless the repetition hadn't reached `least`.
 
@@ -79,7 +79,7 @@ When a rule calls itself at the same position, directly or not, the inner call f
 So `sum = sum "+" term / term` groups to the left. A rule that's recursive at both ends, as in `sum "+" sum`, groups to the right.
 
 ## Recovery
-Input is first parsed as if there were no recovery points, so valid input is never affected by them. Only if that fails is it parsed again with them. The tree then has a `skipped` node and an error for each recovery that it kept. If that pass fails too, or keeps no errors, you get the first pass's failure.
+Input is first parsed as if there were no recovery points, so valid input is never affected by them. Only if that fails is it parsed again with them. The tree then has a `skipped` node for each recovery that it kept. If that pass fails too, or keeps none, you get the first pass's failure.
 
 | Fallback | What it skips |
 |-|-|
@@ -90,6 +90,18 @@ Input is first parsed as if there were no recovery points, so valid input is nev
 | Any other pattern | Whatever it matches |
 
 A recovery counts as a match, so later alternatives aren't tried, and an error anywhere can then have a good part of the input skipped. Put a recovery point after the tokens that settle a choice, or around the whole choice. In a repetition, have its fallback stop before whatever closes the list. Nothing recovers inside a lookahead or a fallback. To keep the second pass from failing, let the start rule recover as far as the end, as the calculator does.
+
+### A tree's errors
+Each skipped node holds the index of an error. Several may hold the same one, and every error has at least one node.
+
+1. The first error is exactly the failure that the input gives with recovery off. The first skipped node refers to it, wherever that node lies.
+2. Each of the other skipped nodes, in the tree's order, has its own failure, which is the furthest one of its recovery point's pattern. If that's at a greater position than the last error so far, it's listed next, and the node refers to it. Otherwise the node refers to that last error.
+
+So an error's position needn't be inside its node. In a stream, each message stands alone, and its first error is the failure that a stream with recovery off would give from that message's start.
+
+After the first mistake, what the writer meant is a guess, and the rule has two limits:
+- A later error lists only what its own recovery point expected. With a recovery point around only the `;` of a sum, `1+;2;3+;` gets `expected digit at position 2`, but then `expected ";" at position 6`.
+- An error that's far ahead, as for a string that's never closed, hides those before it until it's mended.
 
 ## Costs
 With the cache on, a grammar without left recursion or recovery takes time and memory linear in its input, if the matching function takes constant time. A `repeat`'s counts are part of the grammar's size, so leave out `most` rather than making it huge. A JSON grammar that reads a character at a time does about 10 MB a second, with 90 bytes of memory for each byte. A stream's memory doesn't grow with the number of its messages. It keeps the room that its largest message and chunks needed.

@@ -2,9 +2,12 @@
 
 part of packrat
 
-// Matches `item`. Where that fails, it records the error and matches `fallback` instead, and the
-// tree gets a `skipped` node for what the fallback consumed. Any pattern can be a fallback. Its own
-// nodes and failures are dropped, and if it fails, so does the recovery point.
+// Matches `item`. Where that fails, it matches `fallback` instead, and the tree gets a `skipped`
+// node for what the fallback consumed. Any pattern can be a fallback. Its own nodes and failures
+// are dropped, and if it fails, so does the recovery point.
+//
+// A tree's first skipped node refers to the failure that the input gives with recovery off. A later
+// one lists `item`'s failure if that's past the last error so far, and otherwise shares that error.
 //
 // Recovery is only tried once the input has failed to parse without it, and never inside a
 // lookahead or a fallback. A recovery then counts as a match, so put one after the tokens that

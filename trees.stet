@@ -11,7 +11,7 @@ Span is Shown {
 
 pub type NodeKind<Label: Owned> =
   | matched(Label)
-  | skipped(Size)  // Damaged input, with the index of its error in the tree's `errors`.
+  | skipped(Size)  // Damaged input, with an index in the tree's `errors`, which others may share.
 
 NodeKind<Label: Shown> is Shown {
   fn text(self) -> Text {
@@ -43,7 +43,9 @@ pub type Tree<Label: Owned, Class: Owned> {
   claim every node in @nodes {
     if node.kind is :skipped(index) { index < @errors.size }
   }
-  claim every index in 0..@errors.size { any node in @nodes { node.refers_to(index) } }
+  claim every index in 0..@errors.size {
+    any node in @nodes { node.refers_to(index) }
+  }
 
 Node is Equal
 Tree is Equal
@@ -155,14 +157,15 @@ fn Grammar.tree_of(self, machine: Machine) -> Tree<Label, Class> {
           nodes.push(Node { kind: :matched(@labels[branch.label]), span, descendant_count: 0 })
         }
         :skipped(damage) => {
-          span = Span { start: damage.start, end: damage.end }
-          nodes.push(Node { kind: :skipped(errors.size), span, descendant_count: 0 })
           if errors.is_empty() {
             rejection = machine.rejection else panic("only a second pass skips anything")
             errors.push(@error_for(rejection, machine))
-          } else {
+          } else if damage.cause.position > errors[errors.size - 1].position {
             errors.push(@error_for(damage.cause, machine))
           }
+
+          span = Span { start: damage.start, end: damage.end }
+          nodes.push(Node { kind: :skipped(errors.size - 1), span, descendant_count: 0 })
         }
       }
     }

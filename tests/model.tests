@@ -39,6 +39,7 @@ pub type Unit = letters | bytes
 pub data TooSlow {}
 
 data Attempt { position: Int, expected: Text? }
+
 // It has each skipped node's own failure.
 data Match { end: Int, nodes: List<Text> = [], failures: List<Complaint> = [] }
 data Answer { found: Match?, attempts: List<Attempt> = [] }
