@@ -37,7 +37,17 @@ spec fn Grammar.is_error_for(
     }
 }
 
-// Whether a tree is that of a goal's match. The last two conditions follow from the first.
+spec fn Grammar.are_errors_for(
+  self,
+  question: Question,
+  errors: [ParseError<Label, Class>],
+  misses: [Miss],
+) -> Bool {
+  errors.size == misses.size
+    and every index, error in errors { @is_error_for(question, error, misses[index]) }
+}
+
+// Whether a tree is that of a goal's match. The other conditions follow from the first.
 spec fn Grammar.is_tree_of(
   self,
   question: Question,
@@ -46,23 +56,27 @@ spec fn Grammar.is_tree_of(
   found: Match,
 ) -> Bool {
   opaque
-  @is_flat_copy(question, tree, found.nodes)
+  @is_flat_copy(question, tree, goal, found.nodes)
     and tree.is_nested_in(goal.start, found.end)
     and tree.errors.is_empty() == is_whole(found)
+    and if tree.errors.first() is some(first) {
+      @is_error_for(question, first, question.first_pass(goal).furthest)
+    }
 }
 
-// Whether a tree has just these nodes, and an error for each skipped one, in order.
+// Whether a tree has just these nodes, and just their errors.
 spec fn Grammar.is_flat_copy(
   self,
   question: Question,
   tree: Tree<Label, Class>,
+  goal: Goal,
   wanted: [meaning.Node],
 ) -> Bool {
   opaque
   tree.nodes.size == wanted.size
-    and tree.errors.size == skipped_count(wanted)
+    and @are_errors_for(question, tree.errors, question.errors(goal, wanted))
     and every index, node in tree.nodes {
-      @is_node_for(question, node, tree.errors, wanted, index)
+      @is_node_for(question, node, goal, wanted, index)
         and node.descendant_count == wanted[index].descendant_count
     }
 }
@@ -71,7 +85,7 @@ spec fn Grammar.is_node_for(
   self,
   question: Question,
   node: Node<Label>,
-  errors: [ParseError<Label, Class>],
+  goal: Goal,
   wanted: [meaning.Node],
   index: Int,
 ) -> Bool {
@@ -79,20 +93,12 @@ spec fn Grammar.is_node_for(
   node.span.start == other.start and node.span.end == other.end and match (node.kind, other.kind) {
     (:matched(label), :matched(number)) =>
       number < @labels.size and identical(label, @labels[number])
-    (:skipped(number), :skipped(miss)) => {
-      number == skipped_count(wanted[..index])
-        and number < errors.size
-        and @is_error_for(question, errors[number], miss)
-    }
+    (:skipped(number), :skipped(_)) => number == question.errors(goal, wanted[..index + 1]).size - 1
     else => false
   }
 }
 
 spec fn Node.refers_to(self, error: Int) -> Bool { @kind is :skipped(index) and index == error }
-
-spec fn skipped_count(nodes: [meaning.Node]) -> Int {
-  nodes.count(node => node.kind is :skipped(_))
-}
 
 // Whether the steps that are left would add just the wanted nodes from `done` on.
 spec fn will_flatten(
@@ -125,19 +131,26 @@ spec fn Grammar.is_flattening(
   steps: [FlattenStep],
   nodes: [Node<Label>],
   errors: [ParseError<Label, Class>],
+  goal: Goal,
   wanted: [meaning.Node],
 ) -> Bool {
   nodes.size <= wanted.size
     and will_flatten(later, steps, wanted, nodes.size)
-    and errors.size == skipped_count(wanted[..nodes.size])
+    and @are_errors_for(later.question, errors, later.question.errors(goal, wanted[..nodes.size]))
     and every index, node in nodes {
-      @is_node_for(later.question, node, errors, wanted, index)
+      @is_node_for(later.question, node, goal, wanted, index)
         and (node.descendant_count == wanted[index].descendant_count or steps.has(:close(index)))
     }
 }
 
-proof fn whole_match_skips_nothing(found: Match) {
-  claim is_whole(found) == (skipped_count(found.nodes) == 0)
+// Whether the machine's rejection, if it has one, is the failure of the first pass.
+spec fn knows_first_failure(machine: Machine, later: Hindsight) -> Bool {
+  rejection = machine.rejection else return true
+  later.miss(rejection) == later.question.first_pass(machine.goal).furthest
+}
+
+proof fn whole_match_has_no_errors(question: Question, goal: Goal, found: Match) {
+  claim is_whole(found) == question.errors(goal, found.nodes).is_empty()
 }
 
 // Whether each node lies between two positions, inside its ancestors, and after every other node
@@ -165,13 +178,13 @@ proof fn flat_tree_is_nested<Label: Key + Copy + Owned, Class: Key + Copy + Owne
   goal: Goal,
   found: Match,
 ) {
-  spec applies = grammar.is_flat_copy(question, tree, found.nodes)
+  spec applies = grammar.is_flat_copy(question, tree, goal, found.nodes)
     and is_nested(found.nodes, goal.start, found.end)
   claim if applies { grammar.is_tree_of(question, tree, goal, found) }
 
   if not applies { return }
   unfold is_nested(found.nodes, goal.start, found.end)
-  whole_match_skips_nothing(found)
+  whole_match_has_no_errors(question, goal, found)
 
   prove tree.nodes.size == found.nodes.size
   prove every i, node in tree.nodes {

@@ -151,6 +151,18 @@ fn Grammar.result_of(self, machine: Machine, is_match: Bool) -> Tree<Label, Clas
     }
   }
 
+  prove every later: Hindsight {
+    if later.covers(machine.forest, machine.sets) { later.sets.extends(machine.sets) }
+  } by {
+    unfold later.covers(machine.forest, machine.sets)
+  }
+
+  prove every later: Hindsight {
+    if machine.reports(later, is_match) { knows_first_failure(machine, later) }
+  } by {
+    outcome_is_reported(later, machine, is_match)
+  }
+
   rejection = machine.rejection else return @tree_of(machine)
   if is_match {
     tree = @tree_of(machine)
@@ -159,9 +171,7 @@ fn Grammar.result_of(self, machine: Machine, is_match: Bool) -> Tree<Label, Clas
 
   prove every later: Hindsight {
     if later.covers(machine.forest, machine.sets) and machine.reports(later, is_match) {
-      later.sets.extends(machine.sets)
-        and later.question.outcome(machine.goal, machine.may_recover) is none
-        and later.miss(rejection) == later.question.first_pass(machine.goal).furthest
+      later.question.outcome(machine.goal, machine.may_recover) is none
     }
   } by {
     outcome_is_reported(later, machine, is_match)

@@ -128,21 +128,22 @@ type FlattenStep = visit(PieceId) | close(Size)
 // Copies out the nodes that the machine kept, and leaves those of the attempts that it gave up.
 fn Grammar.tree_of(self, machine: Machine) -> Tree<Label, Class> {
   claim every later: Hindsight {
-    if later.covers(machine.forest, machine.sets) {
+    if later.covers(machine.forest, machine.sets) and knows_first_failure(machine, later) {
       found = Match { end: machine.position, nodes: later.nodes(machine.built) }
-      @is_flat_copy(later.question, result, found.nodes)
+      @is_flat_copy(later.question, result, machine.goal, found.nodes)
         and result.errors.is_empty() == is_whole(found)
     }
   } by {
-    whole_match_skips_nothing(Match { end: machine.position, nodes: later.nodes(machine.built) })
+    found = Match { end: machine.position, nodes: later.nodes(machine.built) }
+    whole_match_has_no_errors(later.question, machine.goal, found)
   }
 
   var nodes = List<Node<Label>>(), errors = List<ParseError<Label, Class>>()
   var steps: List<FlattenStep> = [:visit(machine.built)]
   while steps.pop() is some(step) {
     invariant every later: Hindsight {
-      if later.covers(machine.forest, machine.sets) {
-        @is_flattening(later, steps, nodes, errors, later.nodes(machine.built))
+      if later.covers(machine.forest, machine.sets) and knows_first_failure(machine, later) {
+        @is_flattening(later, steps, nodes, errors, machine.goal, later.nodes(machine.built))
       }
     }
 

@@ -44,7 +44,7 @@ type Frame =
   | describe(Failure, Failure)  // Report the first if the op gets no further than its position.
   | silence(Size, Failure)  // Undo the failures of an op that began here.
   | guard(OpId, Mark, Failure)  // Recover by this fallback if the op fails.
-  | skip(Failure, Mark)  // Record this error if the fallback matches.
+  | skip(Failure, Mark)  // Record this failure if the fallback matches.
   | grow(PieceId)  // Try for a longer match of the top seed's rule, and then add it to these nodes.
   | remember(Size, Mark, Failure)  // Cache the outcome under this key.
   | advance(Size)  // Fail unless the op gets past this position.

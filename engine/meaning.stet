@@ -70,6 +70,19 @@ pub spec fn Question.outcome(self, goal: Goal, may_recover: Bool) -> Match? {
   if is_whole(recovered) { none } else { recovered }
 }
 
+// The errors of a goal's tree, as far as these nodes go. A skipped node refers to the last error
+// that there is once it has been counted.
+pub spec fn Question.errors(self, goal: Goal, nodes: [Node]) -> List<Miss> {
+  claim result.is_empty() == every node in nodes { node.kind is :matched(_) }
+  claim result.is_empty() or result[0] == @first_pass(goal).furthest
+
+  node = nodes.last() else return []
+  earlier = @errors(goal, nodes[..nodes.size - 1])
+  :skipped(own) = node.kind else return earlier
+  last = earlier.last() else return [@first_pass(goal).furthest]
+  if own.position > last.position { earlier + [own] } else { earlier }
+}
+
 // The answer of the op `id` at a position.
 pub spec fn Question.answer(self, id: OpId, at: Size, calls: Calls, recovers: Bool) -> Answer {
   decreases (
@@ -346,7 +359,7 @@ pub spec fn Answer.silenced(self, at: Size) -> Answer {
   if @found is none { missed(at, false, @calls) } else { Answer { ..self, furthest: no_miss() } }
 }
 
-// What a fallback matches becomes one node, which holds the error.
+// What a fallback matches becomes one node, which holds its own failure.
 pub spec fn Answer.skipped(self, start: Size, cause: Miss) -> Answer {
   found = @found else return self
   node = Node { kind: :skipped(cause), start, end: found.end, descendant_count: 0 }
