@@ -1,16 +1,12 @@
 # Notes
 
 ## Open questions about the spec
-- **Does a lookahead that fails count as reaching its position?** The spec leaves out "attempts inside lookahead". Here the place where the lookahead stood still counts as reached, with nothing expected, so an error may have an empty list. `"if" !digit / digit` on `if1` gives "unexpected input at position 2". The alternative is "expected digit at position 0".
-- **Does memory have to stay linear with memoisation off?** Here the nodes of failed attempts are kept, so a grammar that restarts a repetition at each of 8,000 tokens takes 2.4 GB. The alternative is to free them on backtracking, but the machine's proof takes it that no node is freed.
-- **How much more may left recursion cost?** Here it's exponential in the rules of one cycle. Twenty levels of precedence on one cycle take 0.8 s and 260 MB for five tokens. The alternative is to cache within each round of growth.
-- **How large may a grammar be?** Here a choice of 1,000 rules is 20 times as slow per call as one of 10, a chain of 30,000 rules takes 3 s to build, and patterns nested a million deep overflow the stack in `Grammar.new`. The alternatives are an index for each position's cache entries, and a compiler with work lists.
-- **Should a stream's matching function be told that the input has ended?** Here it isn't, so a run such as "all the digits" can't match at the very end of a stream. The alternative is another parameter.
+None.
 
 ## Rules that must always hold
 1. Turning memoisation off never changes my tree or my errors, even with left recursion.
 2. A failure tells me the furthest position that was reached and everything that was expected there, and nothing that was only tried inside a lookahead.
-3. Without left recursion or recovery, twice the input takes about twice the time and memory, however much my grammar backtracks.
+3. With memoisation on, and without left recursion or recovery, twice the input takes about twice the time and memory, however much my grammar backtracks.
 4. No grammar or input makes a parse hang or crash: not a repetition that consumes nothing, not a rule that calls itself, and not a million open brackets.
 5. Recovery never changes whether my input is valid: valid input parses as if there were no recovery points, and invalid input always gets at least one error.
 6. A node's span lies inside its parent's, and after its elder sibling's.
@@ -29,4 +25,5 @@
 - A left-recursive call inside a lookahead stands for the match so far, even if that match has recovered from an error.
 - A stream's message has at least one token, so a start rule that matches nothing there is a failure.
 - A stream's positions count from its first token, including those that were skipped.
+- A stream's matching function isn't told that the input has ended.
 - In a stream, `end_of_input` only matches after `close`, and pushing after `close` panics.

@@ -73,6 +73,12 @@ A `Tree` has `nodes` (root first, each with a `kind` and a `span`) and `errors`.
 
 A `ParseError` has the furthest `position` that was reached, and everything `expected` there, leaving out what was tried inside a lookahead. Stet doesn't let one function fail with two kinds of `ParseError`, so if you run two grammars, catch the first one's.
 
+A lookahead that fails has reached the place where it stands, and expects nothing there. So a keyword that's just `"fn"` and a lookahead gives `fnord` the error `unexpected input at position 2`. Written like this, it gives `expected keyword at position 0`:
+
+```stet
+expecting(:keyword, quiet(sequence([literal("fn"), not_followed_by(char(:letter))])))
+```
+
 ## Left recursion
 When a rule calls itself at the same position, directly or not, the inner call fails. If the rule matches anyway, it's run again with the inner call standing for that match, and so on while the match gets longer. The cache plays no part in this, so turning it off changes no tree and no error.
 

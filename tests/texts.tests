@@ -1,12 +1,12 @@
 import packrat {
-  Grammar, Terminal, Tree, any_token, char, choice, define, literal, node, not_followed_by,
-  one_or_more, parse_text, rule, separated, sequence, token, zero_or_more,
+  Grammar, Options, Terminal, Tree, any_token, char, choice, define, expecting, literal, node,
+  not_followed_by, one_or_more, parse_text, quiet, rule, separated, sequence, token, zero_or_more,
 }
 import sim
 import tasks
 import unicode
 
-type Label = list | name | quoted
+type Label = list | name | quoted | keyword
 type Class = letter
 
 // A list of names and «quotations», with an arrow or a newline between them.
@@ -22,8 +22,10 @@ fn parse(text: Str) -> Tree<Label, Terminal<Class>> {
     define(:quoted, sequence([literal("«"), literal(""), inside, literal("»")])),
   ])
 
-  parse_text(grammar, text, (_, c) => unicode.is_letter(c))
+  parse_text(grammar, text, is_in_class)
 }
+
+fn is_in_class(_class: Class, c: Char) -> Bool { unicode.is_letter(c) }
 
 fn error_in(text: Str) -> Text {
   _ = parse(text) catch error { return "{error}" }
@@ -41,6 +43,19 @@ test "spans are byte offsets, which slice the text" {
 test "a literal is expected as a whole, and is quoted in a message" {
   expect error_in("a ←") == `expected " → ", "\n", letter or end of input at position 1`
   expect error_in("«a") == `expected "»" or anything at position 3`
+}
+
+test "a keyword that runs on into a name expects nothing, unless it's quiet and has a label" {
+  bare = sequence<Label, Terminal<Class>>([literal("fn"), not_followed_by(char(:letter))])
+  (body, wanted) = each(
+    (bare, "unexpected input at position 2"),
+    (expecting(:keyword, quiet(bare)), "expected keyword at position 0"),
+  )
+
+  grammar = Grammar<Label, Terminal<Class>>.new(:list, [define(:list, body)])
+  options = Options { memoise: each(true, false) }
+  expect parse_text(grammar, "fnord", is_in_class, options) fails packrat.ParseError(error)
+    and "{error}" == wanted
 }
 
 test "no span or error splits a character" (inside: Text, after: Text) {
