@@ -20,8 +20,8 @@ None.
 - A literal that doesn't match is expected as a whole, where it would have begun. So is a run of tokens that's cut off by the end of the input.
 - An empty sequence and an empty literal match without consuming anything. Building `token(:literal(""))` by hand is refused. An empty choice fails, and expects nothing.
 - The root of a tree always has the start rule's label, even if that rule is inline.
-- A recovery in an alternative that's later given up leaves no error. Nor does one that consumes nothing as a repetition's extra item.
-- A `quiet` or an `expecting` around a recovery point doesn't change that point's own failure, so it can only change a tree's first error.
+- A recovery in an alternative that's later given up leaves no skipped node, and no error of its own. Nor does one that consumes nothing as a repetition's extra item.
+- A `quiet` or an `expecting` around a recovery point doesn't change that point's own failure. It does apply to a tree's first error, as it would with recovery off.
 - A left-recursive call inside a lookahead stands for the match so far, even if that match has recovered from an error.
 - A stream's message has at least one token, so a start rule that matches nothing there is a failure.
 - A stream's positions count from its first token, including those that were skipped.

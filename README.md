@@ -128,6 +128,7 @@ Proved, of every parse that ends without a panic:
 - **A failure is the furthest one.** It has the furthest position at which an attempt failed, and just the expectations that failed there. Attempts inside a lookahead are left out, and `quiet` and `expecting` apply as described above. The position is inside the input or at its end, and a token that's expected there isn't there.
 - **Spans nest.** A node lies inside its ancestors, and after every other node that comes before it.
 - **Recovery doesn't change whether input is valid.** Input that matches without recovery gets that tree and no errors. Any other input fails, or gets at least one error.
+- **A tree's errors follow the rule above.** The first has the position and the expectations of the failure with recovery off, and in a stream, of that failure from the message's start. Each is at a greater position than the one before it. Each skipped node refers to the error that the rule gives it, and every error has a node.
 - **Chunks don't matter.** Each message or failure of a stream is the one that the definition gives at that position, for the whole input. A stream loses, repeats and reorders no tokens, and doesn't wait once it's closed.
 - **Calls go through the cache.** With it on, the step that calls a rule either replays what's cached at that position, or arranges to cache the outcome. The only exception is while a rule of its own cycle is growing there. The same goes for the rest of a repetition that has no `most`, once it has matched and reached `least`. Nothing that's cached is forgotten during a parse or a message. That this adds up to linear cost is only tested.
 
@@ -139,7 +140,7 @@ Where the proofs stop:
 - They end at a tree's `nodes` and `errors`. `fold`, `children`, `enclosing` and printing are only tested.
 
 Only tested:
-- **That the definition is what this page describes.** Thousands of random grammars give the same trees, spans, errors and order of expectations as a separate model (tests/model.tests), with memoisation on and off. They read tokens, text with literals and characters of up to four bytes, runs of tokens, and streams whose chunks cut those runs anywhere. Their inputs have up to 17 tokens. About 1% of the longest are left out, because the model is too slow on them.
+- **That the definition is what this page describes.** Thousands of random grammars give the same trees, spans, errors, indexes of errors and order of expectations as a separate model (tests/model.tests), with memoisation on and off. They read tokens, text with literals and characters of up to four bytes, runs of tokens, and streams whose chunks cut those runs anywhere. Their inputs have up to 17 tokens. About 1% of the longest are left out, because the model is too slow on them.
 - **Linear time and memory.** tests/costs.tests counts every step and every byte that's allocated, at two sizes of input, for random grammars and for the worst shapes that we know. It also checks that levels of precedence are cached, and that nested patterns and wide choices stay cheap. tests/stream_memory.tests weighs all that a stream holds. test/large.stet runs a million tokens of deep nesting, backtracking, left recursion, errors and streams, under limits on memory and time.
 - **That an open stream doesn't hold a message back,** against the same model.
 - **That every parse ends, and without a panic,** by the same runs.
