@@ -151,12 +151,7 @@ fn Grammar.result_of(self, machine: Machine, is_match: Bool) -> Tree<Label, Clas
     }
   }
 
-  prove every later: Hindsight {
-    if later.covers(machine.forest, machine.sets) { later.sets.extends(machine.sets) }
-  } by {
-    unfold later.covers(machine.forest, machine.sets)
-  }
-
+  // The rejection is both the failure without a tree, and a tree's first error.
   prove every later: Hindsight {
     if machine.reports(later, is_match) { knows_first_failure(machine, later) }
   } by {
@@ -167,14 +162,6 @@ fn Grammar.result_of(self, machine: Machine, is_match: Bool) -> Tree<Label, Clas
   if is_match {
     tree = @tree_of(machine)
     if not tree.errors.is_empty() { return tree }
-  }
-
-  prove every later: Hindsight {
-    if later.covers(machine.forest, machine.sets) and machine.reports(later, is_match) {
-      later.question.outcome(machine.goal, machine.may_recover) is none
-    }
-  } by {
-    outcome_is_reported(later, machine, is_match)
   }
 
   fail @error_for(rejection, machine)

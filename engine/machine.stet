@@ -166,8 +166,10 @@ pub fn Machine.run(
 
   var step = Step.enter(@paused_at.take() else panic("a run follows a begin or a pause"))
   loop {
-    // A step only adds to the forest, the sets and the cache.
+    // A step only adds to the forest and the sets.
     invariant @follows(old self) and @paused_at is none
+
+    // It forgets nothing that's cached.
     invariant @cache.has_all_of(old @cache) and @memoises == old @memoises
 
     // And it leaves the machine on course for its goal's answer.
@@ -460,6 +462,7 @@ fn Machine.recall(edit self, subject: Size) -> Step? {
     }
   } by {
     if @stack.last() is some(:remember(key, start, earlier)) {
+      // What this frame will cache is the answer from a fresh start.
       frame_remembers_fresh_answer(later, key, start, earlier, @calls(later), @recovery_blocks == 0)
     }
   }
