@@ -14,6 +14,9 @@ None.
 8. A stream's memory doesn't grow with the number of messages that it has read, whatever a sender puts in them.
 9. The first error in my tree is exactly the failure that I'd get with recovery off.
 10. Each error is at a greater position than the one before it, and each skipped node refers to one of them.
+11. After any edits, my document gives exactly the tree or the failure that a fresh parse of its content gives.
+12. A refused edit changes nothing.
+13. A document's memory doesn't grow with the number of edits and parses.
 
 ## Other rules
 - An error lists each expectation once, in the order that the grammar first mentions them.
@@ -27,3 +30,5 @@ None.
 - A stream's positions count from its first token, including those that were skipped.
 - A stream's matching function isn't told that the input has ended.
 - In a stream, `end_of_input` only matches after `close`, and pushing after `close` panics.
+- An edit that both reaches past the end and begins inside a character is refused as past the end.
+- An insertion inside a character is refused, even if it inserts nothing.
