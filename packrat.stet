@@ -5,7 +5,7 @@
 
 pub module
 
-part patterns, recovery, grammars, errors, trees, texts, streams, claims
+part patterns, recovery, grammars, errors, trees, texts, streams, documents, claims
 
 import json
 import ./engine/backlog { Backlog }

@@ -36,7 +36,19 @@ pub fn parse_text<Label: Key + Copy + Owned, Class: Key + Copy + Owned>(
   matches: fn(Class, Char) -> Bool,
   options: Options = Options {},
 ) -> Tree<Label, Terminal<Class>> fails ParseError<Label, Terminal<Class>> {
-  grammar.parse(text.size, options, (terminal, position) => match terminal {
+  grammar.parse(text.size, options, (terminal, position) => {
+    measure_text(text, terminal, position, matches)
+  })
+}
+
+// Returns the width of a terminal if it's at this position. With none, any character will do.
+fn measure_text<Class: Owned>(
+  text: Str,
+  terminal: read Terminal<Class>?,
+  position: Size,
+  matches: fn(Class, Char) -> Bool,
+) -> Width? {
+  match terminal {
     some(:literal(wanted)) => {
       if text.bytes[position..].starts_with(wanted) { wanted.size } else { none }
     }
@@ -45,7 +57,7 @@ pub fn parse_text<Label: Key + Copy + Owned, Class: Key + Copy + Owned>(
       if matches(class, c) { width } else { none }
     }
     none => char_at(text, position).1
-  })
+  }
 }
 
 fn char_at(text: Str, position: Size) -> (Char, Size) {

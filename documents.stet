@@ -1,0 +1,129 @@
+// Content that's edited and parsed again, as in an editor.
+
+part of packrat
+
+// Why an edit was refused.
+pub type EditError = past_end | inside_character
+
+EditError is Shown {
+  fn text(self) -> Text {
+    match self {
+      :past_end => "the edit reaches past the end"
+      :inside_character => "the edit begins or ends inside a character"
+    }
+  }
+}
+
+// A text to edit and parse. Its positions are byte offsets.
+pub type TextDocument<Label: Key + Copy + Owned, Class: Key + Copy + Owned> {
+  pub readonly content: Text,
+  parser: Reparser<Label, Terminal<Class>>,
+}
+
+pub fn TextDocument.new(
+  take grammar: Grammar<Label, Terminal<Class>>,
+  take content: Text,
+  options: Options = Options {},
+) -> TextDocument<Label, Class> {
+  claim result.content == old content
+
+  TextDocument { content, parser: Reparser.new(grammar, options) }
+}
+
+// Replaces a span of the present content. Either the span or the text may be empty.
+pub fn TextDocument.replace(edit self, span: Span, text: Str) fails EditError {
+  spec before = old @content
+  claim if span.end > before.size {
+    fails :past_end
+  } else if before.is_boundary(span.start) and before.is_boundary(span.end) {
+    succeeds
+      and @content.bytes == before.bytes[..span.start] + text.bytes + before.bytes[span.end..]
+  } else {
+    fails :inside_character
+  }
+
+  // A refused edit changes nothing.
+  claim if fails { identical(self, old self) }
+
+  if span.end > @content.size { fail :past_end }
+  if not (@content.is_boundary(span.start) and @content.is_boundary(span.end)) {
+    fail :inside_character
+  }
+
+  @content.replace_range(span.start, span.end, text)
+}
+
+// Gives what `parse_text` would for the present content. `matches` has to give the same answer
+// whenever it's asked the same question, for the document's whole life.
+pub fn TextDocument.parse(
+  edit self,
+  matches: fn(Class, Char) -> Bool,
+) -> Tree<Label, Terminal<Class>> fails ParseError<Label, Terminal<Class>> {
+  claim @content == old @content
+
+  text = @content
+  @parser.parse(text.size, (terminal, position) => measure_text(text, terminal, position, matches))
+}
+
+// Tokens to edit and parse. Its positions are indexes.
+pub type TokenDocument<Label: Key + Copy + Owned, Class: Key + Copy + Owned, Token: Owned> {
+  pub readonly content: List<Token>,
+  parser: Reparser<Label, Class>,
+}
+
+pub fn TokenDocument.new(
+  take grammar: Grammar<Label, Class>,
+  take content: List<Token>,
+  options: Options = Options {},
+) -> TokenDocument<Label, Class, Token> {
+  claim identical(result.content, old content)
+
+  TokenDocument { content, parser: Reparser.new(grammar, options) }
+}
+
+// Replaces a span of the present content. Either the span or the tokens may be empty.
+pub fn TokenDocument.replace(edit self, span: Span, take tokens: List<Token>) fails EditError {
+  spec before = old @content
+  claim if span.end > before.size {
+    fails :past_end
+  } else {
+    succeeds and identical(@content, before[..span.start] + old tokens + before[span.end..])
+  }
+
+  // A refused edit changes nothing.
+  claim if fails { identical(self, old self) }
+
+  if span.end > @content.size { fail :past_end }
+
+  @content.replace_range(span.start, span.end, tokens)
+}
+
+// Gives what `parse_tokens` would for the present content. `matches` has to give the same answer
+// whenever it's asked the same question, for the document's whole life.
+pub fn TokenDocument.parse(edit self, matches: fn(Class, Token) -> Bool) -> Tree<Label, Class>
+    fails ParseError<Label, Class> {
+  claim identical(@content, old @content)
+
+  tokens = @content
+  @parser.parse(tokens.size, (class, position) => {
+    if matches(class else return 1, tokens[position]) { 1 } else { none }
+  })
+}
+
+// All of a document but its content.
+type Reparser<Label: Key + Copy + Owned, Class: Key + Copy + Owned> {
+  grammar: Grammar<Label, Class>,
+  options: Options,
+}
+
+fn Reparser.new(take grammar: Grammar<Label, Class>, options: Options) -> Reparser<Label, Class> {
+  Reparser { grammar, options }
+}
+
+fn Reparser.parse(
+  edit self,
+  size: Size,
+  measure: fn(read Class?, Size) -> Width?,
+) -> Tree<Label, Class> fails ParseError<Label, Class> {
+  @grammar.parse(size, @options, measure)
+}

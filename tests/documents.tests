@@ -1,0 +1,191 @@
+import packrat {
+  EditError, Grammar, Options, Pattern, Span, Terminal, TextDocument, TokenDocument, Tree,
+  any_token, char, choice, define, literal, not_followed_by, one_or_more, parse_text, recover, rule,
+  sequence, skip_past, zero_or_more,
+}
+
+type Label = start | difference | number | keyword | name | item | sum
+type Class = digit | letter
+type Syntax = Pattern<Label, Terminal<Class>>
+type TextGrammar = Grammar<Label, Terminal<Class>>
+type Document = TextDocument<Label, Class>
+
+fn is_in_class(class: Class, c: Char) -> Bool {
+  match class {
+    :digit => c.is_digit()
+    :letter => c is 'a'..='z'
+  }
+}
+
+fn span(start: Size, end: Size) -> Span { Span { start, end } }
+
+// Returns the tree, and the error of each skipped node.
+fn outline(tree: Tree<Label, Terminal<Class>>) -> Text {
+  var text = "{tree}"
+  for node in tree.nodes {
+    if node.kind is :skipped(index) { text.add("; {node.span} has {index}: {tree.errors[index]}") }
+  }
+
+  text
+}
+
+// Returns the outline or the failure, which has to be that of a fresh parse.
+fn parsed(edit document: Document, grammar: TextGrammar, options: Options) -> Text {
+  tree = document.parse(is_in_class) catch error {
+    expect parse_text(grammar, document.content, is_in_class, options) fails fresh
+      and fresh == error
+    return "{error}"
+  }
+
+  expect tree == parse_text(grammar, document.content, is_in_class, options)
+  outline(tree)
+}
+
+fn differences() -> TextGrammar {
+  Grammar.new(:difference, [
+    define(:difference, choice([
+      sequence([rule(:difference), literal("-"), rule(:number)]),
+      rule(:number),
+    ])),
+    define(:number, one_or_more(char(:digit))),
+  ])
+}
+
+// Each stage has its edits, and then the content and what it parses as.
+const difference_stages: List<(List<(Span, Text)>, Text, Text)> = [
+  ([], "10-2", "difference 0..4 (difference 0..2 (number 0..2), number 3..4)"),
+  ([(span(4, 4), "3")], "10-23", "difference 0..5 (difference 0..2 (number 0..2), number 3..5)"),
+  (
+    [(span(5, 5), "-4"), (span(0, 2), "7")],
+    "7-23-4",
+    "difference 0..6 (difference 0..4 (difference 0..1 (number 0..1), number 2..4), number 5..6)",
+  ),
+  ([(span(0, 6), "")], "", "expected digit at position 0"),
+  ([(span(0, 0), "5")], "5", "difference 0..1 (number 0..1)"),
+]
+
+test "a left-recursive match follows its edits, and a document outlives a failure" {
+  (grammar, options) = (differences(), Options { memoise: each(true, false) })
+  var document = Document.new(grammar, "10-2", options)
+  for (edits, content, expected) in difference_stages {
+    for (place, text) in edits { document.replace(place, text) }
+    expect document.content == content
+    expect parsed(edit document, grammar, options) == expected
+  }
+}
+
+fn is_terminal(terminal: Terminal<Class>, c: Char) -> Bool {
+  match terminal {
+    :literal(text) => text == "{c}"
+    :char(class) => is_in_class(class, c)
+  }
+}
+
+test "a document of tokens gives the same" {
+  options = Options { memoise: each(true, false) }
+  var document =
+    TokenDocument<Label, Terminal<Class>, Char>.new(differences(), "10-2".char_list(), options)
+  for (edits, content, expected) in difference_stages {
+    for (place, text) in edits { document.replace(place, text.char_list()) }
+    expect document.replace(span(0, content.size + 1), ['9']) fails :past_end
+    expect document.content == content.char_list()
+    expect (outline(document.parse(is_terminal)) catch error { "{error}" }) == expected
+  }
+}
+
+fn words() -> TextGrammar {
+  Grammar.new(:start, [
+    define(:start, zero_or_more(choice([rule(:keyword), rule(:name), any_token()]))),
+    define(:keyword, sequence([literal("if"), not_followed_by(char(:letter))])),
+    define(:name, one_or_more(char(:letter))),
+  ])
+}
+
+test "an edit changes what a lookahead saw, and one that's refused changes nothing" {
+  (grammar, options) = (words(), Options { memoise: each(true, false) })
+  var document = Document.new(grammar, "if x", options)
+  expect parsed(edit document, grammar, options) == "start 0..4 (keyword 0..2, name 3..4)"
+  document.replace(span(2, 3), "")
+  expect parsed(edit document, grammar, options) == "start 0..3 (name 0..3)"
+  document.replace(span(2, 2), " ")
+  expect parsed(edit document, grammar, options) == "start 0..4 (keyword 0..2, name 3..4)"
+  document.replace(span(0, 0), "€")
+  expect parsed(edit document, grammar, options) == "start 0..7 (keyword 3..5, name 6..7)"
+
+  expect document.replace(span(1, 3), "z") fails :inside_character
+  expect document.replace(span(0, 2), "z") fails :inside_character
+  expect document.replace(span(1, 1), "") fails :inside_character
+  expect document.replace(span(7, 8), "z") fails :past_end
+  expect document.replace(span(8, 8), "z") fails :past_end
+  expect document.replace(span(1, 8), "z") fails :past_end
+  expect document.content == "€if x"
+  expect parsed(edit document, grammar, options) == "start 0..7 (keyword 3..5, name 6..7)"
+
+  document.replace(span(7, 7), "z")
+  expect parsed(edit document, grammar, options) == "start 0..8 (keyword 3..5, name 6..8)"
+}
+
+expect "{EditError.past_end}" == "the edit reaches past the end"
+expect "{EditError.inside_character}" == "the edit begins or ends inside a character"
+
+test "an edit changes what an alternative that failed had read, even part way through a literal" {
+  inside: Syntax = zero_or_more(sequence([not_followed_by(literal(">")), any_token()]))
+  tag: Syntax = sequence([literal("<"), inside, literal(">")])
+  grammar = TextGrammar.new(:start, [
+    define(:start, zero_or_more(rule(:item))),
+    define(:item, choice([tag, literal("abc"), any_token()])),
+  ])
+
+  options = Options { memoise: each(true, false) }
+  var document = Document.new(grammar, "<ab", options)
+  expect parsed(edit document, grammar, options) == "start 0..3 (item 0..1, item 1..2, item 2..3)"
+  document.replace(span(3, 3), ">")
+  expect parsed(edit document, grammar, options) == "start 0..4 (item 0..4)"
+  document.replace(span(0, 1), "")
+  expect parsed(edit document, grammar, options) == "start 0..3 (item 0..1, item 1..2, item 2..3)"
+  document.replace(span(2, 3), "c")
+  expect parsed(edit document, grammar, options) == "start 0..3 (item 0..3)"
+}
+
+fn sums() -> TextGrammar {
+  Grammar.new(:start, [
+    define(:start, zero_or_more(rule(:sum))),
+    define(:sum, sequence([
+      char(:digit),
+      zero_or_more(sequence([literal("+"), char(:digit)])),
+      recover(literal(";"), skip_past(literal(";"))),
+    ])),
+  ])
+}
+
+test "a later error becomes the first, once the one before it is mended" {
+  (grammar, options) = (sums(), Options { memoise: each(true, false) })
+  var document = Document.new(grammar, "1+;2;3+;", options)
+  expect parsed(edit document, grammar, options)
+    == "start 0..8 (sum 0..3 (<skipped> 1..3), sum 3..5, sum 5..8 (<skipped> 6..8))"
+      + `; 1..3 has 0: expected digit at position 2; 6..8 has 1: expected ";" at position 6`
+  document.replace(span(2, 2), "5")
+  expect parsed(edit document, grammar, options)
+    == "start 0..9 (sum 0..4, sum 4..6, sum 6..9 (<skipped> 7..9))"
+      + "; 7..9 has 0: expected digit at position 8"
+  document.replace(span(7, 8), "")
+  expect parsed(edit document, grammar, options) == "start 0..8 (sum 0..4, sum 4..6, sum 6..8)"
+}
+
+test "with recovery off, a document fails until it's mended" {
+  (grammar, options) = (sums(), Options { memoise: each(true, false), recover: false })
+  var document = Document.new(grammar, "1+;2;3+;", options)
+  expect parsed(edit document, grammar, options) == "expected digit at position 2"
+  document.replace(span(2, 2), "5")
+  expect parsed(edit document, grammar, options) == "expected digit at position 8"
+  document.replace(span(7, 8), "")
+  expect parsed(edit document, grammar, options) == "start 0..8 (sum 0..4, sum 4..6, sum 6..8)"
+}
+
+test "a tree doesn't change with its document" {
+  var document = Document.new(sums(), "1+;2;")
+  tree = document.parse(is_in_class)
+  document.replace(span(0, 0), "3+4;")
+  expect document.parse(is_in_class) != tree
+  expect tree == parse_text(sums(), "1+;2;", is_in_class)
+}
