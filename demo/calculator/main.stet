@@ -1,11 +1,9 @@
 // Works out each statement of a half-written program, and says what's wrong with the rest, as an
 // editor would. The program is the arguments, one to a line, or else a sample.
 
-import packrat {
-  Grammar, Pattern, Terminal, Tree, assume_missing, char, choice, define, define_inline, expecting,
-  literal, node, one_or_more, parse_text, quiet, recover, rule, sequence, skip_past, zero_or_more,
-}
+import packrat { Terminal, Tree, parse_text }
 import scan { LineIndex }
+import ./syntax { Class, Label, calculator, is_in_class }
 
 const sample = """
   10 - 2 - 3;
@@ -14,62 +12,6 @@ const sample = """
   what?;
   (1 + 2) * 3 / 4;
   """
-
-type Label =
-  | program
-  | statement
-  | sum
-  | product
-  | operand
-  | number
-  | add
-  | subtract
-  | multiply
-  | divide
-
-type Class = digit | space
-type Syntax = Pattern<Label, Terminal<Class>>
-
-fn is_in_class(class: Class, c: Char) -> Bool {
-  match class {
-    :digit => c.is_digit()
-    :space => c.is_space()
-  }
-}
-
-fn spaces() -> Syntax { quiet(zero_or_more(char(:space))) }
-
-fn symbol(text: Str) -> Syntax { sequence([literal(text), spaces()]) }
-
-fn required(take item: Syntax) -> Syntax { recover(item, assume_missing()) }
-
-fn operation(label: Label, left: Label, operator: Str, right: Label) -> Syntax {
-  node(label, sequence([rule(left), symbol(operator), required(expecting(:operand, rule(right)))]))
-}
-
-fn calculator() -> Grammar<Label, Terminal<Class>> {
-  Grammar.new(:program, [
-    define(:program, sequence([
-      spaces(),
-      zero_or_more(recover(rule(:statement), skip_past(symbol(";")))),
-    ])),
-    define(:statement, sequence([expecting(:statement, rule(:sum)), required(symbol(";"))])),
-    define_inline(:sum, choice([
-      operation(:add, :sum, "+", :product),
-      operation(:subtract, :sum, "-", :product),
-      rule(:product),
-    ])),
-    define_inline(:product, choice([
-      operation(:multiply, :product, "*", :operand),
-      operation(:divide, :product, "/", :operand),
-      rule(:operand),
-    ])),
-    define_inline(:operand, choice([
-      sequence([node(:number, one_or_more(char(:digit))), spaces()]),
-      sequence([symbol("("), required(expecting(:operand, rule(:sum))), required(symbol(")"))]),
-    ])),
-  ])
-}
 
 // Where a statement begins, and its value if it has no errors.
 data Answer { position: Size, value: F64? }
