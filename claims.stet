@@ -104,6 +104,7 @@ spec fn Node.refers_to(self, error: Int) -> Bool { @kind is :skipped(index) and 
 spec fn will_flatten(
   later: Hindsight,
   steps: [FlattenStep],
+  shift: Int,
   wanted: [meaning.Node],
   done: Int,
 ) -> Bool {
@@ -111,16 +112,17 @@ spec fn will_flatten(
   rest = steps[..steps.size - 1]
   match step {
     :visit(id) => {
-      run = later.nodes(id)
+      run = later.moved_nodes(id, shift)
       0 <= done <= wanted.size - run.size
         and wanted[done..done + run.size] == run
-        and will_flatten(later, rest, wanted, done + run.size)
+        and will_flatten(later, rest, shift, wanted, done + run.size)
     }
     :close(index) => {
       index < wanted.size
         and wanted[index].descendant_count == done - index - 1
-        and will_flatten(later, rest, wanted, done)
+        and will_flatten(later, rest, shift, wanted, done)
     }
+    :restore_shift(outer) => will_flatten(later, rest, outer, wanted, done)
   }
 }
 
@@ -129,13 +131,14 @@ spec fn Grammar.is_flattening(
   self,
   later: Hindsight,
   steps: [FlattenStep],
+  shift: Int,
   nodes: [Node<Label>],
   errors: [ParseError<Label, Class>],
   goal: Goal,
   wanted: [meaning.Node],
 ) -> Bool {
   nodes.size <= wanted.size
-    and will_flatten(later, steps, wanted, nodes.size)
+    and will_flatten(later, steps, shift, wanted, nodes.size)
     and @are_errors_for(later.question, errors, later.question.errors(goal, wanted[..nodes.size]))
     and every index, node in nodes {
       @is_node_for(later.question, node, goal, wanted, index)

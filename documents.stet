@@ -1,4 +1,7 @@
 // Content that's edited and parsed again, as in an editor.
+//
+// A document keeps one machine for all of its parses. An edit takes out of that machine's cache
+// whatever had looked at the part that changed, and the next parse reuses the rest.
 
 part of packrat
 
@@ -18,6 +21,8 @@ EditError is Shown {
 pub type TextDocument<Label: Key + Copy + Owned, Class: Key + Copy + Owned> {
   pub readonly content: Text,
   parser: Reparser<Label, Terminal<Class>>,
+  // The most bytes that any of the grammar's literals has after its first.
+  overhang: Size,
 }
 
 pub fn TextDocument.new(
@@ -27,7 +32,12 @@ pub fn TextDocument.new(
 ) -> TextDocument<Label, Class> {
   claim result.content == old content
 
-  TextDocument { content, parser: Reparser.new(grammar, options) }
+  var overhang: Size = 0
+  for expected in grammar.expectations {
+    if expected is :token(:literal(text)) { overhang = max(overhang, text.size - 1) }
+  }
+
+  TextDocument { content, parser: Reparser.new(grammar, options), overhang }
 }
 
 // Replaces a span of the present content. Either the span or the text may be empty.
@@ -51,6 +61,10 @@ pub fn TextDocument.replace(edit self, span: Span, text: Str) fails EditError {
   }
 
   @content.replace_range(span.start, span.end, text)
+
+  // The edit may complete or spoil a literal that begins before it.
+  margin = min(@overhang, span.start)
+  @parser.machine.replace(span.start - margin, span.end, margin + text.size)
 }
 
 // Gives what `parse_text` would for the present content. `matches` has to give the same answer
@@ -95,6 +109,7 @@ pub fn TokenDocument.replace(edit self, span: Span, take tokens: List<Token>) fa
 
   if span.end > @content.size { fail :past_end }
 
+  @parser.machine.replace(span.start, span.end, tokens.size)
   @content.replace_range(span.start, span.end, tokens)
 }
 
@@ -113,11 +128,11 @@ pub fn TokenDocument.parse(edit self, matches: fn(Class, Token) -> Bool) -> Tree
 // All of a document but its content.
 type Reparser<Label: Key + Copy + Owned, Class: Key + Copy + Owned> {
   grammar: Grammar<Label, Class>,
-  options: Options,
+  machine: Machine,
 }
 
 fn Reparser.new(take grammar: Grammar<Label, Class>, options: Options) -> Reparser<Label, Class> {
-  Reparser { grammar, options }
+  Reparser { machine: grammar.new_machine(options, is_editable: true), grammar }
 }
 
 fn Reparser.parse(
@@ -125,5 +140,7 @@ fn Reparser.parse(
   size: Size,
   measure: fn(read Class?, Size) -> Width?,
 ) -> Tree<Label, Class> fails ParseError<Label, Class> {
-  @grammar.parse(size, @options, measure)
+  @machine.begin(@grammar.whole_input, 0)
+  tree = @grammar.run(edit @machine, Extent { end: size, is_complete: true }, measure)
+  tree else panic("complete input needs no waiting")
 }

@@ -94,8 +94,13 @@ fn Grammar.parse(
   tree else panic("complete input needs no waiting")
 }
 
-fn Grammar.new_machine(self, options: Options) -> Machine {
-  Machine.new(@program.expectation_count, options.memoise, options.recover and @has_recovery_points)
+fn Grammar.new_machine(self, options: Options, is_editable: Bool = false) -> Machine {
+  Machine.new(
+    @program.expectation_count,
+    options.memoise,
+    options.recover and @has_recovery_points,
+    is_editable,
+  )
 }
 
 // Returns none if the machine has paused to wait for more input.

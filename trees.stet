@@ -123,7 +123,7 @@ pub Tree<Label: Shown, Class> is Shown {
 
 fn Tree.subtree_end(self, index: Size) -> Size { index + 1 + @nodes[index].descendant_count }
 
-type FlattenStep = visit(PieceId) | close(Size)
+type FlattenStep = visit(PieceId) | close(Size) | restore_shift(Int)
 
 // Copies out the nodes that the machine kept, and leaves those of the attempts that it gave up.
 fn Grammar.tree_of(self, machine: Machine) -> Tree<Label, Class> {
@@ -140,32 +140,39 @@ fn Grammar.tree_of(self, machine: Machine) -> Tree<Label, Class> {
 
   var nodes = List<Node<Label>>(), errors = List<ParseError<Label, Class>>()
   var steps: List<FlattenStep> = [:visit(machine.built)]
+  var shift = 0  // How far edits have moved the piece that's being visited.
   while steps.pop() is some(step) {
     invariant every later: Hindsight {
       if later.covers(machine.forest, machine.sets) and knows_first_failure(machine, later) {
-        @is_flattening(later, steps, nodes, errors, machine.goal, later.nodes(machine.built))
+        @is_flattening(later, steps, shift, nodes, errors, machine.goal, later.nodes(machine.built))
       }
     }
 
     match step {
       :close(index) => nodes[index].descendant_count = nodes.size - index - 1
+      :restore_shift(outer) => shift = outer
       :visit(id) => match machine.forest.pieces[id] {
         :empty => {}
         :pair(first, second) => steps.extend([:visit(second), :visit(first)])
+        :moved(run, distance) => {
+          steps.extend([:restore_shift(shift), :visit(run)])
+          shift += distance
+        }
         :node(branch) => {
           steps.extend([:close(nodes.size), :visit(branch.children)])
-          span = Span { start: branch.start, end: branch.end }
+          span = Span { start: branch.start + shift, end: branch.end + shift }
           nodes.push(Node { kind: :matched(@labels[branch.label]), span, descendant_count: 0 })
         }
         :skipped(damage) => {
+          cause = damage.cause.moved(shift)
           if errors.is_empty() {
             rejection = machine.rejection else panic("only a second pass skips anything")
             errors.push(@error_for(rejection, machine))
-          } else if damage.cause.position > errors[errors.size - 1].position {
-            errors.push(@error_for(damage.cause, machine))
+          } else if cause.position > errors[errors.size - 1].position {
+            errors.push(@error_for(cause, machine))
           }
 
-          span = Span { start: damage.start, end: damage.end }
+          span = Span { start: damage.start + shift, end: damage.end + shift }
           nodes.push(Node { kind: :skipped(errors.size - 1), span, descendant_count: 0 })
         }
       }

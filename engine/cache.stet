@@ -2,6 +2,9 @@
 //
 // Each position has a chain of entries, which the grammar's size bounds. So the table takes memory
 // only for what was tried, and a lookup needs no hashing.
+//
+// A document's table is editable. An edit moves the chains that come after it, but not the
+// positions inside their entries, so a lookup says how far those are out.
 
 import ./failures { Failure }
 import ./forest { Mark }
@@ -10,35 +13,57 @@ import ./forest { Mark }
 // match has a furthest failure, which has to be reported again wherever the match is reused.
 pub data Outcome { end: Mark?, furthest: Failure }
 
+// An outcome that was found in the table. Its input has moved `shift` positions on since it was
+// cached, and it looked at `seen` of them. Both are 0 unless the table is editable.
+pub data Memo { outcome: Outcome, shift: Int = 0, seen: Size = 0 }
+
 // A link is an entry's index plus one, or 0 at the end of a chain.
 type Link = Size
 
 type Entry { key: Size, next: Link, outcome: Outcome }
 
-// The first chain is for the position `base`.
-pub type Cache { base: Size = 0, chains: List<Link> = [], entries: List<Entry> = [] }
+// Where an entry was when it was cached, and how many positions it looked at from there.
+type Footprint { start: Size, seen: Size }
+
+pub type Cache {
+  // The position of the first chain.
+  base: Size = 0,
+  chains: List<Link> = [],
+  entries: List<Entry> = [],
+  // Only an editable table pays for the other two lists.
+  pub readonly is_editable: Bool,
+  footprints: List<Footprint> = [],
+  // For each chain, the most that any of its entries looked at, so that an edit can pass it by.
+  most_seen: List<Size> = [],
+}
+  claim @footprints.size == if @is_editable { @entries.size } else { 0 }
   // A link only leads to an older entry.
   claim every link in @chains { link <= @entries.size }
   claim every index, entry in @entries { entry.next <= index }
 
-pub fn Cache.new() -> Cache { Cache {} }
+pub fn Cache.new(is_editable: Bool) -> Cache { Cache { is_editable } }
 
-pub fn Cache.get(self, key: Size, position: Size) -> Outcome? {
+pub fn Cache.get(self, key: Size, position: Size) -> Memo? {
   claim result == @stored(key, position)
 
   var link = try @chains.get(position - @base)
   while link > 0 {
     entry = @entries[link - 1]
-    if entry.key == key { return entry.outcome }
+    if entry.key == key {
+      footprint = @footprints.get(link - 1) else return Memo { outcome: entry.outcome }
+      shift = position - footprint.start
+      return Memo { outcome: entry.outcome, shift, seen: footprint.seen }
+    }
+
     link = entry.next
   }
 
   none
 }
 
-pub fn Cache.put(edit self, key: Size, position: Size, outcome: Outcome) {
+pub fn Cache.put(edit self, key: Size, position: Size, outcome: Outcome, seen: Size) {
   require position >= @base
-  claim @stored(key, position) == outcome
+  claim @stored(key, position) is some(memo) and memo.outcome == outcome and memo.shift == 0
   claim every other_key: Size, other_position: Size {
     (other_key, other_position) == (key, position)
       or @stored(other_key, other_position) == (old self).stored(other_key, other_position)
@@ -48,6 +73,46 @@ pub fn Cache.put(edit self, key: Size, position: Size, outcome: Outcome) {
   @chains.grow_to(index + 1, 0)
   @entries.push(Entry { key, next: @chains[index], outcome })
   @chains[index] = @entries.size
+  if @is_editable {
+    @footprints.push(Footprint { start: position, seen })
+    @most_seen.grow_to(index + 1, 0)
+    @most_seen[index] = max(@most_seen[index], seen)
+  }
+}
+
+// Follows an edit that puts `count` positions in place of `start..end`. It forgets the entries that
+// began there, and the earlier ones that looked as far as `start`.
+pub fn Cache.replace(edit self, start: Size, end: Size, count: Size) {
+  require @is_editable, @base == 0, start <= end
+
+  for position in 0..min(start, @chains.size) {
+    if @most_seen[position] > start - position { @prune_chain(position, start - position) }
+  }
+
+  if start < @chains.size {
+    last = min(end, @chains.size)
+    @chains.replace_range(start, last, List.filled(count, 0))
+    @most_seen.replace_range(start, last, List.filled(count, 0))
+  }
+}
+
+// Unlinks the entries that looked at more than `limit` positions.
+fn Cache.prune_chain(edit self, index: Size, limit: Size) {
+  var link = @chains[index], last_kept: Link = 0
+  @most_seen[index] = 0
+  while link > 0 {
+    (next, seen) = (@entries[link - 1].next, @footprints[link - 1].seen)
+    if seen <= limit {
+      @most_seen[index] = max(@most_seen[index], seen)
+      last_kept = link
+    } else if last_kept == 0 {
+      @chains[index] = next
+    } else {
+      @entries[last_kept - 1].next = next
+    }
+
+    link = next
+  }
 }
 
 // Whether at least half of the positions that it covers are before this one.
@@ -62,12 +127,17 @@ pub fn Cache.clear(edit self, base: Size) {
   @base = base
   @chains.clear()
   @entries.clear()
+  @footprints.clear()
+  @most_seen.clear()
 }
 
 // The claims above are written in terms of these definitions, which are never compiled.
 
-pub spec fn Cache.stored(self, key: Size, position: Size) -> Outcome? {
-  along_chain(@entries, try @chains.get(position - @base), key)
+pub spec fn Cache.stored(self, key: Size, position: Size) -> Memo? {
+  index = try along_chain(@entries, try @chains.get(position - @base), key)
+  outcome = (try @entries.get(index)).outcome
+  footprint = @footprints.get(index) else return Memo { outcome }
+  Memo { outcome, shift: position - footprint.start, seen: footprint.seen }
 }
 
 pub spec fn Cache.has_all_of(self, earlier: Cache) -> Bool {
@@ -76,10 +146,12 @@ pub spec fn Cache.has_all_of(self, earlier: Cache) -> Bool {
   }
 }
 
-spec fn along_chain(entries: [Entry], link: Int, key: Size) -> Outcome? {
+// The index of the first entry with this key.
+spec fn along_chain(entries: [Entry], link: Int, key: Size) -> Int? {
   decreases max(link, 0)
+  claim if result is some(index) { 0 <= index < entries.size }
 
   entry = try entries.get(link - 1)
-  if entry.key == key { return entry.outcome }
+  if entry.key == key { return link - 1 }
   if entry.next < link { along_chain(entries, entry.next, key) } else { none }
 }

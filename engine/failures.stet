@@ -22,6 +22,11 @@ pub fn Failure.expecting(expectation: Size, position: Size) -> Failure {
   Failure { position, expected: expectation + 1 }
 }
 
+// The same failure, once its input has moved `shift` positions on.
+pub fn Failure.moved(self, shift: Int) -> Failure {
+  if @position < 0 { self } else { Failure { ..self, position: @position + shift } }
+}
+
 // A set's members in the lower and the upper half of a range of numbers. That's all of the
 // expectations for a failure's set, and for each half it's that half of the range.
 data Halves { low: SetId, high: SetId }

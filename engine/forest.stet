@@ -14,6 +14,7 @@ pub type Piece =
   | pair(PieceId, PieceId)  // Neither half is empty, so a run has fewer pairs than nodes.
   | node(Branch)
   | skipped(Damage)
+  | moved(PieceId, Int)  // A run from before an edit, and what to add to each of its positions.
 
 // Whether the pieces that it refers to are among the first `count`.
 pub fn Piece.is_made_from_first(self, count: Int) -> Bool {
@@ -21,6 +22,7 @@ pub fn Piece.is_made_from_first(self, count: Int) -> Bool {
     :empty | :skipped(_) => true
     :pair(first, second) => Int(first) < count and Int(second) < count
     :node(branch) => Int(branch.children) < count
+    :moved(run, _) => Int(run) < count
   }
 }
 
@@ -61,4 +63,14 @@ pub fn Forest.join(edit self, first: PieceId, second: PieceId) -> PieceId {
   if first == no_nodes { return second }
   if second == no_nodes { return first }
   @add(:pair(first, second))
+}
+
+// Returns the run that has the same nodes, `shift` positions on.
+pub fn Forest.move(edit self, run: PieceId, shift: Int) -> PieceId {
+  claim (old @pieces).is_prefix_of(@pieces)
+  claim every later: Hindsight {
+    if @pieces.is_prefix_of(later.pieces) { later.nodes(result) == later.moved_nodes(run, shift) }
+  }
+
+  if run == no_nodes { run } else { @add(:moved(run, shift)) }
 }

@@ -27,7 +27,10 @@ pub spec fn Hindsight.miss(self, failure: Failure) -> Miss {
   }
 }
 
-pub spec fn Hindsight.nodes(self, id: PieceId) -> List<Node> {
+pub spec fn Hindsight.nodes(self, id: PieceId) -> List<Node> { @moved_nodes(id, 0) }
+
+// A piece's nodes, once their input has moved `shift` positions on.
+pub spec fn Hindsight.moved_nodes(self, id: PieceId, shift: Int) -> List<Node> {
   opaque
 
   decreases Int(id)
@@ -36,9 +39,10 @@ pub spec fn Hindsight.nodes(self, id: PieceId) -> List<Node> {
   if id == no_nodes or not piece.is_made_from_first(Int(id)) { return [] }
   match piece {
     :empty => []
-    :pair(first, second) => @nodes(first) + @nodes(second)
-    :node(branch) => with_parent(branch, @nodes(branch.children))
-    :skipped(damage) => [@skipped(damage)]
+    :pair(first, second) => @moved_nodes(first, shift) + @moved_nodes(second, shift)
+    :node(branch) => with_parent(branch, shift, @moved_nodes(branch.children, shift))
+    :skipped(damage) => [@skipped(damage, shift)]
+    :moved(run, distance) => @moved_nodes(run, shift + distance)
   }
 }
 
@@ -47,27 +51,28 @@ pub spec fn Hindsight.nodes_in(self, piece: Piece) -> List<Node> {
   match piece {
     :empty => []
     :pair(first, second) => @nodes(first) + @nodes(second)
-    :node(branch) => with_parent(branch, @nodes(branch.children))
-    :skipped(damage) => [@skipped(damage)]
+    :node(branch) => with_parent(branch, 0, @nodes(branch.children))
+    :skipped(damage) => [@skipped(damage, 0)]
+    :moved(run, shift) => @moved_nodes(run, shift)
   }
 }
 
-pub spec fn with_parent(branch: Branch, children: List<Node>) -> List<Node> {
+pub spec fn with_parent(branch: Branch, shift: Int, children: List<Node>) -> List<Node> {
   [
     Node {
       kind: :matched(branch.label),
-      start: branch.start,
-      end: branch.end,
+      start: moved_position(branch.start, shift),
+      end: moved_position(branch.end, shift),
       descendant_count: children.size,
     },
   ] + children
 }
 
-pub spec fn Hindsight.skipped(self, damage: Damage) -> Node {
+pub spec fn Hindsight.skipped(self, damage: Damage, shift: Int) -> Node {
   Node {
-    kind: :skipped(@miss(damage.cause)),
-    start: damage.start,
-    end: damage.end,
+    kind: :skipped(@moved_miss(damage.cause, shift)),
+    start: moved_position(damage.start, shift),
+    end: moved_position(damage.end, shift),
     descendant_count: 0,
   }
 }
@@ -76,6 +81,19 @@ pub spec fn Hindsight.found(self, end: Mark?) -> Match? {
   mark = try end
   Match { end: mark.position, nodes: @nodes(mark.built) }
 }
+
+pub spec fn Hindsight.moved_match(self, end: Mark?, shift: Int) -> Match? {
+  mark = try end
+  Match { end: moved_position(mark.position, shift), nodes: @moved_nodes(mark.built, shift) }
+}
+
+pub spec fn Hindsight.moved_miss(self, failure: Failure, shift: Int) -> Miss {
+  miss = @miss(failure)
+  if miss.position < 0 { miss } else { Miss { ..miss, position: max(miss.position + shift, -1) } }
+}
+
+// A definition needs a value for every input. Where this one is out of range, the code panics.
+pub spec fn moved_position(position: Size, shift: Int) -> Size { Size.of(position + shift) else 0 }
 
 pub spec fn Hindsight.call(self, seed: Seed) -> Call {
   Call {

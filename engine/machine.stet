@@ -9,7 +9,7 @@
 
 part proofs/machine, proofs/steps
 
-import ./cache { Cache, Outcome }
+import ./cache { Cache, Memo, Outcome }
 import ./failures { ExpectedSets, Failure, no_failure }
 import ./forest { Branch, Damage, Forest, Mark, Piece, PieceId, no_nodes }
 import ./hindsight { Hindsight, own_hindsight, seeds_are_read_as_calls }
@@ -21,6 +21,7 @@ import ./meaning {
   Answer, Calls, Goal, Match, Miss, Question, end_of, further, is_whole, missed, no_miss,
 }
 import ./program { Op, OpId, Program }
+import ./reach { Reach }
 import ./seeds { Seed, Seeds, has_call_in_cycle }
 
 // How many positions a token takes up.
@@ -67,19 +68,33 @@ pub type Machine {
   seeds: Seeds = Seeds.new(),
   memoises: Bool,
   pub readonly may_recover: Bool,
-  cache: Cache = Cache.new(),
+  cache: Cache,
+  // Only an editable cache has any use for this.
+  reach: Reach = Reach.new(),
   pub readonly goal: ProofOnly<Goal> = proof_only(Goal { id: OpId(0), start: 0 }),
 }
-  // Nothing that's been cached is forgotten before the next goal.
-  claim every method except [begin] { @cache.has_all_of(old @cache) and @memoises == old @memoises }
+  // Nothing that's been cached is forgotten before the next goal or edit.
+  claim every method except [begin, replace] {
+    @cache.has_all_of(old @cache) and @memoises == old @memoises
+  }
 
-pub fn Machine.new(expectation_count: Size, memoises: Bool, may_recover: Bool) -> Machine {
+pub fn Machine.new(
+  expectation_count: Size,
+  memoises: Bool,
+  may_recover: Bool,
+  is_editable: Bool,
+) -> Machine {
   claim result.may_recover == may_recover and not result.is_paused()
   claim every question: Question {
     if question.program.expectation_count == expectation_count { result.is_ready_for(question) }
   }
 
-  Machine { sets: ExpectedSets.new(expectation_count), memoises, may_recover }
+  Machine {
+    sets: ExpectedSets.new(expectation_count),
+    memoises,
+    may_recover,
+    cache: Cache.new(is_editable),
+  }
 }
 
 // Gets ready to match `goal` at a position, and gives up any match that's in progress. The
@@ -105,6 +120,7 @@ pub fn Machine.begin(edit self, goal: OpId, position: Size) {
 
   @stack.clear()
   @seeds = Seeds.new()
+  @reach = Reach.new()
   @rewind(Mark { position, built: no_nodes })
   @furthest = no_failure
   @rejection = none
@@ -112,6 +128,12 @@ pub fn Machine.begin(edit self, goal: OpId, position: Size) {
   @stack.push(:retry(goal, position))
   @paused_at = goal
   @goal = proof_only(Goal { id: goal, start: position })
+}
+
+// Gets ready for an input that has `count` positions in place of `start..end`. Everywhere else,
+// tokens have to be as wide as they were. Call `begin` before the next run.
+pub fn Machine.replace(edit self, start: Size, end: Size, count: Size) {
+  @cache.replace(start, end, count)
 }
 
 // Whether it has begun a goal and not yet finished it.
@@ -471,13 +493,26 @@ fn Machine.recall(edit self, subject: Size) -> Step? {
 
   // The same rule may do something else where it can recover.
   key = 2 * subject + Int(@recovery_blocks == 0)
-  if @cache.get(key, @position) is some(outcome) {
+  if @cache.get(key, @position) is some(memo) {
+    @reach.look(@position, memo.seen)
+    outcome = @bring_up_to_date(memo)
     @note(outcome.furthest)
     return @resume(@built, outcome.end)
   }
 
+  if @cache.is_editable { @reach.open(@position) }
   @stack.push(:remember(key, @start_run(), @take_furthest()))
   none
+}
+
+// Returns a cached outcome with the positions that its input has now.
+fn Machine.bring_up_to_date(edit self, memo: Memo) -> Outcome {
+  if memo.shift == 0 { return memo.outcome }
+
+  furthest = memo.outcome.furthest.moved(memo.shift)
+  end = memo.outcome.end else return Outcome { end: none, furthest }
+  built = @forest.move(end.built, memo.shift)
+  Outcome { end: Mark { position: end.position + memo.shift, built }, furthest }
 }
 
 fn Machine.remember(edit self, key: Size, start: Mark, earlier: Failure, end: Mark?) -> Step {
@@ -492,7 +527,8 @@ fn Machine.remember(edit self, key: Size, start: Mark, earlier: Failure, end: Ma
     }
   }
 
-  @cache.put(key, start.position, Outcome { end, furthest: @furthest })
+  seen = if @cache.is_editable { @reach.close(start.position) } else { 0 }
+  @cache.put(key, start.position, Outcome { end, furthest: @furthest }, seen)
   @note(earlier)
   @resume(start.built, end)
 }
@@ -583,6 +619,7 @@ fn Machine.read_token(
     }
   }
 
+  @reach.look(@position, 1)
   available = input.end - @position
   wanted: Width? = if available > 0 { measure(expectation, @position) } else { 1 }
   if wanted is some(width) {
@@ -611,6 +648,7 @@ fn Machine.read_end(edit self, expectation: Size, input: Extent) -> Step? {
     }
   }
 
+  @reach.look(@position, 1)
   if @position < input.end { return @fail_with(Failure.expecting(expectation, @position)) }
   if input.is_complete { :matched } else { none }
 }

@@ -37,9 +37,10 @@ spec fn fresh_answer(question: Question, key: Int, at: Size) -> Answer {
 spec fn is_fresh(later: Hindsight, cache: Cache) -> Bool {
   opaque
   every key: Size, at: Size {
-    if cache.stored(key, at) is some(outcome) {
+    if cache.stored(key, at) is some(memo) {
       answer = fresh_answer(later.question, key, at)
-      later.found(outcome.end) == answer.found and later.miss(outcome.furthest) == answer.furthest
+      later.moved_match(memo.outcome.end, memo.shift) == answer.found
+        and later.moved_miss(memo.outcome.furthest, memo.shift) == answer.furthest
     }
   }
 }

@@ -1,0 +1,71 @@
+// Counts the tokens that a document reads again after an edit.
+
+import packrat {
+  Options, Span, TokenDocument, define, one_or_more, parse_tokens, recover, rule, sequence,
+  skip_past, zero_or_more,
+}
+import ./letters { Label, LetterGrammar, LetterPattern, word }
+
+const line = "aaa=bbb;"
+const line_count = 600
+
+type Document = TokenDocument<Label, Char, Char>
+
+fn statement() -> LetterPattern {
+  parts = [one_or_more(word("a")), word("="), one_or_more(word("b")), word(";")]
+  recover(sequence(parts), skip_past(word(";")))
+}
+
+fn ask(class: Char, c: Char, edit asked: Int) -> Bool {
+  asked += 1
+  class == c
+}
+
+// Returns how many questions a parse asks, once it has been compared with a fresh one.
+fn questions(edit document: Document, grammar: LetterGrammar, options: Options) -> Int {
+  var asked = 0
+  found = ("{document.parse((class, c) => ask(class, c, edit asked))}") catch error { "{error}" }
+  fresh = ("{parse_tokens(grammar, document.content, (class, c) => class == c, options)}") catch error {
+    "{error}"
+  }
+
+  expect found == fresh
+  asked
+}
+
+// Edits each of the lines, which are in rising order and have all had the same edits.
+fn press(edit document: Document, lines: [Size], column: Size, removed: Size, added: Str) {
+  growth = (document.content.size - line_count * line.size) / lines.size
+  for index, number in reverse lines {
+    start = number * line.size + index * growth + column
+    document.replace(Span { start, end: start + removed }, added.char_list())
+  }
+}
+
+// These keep a line valid, break it, leave it broken and mend it.
+const typing: List<(Size, Size, Text)> = [(5, 0, "b"), (3, 1, ""), (4, 1, ""), (3, 0, "=")]
+
+fn expect_reuse(take list: LetterPattern) {
+  grammar = LetterGrammar.new(:s, [define(:s, list), define(:t, statement())])
+  options = Options { recover: each(true, false) }
+  var document = Document.new(grammar, line.repeat(line_count).char_list(), options)
+  expect questions(edit document, grammar, options) >= line_count * line.size
+  expect questions(edit document, grammar, options) == 0
+  for (column, removed, added) in typing {
+    press(edit document, [line_count / 3], column, removed, added)
+    _ = questions(edit document, grammar, options)
+  }
+
+  (middle, last) = (line_count / 2, line_count - 1)
+  places: List<List<Size>> = [[0], [middle], [last], [0, middle, last]]
+  for lines in places {
+    for (column, removed, added) in typing {
+      press(edit document, lines, column, removed, added)
+      expect questions(edit document, grammar, options) <= 5 * line.size * lines.size
+    }
+  }
+}
+
+test "an edit in one statement doesn't have the others read again" {
+  expect_reuse(zero_or_more(rule(:t)))
+}
