@@ -128,11 +128,18 @@ pub fn TokenDocument.parse(edit self, matches: fn(Class, Token) -> Bool) -> Tree
 // All of a document but its content.
 type Reparser<Label: Key + Copy + Owned, Class: Key + Copy + Owned> {
   grammar: Grammar<Label, Class>,
+  // The machine runs this in place of the grammar's own.
+  program: Program,
   machine: Machine,
 }
 
 fn Reparser.new(take grammar: Grammar<Label, Class>, options: Options) -> Reparser<Label, Class> {
-  Reparser { machine: grammar.new_machine(options, is_editable: true), grammar }
+  var program = grammar.program
+  if options.memoise { rewrite_lists(edit program) }
+
+  may_recover = options.recover and grammar.has_recovery_points
+  machine = Machine.new(program.expectation_count, options.memoise, may_recover, is_editable: true)
+  Reparser { grammar, program, machine }
 }
 
 fn Reparser.parse(
@@ -141,6 +148,10 @@ fn Reparser.parse(
   measure: fn(read Class?, Size) -> Width?,
 ) -> Tree<Label, Class> fails ParseError<Label, Class> {
   @machine.begin(@grammar.whole_input, 0)
-  tree = @grammar.run(edit @machine, Extent { end: size, is_complete: true }, measure)
-  tree else panic("complete input needs no waiting")
+  input = Extent { end: size, is_complete: true }
+  is_match = @machine.run(@program, input, (expectation, position) => {
+    measure(@grammar.class_of(expectation), position)
+  })
+
+  @grammar.result_of(@machine, is_match else panic("complete input needs no waiting"))
 }

@@ -13,6 +13,7 @@ import ./engine/cycles { find_left_cycles }
 import ./engine/failures { Failure }
 import ./engine/forest { PieceId }
 import ./engine/hindsight { Hindsight }
+import ./engine/lists { rewrite_lists }
 import ./engine/machine { Extent, Machine, outcome_is_reported }
 import ./engine/meaning { Goal, Match, Miss, Question, is_nested, is_whole }
 import ./engine/program { Op, OpId, Program, Repetition }
@@ -94,13 +95,8 @@ fn Grammar.parse(
   tree else panic("complete input needs no waiting")
 }
 
-fn Grammar.new_machine(self, options: Options, is_editable: Bool = false) -> Machine {
-  Machine.new(
-    @program.expectation_count,
-    options.memoise,
-    options.recover and @has_recovery_points,
-    is_editable,
-  )
+fn Grammar.new_machine(self, options: Options) -> Machine {
+  Machine.new(@program.expectation_count, options.memoise, options.recover and @has_recovery_points)
 }
 
 // Returns none if the machine has paused to wait for more input.

@@ -82,7 +82,7 @@ pub fn Machine.new(
   expectation_count: Size,
   memoises: Bool,
   may_recover: Bool,
-  is_editable: Bool,
+  is_editable: Bool = false,
 ) -> Machine {
   claim result.may_recover == may_recover and not result.is_paused()
   claim every question: Question {

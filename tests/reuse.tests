@@ -1,13 +1,13 @@
 // Counts the tokens that a document reads again after an edit.
 
 import packrat {
-  Options, Span, TokenDocument, define, one_or_more, parse_tokens, recover, rule, sequence,
-  skip_past, zero_or_more,
+  Options, Span, TokenDocument, choice, define, end_of_input, node, optional, repeat, separated,
+  one_or_more, parse_tokens, recover, rule, sequence, skip_past, zero_or_more,
 }
 import ./letters { Label, LetterGrammar, LetterPattern, word }
 
 const line = "aaa=bbb;"
-const line_count = 600
+const line_count = 200
 
 type Document = TokenDocument<Label, Char, Char>
 
@@ -66,6 +66,23 @@ fn expect_reuse(take list: LetterPattern) {
   }
 }
 
-test "an edit in one statement doesn't have the others read again" {
-  expect_reuse(zero_or_more(rule(:t)))
+test "an edit in one statement doesn't have the others read again, in any kind of list" {
+  item = each<LetterPattern>(
+    rule(:t),
+    statement(),
+    node(:u, statement()),
+    sequence([rule(:t), optional(word(" "))]),
+  )
+  expect_reuse(
+    each<LetterPattern>(
+      zero_or_more(item),
+      one_or_more(item),
+      repeat(item, line_count / 2),
+      repeat(item, 0, 2 * line_count),
+      separated(item, optional(word(","))),
+      sequence([optional(rule(:s)), item]),
+      choice([sequence([rule(:s), word("!")]), sequence([rule(:s), item]), item]),
+      choice([end_of_input(), word("."), sequence([item, rule(:s)])]),
+    )
+  )
 }
