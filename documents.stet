@@ -150,7 +150,11 @@ fn Reparser.parse(
   @machine.begin(@grammar.whole_input, 0)
   input = Extent { end: size, is_complete: true }
   is_match = @machine.run(@program, input, (expectation, position) => {
-    measure(@grammar.class_of(expectation), position)
+    if expectation < @grammar.expectations.size {
+      return measure(@grammar.class_of(expectation), position)
+    }
+
+    if is_section_break(position) { 1 } else { none }
   })
 
   @grammar.result_of(@machine, is_match else panic("complete input needs no waiting"))

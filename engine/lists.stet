@@ -3,21 +3,52 @@
 //
 // An edit spoils every outcome that holds it, so the list around it is matched again. Its other
 // items mustn't be read again then, which means that each needs an entry of its own in the cache.
+// Even looking them all up is slow, so a repetition is also cached a section at a time.
 
 import graph { Graph }
 import ./cycles { find_left_cycles }
-import ./program { Op, OpId, Program }
+import ./program { Op, OpId, Program, Repetition }
 
-// A list may be a repetition, or a rule that begins or ends by calling itself.
+// On average, a section has 2 to this power of items.
+const section_bits = 6
+
+// A list may be a repetition, or a rule that begins or ends by calling itself. The program gets one
+// more expectation, which has to match where `is_section_break` says so.
 pub fn rewrite_lists(edit program: Program) {
   claim program.is_valid()
 
-  for item in find_items(program) { give_rule(edit program, item) }
+  items = find_items(program)
+  for item in items { give_rule(edit program, item) }
+
+  no_break = program.add(:peek(program.add(:token(program.expectation_count)), false))
+  program.expectation_count += 1
+  for id, op in copy program.ops {
+    :repeat(number) = op else continue
+    repetition = program.repetitions[number]
+    if repetition.most is none and items.has(repetition.item) {
+      call_instead(edit program, OpId(id), add_sections(edit program, repetition, no_break))
+    }
+  }
+
   find_left_cycles(edit program)
 }
 
+// Whether a section ends here, if an item does. Breaks may be anywhere, so it does no harm that the
+// cached ones move with each edit. The hash spreads them out even if all items are equally long.
+pub fn is_section_break(position: Size) -> Bool {
+  ((u64(position) *% 0x9e37_79b9_7f4a_7c15) >> (64 - section_bits)) == 0
+}
+
+// Adds ops that match the items that are required, and then `(item (!break item)*)*`.
+fn add_sections(edit program: Program, repetition: Repetition, no_break: OpId) -> OpId {
+  others = program.add_zero_or_more([no_break, repetition.item])
+  sections = program.add_zero_or_more([repetition.item, others])
+  required = program.add_repetition(Repetition { ..repetition, most: repetition.least })
+  program.add_sequence([required, sections])
+}
+
 // Leaves out an item that's on a left cycle, since one more rule there would change how it grows.
-fn find_items(program: Program) -> List<OpId> {
+fn find_items(program: Program) -> Set<OpId> {
   endings = Graph.of_lists(program.ops.map(op => entered_last(program, op).map(id => Int(id))))
   (left, right) = (program.ranks, endings.strongly_connected_components().labels)
   var items = List<OpId>(), rank_sizes = Map<u32, Int>()
@@ -33,7 +64,7 @@ fn find_items(program: Program) -> List<OpId> {
     }
   }
 
-  items.filter(item => rank_sizes[left[Int(item)]] == 1)
+  Set.of(items.filter(item => rank_sizes[left[Int(item)]] == 1))
 }
 
 // A repetition of single tokens is a word or a gap, and not a list.
@@ -52,8 +83,12 @@ fn entered_last(program: Program, op: Op) -> List<OpId> {
 
 // Turns an op into the call of a new rule that does the same, unless it's a call already.
 fn give_rule(edit program: Program, id: OpId) {
-  if program.ops[id] is :call(_) { return }
+  if program.ops[id] is not :call(_) {
+    call_instead(edit program, id, program.add(program.ops[id]))
+  }
+}
 
-  program.bodies.push(program.add(program.ops[id]))
+fn call_instead(edit program: Program, id: OpId, body: OpId) {
+  program.bodies.push(body)
   program.ops[id] = :call(program.bodies.size - 1)
 }

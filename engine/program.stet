@@ -70,7 +70,7 @@ pub fn Program.add_skip_past(edit self, stop: OpId, any_token: Size) -> OpId {
   @add_sequence([steps, @add_choice([stop, @add(:succeed)])])
 }
 
-fn Program.add_zero_or_more(edit self, sequence: [OpId]) -> OpId {
+pub fn Program.add_zero_or_more(edit self, sequence: [OpId]) -> OpId {
   @add_repetition(Repetition { item: @add_sequence(sequence), least: 0, most: none })
 }
 

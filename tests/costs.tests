@@ -2,9 +2,9 @@
 // test runner counts the steps, so they're the same on any machine.
 
 import packrat {
-  Grammar, Options, Stream, any_token, choice, define, expecting, followed_by, node,
-  not_followed_by, one_or_more, optional, parse_tokens, quiet, recover, repeat, rule, separated,
-  sequence, skip_groups_until, skip_past, skip_until, token, zero_or_more,
+  Grammar, Options, Span, Stream, TokenDocument, any_token, choice, define, expecting, followed_by,
+  node, not_followed_by, one_or_more, optional, parse_tokens, quiet, recover, repeat, rule,
+  separated, sequence, skip_groups_until, skip_past, skip_until, token, zero_or_more,
 }
 import random
 import runtime
@@ -110,6 +110,29 @@ test "a stream takes linear time and memory, in chunks of one token or all at on
 
 fn drain(edit stream: Stream<Label, Char, Char>) {
   while stream.next((class, rest) => if rest[0] == class { 1 } else { none }) is not none {}
+}
+
+// Opens a document, and then edits and parses it at its start, its middle and its end.
+fn edit_throughout(grammar: LetterGrammar, text: Str) {
+  var document = TokenDocument<Label, Char, Char>.new(grammar, text.char_list())
+  _ = document.parse((class, c) => class == c)
+  for at in [0, text.size / 2, text.size] {
+    document.replace(Span { start: at, end: at }, ['a'])
+    _ = document.parse((class, c) => class == c)
+  }
+}
+
+test "a document's edits and parses are linear wherever a fresh parse is" {
+  set_time_limit(120s)
+  grammar = build(draw_backtracking_rules(each(0..150)))
+  for unit in ["a", "b", "ab", "aab"] {
+    expect_linear(48 / unit.size, count => edit_throughout(grammar, unit.repeat(count)))
+  }
+}
+
+test "a repetition that's cached in sections can still be started again from each position" {
+  grammar = grammar_of(restarting(node(:t, word("a"))))
+  expect_linear(1_000, size => edit_throughout(grammar, "a".repeat(size)))
 }
 
 // Each level is `level operator next / next`, and after the last comes a number or brackets.

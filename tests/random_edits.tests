@@ -46,13 +46,20 @@ fn size_limit(options: Options) -> Size {
   if options.memoise { 24 } else { 4 }
 }
 
-fn edit_tokens(seed: Int, rules: [Definition], options: Options, edit tally: Tally) {
+fn edit_tokens(
+  seed: Int,
+  rules: [Definition],
+  options: Options,
+  edit tally: Tally,
+  first_size: Size = 0,
+) {
   grammar = build(rules)
-  var rng = random.new(~seed), content = List<Char>()
+  var rng = random.new(~seed)
+  var content = List<Char>.filled_by(first_size, _ => if rng.chance(0.5) { 'a' } else { 'b' })
   var document = TokenDocument<Label, Char, Char>.new(grammar, content, options)
   for _ in 0..edit_count {
     span = draw_span(edit rng, content.size)
-    room = size_limit(options) - content.size + span.end - span.start
+    room = first_size + size_limit(options) - content.size + span.end - span.start
     added = draw_input(edit rng, ["a", "b"], min(4, room)).char_list()
     document.replace(span, added)
     content = content[..span.start] + added + content[span.end..]
@@ -84,6 +91,23 @@ test "thousands of documents of tokens give a fresh parse's answers, of every ki
   set_time_limit(120s)
   var tally = Tally {}
   for seed in 0..500 { edit_with_each_kind_of_grammar(seed, Options {}, edit tally) }
+  tally.expect_variety()
+}
+
+// A document caches a long repetition in sections, which short content never has.
+test "long documents give a fresh parse's answers too" {
+  set_time_limit(120s)
+  var tally = Tally {}
+  for seed in 0..100 {
+    for rules in [
+      draw_looping_rules(seed),
+      draw_listing_rules(seed),
+      draw_backtracking_rules(seed),
+    ] {
+      edit_tokens(seed, rules, Options {}, edit tally, first_size: 300)
+    }
+  }
+
   tally.expect_variety()
 }
 
