@@ -131,7 +131,11 @@ type Reparser<Label: Key + Copy + Owned, Class: Key + Copy + Owned> {
   // The machine runs this in place of the grammar's own.
   program: Program,
   machine: Machine,
+  // How large things were after the last sweep, or else the first parse.
+  swept: Sizes? = none,
 }
+
+data Sizes { machine: Int, content: Size }
 
 fn Reparser.new(take grammar: Grammar<Label, Class>, options: Options) -> Reparser<Label, Class> {
   var program = grammar.program
@@ -147,6 +151,20 @@ fn Reparser.parse(
   size: Size,
   measure: fn(read Class?, Size) -> Width?,
 ) -> Tree<Label, Class> fails ParseError<Label, Class> {
+  tree = @run(size, measure) catch error {
+    @sweep_if_due(size)
+    fail error
+  }
+
+  @sweep_if_due(size)
+  tree
+}
+
+fn Reparser.run(
+  edit self,
+  size: Size,
+  measure: fn(read Class?, Size) -> Width?,
+) -> Tree<Label, Class> fails ParseError<Label, Class> {
   @machine.begin(@grammar.whole_input, 0)
   input = Extent { end: size, is_complete: true }
   is_match = @machine.run(@program, input, (expectation, position) => {
@@ -158,4 +176,15 @@ fn Reparser.parse(
   })
 
   @grammar.result_of(@machine, is_match else panic("complete input needs no waiting"))
+}
+
+// A sweep visits all that the machine holds, so it waits until that has grown by half. But once
+// most of the content has gone, waiting would leave a small document with a large one's sweep.
+fn Reparser.sweep_if_due(edit self, content_size: Size) {
+  if @swept is some(last) {
+    if 2 * @machine.size() <= 3 * last.machine and 2 * content_size >= last.content { return }
+    @machine.sweep()
+  }
+
+  @swept = Sizes { machine: @machine.size(), content: content_size }
 }

@@ -115,6 +115,49 @@ fn Cache.prune_chain(edit self, index: Size, limit: Size) {
   }
 }
 
+// How many entries it holds, including those that edits have unlinked.
+pub fn Cache.size(self) -> Size { @entries.size }
+
+// Frees the entries that edits have unlinked, and those that `should_keep` refuses. That's asked
+// about the oldest first.
+pub fn Cache.retain(edit self, should_keep: fn(Outcome) -> Bool) {
+  require @is_editable
+
+  is_linked = @find_links()
+  var new_links = List<Link>.filled(@entries.size + 1, 0), kept: Size = 0
+  for index in 0..@entries.size {
+    entry = Entry { ..@entries[index], next: new_links[@entries[index].next] }
+    if is_linked[index + 1] and should_keep(entry.outcome) {
+      @entries[kept] = entry
+      @footprints[kept] = @footprints[index]
+      kept += 1
+      new_links[index + 1] = kept
+    } else {
+      new_links[index + 1] = entry.next
+    }
+  }
+
+  @entries.truncate(kept)
+  @footprints.truncate(kept)
+  @chains = @chains.map(link => new_links[link])
+}
+
+// Says of each link whether it's on a chain.
+fn Cache.find_links(self) -> List<Bool> {
+  var is_linked = List.filled(@entries.size + 1, false)
+  for link in @chains { is_linked[link] = true }
+  for index, entry in reverse @entries {
+    if is_linked[index + 1] { is_linked[entry.next] = true }
+  }
+
+  is_linked
+}
+
+// Rewrites each outcome, once the pieces and sets that it refers to have new numbers.
+pub fn Cache.renumber(edit self, renumbered: fn(Outcome) -> Outcome) {
+  for edit entry in @entries { entry.outcome = renumbered(entry.outcome) }
+}
+
 // Whether at least half of the positions that it covers are before this one.
 pub fn Cache.is_mostly_before(self, position: Size) -> Bool {
   2 * (position - @base) >= @chains.size

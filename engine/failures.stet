@@ -57,11 +57,14 @@ pub fn ExpectedSets.new(expectation_count: Size) -> ExpectedSets {
   ExpectedSets { expectation_count }
 }
 
+// How many sets and unions it holds.
+pub fn ExpectedSets.size(self) -> Int { @larger.size + @unions.size }
+
 // Whether it holds more than is worth keeping for a stream's next message. Most grammars use the
 // same few sets again and again, but where the input decides what's tried together, there's no end
 // to them.
 pub fn ExpectedSets.is_overgrown(self) -> Bool {
-  @larger.size + @unions.size > entries_kept_per_expectation * @expectation_count
+  @size() > entries_kept_per_expectation * @expectation_count
 }
 
 // Returns the numbers of the set's expectations, in rising order.
@@ -102,6 +105,35 @@ pub fn ExpectedSets.furthest(edit self, a: Failure, b: Failure) -> Failure {
   if a.position > b.position { return a }
   if b.position > a.position { return b }
   Failure { position: a.position, expected: @union(a.expected, b.expected) }
+}
+
+// Returns a failure whose set is one of `other`'s, with the number that the set has here. `copied`
+// has the new numbers of the sets that have been copied so far.
+pub fn ExpectedSets.adopt(
+  edit self,
+  failure: Failure,
+  other: ExpectedSets,
+  edit copied: Map<SetId, SetId>,
+) -> Failure {
+  Failure { ..failure, expected: @copy_from(other, failure.expected, edit copied) }
+}
+
+// allow(may-not-terminate): each call halves the range.
+fn ExpectedSets.copy_from(
+  edit self,
+  other: ExpectedSets,
+  set: SetId,
+  edit copied: Map<SetId, SetId>,
+) -> SetId {
+  if set <= other.expectation_count { return set }
+  if copied.get(set) is some(known) { return known }
+
+  halves = other.larger[set - other.expectation_count - 1]
+  low = @copy_from(other, halves.low, edit copied)
+  high = @copy_from(other, halves.high, edit copied)
+  own = @intern(Halves { low, high })
+  copied[set] = own
+  own
 }
 
 fn ExpectedSets.union(edit self, a: SetId, b: SetId) -> SetId {

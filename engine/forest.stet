@@ -74,3 +74,67 @@ pub fn Forest.move(edit self, run: PieceId, shift: Int) -> PieceId {
 
   if run == no_nodes { run } else { @add(:moved(run, shift)) }
 }
+
+// The pieces that a sweep will keep. With each one, it has all that the piece is made from.
+pub type Survivors { has: SideTable<PieceId, Bool>, newest: List<PieceId> = [] }
+
+pub fn Survivors.new(forest: Forest) -> Survivors {
+  var has = SideTable<PieceId, Bool>.filled(forest.pieces, false)
+  has[no_nodes] = true
+  Survivors { has }
+}
+
+// Adds a run's pieces. If more than `limit` of them are new, it adds none and returns false.
+pub fn Survivors.add(edit self, forest: Forest, run: PieceId, limit: Size) -> Bool {
+  @newest.clear()
+  @mark(run)
+  var visited = 0
+  while visited < @newest.size {
+    if @newest.size > limit {
+      for id in @newest { @has[id] = false }
+      return false
+    }
+
+    match forest.pieces[@newest[visited]] {
+      :empty | :skipped(_) => {}
+      :pair(first, second) => for half in [first, second] { @mark(half) }
+      :node(branch) => @mark(branch.children)
+      :moved(original, _) => @mark(original)
+    }
+
+    visited += 1
+  }
+
+  true
+}
+
+fn Survivors.mark(edit self, id: PieceId) {
+  if not replace(edit @has[id], true) { @newest.push(id) }
+}
+
+// Removes all the other pieces, and returns each survivor's new number. `new_cause` rewrites the
+// failure of each skipped one.
+pub fn Forest.retain(
+  edit self,
+  survivors: Survivors,
+  new_cause: fn(Failure) -> Failure,
+) -> SideTable<PieceId, PieceId> {
+  var new_ids = SideTable<PieceId, PieceId>.filled(@pieces, no_nodes), kept = 1
+  for index in 1..@pieces.size {
+    id = PieceId(index)
+    if not survivors.has[id] { continue }
+    @pieces[kept] = match @pieces[id] {
+      :empty => :empty
+      :pair(first, second) => :pair(new_ids[first], new_ids[second])
+      :node(branch) => :node(Branch { ..branch, children: new_ids[branch.children] })
+      :skipped(damage) => :skipped(Damage { ..damage, cause: new_cause(damage.cause) })
+      :moved(run, shift) => :moved(new_ids[run], shift)
+    }
+
+    new_ids[id] = PieceId(kept)
+    kept += 1
+  }
+
+  @pieces.truncate(kept)
+  new_ids
+}

@@ -23,6 +23,7 @@ import ./meaning {
 import ./program { Op, OpId, Program }
 import ./reach { Reach }
 import ./seeds { Seed, Seeds, has_call_in_cycle }
+import ./sweep { sweep }
 
 // How many positions a token takes up.
 type Width = Int where it >= 1
@@ -73,8 +74,8 @@ pub type Machine {
   reach: Reach = Reach.new(),
   pub readonly goal: ProofOnly<Goal> = proof_only(Goal { id: OpId(0), start: 0 }),
 }
-  // Nothing that's been cached is forgotten before the next goal or edit.
-  claim every method except [begin, replace] {
+  // Nothing that's been cached is forgotten before the next goal, edit or sweep.
+  claim every method except [begin, replace, sweep] {
     @cache.has_all_of(old @cache) and @memoises == old @memoises
   }
 
@@ -135,6 +136,12 @@ pub fn Machine.begin(edit self, goal: OpId, position: Size) {
 pub fn Machine.replace(edit self, start: Size, end: Size, count: Size) {
   @cache.replace(start, end, count)
 }
+
+// How many entries, pieces and sets it holds.
+pub fn Machine.size(self) -> Int { @cache.size() + @forest.pieces.size + @sets.size() }
+
+// Frees what edits have left behind. That spoils the last run's result, so call `begin` next.
+pub fn Machine.sweep(edit self) { sweep(edit @cache, edit @forest, edit @sets) }
 
 // Whether it has begun a goal and not yet finished it.
 pub fn Machine.is_paused(self) -> Bool { @paused_at is not none }

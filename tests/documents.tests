@@ -189,3 +189,17 @@ test "a tree doesn't change with its document" {
   expect document.parse(is_in_class) != tree
   expect tree == parse_text(sums(), "1+;2;", is_in_class)
 }
+
+test "an error that's reused keeps its expectations, however much is freed around it" {
+  item: Syntax = choice([literal("a"), literal("b"), sequence([literal("c"), rule(:item)])])
+  grammar = TextGrammar.new(:start, [
+    define(:start, zero_or_more(recover(item, any_token()))),
+    define(:item, choice([char(:digit), literal("d"), literal("e")])),
+  ])
+
+  var document = Document.new(grammar, "c?a?a?")
+  for round in 0..50 {
+    _ = parsed(edit document, grammar, Options {})
+    document.replace(span(0, 1), if round % 5 == 4 { "c" } else { "a" })
+  }
+}

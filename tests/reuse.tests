@@ -66,6 +66,17 @@ fn expect_reuse(take list: LetterPattern) {
   }
 }
 
+test "freeing what edits have left behind doesn't have anything read again" {
+  grammar = LetterGrammar.new(:s, [define(:s, zero_or_more(rule(:t))), define(:t, statement())])
+  var document = Document.new(grammar, line.repeat(line_count).char_list())
+  for number in 0..line_count {
+    for (column, removed, added) in typing {
+      press(edit document, [number], column, removed, added)
+      expect questions(edit document, grammar, Options {}) <= 5 * line.size or number == 0
+    }
+  }
+}
+
 test "an edit in one statement doesn't have the others read again, in any kind of list" {
   item = each<LetterPattern>(
     rule(:t),
