@@ -4,6 +4,8 @@
 // distinct set of expectations is stored once, and a failure holds only its number. Sets share
 // their halves, so adding a member to one doesn't copy the others.
 
+import ./hindsight { Hindsight }
+
 // 0 is the empty set, the sets with one member come next, and then the larger ones.
 pub type SetId = Size
 
@@ -24,6 +26,8 @@ pub fn Failure.expecting(expectation: Size, position: Size) -> Failure {
 
 // The same failure, once its input has moved `shift` positions on.
 pub fn Failure.moved(self, shift: Int) -> Failure {
+  claim every later: Hindsight { later.miss(result) == later.moved_miss(self, shift) }
+
   if @position < 0 { self } else { Failure { ..self, position: @position + shift } }
 }
 
