@@ -4,9 +4,9 @@
 // needs.
 
 import packrat {
-  Grammar, Pattern, Rule, Stream, Terminal, any_token, char, choice, define, define_inline, literal,
-  node, not_followed_by, one_or_more, optional, parse_text, quiet, recover, rule, separated,
-  sequence, skip_past, token, zero_or_more,
+  Grammar, Pattern, Rule, Span, Stream, Terminal, TextDocument, any_token, char, choice, define,
+  define_inline, literal, node, not_followed_by, one_or_more, optional, parse_text, quiet, recover,
+  rule, separated, sequence, skip_past, token, zero_or_more,
 }
 import tasks { Limits, StopReport }
 
@@ -91,6 +91,20 @@ fn check_nesting() {
   )
 }
 
+// Each edit spoils every level, so these also leave enough behind to have it freed.
+fn check_nested_edits() {
+  check("edits inside a million levels of brackets", size + 2, megabytes: 2_000, () => {
+    text = "[".repeat(size) + "]".repeat(size)
+    var document = TextDocument<Label, Class>.new(Grammar.new(:start, json_rules()), text)
+    for _ in 0..3 {
+      _ = document.parse(is_in_class)
+      document.replace(Span { start: size, end: size }, "1")
+    }
+
+    document.parse(is_in_class).nodes.size
+  })
+}
+
 // From each position, the first alternative builds a node for every letter that's left, and fails.
 fn check_backtracking() {
   run = sequence<Label, Terminal<Class>>([one_or_more(node(:word, literal("a"))), literal("b")])
@@ -139,6 +153,7 @@ fn count_messages(text: Str) -> Int {
 fn main() {
   check_json()
   check_nesting()
+  check_nested_edits()
   check_backtracking()
   check_left_recursion()
   check_recovery()

@@ -135,6 +135,19 @@ test "a repetition that's cached in sections can still be started again from eac
   expect_linear(1_000, size => edit_throughout(grammar, "a".repeat(size)))
 }
 
+test "an edit at the end of a long repetition doesn't look up each of the items before it" {
+  grammar = grammar_of(zero_or_more(sequence([one_or_more(word("a")), word(";")])))
+  var document = TokenDocument<Label, Char, Char>.new(grammar, "a;".repeat(20_000).char_list())
+  first = cost_of(() => { _ = document.parse((class, c) => class == c) })
+  again = cost_of(() => {
+    last = document.content.size - 1
+    document.replace(Span { start: last, end: last }, ['a'])
+    _ = document.parse((class, c) => class == c)
+  })
+
+  expect 10 * again.steps < first.steps
+}
+
 // Each level is `level operator next / next`, and after the last comes a number or brackets.
 fn precedence_levels(count: Size) -> Grammar<Int, Char> {
   var rules = List.filled_by(count, level => {
