@@ -32,3 +32,4 @@ None.
 - In a stream, `end_of_input` only matches after `close`, and pushing after `close` panics.
 - An edit that both reaches past the end and begins inside a character is refused as past the end.
 - An insertion inside a character is refused, even if it inserts nothing.
+- A damaged parse only spares later ones as far as its recovery got. If it failed part way, the first parse that recovers past there reads the rest once more.

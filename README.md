@@ -109,6 +109,72 @@ After the first mistake, what the writer meant is a guess, and the rule has two 
 - A later error lists only what its own recovery point expected. With a recovery point around only the `;` of a sum, `1+;2;3+;` gets `expected digit at position 2`, but then `expected ";" at position 6`.
 - An error that's far ahead, as for a string that's never closed, hides those before it until it's mended.
 
+## Documents
+A document keeps its content and its earlier work, so that an editor can parse after every key. This loop is [demo/editor](demo/editor/main.stet), which `stet run demo/editor/main.stet` runs.
+
+```stet
+import local/packrat {
+  Grammar, Span, Terminal, TextDocument, char, define, literal, recover, rule, separated, sequence,
+  skip_past, zero_or_more,
+}
+
+type Label = program | sum
+type Class = digit
+
+// What a key does: it puts some text in place of a span.
+data Change { span: Span, text: Text }
+
+const changes: List<Change> = [
+  Change { span: Span { start: 4, end: 4 }, text: "3+;" },
+  Change { span: Span { start: 0, end: 2 }, text: "" },
+  Change { span: Span { start: 9, end: 9 }, text: "4" },
+  Change { span: Span { start: 4, end: 4 }, text: "4" },
+]
+
+fn main() {
+  grammar = Grammar<Label, Terminal<Class>>.new(:program, [
+    define(:program, zero_or_more(recover(rule(:sum), skip_past(literal(";"))))),
+    define(:sum, sequence([separated(char(:digit), literal("+")), literal(";")])),
+  ])
+
+  var document = TextDocument<Label, Class>.new(grammar, "1+2;")
+  for change in changes {
+    document.replace(change.span, change.text) catch refusal {
+      Console.print("{refusal}")
+      continue
+    }
+
+    tree = document.parse((class, c) => match class { :digit => c.is_digit() }) catch failure {
+      Console.print("{failure}")
+      continue
+    }
+
+    Console.print("{document.content} is {tree}")
+    for error in tree.errors { Console.print("  {error}") }
+  }
+}
+```
+
+```text
+1+2;3+; is program 0..7 (sum 0..4, <skipped> 4..7)
+  expected digit at position 6
+2;3+; is program 0..5 (sum 0..2, <skipped> 2..5)
+  expected digit at position 4
+the edit reaches past the end
+2;3+4; is program 0..6 (sum 0..2, sum 2..6)
+```
+
+A `TextDocument<Label, Class>` parses as `parse_text` does, and a `TokenDocument<Label, Class, Token>` as `parse_tokens` does. Both have these:
+
+| Member | What it does |
+|-|-|
+| `new(grammar, content, options)` | Opens a document. The options may be left out |
+| `content` | The present text, or list of tokens |
+| `replace(span, content)` | Makes an edit. Either argument may be empty. It fails with an `EditError`, which is `:past_end` or `:inside_character`, and then changes nothing |
+| `parse(matches)` | Gives the tree or the failure that a fresh parse would. The tree is yours, and later edits don't change it |
+
+Make any number of edits between parses, and carry on after any failure. The matching function has to give the same answers for the document's whole life.
+
 ## Costs
 With the cache on, a grammar without left recursion or recovery takes time and memory linear in its input, if the matching function takes constant time. A `repeat`'s counts are part of the grammar's size, so leave out `most` rather than making it huge. A JSON grammar that reads a character at a time does about 10 MB a second, with 90 bytes of memory for each byte. A stream's memory doesn't grow with the number of its messages. It keeps the room that its largest message and chunks needed.
 
@@ -120,10 +186,27 @@ The work at one position is quadratic in the number of rules that are tried ther
 
 Input may nest as deeply as memory allows. A parse numbers the pieces of its tree with 32 bits, and panics if they run out, which would take over 100 GB. Building a grammar does recurse, over the nesting of its patterns, and a program's stack has room for 100,000 levels but not a million.
 
+### A document's costs
+With the cache on, an edit in one item of a list doesn't have the other items read again, unless they had looked that far. The list may be a repetition, or a rule that begins or ends by calling itself, and its items needn't be rules. In text, an edit counts as beginning earlier, by just under the length of the grammar's longest literal. The two passes are cached apart, so each part of the content is read once for each, when that pass first gets there.
+
+These are for the calculator's grammar and a megabyte in 50,000 lines. test/editing.stet prints the times for your machine.
+
+| | Time | The process's memory |
+|-|-|-|
+| A fresh parse | 220 ms, and up to 500 ms if it's damaged | |
+| A document's first parse | 300 ms | 200 MB |
+| Its first parse of damage | 500 ms | 360 MB |
+| After that, an edit and its parse, valid or not | 15 to 25 ms, of which the edit is 2 | 360 to 590 MB |
+| About one such parse in 1,000, which frees what edits left behind | 180 ms | |
+
+That time is still linear in the content, and most of it goes on building your tree. A list that's a recursive rule is put together again item by item, which takes about a third as long as a fresh parse, so write a file's statements as a repetition. An edit that changes what the rest means costs about as much as a first parse. For the worst shape that we know, that's three times a fresh parse.
+
+A document frees what it no longer needs whenever it has grown by half, so its memory depends on the largest content that it has had, and not on the number of edits. With the cache off, each parse starts from nothing.
+
 ## What's proved, and what's tested
 [engine/meaning.stet](engine/meaning.stet) defines what a compiled grammar means for an input, as plain recursion with no cache and no stack. The parser is proved against it, with left recursion, lookahead and recovery.
 
-Proved, of every parse that ends without a panic:
+Proved, of every parse that isn't a document's, and that ends without a panic:
 - **Memoisation changes nothing.** With it on or off, you get the nodes, labels, spans and errors that the definition gives, or else its failure.
 - **A failure is the furthest one.** It has the furthest position at which an attempt failed, and just the expectations that failed there. Attempts inside a lookahead are left out, and `quiet` and `expecting` apply as described above. The position is inside the input or at its end, and a token that's expected there isn't there.
 - **Spans nest.** A node lies inside its ancestors, and after every other node that comes before it.
@@ -131,6 +214,11 @@ Proved, of every parse that ends without a panic:
 - **A tree's errors follow the rule above.** The first has the position and the expectations of the failure with recovery off, and in a stream, of that failure from the message's start. Each is at a greater position than the one before it. Each skipped node refers to the error that the rule gives it, and every error has a node.
 - **Chunks don't matter.** Each message or failure of a stream is the one that the definition gives at that position, for the whole input. A stream loses, repeats and reorders no tokens, and doesn't wait once it's closed.
 - **Calls go through the cache.** With it on, the step that calls a rule either replays what's cached at that position, or arranges to cache the outcome. The only exception is while a rule of its own cycle is growing there. The same goes for the rest of a repetition that has no `most`, once it has matched and reached `least`. Nothing that's cached is forgotten during a parse or a message. That this adds up to linear cost is only tested.
+
+Proved of documents:
+- **An edit replaces just its span,** and a parse leaves the content alone.
+- **An edit is refused just when it reaches past the end, or begins or ends inside a character,** and the error says which. A refused edit changes nothing, in the content or the cache.
+- **A tree's errors are in order.** Each is at a greater position than the one before it, each skipped node refers to one, and every error has a node.
 
 Where the proofs stop:
 - They begin at the compiled grammar, and at the width of each token. Turning patterns into that grammar is only tested. So is the way that `parse_text`, `parse_tokens` and `parse_runs` get widths from your matching function, and that they and `Stream` pass on your options.
@@ -142,6 +230,8 @@ Where the proofs stop:
 Only tested:
 - **That the definition is what this page describes.** Thousands of random grammars give the same trees, spans, errors, indexes of errors and order of expectations as a separate model (tests/model.tests), with memoisation on and off. They read tokens, text with literals and characters of up to four bytes, runs of tokens, and streams whose chunks cut those runs anywhere. Their inputs have up to 17 tokens. About 1% of the longest are left out, because the model is too slow on them.
 - **Linear time and memory.** tests/costs.tests counts every step and every byte that's allocated, at two sizes of input, for random grammars and for the worst shapes that we know. It also checks that levels of precedence are cached, and that nested patterns and wide choices stay cheap. tests/stream_memory.tests weighs all that a stream holds. test/large.stet runs a million tokens of deep nesting, backtracking, left recursion, errors and streams, under limits on memory and time.
+- **That a document gives what a fresh parse gives.** tests/random_edits.tests compares whole trees and failures, for thousands of random grammars with 60 or more random edits each, in tokens and in text. Most of those documents have up to 24 tokens, and some have 300.
+- **A document's costs.** tests/reuse.tests counts what's read again, in each kind of list, and tests/costs.tests checks that edits and parses are linear. tests/document_memory.tests weighs all that a document holds over 20,000 edits, and over the worst edits that we know. test/editing.stet types into a megabyte, and compares the trees, the questions and the time with fresh parses.
 - **That an open stream doesn't hold a message back,** against the same model.
 - **That every parse ends, and without a panic,** by the same runs.
 
