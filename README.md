@@ -144,7 +144,9 @@ fn main() {
       continue
     }
 
-    tree = document.parse((class, c) => match class { :digit => c.is_digit() }) catch failure {
+    tree = document.parse((class, c) => match class {
+      :digit => c.is_digit()
+    }) catch failure {
       Console.print("{failure}")
       continue
     }

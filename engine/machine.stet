@@ -518,6 +518,14 @@ fn Machine.recall(edit self, subject: Size) -> Step? {
 
 // Returns a cached outcome with the positions that its input has now.
 fn Machine.bring_up_to_date(edit self, memo: Memo) -> Outcome {
+  claim every later: Hindsight {
+    if later.covers(@forest, @sets) {
+      later.covers(old @forest, @sets)
+        and later.found(result.end) == later.moved_match(memo.outcome.end, memo.shift)
+        and later.miss(result.furthest) == later.moved_miss(memo.outcome.furthest, memo.shift)
+    }
+  }
+
   if memo.shift == 0 { return memo.outcome }
 
   furthest = memo.outcome.furthest.moved(memo.shift)
