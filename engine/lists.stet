@@ -58,6 +58,8 @@ fn find_items(program: Program) -> Set<OpId> {
       items.push(program.repetitions[number].item)
     }
 
+    // In a recursive list, the items are what stands beside the recursion.
+    if op is :either(first, second) and right[Int(first)] == right[id] { items.push(second) }
     if op is :then(first, second) and left[Int(first)] == left[id] { items.push(second) }
     if op is :then(first, second) | :either(first, second) and right[Int(second)] == right[id] {
       items.push(first)

@@ -45,7 +45,8 @@ fn press(edit document: Document, lines: [Size], column: Size, removed: Size, ad
 // These keep a line valid, break it, leave it broken and mend it.
 const typing: List<(Size, Size, Text)> = [(5, 0, "b"), (3, 1, ""), (4, 1, ""), (3, 0, "=")]
 
-fn expect_reuse(take list: LetterPattern) {
+// Each copy of the statement that the list spells out may read an edited line for itself.
+fn expect_reuse(take list: LetterPattern, copies: Int = 1) {
   grammar = LetterGrammar.new(:s, [define(:s, list), define(:t, statement())])
   options = Options { recover: each(true, false) }
   var document = Document.new(grammar, line.repeat(line_count).char_list(), options)
@@ -61,7 +62,7 @@ fn expect_reuse(take list: LetterPattern) {
   for lines in places {
     for (column, removed, added) in typing {
       press(edit document, lines, column, removed, added)
-      expect questions(edit document, grammar, options) <= 5 * line.size * lines.size
+      expect questions(edit document, grammar, options) <= 5 * line.size * lines.size * copies
     }
   }
 }
@@ -93,7 +94,12 @@ test "an edit in one statement doesn't have the others read again, in any kind o
       separated(item, optional(word(","))),
       sequence([optional(rule(:s)), item]),
       choice([sequence([rule(:s), word("!")]), sequence([rule(:s), item]), item]),
+      choice([sequence([rule(:s), rule(:s)]), item]),
       choice([end_of_input(), word("."), sequence([item, rule(:s)])]),
     )
   )
+}
+
+test "nor does it in a list that spells its statement out twice" {
+  expect_reuse(choice([sequence([statement(), rule(:s)]), statement()]), copies: 2)
 }
