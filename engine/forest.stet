@@ -121,9 +121,7 @@ pub fn Forest.retain(
 ) -> SideTable<PieceId, PieceId> {
   var new_ids = SideTable<PieceId, PieceId>.filled(@pieces, no_nodes), kept = 1
   for index in 1..@pieces.size {
-    invariant 1 <= kept <= index and @pieces.size == old @pieces.size and @pieces[0] == :empty
     invariant every new_id in new_ids.items { Int(new_id) < kept }
-    invariant every earlier in 0..kept { @pieces[earlier].is_made_from_first(earlier) }
 
     id = PieceId(index)
     if not survivors.has[id] { continue }

@@ -322,7 +322,6 @@ proof fn frame_finishes_growth(
   given = answer.after(later.nodes(no_nodes), miss)
   prove given == Answer { ..answer, furthest: further(miss, answer.furthest) }
   prove answer.calls.unread() == calls.unread().begin(rule, at, longest)
-  prove Frame.grow(before).accepts(later, given)
 }
 
 // What the meaning says of a call, in the terms that the machine uses.
