@@ -233,6 +233,8 @@ fn Machine.retry(edit self, goal: OpId, start: Size) -> Step {
     // The stack is empty by now, so the second pass's answer will be the goal's.
     first_pass_has_failed(later, old self, goal, start)
     if @may_recover and (old self).was_on_course(later, :retry(goal, start), :failed) {
+      // Without this step, the proof needs the longer search.
+      prove @outlook(later, result) == later.question.answer(goal, start, :outermost, true)
       run_ends(later, @plan(), @stack, @outlook(later, result), @recovery_blocks)
     }
   }
