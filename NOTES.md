@@ -5,7 +5,7 @@ None.
 
 ## Rules that must always hold
 1. Turning memoisation off never changes my tree or my errors, even with left recursion.
-2. A failure tells me the furthest position that was reached and everything that was expected there, and nothing that was only tried inside a lookahead.
+2. A failure tells me the furthest position that was reached and everything that was expected there, and nothing that was only tried inside a lookahead. The exception is one that says my input is nested too deeply, which has the position of the first call past my limit, and expects nothing.
 3. With memoisation on, and without left recursion or recovery, twice the input takes about twice the time and memory, however much my grammar backtracks.
 4. No grammar or input makes a parse hang or crash: not a repetition that consumes nothing, not a rule that calls itself, and not a million open brackets.
 5. Recovery never changes whether my input is valid: valid input parses as if there were no recovery points, and invalid input always gets at least one error.
@@ -17,6 +17,8 @@ None.
 11. After any edits, my document gives exactly the tree or the failure that a fresh parse of its content gives.
 12. A refused edit changes nothing.
 13. A document's memory doesn't grow with the number of edits and parses.
+14. Input that takes my rules deeper than my limit never gets a tree.
+15. A parse that stays within my limit gives exactly what it gives with no limit.
 
 ## Other rules
 - An error lists each expectation once, in the order that the grammar first mentions them.
@@ -33,3 +35,4 @@ None.
 - An edit that both reaches past the end and begins inside a character is refused as past the end.
 - An insertion inside a character is refused, even if it inserts nothing.
 - A damaged parse only spares later ones as far as its recovery got. If it failed part way, the first parse that recovers past there reads the rest once more.
+- A stream that's nested too deeply goes on failing that way until some tokens are skipped, whatever else is pushed.
