@@ -142,7 +142,13 @@ fn Reparser.new(take grammar: Grammar<Label, Class>, options: Options) -> Repars
   if options.memoise { rewrite_lists(edit program) }
 
   may_recover = options.recover and grammar.has_recovery_points
-  machine = Machine.new(program.expectation_count, options.memoise, may_recover, is_editable: true)
+  machine = Machine.new(
+    program.expectation_count,
+    options.memoise,
+    may_recover,
+    options.depth_limit,
+    is_editable: true,
+  )
   Reparser { grammar, program, machine }
 }
 

@@ -25,6 +25,9 @@ Expected<Label: Shown, Class: Shown> is Shown {
 pub data ParseError<Label: Owned, Class: Owned> {
   position: Size,
   expected: List<Expected<Label, Class>>,
+  // If this is set, the position is instead that of the first call that would have been past the
+  // options' `depth_limit`, and nothing is expected.
+  is_too_deep: Bool = false,
 }
 
 ParseError<Label: Shown, Class: Shown> is Shown {
@@ -33,6 +36,8 @@ ParseError<Label: Shown, Class: Shown> is Shown {
 
 // Says what was expected but not where, as in "expected digit, comma or end of input".
 pub fn ParseError.message<Label: Shown, Class: Shown>(self) -> Text {
+  if @is_too_deep { return "nested too deeply" }
+
   names = @expected.map(expected => "{expected}")
   last = names.last() else return "unexpected input"
   if names.size == 1 { return "expected {last}" }

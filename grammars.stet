@@ -80,6 +80,7 @@ pub fn Grammar.new(start: Label, rules: [Rule<Label, Class>]) -> Grammar<Label, 
   end = compiler.compile(end_of_input())
   whole_input = compiler.program.add(:then(root, end))
   one_message = compiler.program.add(:advance(root))
+  compiler.program.user_rule_count = rules.size
   compiler.program.expectation_count = compiler.expectations.size
   find_left_cycles(edit compiler.program)
   Grammar {

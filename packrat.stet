@@ -21,12 +21,18 @@ import ./engine/program { Op, OpId, Program, Repetition }
 // How many tokens a class takes.
 pub type Width = Int where it >= 1
 
+// How deeply rules are nested. The start rule is at depth 1.
+pub type Depth = Int where it >= 1
+
 pub data Options {
   // Turning this off never changes a result, and saves memory if the grammar seldom backtracks. One
   // that does may then take exponential time and memory.
   memoise: Bool = true,
   // Turn this off to have damaged input fail, even if the grammar has recovery points.
   recover: Bool = true,
+  // The first call of a rule that would be deeper than this ends the parse, with an error that
+  // `is_too_deep`. Every call counts, except a left-recursive one.
+  depth_limit: Depth? = none,
 }
 
 // Parses all of the tokens. `matches` says whether a token is in a class, and has to give the same
@@ -96,7 +102,8 @@ fn Grammar.parse(
 }
 
 fn Grammar.new_machine(self, options: Options) -> Machine {
-  Machine.new(@program.expectation_count, options.memoise, options.recover and @has_recovery_points)
+  may_recover = options.recover and @has_recovery_points
+  Machine.new(@program.expectation_count, options.memoise, may_recover, options.depth_limit)
 }
 
 // Returns none if the machine has paused to wait for more input.
@@ -150,6 +157,10 @@ fn Grammar.result_of(self, machine: Machine, is_match: Bool) -> Tree<Label, Clas
     if succeeds {
       flat_tree_is_nested(self, later.question, result, machine.goal, found)
     }
+  }
+
+  if machine.too_deep_at is some(position) {
+    fail ParseError<Label, Class> { position, expected: [], is_too_deep: true }
   }
 
   // The rejection is both the failure without a tree, and a tree's first error.

@@ -14,8 +14,9 @@ import ./forest { Mark }
 pub data Outcome { end: Mark?, furthest: Failure }
 
 // An outcome that was found in the table. Its input has moved `shift` positions on since it was
-// cached, and it looked at `seen` of them. Both are 0 unless the table is editable.
-pub data Memo { outcome: Outcome, shift: Int = 0, seen: Size = 0 }
+// cached, and it looked at `seen` of them. Both are 0 unless the table is editable. It
+// took `height` levels of rules to work out, which are only counted if there's a limit on depth.
+pub data Memo { outcome: Outcome, height: Size, shift: Int = 0, seen: Size = 0 }
 
 // A link is an entry's index plus one, or 0 at the end of a chain.
 type Link = Size
@@ -30,6 +31,8 @@ pub type Cache {
   base: Size = 0,
   chains: List<Link> = [],
   entries: List<Entry> = [],
+  // Each entry's height. It's empty while they're all 0, so that only a limit pays for it.
+  heights: List<Size> = [],
   // Only an editable table pays for the other two lists.
   pub readonly is_editable: Bool,
   footprints: List<Footprint> = [],
@@ -37,6 +40,7 @@ pub type Cache {
   most_seen: List<Size> = [],
 }
   claim @footprints.size == if @is_editable { @entries.size } else { 0 }
+  claim @heights.is_empty() or @heights.size == @entries.size
   // A link only leads to an older entry.
   claim every link in @chains { link <= @entries.size }
   claim every index, entry in @entries { entry.next <= index }
@@ -50,9 +54,10 @@ pub fn Cache.get(self, key: Size, position: Size) -> Memo? {
   while link > 0 {
     entry = @entries[link - 1]
     if entry.key == key {
-      footprint = @footprints.get(link - 1) else return Memo { outcome: entry.outcome }
+      height = if @heights.is_empty() { 0 } else { @heights[link - 1] }
+      footprint = @footprints.get(link - 1) else return Memo { outcome: entry.outcome, height }
       shift = position - footprint.start
-      return Memo { outcome: entry.outcome, shift, seen: footprint.seen }
+      return Memo { outcome: entry.outcome, height, shift, seen: footprint.seen }
     }
 
     link = entry.next
@@ -61,9 +66,12 @@ pub fn Cache.get(self, key: Size, position: Size) -> Memo? {
   none
 }
 
-pub fn Cache.put(edit self, key: Size, position: Size, outcome: Outcome, seen: Size) {
+pub fn Cache.put(edit self, key: Size, position: Size, outcome: Outcome, height: Size, seen: Size) {
   require position >= @base
-  claim @stored(key, position) is some(memo) and memo.outcome == outcome and memo.shift == 0
+  claim @stored(key, position) is some(memo)
+    and memo.outcome == outcome
+    and memo.height == height
+    and memo.shift == 0
   claim every other_key: Size, other_position: Size {
     (other_key, other_position) == (key, position)
       or @stored(other_key, other_position) == (old self).stored(other_key, other_position)
@@ -73,6 +81,11 @@ pub fn Cache.put(edit self, key: Size, position: Size, outcome: Outcome, seen: S
   @chains.grow_to(index + 1, 0)
   @entries.push(Entry { key, next: @chains[index], outcome })
   @chains[index] = @entries.size
+  if height > 0 or not @heights.is_empty() {
+    @heights.grow_to(@entries.size - 1, 0)
+    @heights.push(height)
+  }
+
   if @is_editable {
     @footprints.push(Footprint { start: position, seen })
     @most_seen.grow_to(index + 1, 0)
@@ -130,6 +143,7 @@ pub fn Cache.retain(edit self, should_keep: fn(Outcome) -> Bool) {
     if is_linked[index + 1] and should_keep(entry.outcome) {
       @entries[kept] = entry
       @footprints[kept] = @footprints[index]
+      if not @heights.is_empty() { @heights[kept] = @heights[index] }
       kept += 1
       new_links[index + 1] = kept
     } else {
@@ -138,6 +152,7 @@ pub fn Cache.retain(edit self, should_keep: fn(Outcome) -> Bool) {
   }
 
   @entries.truncate(kept)
+  @heights.truncate(kept)
   @footprints.truncate(kept)
   @chains = @chains.map(link => new_links[link])
 }
@@ -170,6 +185,7 @@ pub fn Cache.clear(edit self, base: Size) {
   @base = base
   @chains.clear()
   @entries.clear()
+  @heights.clear()
   @footprints.clear()
   @most_seen.clear()
 }
@@ -179,8 +195,9 @@ pub fn Cache.clear(edit self, base: Size) {
 pub spec fn Cache.stored(self, key: Size, position: Size) -> Memo? {
   index = try along_chain(@entries, try @chains.get(position - @base), key)
   outcome = (try @entries.get(index)).outcome
-  footprint = @footprints.get(index) else return Memo { outcome }
-  Memo { outcome, shift: position - footprint.start, seen: footprint.seen }
+  height = @heights.get(index) else 0
+  footprint = @footprints.get(index) else return Memo { outcome, height }
+  Memo { outcome, height, shift: position - footprint.start, seen: footprint.seen }
 }
 
 pub spec fn Cache.has_all_of(self, earlier: Cache) -> Bool {

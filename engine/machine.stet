@@ -1,7 +1,7 @@
 // Runs a program over the input.
 //
-// The machine keeps its own stack and never recurses, so only memory limits how deeply the input
-// may nest, and it can pause anywhere to wait for more.
+// The machine keeps its own stack and never recurses, so the input may nest as deeply as memory and
+// the user's limit allow, and it can pause anywhere to wait for more.
 //
 // `run` is proved to give the answer that meaning.stet defines. The claims on the private methods
 // say that each step keeps the invariant in proofs/machine.stet. To read the code without them, use
@@ -49,6 +49,7 @@ type Frame =
   | skip(Failure, Mark)  // Record this failure if the fallback matches.
   | grow(PieceId)  // Try for a longer match of the top seed's rule, and then add it to these nodes.
   | remember(Size, Mark, Failure)  // Cache the outcome under this key.
+  | ascend(Size, Size)  // Go up this many levels of rules, to where this was the height.
   | advance(Size)  // Fail unless the op gets past this position.
   | retry(OpId, Size)  // The first pass of this goal, from this position.
 
@@ -59,6 +60,13 @@ pub type Machine {
   furthest: Failure = no_failure,
   // Why the input doesn't match without recovery, once that's known.
   pub readonly rejection: Failure? = none,
+  // Where the first pass made a call that was past the limit, if it did.
+  pub readonly too_deep_at: Size? = none,
+  pub readonly depth_limit: Int?,
+  // The depth of the rule that's running, and how many levels below it the calls have gone since
+  // the innermost `ascend` frame. Without a limit, both stay 0 and there are no such frames.
+  depth: Size = 0,
+  height: Size = 0,
   // Recovery points only work while this is 0. The first pass counts as one, and so does each
   // lookahead and fallback that's running.
   recovery_blocks: Size = 1,
@@ -83,6 +91,7 @@ pub fn Machine.new(
   expectation_count: Size,
   memoises: Bool,
   may_recover: Bool,
+  depth_limit: Int?,
   is_editable: Bool = false,
 ) -> Machine {
   claim result.may_recover == may_recover and not result.is_paused()
@@ -94,6 +103,7 @@ pub fn Machine.new(
     sets: ExpectedSets.new(expectation_count),
     memoises,
     may_recover,
+    depth_limit,
     cache: Cache.new(is_editable),
   }
 }
@@ -125,6 +135,9 @@ pub fn Machine.begin(edit self, goal: OpId, position: Size) {
   @rewind(Mark { position, built: no_nodes })
   @furthest = no_failure
   @rejection = none
+  @too_deep_at = none
+  @depth = 0
+  @height = 0
   @recovery_blocks = 1
   @stack.push(:retry(goal, position))
   @paused_at = goal
@@ -243,6 +256,7 @@ fn Machine.retry(edit self, goal: OpId, start: Size) -> Step {
   if not @may_recover { return :failed }
 
   @recovery_blocks = 0
+  @height = 0
   @rewind(Mark { position: start, built: no_nodes })
   :enter(goal)
 }
@@ -337,6 +351,10 @@ fn Machine.after_match(edit self, program: Program, frame: Frame) -> Step {
     }
     :grow(before) => @grow(program, before)
     :remember(key, start, earlier) => @remember(key, start, earlier, @mark())
+    :ascend(levels, earlier) => {
+      @ascend(levels, earlier)
+      :matched
+    }
     :advance(start) => if @position > start { :matched } else { @fail_with(Failure.at(start)) }
   }
 }
@@ -385,6 +403,10 @@ fn Machine.after_failure(edit self, program: Program, frame: Frame) -> Step {
     }
     :grow(before) => @resume(before, @seeds.pop().longest)
     :remember(key, start, earlier) => @remember(key, start, earlier, none)
+    :ascend(levels, earlier) => {
+      @ascend(levels, earlier)
+      :failed
+    }
     :retry(goal, start) => @retry(goal, start)
   }
 }
@@ -461,7 +483,7 @@ fn Machine.call(edit self, program: Program, rule: Size) -> Step {
   }
 
   body = program.bodies[rule]
-  cycle = program.cycles[rule] else return @recall(rule) else :enter(body)
+  cycle = program.cycles[rule] else return @recall(rule) else @nest(program, rule) else :enter(body)
   if @seeds.is_growing(cycle, @position) {
     if @seeds.read(rule, @position) is some(seed) {
       if seed.longest is none { @note(Failure.at(@position)) }
@@ -471,8 +493,43 @@ fn Machine.call(edit self, program: Program, rule: Size) -> Step {
     return verdict
   }
 
+  if @nest(program, rule) is some(verdict) { return verdict }
+
   @seeds.push(Seed { rule, cycle, start: @position })
   @descend(body, :grow(@start_run().built))
+}
+
+// Counts a call whose rule is about to run. It only returns a verdict if that would be too deep.
+fn Machine.nest(edit self, program: Program, rule: Size) -> Step? {
+  if @depth_limit is none or rule >= program.user_rule_count { return none }
+  if not @has_room_for(1) { return @give_up(@position) }
+
+  @go_down(1)
+  none
+}
+
+fn Machine.has_room_for(self, levels: Size) -> Bool {
+  limit = @depth_limit else return true
+  @depth + levels <= limit
+}
+
+// Goes down some levels of rules, and measures the height of what runs next on its own.
+fn Machine.go_down(edit self, levels: Size) {
+  @stack.push(:ascend(levels, replace(edit @height, 0)))
+  @depth += levels
+}
+
+fn Machine.ascend(edit self, levels: Size, earlier_height: Size) {
+  @depth -= levels
+  @height = max(earlier_height, @height + levels)
+}
+
+// Ends the run, because a call at this position is too deep. In the second pass, that leaves the
+// first one's failure.
+fn Machine.give_up(edit self, position: Size) -> Step {
+  if @rejection is none { @too_deep_at = position }
+  @stack.clear()
+  :failed
 }
 
 // Replays what's cached for a rule or a repetition at this position, and returns its verdict. If
@@ -506,7 +563,11 @@ fn Machine.recall(edit self, subject: Size) -> Step? {
 
   // The same rule may do something else where it can recover.
   key = 2 * subject + Int(@recovery_blocks == 0)
-  if @cache.get(key, @position) is some(memo) {
+
+  // An outcome that was found at a lesser depth may be too tall to fit here. Running it again finds
+  // the call that's too deep.
+  if @cache.get(key, @position) is some(memo) and @has_room_for(memo.height) {
+    @height = max(@height, memo.height)
     @reach.look(@position, memo.seen)
     outcome = @bring_up_to_date(memo)
     @note(outcome.furthest)
@@ -514,6 +575,7 @@ fn Machine.recall(edit self, subject: Size) -> Step? {
   }
 
   if @cache.is_editable { @reach.open(@position) }
+  if @height > 0 { @go_down(0) }
   @stack.push(:remember(key, @start_run(), @take_furthest()))
   none
 }
@@ -549,7 +611,7 @@ fn Machine.remember(edit self, key: Size, start: Mark, earlier: Failure, end: Ma
   }
 
   seen = if @cache.is_editable { @reach.close(start.position) } else { 0 }
-  @cache.put(key, start.position, Outcome { end, furthest: @furthest }, seen)
+  @cache.put(key, start.position, Outcome { end, furthest: @furthest }, @height, seen)
   @note(earlier)
   @resume(start.built, end)
 }

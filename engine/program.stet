@@ -28,6 +28,8 @@ pub data Program {
   // These two have an item for each rule. A rule that isn't left-recursive has no cycle.
   bodies: List<OpId> = [],
   cycles: List<Int?> = [],
+  // The user's rules come first. The package may add others, which don't count toward a depth.
+  user_rule_count: Size = 0,
   expectation_count: Size = 0,
   // These two have an item for each op, and are the evidence that `cycles` is right. An op never
   // enters one of a higher rank before it has consumed something, and a cycle is one rank.

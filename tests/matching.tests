@@ -39,6 +39,7 @@ test "a failure is reported from an alternative that was given up for one that m
   expect parse_tokens(grammar, ['a', 'b', 'x'], (class, c) => class == c) fails packrat.ParseError {
     position: 2,
     expected: [:token('c')],
+    is_too_deep: false,
   }
 }
 

@@ -49,6 +49,17 @@ test "each way of parsing memoises just when it's told to" {
   expect asked == if memoise { 1 } else { 2 }
 }
 
+test "each way of parsing keeps to its limit on depth" {
+  way = each(Way.all)
+  var asked = 0
+  expect parse(way, 'c', Options { depth_limit: 2 }, edit asked).errors.is_empty()
+  expect parse(way, 'c', Options { depth_limit: 1 }, edit asked) fails packrat.ParseError {
+    position: 0,
+    expected: [],
+    is_too_deep: true,
+  }
+}
+
 test "each way of parsing recovers just when it's told to" {
   way = each(Way.all)
   var asked = 0

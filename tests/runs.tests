@@ -14,6 +14,7 @@ test "a run that's cut off is expected where it began" {
   expect parse_runs(records(), [3, 2, 9], measure) fails ParseError {
     position: 1,
     expected: [:token(:counted)],
+    is_too_deep: false,
   }
 }
 

@@ -40,7 +40,11 @@ test "a message that's cut off fails when the stream closes" {
   stream.push([3, 5, 1])
   expect next_outline(edit stream) is none
   stream.close()
-  expect next_outline(edit stream) fails ParseError { position: 1, expected: [:token(:counted)] }
+  expect next_outline(edit stream) fails ParseError {
+    position: 1,
+    expected: [:token(:counted)],
+    is_too_deep: false,
+  }
 }
 
 test "a bad message goes on failing until it's skipped" {
@@ -65,7 +69,11 @@ test "skipping gives up a message that's half read" {
 test "a match of nothing isn't a message, or the stream would never move on" {
   var stream = stream_of(optional(record()))
   stream.push([9])
-  expect next_outline(edit stream) fails ParseError { position: 0, expected: [:token(:marker)] }
+  expect next_outline(edit stream) fails ParseError {
+    position: 0,
+    expected: [:token(:marker)],
+    is_too_deep: false,
+  }
 }
 
 test "a recovery point finds the next message after noise" {

@@ -111,7 +111,7 @@ spec fn Frame.passes_on(self, later: Hindsight, answer: Answer, recovers: Bool) 
     :grow(before) => regrown(question, answer, recovers).after(later.nodes(before), no_miss())
     :remember(_, start, earlier) => answer.after(later.nodes(start.built), later.miss(earlier))
     :advance(start) => answer.advanced(start)
-    :retry(_, _) => answer
+    :ascend(_, _) | :retry(_, _) => answer
   }
 }
 

@@ -1,0 +1,186 @@
+// The limit on how deeply rules may nest.
+
+import packrat {
+  Grammar, Options, ParseError, Pattern, Rule, Span, Stream, Terminal, TextDocument, Width,
+  any_token, char, choice, define, define_inline, followed_by, literal, node, not_followed_by,
+  optional, parse_text, recover, rule, sequence, skip_past, zero_or_more,
+}
+
+type Label = start | value | pair | second | sum | group
+type Class = digit
+type Syntax = Pattern<Label, Terminal<Class>>
+type TextGrammar = Grammar<Label, Terminal<Class>>
+type TextStream = Stream<Label, Terminal<Class>, Char>
+
+fn is_in_class(class: Class, c: Char) -> Bool {
+  match class {
+    :digit => c.is_digit()
+  }
+}
+
+// Returns the tree and its errors, or else the failure. The cache has to make no difference.
+fn outline(grammar: TextGrammar, text: Str, depth_limit: packrat.Depth?) -> Text {
+  outlines = [true, false].map(memoise => {
+    tree = parse_text(grammar, text, is_in_class, Options { memoise, depth_limit }) catch error {
+      return "{error}"
+    }
+
+    "{tree}" + tree.errors.map(error => "; {error}").join("")
+  })
+
+  expect outlines[0] == outlines[1]
+  outlines[0]
+}
+
+fn value_rule() -> Rule<Label, Terminal<Class>> {
+  list: Syntax = sequence([literal("["), zero_or_more(rule(:value)), literal("]")])
+  define(:value, choice([list, char(:digit)]))
+}
+
+fn values() -> TextGrammar { Grammar.new(:value, [value_rule()]) }
+
+// A grammar that has `value`, and starts with this pattern.
+fn starting_with(take body: Syntax) -> TextGrammar {
+  Grammar.new(:start, [define(:start, body), value_rule()])
+}
+
+test "the first call past the limit ends the parse, even if it would fail" {
+  expect outline(values(), "[[1]]", 3) == "value 0..5 (value 1..4 (value 2..3))"
+  expect outline(values(), "[[[1]]]", 3) == "nested too deeply at position 3"
+  expect outline(values(), "[[[]]]", 3) == "nested too deeply at position 3"
+  expect outline(values(), "[[[]]]", 4) == "value 0..6 (value 1..5 (value 2..4))"
+  expect outline(values(), "7", 1) == "value 0..1"
+  expect outline(values(), "[]", 1) == "nested too deeply at position 1"
+}
+
+test "code can tell that failure from the usual one, and it expects nothing" {
+  options = Options { depth_limit: 3 }
+  expect parse_text(values(), "[[[1]]]", is_in_class, options) fails ParseError {
+    position: 3,
+    expected: [],
+    is_too_deep: true,
+  }
+
+  expect parse_text(values(), "[[x", is_in_class, options) fails ParseError {
+    is_too_deep: false,
+    ..,
+  }
+}
+
+test "input that's within the limit parses or fails as usual, however long it is" {
+  expect outline(values(), "[[x", 3) == `expected "[", "]" or digit at position 2`
+  wide = "[" + "[1]".repeat(50) + "]"
+  expect outline(values(), wide, each(3, Int.max_value())) == outline(values(), wide, none)
+  expect outline(values(), wide, 3).starts_with("value 0..152 (value 1..4 (value 2..3), ")
+}
+
+test "a million open brackets are refused at the limit" {
+  expect outline(values(), "[".repeat(1_000_000), 100) == "nested too deeply at position 100"
+}
+
+test "inline rules count, and so do calls in a lookahead" {
+  others: Syntax = sequence([not_followed_by(rule(:pair)), zero_or_more(any_token())])
+  grammar = TextGrammar.new(:start, [
+    define(:start, choice([others, literal("ax")])),
+    define_inline(:pair, sequence([literal("a"), rule(:second)])),
+    define_inline(:second, literal("b")),
+  ])
+
+  expect outline(grammar, "ax", 2) == "nested too deeply at position 1"
+  expect outline(grammar, "xa", 2) == "start 0..2"
+  expect outline(grammar, "ax", 3) == "start 0..2"
+}
+
+test "an inline start rule is at depth 1, and a node adds no depth" {
+  grammar = TextGrammar.new(:start, [define_inline(:start, node(:pair, char(:digit)))])
+  expect outline(grammar, "7", 1) == "start 0..1 (pair 0..1)"
+}
+
+test "a left-recursive call isn't counted, but a right-recursive one is" {
+  left = TextGrammar.new(:sum, [
+    define(:sum, choice([sequence([rule(:sum), literal("+"), char(:digit)]), char(:digit)])),
+  ])
+
+  right = TextGrammar.new(:sum, [
+    define(:sum, sequence([char(:digit), optional(sequence([literal("+"), rule(:sum)]))])),
+  ])
+
+  expect outline(left, "1+2+3", 1) == "sum 0..5 (sum 0..3 (sum 0..1))"
+  expect outline(right, "1+2+3", 2) == "nested too deeply at position 4"
+}
+
+test "what fitted at one depth can be too deep at the next, although it's cached" {
+  grammar = TextGrammar.new(:start, [
+    define(:start, sequence([followed_by(rule(:value)), rule(:group)])),
+    define(:group, rule(:value)),
+    value_rule(),
+  ])
+
+  expect outline(grammar, "[1[2]]", 4) == "nested too deeply at position 3"
+  expect outline(grammar, "[1[2]]", 5) == outline(grammar, "[1[2]]", none)
+}
+
+test "nothing recovers from it, and if only recovery goes too deep, the first failure stands" {
+  statement: Syntax = sequence([rule(:value), literal(";")])
+  grammar = starting_with(zero_or_more(recover(statement, skip_past(literal(";")))))
+  failure = `expected "[", digit or end of input at position 0`
+  expect outline(grammar, "x;[1];", 3)
+    == "start 0..6 (<skipped> 0..2, value 2..5 (value 3..4)); {failure}"
+  expect outline(grammar, "[[1]];x;", 3) == "nested too deeply at position 2"
+  expect outline(grammar, "x;[[1]];", 3) == failure
+}
+
+test "calls in a fallback count" {
+  grammar = starting_with(recover(literal("x"), rule(:value)))
+  expect outline(grammar, "[1]", 3) == `start 0..3 (<skipped> 0..3); expected "x" at position 0`
+  expect outline(grammar, "[1]", 2) == `expected "x" at position 0`
+}
+
+// These grammars' literals are all one character.
+fn measure(terminal: Terminal<Class>, rest: [Char]) -> Width? {
+  is_match = match terminal {
+    :literal(text) => text == "{rest[0]}"
+    :char(class) => is_in_class(class, rest[0])
+  }
+
+  if is_match { 1 } else { none }
+}
+
+fn next_outline(edit stream: TextStream) -> Text? {
+  message = stream.next(measure) catch error { return "{error}" }
+  "{(try message).tree}"
+}
+
+test "a stream fails as soon as it reaches the call, and goes on once tokens are skipped" {
+  var stream = TextStream.new(values(), Options { memoise: each(true, false), depth_limit: 2 })
+  stream.push("[1][[".char_list())
+  expect next_outline(edit stream) == "value 0..3 (value 1..2)"
+  expect next_outline(edit stream) == "nested too deeply at position 5"
+
+  stream.push("9]][2]".char_list())
+  expect next_outline(edit stream) == "nested too deeply at position 5"
+  stream.skip(5)
+  expect next_outline(edit stream) == "value 8..11 (value 9..10)"
+}
+
+test "a document is too deep just while its content is" {
+  grammar = TextGrammar.new(:group, [
+    define(:group, choice([sequence([literal("("), rule(:group), literal(")")]), char(:digit)])),
+  ])
+
+  options = Options { memoise: each(true, false), depth_limit: 3 }
+  var document = TextDocument<Label, Class>.new(grammar, "((1))", options)
+  first = document.parse(is_in_class)
+  expect "{first}" == "group 0..5 (group 1..4 (group 2..3))"
+  document.replace(Span { start: 2, end: 3 }, "(2)")
+  expect document.parse(is_in_class) fails ParseError { position: 3, is_too_deep: true, .. }
+  document.replace(Span { start: 2, end: 5 }, "3")
+  expect document.parse(is_in_class) == first
+}
+
+test "an edit can push what a document has cached past the limit" {
+  var document = TextDocument<Label, Class>.new(values(), "[1[2]]", Options { depth_limit: 3 })
+  _ = document.parse(is_in_class)
+  document.replace(Span { start: 0, end: 0 }, "[")
+  expect document.parse(is_in_class) fails ParseError { position: 4, is_too_deep: true, .. }
+}
