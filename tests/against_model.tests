@@ -1,29 +1,38 @@
 import packrat {
-  Grammar, Options, ParseError, Stream, Terminal, Tree, Width, char, literal, parse_runs,
+  Depth, Grammar, Options, ParseError, Stream, Terminal, Tree, Width, char, literal, parse_runs,
   parse_text, token,
 }
 import random { Rng }
 import ./letters { Label, LetterGrammar, parse }
 import ./model { Complaint, Definition, Report, TooSlow }
 import ./random_grammars {
-  Terminals, build, build_with, draw_input, draw_listing_rules, draw_looping_rules, draw_rules,
-  words_up_to,
+  Terminals, build, build_with, draw_input, draw_limit, draw_listing_rules, draw_looping_rules,
+  draw_rules, words_up_to,
 }
 
-const every_cache_setting = [Options { memoise: true }, Options { memoise: false }]
+fn each_cache_setting(depth_limit: Depth?) -> List<Options> {
+  [Options { memoise: true, depth_limit }, Options { memoise: false, depth_limit }]
+}
 
 fn complaint_of<Class: Shown + Owned>(error: ParseError<Label, Class>) -> Complaint {
   Complaint { position: error.position, expected: error.expected.map(each => "{each}") }
 }
 
+fn report_of_failure<Class: Shown + Owned>(error: ParseError<Label, Class>) -> Report {
+  if not error.is_too_deep { return :refused(complaint_of(error)) }
+  expect error.expected.is_empty()
+  :too_deep(error.position)
+}
+
 fn report_of(grammar: LetterGrammar, input: Str, options: Options) -> Report {
-  tree = parse(grammar, input, options) catch error { return :refused(complaint_of(error)) }
+  tree = parse(grammar, input, options) catch error { return report_of_failure(error) }
   expect tree.nodes[0].span.start == 0 and tree.nodes[0].span.end == input.size
   checked_report(tree)
 }
 
 fn checked_report<Class: Shown + Owned>(tree: Tree<Label, Class>) -> Report {
   expect_nested_spans(tree)
+  expect tree.errors.all(error => not error.is_too_deep)
   indexes =
     tree.nodes.filter_map<Int>(each => if each.kind is :skipped(index) { index } else { none })
   :parsed("{tree}", tree.errors.map(error => complaint_of(error)), indexes)
@@ -41,13 +50,20 @@ fn expect_nested_spans<Class: Owned>(tree: Tree<Label, Class>) {
   }
 }
 
-data Tally { valid: Int = 0, recovered: Int = 0, refused: Int = 0, too_slow: Int = 0 }
+data Tally {
+  valid: Int = 0,
+  recovered: Int = 0,
+  refused: Int = 0,
+  too_deep: Int = 0,
+  too_slow: Int = 0,
+}
 
 fn Tally.add(edit self, report: Report) {
   match report {
     :parsed(_, [], _) => @valid += 1
     :parsed(_, _, _) => @recovered += 1
     :refused(_) => @refused += 1
+    :too_deep(_) => @too_deep += 1
   }
 }
 
@@ -57,15 +73,21 @@ fn Tally.expect_variety(self, least: Int = 1_500) {
   expect @too_slow < 50
 }
 
-fn compare(seed: Int, rules: [Definition], inputs: [Text], edit tally: Tally) {
+fn compare(
+  seed: Int,
+  rules: [Definition],
+  inputs: [Text],
+  edit tally: Tally,
+  depth_limit: Depth? = none,
+) {
   grammar = build(rules)
   for input in inputs {
-    expected = model.report(rules, input) catch TooSlow(_) {
+    expected = model.report(rules, input, :letters, depth_limit) catch TooSlow(_) {
       tally.too_slow += 1
       continue
     }
 
-    for options in every_cache_setting {
+    for options in each_cache_setting(depth_limit) {
       expect (seed, input, options, report_of(grammar, input, options))
         == (seed, input, options, expected)
     }
@@ -119,7 +141,7 @@ const text_terminals: Terminals = [
   :spelled(""),
 ]
 
-fn compare_texts(seed: Int, edit tally: Tally) {
+fn compare_texts(seed: Int, edit tally: Tally, depth_limit: Depth? = none) {
   rules = draw_rules(seed, text_terminals)
   grammar = build_with<Terminal<Char>>(rules, terminal => match terminal {
     :letter(c) => char(c)
@@ -130,16 +152,16 @@ fn compare_texts(seed: Int, edit tally: Tally) {
   var rng = random.new(~seed)
   for most in 1..=12 {
     input = draw_input(edit rng, ["é", "è", "€", "🦀", "é€", "aè", "a"], most.ceil_div(2))
-    expected = model.report(rules, input, :bytes) catch TooSlow(_) {
+    expected = model.report(rules, input, :bytes, depth_limit) catch TooSlow(_) {
       tally.too_slow += 1
       continue
     }
 
-    for options in every_cache_setting {
+    for options in each_cache_setting(depth_limit) {
       found = checked_report(
         parse_text(grammar, input, (class, c) => class == c, options)
       ) catch error {
-        :refused(complaint_of(error))
+        report_of_failure(error)
       }
 
       expect (seed, input, options, found) == (seed, input, options, expected)
@@ -226,7 +248,7 @@ fn drain<Class: Key + Copy + Owned + Shown>(
   loop {
     start = stream.position()
     next = stream.next(measure) catch error {
-      reports.push(:refused(complaint_of(error)))
+      reports.push(report_of_failure(error))
       stream.skip(1)
       continue
     }
@@ -241,11 +263,11 @@ fn measure_letter(class: Char, rest: [Char]) -> Width? {
   if rest[0] == class { 1 } else { none }
 }
 
-fn compare_streams(seed: Int, edit tally: Tally) {
+fn compare_streams(seed: Int, edit tally: Tally, depth_limit: Depth? = none) {
   rules = draw_rules(seed)
   grammar = build(rules)
   for input in ["aaaaaa", "ababab", "bbaabb", "baaabba", "abbbbaab"] {
-    expected = model.messages(rules, input) catch TooSlow(_) {
+    expected = model.messages(rules, input, depth_limit) catch TooSlow(_) {
       tally.too_slow += 1
       continue
     }
@@ -253,7 +275,7 @@ fn compare_streams(seed: Int, edit tally: Tally) {
     for report in expected { tally.add(report) }
     for chunk_size in [1, 2, 3, input.size] {
       chunks = input.char_list().chunks(chunk_size).map(chunk => copy chunk)
-      for options in every_cache_setting {
+      for options in each_cache_setting(depth_limit) {
         found = messages_of(grammar, chunks, options, measure_letter)
         expect (seed, chunks, options, found) == (seed, chunks, options, expected)
       }
@@ -277,16 +299,18 @@ test "thousands of streams give the model's messages, of every kind" {
 test "a stream waits for just the letters that its parse looks at" {
   set_time_limit(120s)
   var too_slow = 0
+  is_limited = each(false, true)
   for seed in 0..500 {
+    depth_limit: Depth? = if is_limited { draw_limit(seed) } else { none }
     rules = draw_rules(seed)
     grammar = build(rules)
     for input in ["aaaa", "abab", "baab", "bbba"] {
-      needed = model.letters_needed(rules, input) catch TooSlow(_) {
+      needed = model.letters_needed(rules, input, depth_limit) catch TooSlow(_) {
         too_slow += 1
         continue
       }
 
-      var stream = Stream<Label, Char, Char>.new(grammar)
+      var stream = Stream<Label, Char, Char>.new(grammar, Options { depth_limit })
       for index, c in input.char_list().first_items(needed) {
         stream.push([c])
         is_waiting = (stream.next(measure_letter) is none) catch _ { false }
@@ -344,7 +368,7 @@ fn cut(edit rng: Rng, input: Str) -> List<List<Char>> {
   chunks
 }
 
-fn compare_runs(seed: Int, edit whole: Tally, edit streamed: Tally) {
+fn compare_runs(seed: Int, edit whole: Tally, edit streamed: Tally, depth_limit: Depth? = none) {
   rules = draw_rules(seed, run_terminals)
   grammar = build_with<Run>(rules, terminal => match terminal {
     :letter(c) => token(:letter(c))
@@ -358,8 +382,8 @@ fn compare_runs(seed: Int, edit whole: Tally, edit streamed: Tally) {
   for most in 1..=5 {
     input = draw_input(edit rng, ["a", ";", "a;", "aa2", "0", "1a", "2a;", "3"], most)
     (expected, expected_messages) = (
-      model.report(rules, input),
-      model.messages(rules, input),
+      model.report(rules, input, :letters, depth_limit),
+      model.messages(rules, input, depth_limit),
     ) catch TooSlow(_) {
       whole.too_slow += 1
       continue
@@ -368,11 +392,11 @@ fn compare_runs(seed: Int, edit whole: Tally, edit streamed: Tally) {
     whole.add(expected)
     for report in expected_messages { streamed.add(report) }
     singly = input.char_list().map(c => List.filled(1, c))
-    for options in every_cache_setting {
+    for options in each_cache_setting(depth_limit) {
       found = checked_report(
         parse_runs(grammar, input.char_list(), measure_run, options)
       ) catch error {
-        :refused(complaint_of(error))
+        report_of_failure(error)
       }
 
       expect (seed, input, options, found) == (seed, input, options, expected)
@@ -396,4 +420,61 @@ test "thousands of grammars of runs give the model's answers, of every kind" {
   for seed in 0..2_000 { compare_runs(seed, edit whole, edit streamed) }
   whole.expect_variety(200)
   streamed.expect_variety(500)
+}
+
+type Way = tokens | long_tokens | lists | text | stream | runs
+
+fn compare_with_limit(way: Way, seed: Int, edit tally: Tally) {
+  limit = draw_limit(seed)
+  match way {
+    :tokens => compare(seed, draw_rules(seed), words_up_to(4), edit tally, limit)
+    :long_tokens => {
+      var rng = random.new(~seed)
+      inputs = List.filled_by(5, _ => draw_input(edit rng, ["aa", "ab", "ba", "bb"], 6))
+      compare(seed, draw_looping_rules(seed), inputs, edit tally, limit)
+    }
+    :lists => compare(seed, draw_listing_rules(seed), words_up_to(4), edit tally, limit)
+    :text => compare_texts(seed, edit tally, limit)
+    :stream => compare_streams(seed, edit tally, limit)
+    :runs => {
+      var whole = Tally {}
+      compare_runs(seed, edit whole, edit tally, limit)
+    }
+  }
+}
+
+test "with a limit on depth, any grammar gives the model's answers" (way: Way, seed: Int) {
+  var tally = Tally {}
+  compare_with_limit(way, seed, edit tally)
+}
+
+test "with a limit on depth, thousands of grammars give the model's answers, of every kind" {
+  set_time_limit(120s)
+  way = each(Way.all)
+  var tally = Tally {}
+  for seed in 0..1_000 { compare_with_limit(way, seed, edit tally) }
+  tally.expect_variety(100)
+  expect tally.too_deep > 500
+}
+
+// This says what a limit mustn't do, without the model's rule for how depth is counted.
+test "a limit refuses input or changes nothing, and a higher one refuses no more" (seed: Int) {
+  grammar = build(draw_rules(seed))
+  for input in words_up_to(4) {
+    unlimited = report_of(grammar, input, Options {})
+    strict = report_of(grammar, input, Options { recover: false })
+    var has_fitted = false
+
+    // Each of the rules can be open once at each position.
+    for depth_limit in 1..=Label.all.size * (input.size + 1) {
+      limited = report_of(grammar, input, Options { depth_limit })
+      if limited == unlimited {
+        has_fitted = true
+      } else {
+        expect not has_fitted and (limited is :too_deep(_) or limited == strict)
+      }
+    }
+
+    expect has_fitted
+  }
 }

@@ -30,13 +30,16 @@ pub data Definition { body: Expression, is_inline: Bool }
 pub data Complaint { position: Int, expected: List<Text> }
 
 // A tree comes with its errors, and the index of each skipped node's error.
-pub type Report = parsed(Text, List<Complaint>, List<Int>) | refused(Complaint)
+pub type Report = parsed(Text, List<Complaint>, List<Int>) | refused(Complaint) | too_deep(Int)
 
 // What the positions in a report count.
 pub type Unit = letters | bytes
 
 // A few grammars take the model exponential time.
 pub data TooSlow {}
+
+// The position of a call that's past the limit.
+data TooDeep { position: Int }
 
 data Attempt { position: Int, expected: Text? }
 
@@ -48,6 +51,8 @@ type Model {
   rules: List<Definition>,
   input: List<Char>,
   unit: Unit,
+  depth_limit: Int?,
+  // It has every call that's open, so its size is the depth.
   growing: Map<(Label, Int), Match?> = Map(),
   may_recover: Bool = false,
   steps_left: Int = 200_000,
@@ -56,15 +61,21 @@ type Model {
 }
 
 // Parses the whole input. The rules are in the order of their labels, and the parse starts at s.
-pub fn report(rules: [Definition], input: Str, unit: Unit = :letters) -> Report {
-  attempt_goal(rules, input, unit, :all_of([root_of(rules), :end]), 0).0
+pub fn report(
+  rules: [Definition],
+  input: Str,
+  unit: Unit = :letters,
+  depth_limit: Int? = none,
+) -> Report {
+  attempt_goal(rules, input, unit, depth_limit, :all_of([root_of(rules), :end]), 0).0
 }
 
 // Reads messages from all of the input, and skips one letter after each failure.
-pub fn messages(rules: [Definition], input: Str) -> List<Report> {
+pub fn messages(rules: [Definition], input: Str, depth_limit: Int?) -> List<Report> {
   var reports = List<Report>(), at = 0
   while at < input.char_count() {
-    (outcome, end) = attempt_goal(rules, input, :letters, :nonempty(root_of(rules)), at)
+    (outcome, end) =
+      attempt_goal(rules, input, :letters, depth_limit, :nonempty(root_of(rules)), at)
     reports.push(outcome)
     at = end else (at + 1)
   }
@@ -73,12 +84,13 @@ pub fn messages(rules: [Definition], input: Str) -> List<Report> {
 }
 
 // How many letters settle the first message or failure. The end of the input counts as one more.
-pub fn letters_needed(rules: [Definition], input: Str) -> Int {
-  var model = Model { rules, input: input.char_list(), unit: :letters }
+pub fn letters_needed(rules: [Definition], input: Str, depth_limit: Int?) -> Int {
+  var model = Model { rules, input: input.char_list(), unit: :letters, depth_limit }
   goal = Expression.nonempty(root_of(rules))
-  if model.answer(goal, 0).found is none {
+  is_settled = (model.answer(goal, 0).found is not none) catch TooDeep(_) { true }
+  if not is_settled {
     model.may_recover = true
-    _ = model.answer(goal, 0)
+    _ = model.answer(goal, 0) catch TooDeep(_) {}
   }
 
   model.last_look + 1
@@ -93,16 +105,18 @@ fn attempt_goal(
   rules: [Definition],
   input: Str,
   unit: Unit,
+  depth_limit: Int?,
   goal: Expression,
   at: Int,
 ) -> (Report, Int?) {
-  var first = Model { rules, input: input.char_list(), unit }
-  answer = first.answer(goal, at)
+  var first = Model { rules, input: input.char_list(), unit, depth_limit }
+  answer = first.answer(goal, at) catch TooDeep(call) { return (:too_deep(call.position), none) }
   if answer.found is some(valid) { return (:parsed(valid.nodes.join(", "), [], []), valid.end) }
 
   failure = first.complaint(answer.attempts)
-  var second = Model { rules, input: input.char_list(), unit, may_recover: true }
-  if second.answer(goal, at).found is some(found) and not found.failures.is_empty() {
+  var second = Model { rules, input: input.char_list(), unit, depth_limit, may_recover: true }
+  retried = second.answer(goal, at) catch TooDeep(_) { return (:refused(failure), none) }
+  if retried.found is some(found) and not found.failures.is_empty() {
     return (recovered(found, failure), found.end)
   }
 
@@ -168,7 +182,7 @@ fn missed(position: Int, expected: Text?) -> Answer {
   Answer { found: none, attempts: [Attempt { position, expected }] }
 }
 
-fn Model.answer(edit self, expression: Expression, at: Int) -> Answer fails TooSlow {
+fn Model.answer(edit self, expression: Expression, at: Int) -> Answer fails TooSlow | TooDeep {
   if @steps_left == 0 { fail TooSlow {} }
   @steps_left -= 1
   if expression is :letter(_) | :anything | :end { @last_look = max(@last_look, at) }
@@ -237,7 +251,8 @@ fn Model.answer(edit self, expression: Expression, at: Int) -> Answer fails TooS
   }
 }
 
-fn Model.answer_strictly(edit self, expression: Expression, at: Int) -> Answer fails TooSlow {
+fn Model.answer_strictly(edit self, expression: Expression, at: Int) -> Answer
+    fails TooSlow | TooDeep {
   could_recover = replace(edit @may_recover, false)
   answer = @answer(expression, at)
   @may_recover = could_recover
@@ -248,7 +263,7 @@ fn Match.then(self, next: Match) -> Match {
   Match { end: next.end, nodes: @nodes + next.nodes, failures: @failures + next.failures }
 }
 
-fn Model.all_of(edit self, items: [Expression], at: Int) -> Answer fails TooSlow {
+fn Model.all_of(edit self, items: [Expression], at: Int) -> Answer fails TooSlow | TooDeep {
   var so_far = Match { end: at }, attempts = List<Attempt>()
   for item in items {
     answer = @answer(item, so_far.end)
@@ -259,7 +274,7 @@ fn Model.all_of(edit self, items: [Expression], at: Int) -> Answer fails TooSlow
   Answer { found: so_far, attempts }
 }
 
-fn Model.first_of(edit self, items: [Expression], at: Int) -> Answer fails TooSlow {
+fn Model.first_of(edit self, items: [Expression], at: Int) -> Answer fails TooSlow | TooDeep {
   if items.is_empty() { return missed(at, none) }
 
   var attempts = List<Attempt>()
@@ -273,7 +288,7 @@ fn Model.first_of(edit self, items: [Expression], at: Int) -> Answer fails TooSl
 }
 
 fn Model.times(edit self, item: Expression, least: Size, most: Size?, at: Int) -> Answer
-    fails TooSlow {
+    fails TooSlow | TooDeep {
   var so_far = Match { end: at }, attempts = List<Attempt>(), count = 0
   while count < (most else Int.max_value()) {
     answer = @answer(item, so_far.end)
@@ -289,9 +304,13 @@ fn Model.times(edit self, item: Expression, least: Size, most: Size?, at: Int) -
   Answer { found: so_far, attempts }
 }
 
-fn Model.call(edit self, label: Label, at: Int) -> Answer fails TooSlow {
+fn Model.call(edit self, label: Label, at: Int) -> Answer fails TooSlow | TooDeep {
   if @growing.get((label, at)) is some(seed) {
     return if seed is none { missed(at, none) } else { Answer { found: seed } }
+  }
+
+  if @depth_limit is some(limit) and @growing.size + 1 > limit {
+    fail TooDeep { position: @place(at) }
   }
 
   definition = @rules[Int(label)]

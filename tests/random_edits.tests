@@ -7,7 +7,7 @@ import random { Rng }
 import ./letters { Label, parse }
 import ./model { Definition, Expression }
 import ./random_grammars {
-  Terminals, build, build_with, draw_backtracking_rules, draw_input, draw_listing_rules,
+  Terminals, build, build_with, draw_backtracking_rules, draw_input, draw_limit, draw_listing_rules,
   draw_looping_rules, draw_rules,
 }
 
@@ -22,12 +22,12 @@ fn outcome_of<Class: Owned>(
   :parsed(tree)
 }
 
-data Tally { valid: Int = 0, recovered: Int = 0, refused: Int = 0 }
+data Tally { valid: Int = 0, recovered: Int = 0, refused: Int = 0, too_deep: Int = 0 }
 
 fn count<Class: Owned>(edit tally: Tally, outcome: Outcome<Class>) {
   match outcome {
     :parsed(tree) => if tree.errors.is_empty() { tally.valid += 1 } else { tally.recovered += 1 }
-    :refused(_) => tally.refused += 1
+    :refused(error) => if error.is_too_deep { tally.too_deep += 1 } else { tally.refused += 1 }
   }
 }
 
@@ -178,4 +178,30 @@ test "thousands of documents of text give a fresh parse's answers, of every kind
   var tally = Tally {}
   for seed in 0..2_000 { edit_text(seed, Options {}, edit tally) }
   tally.expect_variety()
+}
+
+test "with a limit on depth, documents give a fresh parse's answers, of every kind" {
+  set_time_limit(120s)
+  var tally = Tally {}
+  for seed in 0..500 {
+    options = Options { depth_limit: draw_limit(seed) }
+    edit_with_each_kind_of_grammar(seed, options, edit tally)
+    edit_text(seed, options, edit tally)
+  }
+
+  tally.expect_variety()
+  expect tally.too_deep > 2_000
+}
+
+test "so do long documents, whose sections add no depth" {
+  set_time_limit(120s)
+  var tally = Tally {}
+  for seed in 0..100 {
+    options = Options { depth_limit: 1 + draw_limit(seed) }
+    for rules in [draw_looping_rules(seed), draw_backtracking_rules(seed)] {
+      edit_tokens(seed, rules, options, edit tally, first_size: 300)
+    }
+  }
+
+  expect min(tally.valid, tally.too_deep) > 1_000
 }

@@ -1,8 +1,9 @@
 // Draws small grammars for the model, and builds the same ones with the package.
 
 import packrat {
-  Grammar, Pattern, any_token, choice, define, define_inline, end_of_input, expecting, followed_by,
-  node, not_followed_by, quiet, recover, repeat, rule, separated, sequence, skip_past, token,
+  Depth, Grammar, Pattern, any_token, choice, define, define_inline, end_of_input, expecting,
+  followed_by, node, not_followed_by, quiet, recover, repeat, rule, separated, sequence, skip_past,
+  token,
 }
 import random { Rng }
 import ./letters { Label, LetterGrammar }
@@ -21,6 +22,9 @@ pub fn words_up_to(size: Size) -> List<Text> {
 pub fn draw_input(edit rng: Rng, pieces: [Text], most: Size) -> Text {
   List.filled_by(rng.below(most + 1), _ => pieces[rng.below(pieces.size)]).join("")
 }
+
+// Drawn grammars often reach these depths, and often don't.
+pub fn draw_limit(seed: Int) -> Depth { 1 + seed.floor_mod(7) }
 
 // What a grammar has for its tokens, besides `anything` and `end`.
 pub type Terminals = List<Expression> where not it.is_empty()
