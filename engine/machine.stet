@@ -10,6 +10,7 @@
 part proofs/machine, proofs/steps
 
 import ./cache { Cache, Memo, Outcome }
+import ./dead_ends { Attempt, DeadEnds }
 import ./failures { ExpectedSets, Failure, no_failure }
 import ./forest { Branch, Damage, Forest, Mark, Piece, PieceId, no_nodes }
 import ./hindsight { Hindsight, own_hindsight, seeds_are_read_as_calls }
@@ -24,6 +25,10 @@ import ./program { Op, OpId, Program }
 import ./reach { Reach }
 import ./seeds { Seed, Seeds, has_call_in_cycle }
 import ./sweep { sweep }
+
+// A run that gives up records the dead ends in this many of its outermost frames, and one in this
+// many of the rest. That keeps later runs short, and a long list costs little memory at each depth.
+const dead_end_spacing = 64
 
 // How many positions a token takes up.
 type Width = Int where it >= 1
@@ -78,6 +83,7 @@ pub type Machine {
   memoises: Bool,
   pub readonly may_recover: Bool,
   cache: Cache,
+  dead_ends: DeadEnds = DeadEnds.new(),
   // Only an editable cache has any use for this.
   reach: Reach = Reach.new(),
   pub readonly goal: ProofOnly<Goal> = proof_only(Goal { id: OpId(0), start: 0 }),
@@ -129,6 +135,7 @@ pub fn Machine.begin(edit self, goal: OpId, position: Size) {
     if @sets.is_overgrown() { @sets = ExpectedSets.new(@sets.expectation_count) }
   }
 
+  @dead_ends.move_on(position)
   @stack.clear()
   @seeds = Seeds.new()
   @reach = Reach.new()
@@ -148,6 +155,7 @@ pub fn Machine.begin(edit self, goal: OpId, position: Size) {
 // tokens have to be as wide as they were. Call `begin` before the next run.
 pub fn Machine.replace(edit self, start: Size, end: Size, count: Size) {
   @cache.replace(start, end, count)
+  @dead_ends = DeadEnds.new()
 }
 
 // How many entries, pieces and sets it holds.
@@ -528,7 +536,18 @@ fn Machine.ascend(edit self, levels: Size, earlier_height: Size) {
 // first one's failure.
 fn Machine.give_up(edit self, position: Size) -> Step {
   if @rejection is none { @too_deep_at = position }
-  @stack.clear()
+
+  var count: Size = 0
+  while @stack.pop() is some(frame) {
+    if frame is :ascend(levels, _) { @depth -= levels }
+    :remember(key, start, _) = frame else continue
+    if @stack.size < dead_end_spacing or count % dead_end_spacing == 0 {
+      @dead_ends.add(Attempt { key, position: start.position, depth: @depth }, position)
+    }
+
+    count += 1
+  }
+
   :failed
 }
 
@@ -572,6 +591,11 @@ fn Machine.recall(edit self, subject: Size) -> Step? {
     outcome = @bring_up_to_date(memo)
     @note(outcome.furthest)
     return @resume(@built, outcome.end)
+  }
+
+  if @depth_limit is not none
+      and @dead_ends.calls.get(Attempt { key, position: @position, depth: @depth }) is some(call) {
+    return @give_up(call)
   }
 
   if @cache.is_editable { @reach.open(@position) }

@@ -4,9 +4,9 @@
 // needs.
 
 import packrat {
-  Grammar, Pattern, Rule, Span, Stream, Terminal, TextDocument, any_token, char, choice, define,
-  define_inline, literal, node, not_followed_by, one_or_more, optional, parse_text, quiet, recover,
-  rule, separated, sequence, skip_past, token, zero_or_more,
+  Grammar, Options, Pattern, Rule, Span, Stream, Terminal, TextDocument, any_token, char, choice,
+  define, define_inline, literal, node, not_followed_by, one_or_more, optional, parse_text, quiet,
+  recover, rule, separated, sequence, skip_past, token, zero_or_more,
 }
 import tasks { Limits, StopReport }
 
@@ -150,6 +150,47 @@ fn count_messages(text: Str) -> Int {
   count
 }
 
+// Returns how many messages are too deep, if a byte is skipped after each.
+fn count_refusals(text: Str) -> Int {
+  grammar = Grammar<Label, u8>.new(:start, [
+    define(:start, zero_or_more(rule(:value))),
+    define(:value, choice([sequence([token('['), rule(:start), token(']')]), token('1')])),
+  ])
+
+  var stream = Stream<Label, u8, u8>.new(grammar, Options { depth_limit: 100 }), count = 0
+  stream.push(text)
+  loop {
+    _ = stream.next((class, rest) => if rest[0] == class { 1 } else { none }) catch error {
+      count += Int(error.is_too_deep)
+      stream.skip(1)
+      continue
+    }
+
+    return count
+  }
+}
+
+fn check_depth_limits() {
+  check("a million levels of brackets, just within a limit", size + 1, megabytes: 1_400, () => {
+    text = "[".repeat(size) + "]".repeat(size)
+    options = Options { depth_limit: 2 * size + 3 }
+    parse_text(Grammar.new(:start, json_rules()), text, is_in_class, options).nodes.size
+  })
+
+  check(
+    "a million messages that are too deep at once",
+    size,
+    megabytes: 4,
+    () => count_refusals("[".repeat(size + 49)),
+  )
+  check(
+    "a million messages that are too deep at the end of one list",
+    size + 1,
+    megabytes: 250,
+    () => count_refusals("1".repeat(size) + "[".repeat(50)),
+  )
+}
+
 fn main() {
   check_json()
   check_nesting()
@@ -157,6 +198,7 @@ fn main() {
   check_backtracking()
   check_left_recursion()
   check_recovery()
+  check_depth_limits()
   check(
     "a million messages, a byte at a time",
     size,

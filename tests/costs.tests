@@ -112,6 +112,38 @@ fn drain(edit stream: Stream<Label, Char, Char>) {
   while stream.next((class, rest) => if rest[0] == class { 1 } else { none }) is not none {}
 }
 
+// The rule t nests in brackets, and u is a list of letters and brackets.
+fn nesting_after(take start: LetterPattern) -> LetterGrammar {
+  LetterGrammar.new(:s, [
+    define(:s, start),
+    define(:t, sequence([word("("), rule(:t)])),
+    define(:u, zero_or_more(choice([node(:u, word("a")), word("b"), rule(:t)]))),
+  ])
+}
+
+test "a parse takes linear time and memory to find that what it has cached is too deep" {
+  grammar = nesting_after(sequence([followed_by(rule(:u)), word("a"), rule(:s)]))
+  expect_linear(200, size => {
+    text = "a".repeat(size) + "((("
+    expect parse(grammar, text, Options { depth_limit: 8 }) fails packrat.ParseError(error)
+      and error.is_too_deep
+  })
+}
+
+// Each message reads a list as far as the brackets. In the second grammar, its depth there varies.
+test "a stream takes linear time and memory to skip a message that's too deep, token by token" {
+  grammar = nesting_after(each(rule(:u), choice([sequence([word("b"), rule(:s)]), rule(:u)])))
+  unit = each("a", "abb")
+  expect_linear(300, count => {
+    var stream = Stream<Label, Char, Char>.new(grammar, Options { depth_limit: 8 })
+    stream.push((unit.repeat(count) + "(".repeat(8)).char_list())
+    for _ in 0..unit.size * count {
+      expect drain(edit stream) fails packrat.ParseError(error) and error.is_too_deep
+      stream.skip(1)
+    }
+  })
+}
+
 // Opens a document, and then edits and parses it at its start, its middle and its end.
 fn edit_throughout(grammar: LetterGrammar, text: Str) {
   var document = TokenDocument<Label, Char, Char>.new(grammar, text.char_list())

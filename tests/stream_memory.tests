@@ -1,8 +1,8 @@
 // Measures all that a stream holds between its messages.
 
 import packrat {
-  Grammar, Options, Pattern, Stream, any_token, choice, define, followed_by, optional, recover,
-  repeat, rule, sequence, token,
+  Grammar, Options, Pattern, Stream, any_token, choice, define, followed_by, node, optional,
+  recover, repeat, rule, sequence, token,
 }
 import random
 import sim
@@ -74,4 +74,36 @@ test "what a stream holds levels off, whatever its messages are and whether or n
   }))
 
   expect most[1] <= 2 * most[0]
+}
+
+test "it levels off too if many of its messages are nested too deeply" {
+  set_time_limit(120s)
+  options = Options { memoise: each(true, false), depth_limit: 8 }
+  var stream = Numbers.new(Grammar.new(0, [define(0, envelopes())]), options), rng = random.new(3)
+  endings: List<Int> = each([0], [1])
+  most = [1_000, 4_000].map(count => feed(edit stream, count, () => {
+    List.filled_by(rng.below(16), _ => 1 + rng.below(kind_count)) + endings
+  }))
+
+  expect most[1] <= 2 * most[0]
+}
+
+test "a stream doesn't grow while it goes on failing at a message that's too deep" {
+  first = each<Pattern<Int, Int>>(token(1), recover(token(2), any_token()))
+  grammar = Grammar<Int, Int>.new(0, [
+    define(0, sequence([node(0, first), rule(1), rule(1)])),
+    define(1, sequence([token(1), optional(sequence([token(0), rule(1)]))])),
+  ])
+
+  var stream = Numbers.new(grammar, Options { memoise: each(true, false), depth_limit: 2 })
+  stream.push([1, 1, 1, 0])
+  held = [10, 1_000].map(count => {
+    for _ in 0..count {
+      expect stream.next((class, rest) => if rest[0] == class { 1 } else { none }) fails _
+    }
+
+    bytes_held(stream)
+  })
+
+  expect held[1] == held[0]
 }
