@@ -30,11 +30,23 @@ spec fn Grammar.is_error_for(
   miss: Miss,
 ) -> Bool {
   opaque
-  error.position == miss.position
+  not error.is_too_deep
+    and error.position == miss.position
     and (every expected in error.expected { @expectations.has(expected) })
     and if question.expectation < @expectations.size {
       error.expected.has(@expectations[question.expectation]) == miss.is_expected
     }
+}
+
+// Whether an error is the right one for a goal that has no outcome.
+spec fn Grammar.is_failure_of(
+  self,
+  question: Question,
+  error: ParseError<Label, Class>,
+  goal: Goal,
+) -> Bool {
+  if question.is_too_deep(goal) { return error.is_too_deep and error.expected.is_empty() }
+  @is_error_for(question, error, question.first_pass(goal).furthest)
 }
 
 spec fn Grammar.are_errors_for(

@@ -76,12 +76,13 @@ fn Grammar.parse(
 ) -> Tree<Label, Class> fails ParseError<Label, Class> {
   // The tree or the error is what the grammar means for this input, whatever `memoise` is.
   claim every question: Question {
-    if @is_asked(question, Extent { end: size, is_complete: true }, measure) {
+    if @is_asked(question, Extent { end: size, is_complete: true }, measure)
+        and question.depth_limit == options.depth_limit {
       goal = Goal { id: @whole_input, start: 0 }
       if question.outcome(goal, options.recover and @has_recovery_points) is some(found) {
         succeeds and @is_tree_of(question, result, goal, found)
       } else {
-        fails error and @is_error_for(question, error, question.first_pass(goal).furthest)
+        fails error and @is_failure_of(question, error, goal)
       }
     }
   } by {
@@ -91,7 +92,9 @@ fn Grammar.parse(
   var machine = @new_machine(options)
   machine.begin(@whole_input, 0)
   prove every question: Question {
-    if question.program == @program { machine.is_ready_for(question) }
+    if question.program == @program and question.depth_limit == options.depth_limit {
+      machine.is_ready_for(question)
+    }
   }
 
   prove machine.goal == Goal { id: @whole_input, start: 0 }
@@ -125,9 +128,7 @@ fn Grammar.run(
             outcome is some(found) and @is_tree_of(question, tree, machine.goal, found)
           }
         } else {
-          outcome is none
-            and fails error
-            and @is_error_for(question, error, question.first_pass(machine.goal).furthest)
+          outcome is none and fails error and @is_failure_of(question, error, machine.goal)
         }
     }
   }
@@ -149,7 +150,7 @@ fn Grammar.result_of(self, machine: Machine, is_match: Bool) -> Tree<Label, Clas
       if question.outcome(machine.goal, machine.may_recover) is some(found) {
         succeeds and @is_tree_of(question, result, machine.goal, found)
       } else {
-        fails error and @is_error_for(question, error, question.first_pass(machine.goal).furthest)
+        fails error and @is_failure_of(question, error, machine.goal)
       }
     }
   } by {
@@ -159,15 +160,25 @@ fn Grammar.result_of(self, machine: Machine, is_match: Bool) -> Tree<Label, Clas
     }
   }
 
-  if machine.too_deep_at is some(position) {
-    fail ParseError<Label, Class> { position, expected: [], is_too_deep: true }
-  }
-
   // The rejection is both the failure without a tree, and a tree's first error.
   prove every later: Hindsight {
-    if machine.reports(later, is_match) { knows_first_failure(machine, later) }
+    if machine.reports(later, is_match) and machine.too_deep_at is none {
+      knows_first_failure(machine, later)
+    }
   } by {
     outcome_is_reported(later, machine, is_match)
+  }
+
+  prove every later: Hindsight {
+    if machine.reports(later, is_match) {
+      later.question.is_too_deep(machine.goal) == (machine.too_deep_at is not none)
+    }
+  } by {
+    outcome_is_reported(later, machine, is_match)
+  }
+
+  if machine.too_deep_at is some(position) {
+    fail ParseError<Label, Class> { position, expected: [], is_too_deep: true }
   }
 
   rejection = machine.rejection else return @tree_of(machine)

@@ -45,7 +45,9 @@ pub fn Stream.new(
   claim result.position() == 0 and result.pending().is_empty() and not result.is_closed
   claim result.machine.may_recover == (options.recover and result.grammar.has_recovery_points)
   claim every question: Question {
-    if question.program == result.grammar.program { result.is_reading(question) }
+    if question.program == result.grammar.program and question.depth_limit == options.depth_limit {
+      result.is_reading(question)
+    }
   }
 
   Stream {
@@ -108,9 +110,7 @@ pub fn Stream.next(
             outcome is some(found) and @grammar.is_tree_of(question, message.tree, goal, found)
           }
         } else {
-          outcome is none
-            and fails error
-            and @grammar.is_error_for(question, error, question.first_pass(goal).furthest)
+          outcome is none and fails error and @grammar.is_failure_of(question, error, goal)
         }
     }
   }

@@ -33,6 +33,9 @@ const dead_end_spacing = 64
 // How many positions a token takes up.
 type Width = Int where it >= 1
 
+// How deeply rules are nested.
+type Depth = Int where it >= 1
+
 // How much of the input has come.
 pub data Extent { end: Size, is_complete: Bool }
 
@@ -67,7 +70,7 @@ pub type Machine {
   pub readonly rejection: Failure? = none,
   // Where the first pass made a call that was past the limit, if it did.
   pub readonly too_deep_at: Size? = none,
-  pub readonly depth_limit: Int?,
+  pub readonly depth_limit: Depth?,
   // The depth of the rule that's running, and how many levels below it the calls have gone since
   // the innermost `ascend` frame. Without a limit, both stay 0 and there are no such frames.
   depth: Size = 0,
@@ -97,12 +100,15 @@ pub fn Machine.new(
   expectation_count: Size,
   memoises: Bool,
   may_recover: Bool,
-  depth_limit: Int?,
+  depth_limit: Depth?,
   is_editable: Bool = false,
 ) -> Machine {
   claim result.may_recover == may_recover and not result.is_paused()
   claim every question: Question {
-    if question.program.expectation_count == expectation_count { result.is_ready_for(question) }
+    if question.program.expectation_count == expectation_count
+        and question.depth_limit == depth_limit {
+      result.is_ready_for(question)
+    }
   }
 
   Machine {
@@ -123,6 +129,19 @@ pub fn Machine.begin(edit self, goal: OpId, position: Size) {
   claim every question: Question {
     if (old self).is_ready_for(question) and Int(goal) < question.program.ops.size {
       @is_ready_for(question)
+    }
+  } by {
+    if (old self).is_ready_for(question) and Int(goal) < question.program.ops.size {
+      prove every later: Hindsight {
+        if later.question == question and later.covers(@forest, @sets) { @is_ready(later) }
+      } by {
+        if later.question == question and later.covers(@forest, @sets) {
+          ready_machine_knows_its_limit(later, question, old self)
+          prove is_fresh(later, @cache)
+          prove are_too_deep(later.question, @dead_ends)
+          first_pass_begins(later, self)
+        }
+      }
     }
   }
 
@@ -289,6 +308,15 @@ fn Machine.enter(
     if @may_end_as(later, program) and (old self).is_on_course(later, :enter(id)) {
       leaves_mean(later, old self, id)
       frames_finish_their_ops(later, old self, id)
+
+      // Without these steps, the search for this proof may reach its limit.
+      op = program.ops[id]
+      if op is :repeat(number) { prove (old self).may_repeat(later, number, 0) }
+      if op is :call(rule) { prove (old self).is_entering(later, id, :call(rule)) }
+      if op is :token(number) { prove (old self).is_entering(later, id, :token(number)) }
+      if op is :end_of_input(number) {
+        prove (old self).is_entering(later, id, :end_of_input(number))
+      }
     }
   }
 
@@ -440,7 +468,16 @@ fn Machine.repeat(edit self, program: Program, number: Size, count: Size) -> Ste
       }
 
       if result is :enter(_) or @stack == old @stack {
-        frame_finishes_repetition(later, number, count, @mark(), @furthest, calls, recovers)
+        frame_finishes_repetition(
+          later,
+          number,
+          count,
+          @mark(),
+          @furthest,
+          @height,
+          calls,
+          recovers,
+        )
       }
     }
   }
@@ -481,7 +518,17 @@ fn Machine.call(edit self, program: Program, rule: Size) -> Step {
       if result is :enter(_)
           and @stack.last() is some(:grow(before))
           and program.cycles[rule] is not none {
-        frame_finishes_growth(later, rule, none, old @position, before, @furthest, calls, recovers)
+        frame_finishes_growth(
+          later,
+          rule,
+          none,
+          old @position,
+          before,
+          @furthest,
+          @height,
+          calls,
+          recovers,
+        )
         prove @calls(later) == calls.begin(rule, @position, none)
       } else if program.cycles[rule] is some(cycle)
           and has_call_in_cycle(old @seeds.calls, cycle, old @position) {
@@ -509,6 +556,46 @@ fn Machine.call(edit self, program: Program, rule: Size) -> Step {
 
 // Counts a call whose rule is about to run. It only returns a verdict if that would be too deep.
 fn Machine.nest(edit self, program: Program, rule: Size) -> Step? {
+  claim @follows(old self)
+  claim if result is some(verdict) {
+    @has_given_up(verdict)
+  } else {
+    (old @stack).is_prefix_of(@stack) and @position == old @position
+  }
+
+  claim @seeds == old @seeds and @recovery_blocks == old @recovery_blocks
+  claim every later: Hindsight {
+    if @may_end_as(later, program) and rule < program.bodies.size {
+      question = later.question
+      inner = question.grown(
+        rule,
+        none,
+        old @position,
+        (old self).calls(later),
+        old @recovery_blocks == 0,
+      )
+      if (old self).may_give(later, (old self).so_far(later, inner.raised(question.levels(rule)))) {
+        if result is some(verdict) {
+          @is_on_course(later, verdict)
+        } else {
+          @may_give(later, @so_far(later, inner))
+        }
+      }
+    }
+  } by {
+    if @may_end_as(later, program) and rule < program.bodies.size {
+      inner = later.question.grown(
+        rule,
+        none,
+        old @position,
+        (old self).calls(later),
+        old @recovery_blocks == 0,
+      )
+      frame_finishes_call(later, old self, 1, inner)
+      cannot_go_on(later, old self, inner.raised(1))
+    }
+  }
+
   if @depth_limit is none or rule >= program.user_rule_count { return none }
   if not @has_room_for(1) { return @give_up(@position) }
 
@@ -518,7 +605,7 @@ fn Machine.nest(edit self, program: Program, rule: Size) -> Step? {
 
 fn Machine.has_room_for(self, levels: Size) -> Bool {
   limit = @depth_limit else return true
-  @depth + levels <= limit
+  levels <= limit - @depth
 }
 
 // Goes down some levels of rules, and measures the height of what runs next on its own.
@@ -535,10 +622,23 @@ fn Machine.ascend(edit self, levels: Size, earlier_height: Size) {
 // Ends the run, because a call at this position is too deep. In the second pass, that leaves the
 // first one's failure.
 fn Machine.give_up(edit self, position: Size) -> Step {
+  claim @follows(old self) and result == :failed and @stack.is_empty()
+  claim every later: Hindsight {
+    if (old self).must_give_up(later) { @is_on_course(later, result) }
+  }
+
+  spec plan = @plan()
   if @rejection is none { @too_deep_at = position }
 
   var count: Size = 0
   while @stack.pop() is some(frame) {
+    invariant @depth <= old @depth
+    invariant every later: Hindsight {
+      if (old self).must_give_up(later) {
+        are_too_deep(later.question, @dead_ends) and is_doomed(later.question, plan, @stack, @depth)
+      }
+    }
+
     if frame is :ascend(levels, _) { @depth -= levels }
     :remember(key, start, _) = frame else continue
     if @stack.size < dead_end_spacing or count % dead_end_spacing == 0 {
@@ -572,6 +672,12 @@ fn Machine.recall(edit self, subject: Size) -> Step? {
       }
     }
   } by {
+    fresh = among(
+      fresh_answer(later.question, 2 * subject + Int(old @recovery_blocks == 0), old @position),
+      (old self).calls(later),
+    )
+    frame_finishes_call(later, old self, 0, fresh)
+    cannot_go_on(later, old self, fresh)
     if @stack.last() is some(:remember(key, start, earlier)) {
       // What this frame will cache is the answer from a fresh start.
       frame_remembers_fresh_answer(later, key, start, earlier, @calls(later), @recovery_blocks == 0)
@@ -842,7 +948,7 @@ pub spec fn Machine.is_ready_for(self, question: Question) -> Bool {
 
 pub spec fn Machine.is_ready(self, later: Hindsight) -> Bool {
   opaque
-  if @paused_at is some(id) { @is_on_course(later, :enter(id)) } else { is_fresh(later, @cache) }
+  if @paused_at is some(id) { @is_on_course(later, :enter(id)) } else { @remembers_rightly(later) }
 }
 
 pub spec fn Machine.hindsight(self, question: Question) -> Hindsight {
@@ -852,6 +958,9 @@ pub spec fn Machine.hindsight(self, question: Question) -> Hindsight {
 // Whether a machine that has finished holds what the meaning says of its goal.
 pub spec fn Machine.reports(self, later: Hindsight, is_match: Bool) -> Bool {
   opaque
+  if later.question.is_too_deep(@goal) { return @too_deep_at is not none }
+  if @too_deep_at is not none { return false }
+
   first = later.question.first_pass(@goal)
   found = if is_match { later.found(Mark { position: @position, built: @built }) } else { none }
   rejection = @rejection else return is_match and found == first.found
@@ -862,16 +971,24 @@ pub spec fn Machine.reports(self, later: Hindsight, is_match: Bool) -> Bool {
 
 // Whether a rule, or the rest of a repetition, was answered from the cache without being run, or
 // else is being run under a frame that will cache it. So once it has ended, it's never run there
-// again.
+// again, except to find a call that's past the limit on depth.
 spec fn Machine.went_to_cache(self, earlier: Machine, subject: Int, next: Step?) -> Bool {
   key = Size.of(2 * subject + Int(earlier.recovery_blocks == 0)) else return true
   if not earlier.memoises { return true }
-  if earlier.cache.stored(key, earlier.position) is not none {
+  if earlier.cache.stored(key, earlier.position) is some(memo)
+      and not (earlier.depth_limit is some(limit) and earlier.depth + memo.height > limit) {
     return next is some(:matched | :failed) and @stack == earlier.stack
   }
 
+  if next is some(verdict) and @has_given_up(verdict) { return true }
   next is not some(:matched | :failed)
-    and @stack.get(earlier.stack.size) is some(:remember(pushed, start, _))
+    and @stack.get(earlier.stack.size + Int(earlier.height > 0))
+      is some(:remember(pushed, start, _))
     and pushed == key
     and start.position == earlier.position
+}
+
+// Whether the limit on depth has ended the run.
+spec fn Machine.has_given_up(self, next: Step) -> Bool {
+  @depth_limit is not none and next == :failed and @stack.is_empty()
 }

@@ -2,16 +2,17 @@
 // seed, whether or not it was found to be on a cycle. Nothing here is compiled. The machine is
 // proved to give these answers, with its cache on or off.
 
-part proofs/meaning
+part proofs/meaning, proofs/limit
 
 import ./program { OpId, Program, Repetition }
 
-// A program and all of its input.
+// A program, all of its input, and any limit on depth.
 pub spec data Question {
   program: Program,
   end: Size,
   // Where the token at a position ends, for each expectation and position at which there is one.
   token_ends: SpecMap<(Size, Size), Size>,
+  depth_limit: Int?,
   // An answer says whether this is expected. Claims are about every question, so they cover each
   // expectation in turn.
   expectation: Size,
@@ -33,7 +34,9 @@ pub spec data Call { rule: Size, start: Size, longest: Match?, was_read: Bool }
 // The innermost call is first.
 pub spec type Calls = outermost | inside(Call, Calls)
 
-pub spec data Answer { found: Match?, furthest: Miss, calls: Calls }
+// Its height is the most calls of its own that were open at once, even in attempts that it gave up.
+// An answer is worked out in full however high that is, and only a pass is held to the limit.
+pub spec data Answer { found: Match?, furthest: Miss, calls: Calls, height: Int } where height >= 0
 
 // An op to match, and where.
 pub data Goal { id: OpId, start: Size }
@@ -47,10 +50,24 @@ pub spec fn Question.first_pass(self, goal: Goal) -> Answer {
 
 // What's found if that fails.
 pub spec fn Question.second_pass(self, goal: Goal, may_recover: Bool) -> Match? {
-  if may_recover { @answer(goal.id, goal.start, :outermost, true).found } else { none }
+  answer = @answer(goal.id, goal.start, :outermost, true)
+  if may_recover and @allows(answer.height) { answer.found } else { none }
 }
 
-// What a parse returns a tree for. Otherwise it fails, with the first pass's furthest miss.
+pub spec fn Question.allows(self, depth: Int) -> Bool {
+  limit = @depth_limit else return true
+  depth <= limit
+}
+
+pub spec fn Question.is_too_deep(self, goal: Goal) -> Bool { not @allows(@first_pass(goal).height) }
+
+// The depth that a call of this rule adds. Without a limit, nothing is counted.
+pub spec fn Question.levels(self, rule: Size) -> Size {
+  Int(@depth_limit is not none and rule < @program.user_rule_count)
+}
+
+// What a parse returns a tree for. Otherwise it fails, either as too deep or with the first pass's
+// furthest miss.
 pub spec fn Question.outcome(self, goal: Goal, may_recover: Bool) -> Match? {
   opaque
 
@@ -59,15 +76,59 @@ pub spec fn Question.outcome(self, goal: Goal, may_recover: Bool) -> Match? {
   }
 
   // Recovery never invents an error for valid input, and never hides that input is invalid.
-  claim if @first_pass(goal).found is none {
+  claim if @is_too_deep(goal) {
+    result is none
+  } else if @first_pass(goal).found is none {
     result is none or (may_recover and not is_whole(result))
   } else {
     result is not none and is_whole(result)
   }
 
+  if @is_too_deep(goal) { return none }
   if @first_pass(goal).found is some(valid) { return valid }
   recovered = @second_pass(goal, may_recover)
   if is_whole(recovered) { none } else { recovered }
+}
+
+// Whether each pass that a parse needs keeps within the limit.
+pub spec fn Question.stays_within_limit(self, goal: Goal, may_recover: Bool) -> Bool {
+  if @is_too_deep(goal) { return false }
+  needs_second_pass = may_recover and @first_pass(goal).found is none
+  not needs_second_pass or @allows(@answer(goal.id, goal.start, :outermost, true).height)
+}
+
+pub spec fn Question.unlimited(self) -> Question { Question { ..self, depth_limit: none } }
+
+// Input that goes deeper than the limit never gets a tree. Any other gets the tree and the errors,
+// or else the failure, that it gets with no limit.
+pub proof fn limit_only_refuses(question: Question, goal: Goal, may_recover: Bool, nodes: [Node]) {
+  spec free = question.unlimited()
+  claim if question.stays_within_limit(goal, may_recover) {
+    question.outcome(goal, may_recover) == free.outcome(goal, may_recover)
+  } else {
+    question.outcome(goal, may_recover) is none
+  }
+
+  claim question.first_pass(goal).furthest == free.first_pass(goal).furthest
+  claim question.errors(goal, nodes) == free.errors(goal, nodes)
+  claim not free.is_too_deep(goal)
+
+  answer_ignores_limit(question, goal.id, goal.start, :outermost, false)
+  answer_ignores_limit(question, goal.id, goal.start, :outermost, true)
+  prove question.first_pass(goal).found == free.first_pass(goal).found
+  prove not free.is_too_deep(goal)
+  prove if question.stays_within_limit(goal, may_recover)
+      and question.first_pass(goal).found is none {
+    question.second_pass(goal, may_recover) == free.second_pass(goal, may_recover)
+  }
+
+  prove if not question.stays_within_limit(goal, may_recover) and not question.is_too_deep(goal) {
+    question.first_pass(goal).found is none and question.second_pass(goal, may_recover) is none
+  }
+
+  unfold question.outcome(goal, may_recover)
+  unfold free.outcome(goal, may_recover)
+  errors_ignore_limit(question, goal, nodes)
 }
 
 // The errors of a goal's tree, as far as these nodes go. A skipped node refers to the last error
@@ -112,12 +173,13 @@ pub spec fn Question.answer(self, id: OpId, at: Size, calls: Calls, recovers: Bo
     :then(first, second) => {
       answer = @answer(first, at, calls, recovers)
       found = answer.found else return answer
-      @answer(second, found.end, answer.calls, recovers).after(found.nodes, answer.furthest)
+      @answer(second, found.end, answer.calls, recovers)
+        .after(found.nodes, answer.furthest, answer.height)
     }
     :either(first, second) => {
       answer = @answer(first, at, calls, recovers)
       if answer.found is not none { return answer }
-      @answer(second, at, answer.calls, recovers).after([], answer.furthest)
+      @answer(second, at, answer.calls, recovers).after([], answer.furthest, answer.height)
     }
     :repeat(number) => @repeated(@program.repetitions[number], 0, at, calls, recovers)
     :peek(item, should_match) => @answer(item, at, calls, false).peeked(at, should_match)
@@ -132,13 +194,14 @@ pub spec fn Question.answer(self, id: OpId, at: Size, calls: Calls, recovers: Bo
       if answer.found is not none or not recovers { return answer }
       @answer(fallback, at, answer.calls, false)
         .skipped(at, answer.furthest)
-        .after([], answer.furthest)
+        .after([], answer.furthest, answer.height)
     }
     :advance(item) => @answer(item, at, calls, recovers).advanced(at)
     :call(rule) => {
-      call = calls.find(rule, at) else return @grown(rule, none, at, calls, recovers)
+      call = calls.find(rule, at)
+        else return @grown(rule, none, at, calls, recovers).raised(@levels(rule))
       if call.longest is some(longest) and at <= longest.end <= max(at, @end) {
-        Answer { found: longest, furthest: no_miss(), calls: calls.read(rule, at) }
+        Answer { found: longest, furthest: no_miss(), calls: calls.read(rule, at), height: 0 }
       } else {
         missed(at, false, calls.read(rule, at))
       }
@@ -184,8 +247,8 @@ pub spec fn Question.repeated(
       is_nested(found.nodes, at, found.end) and is_sound(rest.found, found.end, true)
     }
 
-    proof longer_match_is_sound(found, rest, answer.furthest, at)
-    return rest.after(found.nodes, answer.furthest)
+    proof longer_match_is_sound(found, rest, answer.furthest, answer.height, at)
+    return rest.after(found.nodes, answer.furthest, answer.height)
   }
 
   if count < repetition.least {
@@ -231,7 +294,7 @@ pub spec fn Question.grown(
   }
 
   if not answer.calls.was_read() { return Answer { ..answer, calls: outer } }
-  @grown(rule, answer.found, at, outer, recovers).after([], answer.furthest)
+  @grown(rule, answer.found, at, outer, recovers).after([], answer.furthest, answer.height)
 }
 
 // An answer stays between its start and the input's end, and a failure is never without a position.
@@ -322,23 +385,40 @@ pub spec fn end_of(found: Match?) -> Int {
 }
 
 pub spec fn matched(end: Size, calls: Calls) -> Answer {
-  Answer { found: Match { end, nodes: [] }, furthest: no_miss(), calls }
+  Answer { found: Match { end, nodes: [] }, furthest: no_miss(), calls, height: 0 }
 }
 
 pub spec fn missed(position: Size, is_expected: Bool, calls: Calls) -> Answer {
-  Answer { found: none, furthest: Miss { position, is_expected }, calls }
+  Answer { found: none, furthest: Miss { position, is_expected }, calls, height: 0 }
 }
 
-// Adds the nodes and the furthest miss of what came before.
-pub spec fn Answer.after(self, nodes: List<Node>, earlier: Miss) -> Answer {
+// Adds the nodes, the furthest miss and the height of what came before.
+pub spec fn Answer.after(self, nodes: List<Node>, earlier: Miss, earlier_height: Int) -> Answer {
   furthest = further(earlier, @furthest)
-  found = @found else return Answer { ..self, furthest }
-  Answer { found: Match { end: found.end, nodes: nodes + found.nodes }, furthest, calls: @calls }
+  height = max(earlier_height, @height)
+  found = @found else return Answer { ..self, furthest, height }
+  Answer {
+    found: Match { end: found.end, nodes: nodes + found.nodes },
+    furthest,
+    calls: @calls,
+    height,
+  }
+}
+
+// The same answer, as it's seen from some levels of rules further up.
+pub spec fn Answer.raised(self, levels: Size) -> Answer {
+  Answer { ..self, height: @height + levels }
+}
+
+pub spec fn Answer.with_height_of(self, other: Answer) -> Answer {
+  Answer { ..self, height: other.height }
 }
 
 // A lookahead leaves no nodes and no misses. If it isn't satisfied, it misses where it stands.
 pub spec fn Answer.peeked(self, at: Size, should_match: Bool) -> Answer {
-  if (@found is not none) == should_match { matched(at, @calls) } else { missed(at, false, @calls) }
+  is_satisfied = (@found is not none) == should_match
+  verdict = if is_satisfied { matched(at, @calls) } else { missed(at, false, @calls) }
+  verdict.with_height_of(self)
 }
 
 pub spec fn Answer.labeled(self, start: Size, label: Size) -> Answer {
@@ -356,7 +436,8 @@ pub spec fn Answer.described(self, description: Miss) -> Answer {
 }
 
 pub spec fn Answer.silenced(self, at: Size) -> Answer {
-  if @found is none { missed(at, false, @calls) } else { Answer { ..self, furthest: no_miss() } }
+  if @found is none { return missed(at, false, @calls).with_height_of(self) }
+  Answer { ..self, furthest: no_miss() }
 }
 
 // What a fallback matches becomes one node, which holds its own failure.
@@ -368,7 +449,7 @@ pub spec fn Answer.skipped(self, start: Size, cause: Miss) -> Answer {
 
 pub spec fn Answer.advanced(self, start: Size) -> Answer {
   if @found is none or end_of(@found) > start { return self }
-  missed(start, false, @calls).after([], @furthest)
+  missed(start, false, @calls).after([], @furthest, @height)
 }
 
 pub spec fn Calls.begin(self, rule: Size, start: Size, longest: Match?) -> Calls {

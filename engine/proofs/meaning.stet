@@ -66,16 +66,18 @@ pub proof fn later_calls_are_sound(calls: Calls, question: Question, at: Size, l
   claim calls.are_sound(question, later)
 }
 
-pub proof fn nothing_came_before(answer: Answer, nodes: List<Node>, earlier: Miss) {
-  about answer.after(nodes, earlier)
-  claim if nodes.is_empty() and earlier == no_miss() { answer.after(nodes, earlier) == answer }
+pub proof fn nothing_came_before(answer: Answer, nodes: List<Node>, earlier: Miss, height: Int) {
+  about answer.after(nodes, earlier, height)
+  claim if nodes.is_empty() and earlier == no_miss() and height == 0 {
+    answer.after(nodes, earlier, height) == answer
+  }
 }
 
 // A match that has consumed something is sound with any sound match after it.
-proof fn longer_match_is_sound(first: Match, rest: Answer, earlier: Miss, at: Size) {
+proof fn longer_match_is_sound(first: Match, rest: Answer, earlier: Miss, height: Int, at: Size) {
   claim if first.end > at
       and is_nested(first.nodes, at, first.end)
       and is_sound(rest.found, first.end, true) {
-    is_sound(rest.after(first.nodes, earlier).found, at, false)
+    is_sound(rest.after(first.nodes, earlier, height).found, at, false)
   }
 }

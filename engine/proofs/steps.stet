@@ -53,6 +53,7 @@ proof fn first_pass_ends(
   claim leads_to_goal(later, plan, stack + [frame], answer, recovery_blocks)
     == (stack.is_empty()
       and not plan.has_rejected
+      and not plan.is_too_deep
       and frame == :retry(plan.goal.id, plan.goal.start)
       and Int(plan.goal.id) < later.question.program.ops.size
       and answer == later.question.first_pass(plan.goal))
@@ -70,11 +71,92 @@ proof fn run_ends(
   require stack.is_empty()
 
   claim leads_to_goal(later, plan, stack, answer, recovery_blocks)
-    == if plan.has_rejected {
-      answer.found == later.question.second_pass(plan.goal, plan.may_recover)
+    == plan.may_end_with(later.question, answer)
+}
+
+proof fn frame_leads_up(question: Question, stack: [Frame], frame: Frame, depth: Int) {
+  about leads_up(question, stack + [frame], depth)
+  claim leads_up(question, stack + [frame], depth)
+    == if frame is :ascend(levels, earlier) {
+      question.allows(depth - levels + earlier) and leads_up(question, stack, depth - levels)
     } else {
-      answer.found is not none and answer.found == later.question.first_pass(plan.goal).found
+      leads_up(question, stack, depth)
     }
+}
+
+proof fn empty_stack_has_no_depth(question: Question, stack: [Frame], depth: Int) {
+  about leads_up(question, stack, depth)
+
+  require stack.is_empty()
+
+  claim leads_up(question, stack, depth) == (depth == 0)
+}
+
+proof fn no_frame_lowers_a_height(later: Hindsight, frame: Frame, answer: Answer, recovers: Bool) {
+  claim frame.passes_on(later, answer, recovers).height >= answer.height
+}
+
+// An answer that's too high for its depth makes all of those that it leads to too high.
+proof fn too_high_is_doomed(
+  later: Hindsight,
+  plan: Plan,
+  stack: [Frame],
+  answer: Answer,
+  recovery_blocks: Int,
+  depth: Int,
+) {
+  require leads_to_goal(later, plan, stack, answer, recovery_blocks)
+  require leads_up(later.question, stack, depth), not later.question.allows(depth + answer.height)
+  decreases stack.size
+  claim is_doomed(later.question, plan, stack, depth)
+
+  unfold leads_to_goal(later, plan, stack, answer, recovery_blocks)
+  unfold leads_up(later.question, stack, depth)
+  unfold is_doomed(later.question, plan, stack, depth)
+  frame = stack.last() else return
+  rest = stack[..stack.size - 1]
+  if frame is :retry(_, _) {
+    unfold is_doomed(later.question, plan, rest, depth)
+    return
+  }
+
+  no_frame_lowers_a_height(later, frame, answer, recovery_blocks == 0)
+  too_high_is_doomed(
+    later,
+    plan,
+    rest,
+    frame.passes_on(later, answer, recovery_blocks == 0),
+    recovery_blocks - Int(frame is :peek(_, _, _) | :skip(_, _)),
+    if frame is :ascend(levels, _) { depth - levels } else { depth },
+  )
+}
+
+proof fn cannot_go_on(later: Hindsight, machine: Machine, next: Answer) {
+  spec answer = machine.so_far(later, next)
+  spec applies =
+    machine.may_give(later, answer) and not later.question.allows(machine.depth + next.height)
+  claim if applies { machine.must_give_up(later) }
+
+  if applies {
+    too_high_is_doomed(
+      later,
+      machine.plan(),
+      machine.stack,
+      answer,
+      machine.recovery_blocks,
+      machine.depth,
+    )
+  }
+}
+
+// A call's frame turns the answer of its rule into that of the call.
+proof fn frame_finishes_call(later: Hindsight, machine: Machine, levels: Size, inner: Answer) {
+  claim Frame.ascend(levels, machine.height).turns(
+    later,
+    inner.after(later.nodes(machine.built), later.miss(machine.furthest), 0),
+    machine.recovery_blocks == 0,
+    machine.so_far(later, inner.raised(levels)),
+  )
 }
 
 // An op's operands can be entered wherever the meaning enters them.
@@ -169,13 +251,14 @@ proof fn frames_finish_their_ops(later: Hindsight, machine: Machine, id: OpId) {
   spec question = later.question
   spec start = machine.mark()
   spec earlier = machine.furthest
+  spec height = machine.height
   spec calls = machine.calls(later)
   spec recovers = machine.recovery_blocks == 0
   spec at = start.position
   spec op = question.program.ops[id]
   spec nodes = later.nodes(start.built)
   spec miss = later.miss(earlier)
-  spec whole = question.answer(id, at, calls, recovers).after(nodes, miss)
+  spec whole = question.answer(id, at, calls, recovers).after(nodes, miss, height)
 
   require question.program.is_valid(), may_enter(question, id, at, calls)
   require later.sets.expectation_count == question.program.expectation_count
@@ -197,24 +280,36 @@ proof fn frames_finish_their_ops(later: Hindsight, machine: Machine, id: OpId) {
   }
 
   claim if op is :then(first, second) {
-    Frame.then(second)
-      .turns(later, question.answer(first, at, calls, recovers).after(nodes, miss), recovers, whole)
+    Frame.then(second).turns(
+      later,
+      question.answer(first, at, calls, recovers).after(nodes, miss, height),
+      recovers,
+      whole,
+    )
   }
 
   claim if op is :either(first, second) {
-    Frame.otherwise(second, start)
-      .turns(later, question.answer(first, at, calls, recovers).after(nodes, miss), recovers, whole)
+    Frame.otherwise(second, start).turns(
+      later,
+      question.answer(first, at, calls, recovers).after(nodes, miss, height),
+      recovers,
+      whole,
+    )
   }
 
   claim if op is :peek(item, should_match) {
-    Frame.peek(should_match, start, earlier)
-      .turns(later, question.answer(item, at, calls, false).after(nodes, miss), false, whole)
+    Frame.peek(should_match, start, earlier).turns(
+      later,
+      question.answer(item, at, calls, false).after(nodes, miss, height),
+      false,
+      whole,
+    )
   }
 
   claim if op is :node(label, item) {
     Frame.build(label, start).turns(
       later,
-      question.answer(item, at, calls, recovers).after(later.nodes(no_nodes), miss),
+      question.answer(item, at, calls, recovers).after(later.nodes(no_nodes), miss, height),
       recovers,
       whole,
     )
@@ -223,29 +318,37 @@ proof fn frames_finish_their_ops(later: Hindsight, machine: Machine, id: OpId) {
   claim if op is :describe(expectation, item) and Size.of(expectation + 1) is some(set) {
     Frame.describe(Failure { position: at, expected: set }, earlier).turns(
       later,
-      question.answer(item, at, calls, recovers).after(nodes, later.miss(no_failure)),
+      question.answer(item, at, calls, recovers).after(nodes, later.miss(no_failure), height),
       recovers,
       whole,
     )
   }
 
   claim if op is :silence(item) {
-    Frame.silence(at, earlier)
-      .turns(later, question.answer(item, at, calls, recovers).after(nodes, miss), recovers, whole)
+    Frame.silence(at, earlier).turns(
+      later,
+      question.answer(item, at, calls, recovers).after(nodes, miss, height),
+      recovers,
+      whole,
+    )
   }
 
   claim if op is :recover(item, fallback) and recovers {
     Frame.guard(fallback, start, earlier).turns(
       later,
-      question.answer(item, at, calls, recovers).after(nodes, later.miss(no_failure)),
+      question.answer(item, at, calls, recovers).after(nodes, later.miss(no_failure), height),
       recovers,
       whole,
     )
   }
 
   claim if op is :advance(item) {
-    Frame.advance(at)
-      .turns(later, question.answer(item, at, calls, recovers).after(nodes, miss), recovers, whole)
+    Frame.advance(at).turns(
+      later,
+      question.answer(item, at, calls, recovers).after(nodes, miss, height),
+      recovers,
+      whole,
+    )
   }
 
   operands_may_be_entered(question, id, at, calls, recovers)
@@ -259,6 +362,7 @@ proof fn frame_finishes_repetition(
   count: Size,
   start: Mark,
   earlier: Failure,
+  height: Size,
   calls: Calls,
   recovers: Bool,
 ) {
@@ -267,17 +371,17 @@ proof fn frame_finishes_repetition(
   spec nodes = later.nodes(start.built)
   spec miss = later.miss(earlier)
   spec whole =
-    question.repeated(repetition, count, start.position, calls, recovers).after(nodes, miss)
+    question.repeated(repetition, count, start.position, calls, recovers).after(nodes, miss, height)
 
   require number < question.program.repetitions.size,
     may_enter(question, repetition.item, start.position, calls)
 
   claim if repetition.most == count {
-    whole == Answer { found: later.found(start), furthest: miss, calls }
+    whole == Answer { found: later.found(start), furthest: miss, calls, height }
   } else {
     Frame.repeat(number, count, start).turns(
       later,
-      question.answer(repetition.item, start.position, calls, recovers).after(nodes, miss),
+      question.answer(repetition.item, start.position, calls, recovers).after(nodes, miss, height),
       recovers,
       whole,
     )
@@ -287,8 +391,8 @@ proof fn frame_finishes_repetition(
   answer = question.answer(repetition.item, start.position, calls, recovers)
   if answer.found is some(found) {
     rest = question.repeated(repetition, count + 1, found.end, answer.calls, recovers)
-    prove rest.after(found.nodes, answer.furthest).after(nodes, miss)
-      == rest.after(nodes + found.nodes, further(miss, answer.furthest))
+    prove rest.after(found.nodes, answer.furthest, answer.height).after(nodes, miss, height)
+      == rest.after(nodes + found.nodes, further(miss, answer.furthest), max(height, answer.height))
   }
 }
 
@@ -300,6 +404,7 @@ proof fn frame_finishes_growth(
   at: Size,
   before: PieceId,
   earlier: Failure,
+  height: Size,
   calls: Calls,
   recovers: Bool,
 ) {
@@ -313,15 +418,38 @@ proof fn frame_finishes_growth(
   claim Frame.grow(before).turns(
     later,
     question.answer(body, at, calls.begin(rule, at, longest), recovers)
-      .after(later.nodes(no_nodes), miss),
+      .after(later.nodes(no_nodes), miss, height),
     recovers,
-    question.grown(rule, longest, at, calls, recovers).after(later.nodes(before), miss),
+    question.grown(rule, longest, at, calls, recovers).after(later.nodes(before), miss, height),
   )
 
   answer = question.answer(body, at, calls.begin(rule, at, longest), recovers)
-  given = answer.after(later.nodes(no_nodes), miss)
-  prove given == Answer { ..answer, furthest: further(miss, answer.furthest) }
+  given = answer.after(later.nodes(no_nodes), miss, height)
+  prove given == Answer {
+    ..answer,
+    furthest: further(miss, answer.furthest),
+    height: max(height, answer.height),
+  }
+
   prove answer.calls.unread() == calls.unread().begin(rule, at, longest)
+  unfold question.grown(rule, longest, at, calls, recovers)
+  whole = question.grown(rule, longest, at, calls, recovers)
+  prove regrown(question, answer, recovers) == whole
+  regrowth_keeps_what_came_before(question, answer, miss, height, recovers)
+  prove regrown(question, given, recovers) == whole.after([], miss, height)
+  prove whole.after([], miss, height).after(later.nodes(before), no_miss(), 0)
+    == whole.after(later.nodes(before), miss, height)
+}
+
+proof fn regrowth_keeps_what_came_before(
+  question: Question,
+  answer: Answer,
+  miss: Miss,
+  height: Size,
+  recovers: Bool,
+) {
+  claim regrown(question, answer.after([], miss, height), recovers)
+    == regrown(question, answer, recovers).after([], miss, height)
 }
 
 // What the meaning says of a call, in the terms that the machine uses.
@@ -337,6 +465,7 @@ proof fn call_means(
   spec program = question.program
   spec calls = later.calls(seeds)
   spec whole = question.answer(id, at, calls, recovers)
+  spec grown = question.grown(rule, none, at, calls, recovers)
   spec fresh = among(fresh_answer(question, 2 * rule + Int(recovers), at), calls)
 
   require program.is_valid(), may_enter(question, id, at, calls), program.ops[id] == :call(rule)
@@ -345,7 +474,8 @@ proof fn call_means(
   claim rule < program.bodies.size and rule < program.cycles.size
   claim if program.cycles[rule] is none {
     whole == fresh
-      and whole == question.answer(program.bodies[rule], at, calls, recovers)
+      and whole == grown.raised(question.levels(rule))
+      and grown == question.answer(program.bodies[rule], at, calls, recovers)
       and may_enter(question, program.bodies[rule], at, calls)
   }
 
@@ -359,10 +489,10 @@ proof fn call_means(
       == if call.longest is none {
         missed(at, false, calls.read(rule, at))
       } else {
-        Answer { found: call.longest, furthest: no_miss(), calls: calls.read(rule, at) }
+        Answer { found: call.longest, furthest: no_miss(), calls: calls.read(rule, at), height: 0 }
       }
   } else {
-    whole == question.grown(rule, none, at, calls, recovers)
+    whole == grown.raised(question.levels(rule))
       and (program.cycles[rule] is none
         or may_enter(question, program.bodies[rule], at, calls.begin(rule, at, none)))
   }
@@ -371,7 +501,7 @@ proof fn call_means(
   unfold question.answer(id, at, calls, recovers)
   prove rule < program.bodies.size and rule < program.cycles.size
   prove fresh_answer(question, 2 * rule + Int(recovers), at)
-    == question.grown(rule, none, at, :outermost, recovers)
+    == question.grown(rule, none, at, :outermost, recovers).raised(question.levels(rule))
   level = op_level(program, id) - 1
   if program.cycles[rule] is some(cycle) {
     if not has_call_in_cycle(seeds, cycle, at) {
@@ -397,9 +527,9 @@ proof fn frame_remembers_fresh_answer(
   spec fresh = among(fresh_answer(later.question, key, start.position), calls)
   claim Frame.remember(key, start, earlier).turns(
     later,
-    fresh.after(later.nodes(no_nodes), later.miss(no_failure)),
+    fresh.after(later.nodes(no_nodes), later.miss(no_failure), 0),
     recovers,
-    fresh.after(later.nodes(start.built), later.miss(earlier)),
+    fresh.after(later.nodes(start.built), later.miss(earlier), 0),
   )
 }
 
@@ -439,11 +569,12 @@ proof fn growth_goes_on(later: Hindsight, machine: Machine, before: PieceId) {
   spec seeds = machine.seeds.calls
   spec end = machine.mark()
   spec furthest = machine.furthest
+  spec height = machine.height
   spec recovers = machine.recovery_blocks == 0
   spec seed = seeds[seeds.size - 1]
   spec outer = later.calls(seeds[..seeds.size - 1])
   spec miss = later.miss(furthest)
-  spec given = Answer { found: later.found(end), furthest: miss, calls: later.calls(seeds) }
+  spec given = Answer { found: later.found(end), furthest: miss, calls: later.calls(seeds), height }
   spec passed = Frame.grow(before).passes_on(later, given, recovers)
   spec is_longer = seed.longest is none or end.position > end_of(later.found(seed.longest))
 
@@ -460,7 +591,7 @@ proof fn growth_goes_on(later: Hindsight, machine: Machine, before: PieceId) {
           seed.start,
           outer.begin(seed.rule, seed.start, given.found),
           recovers,
-        ).after(later.nodes(no_nodes), miss),
+        ).after(later.nodes(no_nodes), miss, height),
         recovers,
         passed,
       )
@@ -476,16 +607,17 @@ proof fn growth_goes_on(later: Hindsight, machine: Machine, before: PieceId) {
       found: Match { end: last.position, nodes: later.nodes(before) + later.nodes(last.built) },
       furthest: miss,
       calls: outer,
+      height,
     }
   }
 
   prove later.calls(seeds) == :inside(later.call(seed), outer)
   if is_longer and seed.was_read {
     frame_finishes_growth(
-      later, seed.rule, given.found, seed.start, before, furthest, outer, recovers,
+      later, seed.rule, given.found, seed.start, before, furthest, height, outer, recovers,
     )
     prove passed == question.grown(seed.rule, given.found, seed.start, outer, recovers)
-      .after(later.nodes(before), miss)
+      .after(later.nodes(before), miss, height)
   }
 }
 
@@ -494,18 +626,19 @@ proof fn leaves_mean(later: Hindsight, machine: Machine, id: OpId) {
   spec question = later.question
   spec start = machine.mark()
   spec earlier = machine.furthest
+  spec height = machine.height
   spec calls = machine.calls(later)
   spec recovers = machine.recovery_blocks == 0
   spec at = start.position
   spec op = question.program.ops[id]
   spec miss = later.miss(earlier)
   spec answer = question.answer(id, at, calls, recovers)
-  spec whole = answer.after(later.nodes(start.built), miss)
+  spec whole = answer.after(later.nodes(start.built), miss, height)
 
   require question.program.is_valid(), may_enter(question, id, at, calls)
 
   claim if op is :succeed {
-    whole == Answer { found: later.found(start), furthest: miss, calls }
+    whole == Answer { found: later.found(start), furthest: miss, calls, height }
   }
 
   claim if op is :refuse {
@@ -513,6 +646,7 @@ proof fn leaves_mean(later: Hindsight, machine: Machine, id: OpId) {
       found: none,
       furthest: further(miss, Miss { position: at, is_expected: false }),
       calls,
+      height,
     }
   }
 
@@ -528,7 +662,7 @@ proof fn leaves_mean(later: Hindsight, machine: Machine, id: OpId) {
     expectation < question.program.expectation_count
       and whole
         == if end is some(position) {
-          Answer { found: later.found(Mark { ..start, position }), furthest: miss, calls }
+          Answer { found: later.found(Mark { ..start, position }), furthest: miss, calls, height }
         } else {
           Answer {
             found: none,
@@ -537,6 +671,7 @@ proof fn leaves_mean(later: Hindsight, machine: Machine, id: OpId) {
               is_expected: expectation == question.expectation,
             }),
             calls,
+            height,
           }
         }
   }
@@ -559,6 +694,10 @@ pub proof fn outcome_is_reported(later: Hindsight, machine: Machine, is_match: B
   spec found = Match { end: machine.position, nodes: later.nodes(machine.built) }
   spec outcome = later.question.outcome(machine.goal, machine.may_recover)
   claim if machine.reports(later, is_match) {
+    later.question.is_too_deep(machine.goal) == (machine.too_deep_at is not none)
+  }
+
+  claim if machine.reports(later, is_match) and machine.too_deep_at is none {
     if machine.rejection is some(rejection) {
       later.miss(rejection) == later.question.first_pass(machine.goal).furthest
         and if is_match and not is_whole(found) { outcome == found } else { outcome is none }
@@ -566,6 +705,36 @@ pub proof fn outcome_is_reported(later: Hindsight, machine: Machine, is_match: B
       outcome == found
     }
   }
+}
+
+// These facts don't depend on the forest or the sets, so they outlast them.
+proof fn ready_machine_knows_its_limit(later: Hindsight, question: Question, machine: Machine) {
+  require machine.is_ready_for(question), later.question == question
+  claim machine.depth_limit == question.depth_limit
+    and are_too_deep(later.question, machine.dead_ends)
+
+  own_hindsight(later.question, machine.forest, machine.sets)
+  prove machine.is_ready(machine.hindsight(later.question))
+}
+
+proof fn first_pass_begins(later: Hindsight, machine: Machine) {
+  spec goal = machine.goal
+
+  require machine.remembers_rightly(later), Int(goal.id) < later.question.program.ops.size
+  require machine.paused_at == goal.id, machine.stack == [Frame.retry(goal.id, goal.start)]
+  require machine.seeds.calls.is_empty(), machine.position == goal.start, machine.built == no_nodes
+  require machine.furthest == no_failure, machine.rejection is none, machine.too_deep_at is none
+  require machine.depth == 0, machine.height == 0, machine.recovery_blocks == 1
+
+  claim machine.is_ready(later)
+
+  prove machine.outlook(later, :enter(goal.id)) == later.question.first_pass(goal)
+  prove leads_up(later.question, machine.stack, 0) by {
+    unfold leads_up(later.question, machine.stack, 0) 2
+  }
+
+  prove leads_to_goal(later, machine.plan(), machine.stack, later.question.first_pass(goal), 1)
+  prove machine.is_on_course(later, :enter(goal.id))
 }
 
 // When the first pass fails, no calls are left, and the machine holds that pass's furthest miss.
@@ -576,10 +745,13 @@ proof fn first_pass_has_failed(later: Hindsight, machine: Machine, id: OpId, sta
     machine.stack.is_empty()
       and machine.goal == Goal { id, start }
       and machine.calls(later) == :outermost
+      and machine.depth == 0
+      and machine.too_deep_at is none
+      and not later.question.is_too_deep(machine.goal)
       and first.found is none
       and first.furthest == later.miss(machine.furthest)
       and may_enter(later.question, id, start, :outermost)
   }
 
-  claim second.after(later.nodes(no_nodes), later.miss(no_failure)) == second
+  claim second.after(later.nodes(no_nodes), later.miss(no_failure), 0) == second
 }
