@@ -169,14 +169,6 @@ fn Grammar.result_of(self, machine: Machine, is_match: Bool) -> Tree<Label, Clas
     outcome_is_reported(later, machine, is_match)
   }
 
-  prove every later: Hindsight {
-    if machine.reports(later, is_match) {
-      later.question.is_too_deep(machine.goal) == (machine.too_deep_at is not none)
-    }
-  } by {
-    outcome_is_reported(later, machine, is_match)
-  }
-
   if machine.too_deep_at is some(position) {
     fail ParseError<Label, Class> { position, expected: [], is_too_deep: true }
   }

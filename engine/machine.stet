@@ -137,7 +137,6 @@ pub fn Machine.begin(edit self, goal: OpId, position: Size) {
       } by {
         if later.question == question and later.covers(@forest, @sets) {
           ready_machine_knows_its_limit(later, question, old self)
-          prove is_fresh(later, @cache)
           prove are_too_deep(later.question, @dead_ends)
           first_pass_begins(later, self)
         }
@@ -591,7 +590,6 @@ fn Machine.nest(edit self, program: Program, rule: Size) -> Step? {
         (old self).calls(later),
         old @recovery_blocks == 0,
       )
-      frame_finishes_call(later, old self, 1, inner)
       cannot_go_on(later, old self, inner.raised(1))
     }
   }
@@ -632,7 +630,6 @@ fn Machine.give_up(edit self, position: Size) -> Step {
 
   var count: Size = 0
   while @stack.pop() is some(frame) {
-    invariant @depth <= old @depth
     invariant every later: Hindsight {
       if (old self).must_give_up(later) {
         are_too_deep(later.question, @dead_ends) and is_doomed(later.question, plan, @stack, @depth)

@@ -115,7 +115,6 @@ pub proof fn limit_only_refuses(question: Question, goal: Goal, may_recover: Boo
 
   answer_ignores_limit(question, goal.id, goal.start, :outermost, false)
   answer_ignores_limit(question, goal.id, goal.start, :outermost, true)
-  prove question.first_pass(goal).found == free.first_pass(goal).found
   prove not free.is_too_deep(goal)
   prove if question.stays_within_limit(goal, may_recover)
       and question.first_pass(goal).found is none {
@@ -126,8 +125,6 @@ pub proof fn limit_only_refuses(question: Question, goal: Goal, may_recover: Boo
     question.first_pass(goal).found is none and question.second_pass(goal, may_recover) is none
   }
 
-  unfold question.outcome(goal, may_recover)
-  unfold free.outcome(goal, may_recover)
   errors_ignore_limit(question, goal, nodes)
 }
 

@@ -92,10 +92,6 @@ proof fn empty_stack_has_no_depth(question: Question, stack: [Frame], depth: Int
   claim leads_up(question, stack, depth) == (depth == 0)
 }
 
-proof fn no_frame_lowers_a_height(later: Hindsight, frame: Frame, answer: Answer, recovers: Bool) {
-  claim frame.passes_on(later, answer, recovers).height >= answer.height
-}
-
 // An answer that's too high for its depth makes all of those that it leads to too high.
 proof fn too_high_is_doomed(
   later: Hindsight,
@@ -110,17 +106,10 @@ proof fn too_high_is_doomed(
   decreases stack.size
   claim is_doomed(later.question, plan, stack, depth)
 
-  unfold leads_to_goal(later, plan, stack, answer, recovery_blocks)
-  unfold leads_up(later.question, stack, depth)
-  unfold is_doomed(later.question, plan, stack, depth)
   frame = stack.last() else return
   rest = stack[..stack.size - 1]
-  if frame is :retry(_, _) {
-    unfold is_doomed(later.question, plan, rest, depth)
-    return
-  }
+  if frame is :retry(_, _) { return }
 
-  no_frame_lowers_a_height(later, frame, answer, recovery_blocks == 0)
   too_high_is_doomed(
     later,
     plan,
@@ -434,9 +423,7 @@ proof fn frame_finishes_growth(
   prove answer.calls.unread() == calls.unread().begin(rule, at, longest)
   unfold question.grown(rule, longest, at, calls, recovers)
   whole = question.grown(rule, longest, at, calls, recovers)
-  prove regrown(question, answer, recovers) == whole
   regrowth_keeps_what_came_before(question, answer, miss, height, recovers)
-  prove regrown(question, given, recovers) == whole.after([], miss, height)
   prove whole.after([], miss, height).after(later.nodes(before), no_miss(), 0)
     == whole.after(later.nodes(before), miss, height)
 }
@@ -714,7 +701,6 @@ proof fn ready_machine_knows_its_limit(later: Hindsight, question: Question, mac
     and are_too_deep(later.question, machine.dead_ends)
 
   own_hindsight(later.question, machine.forest, machine.sets)
-  prove machine.is_ready(machine.hindsight(later.question))
 }
 
 proof fn first_pass_begins(later: Hindsight, machine: Machine) {
@@ -727,14 +713,6 @@ proof fn first_pass_begins(later: Hindsight, machine: Machine) {
   require machine.depth == 0, machine.height == 0, machine.recovery_blocks == 1
 
   claim machine.is_ready(later)
-
-  prove machine.outlook(later, :enter(goal.id)) == later.question.first_pass(goal)
-  prove leads_up(later.question, machine.stack, 0) by {
-    unfold leads_up(later.question, machine.stack, 0) 2
-  }
-
-  prove leads_to_goal(later, machine.plan(), machine.stack, later.question.first_pass(goal), 1)
-  prove machine.is_on_course(later, :enter(goal.id))
 }
 
 // When the first pass fails, no calls are left, and the machine holds that pass's furthest miss.
