@@ -82,6 +82,20 @@ test "it levels off with no parses, with no edits, with parses that fail, and wi
   })
 }
 
+test "it levels off while its content is nested too deeply, with edits or without" {
+  text = line.repeat(10) + "((1));"
+  var document = Document.new(calculator(), text, Options { depth_limit: 8 })
+  is_edited = each(true, false)
+  expect_level(400, number => {
+    if is_edited {
+      document.replace(Span { start: 0, end: number % 2 }, " ".repeat(1 - number % 2))
+    }
+
+    expect document.parse(is_in_class) fails error and error.is_too_deep
+    bytes_held(document)
+  })
+}
+
 test "a document that has lost most of its content lets go of what it had cached for it" {
   var document = Document.new(calculator(), line.repeat(line_count))
   _ = document.parse(is_in_class)

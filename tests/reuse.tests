@@ -78,6 +78,25 @@ test "freeing what edits have left behind doesn't have anything read again" {
   }
 }
 
+test "a limit on depth doesn't have other statements read again, even once it has been passed" {
+  grammar = LetterGrammar.new(:s, [
+    define(:s, zero_or_more(choice([rule(:u), rule(:t)]))),
+    define(:t, statement()),
+    define(:u, sequence([word("("), rule(:u)])),
+  ])
+
+  options = Options { depth_limit: 2 }
+  var document = Document.new(grammar, line.repeat(line_count).char_list(), options)
+  _ = questions(edit document, grammar, options)
+  for number in [0, line_count / 2, line_count - 1] {
+    press(edit document, [number], 0, 1, "(")
+    expect questions(edit document, grammar, options) <= 5 * line.size
+    expect document.parse((class, c) => class == c) fails error and error.is_too_deep
+    press(edit document, [number], 0, 1, "a")
+    expect questions(edit document, grammar, options) <= 5 * line.size
+  }
+}
+
 test "an edit in one statement doesn't have the others read again, in any kind of list" {
   item = each<LetterPattern>(
     rule(:t),
