@@ -67,11 +67,11 @@ A match that consumes nothing ends a repetition, which then succeeds. That match
 
 The first three have to match all of the input. A stream matches the start rule again and again, and returns each message as soon as every token that its parse looks at has come. After a bad message it fails until you `skip` some tokens, unless a recovery point gets past it. A run that's still asking for more at `close` doesn't match, so use a repetition for one that may end with the input, such as a number's digits.
 
-The matching function has to give the same answer to the same question. Each call takes `Options { memoise, recover }`, which are both on by default.
+The matching function has to give the same answer to the same question. Each call takes `Options { memoise, recover, depth_limit }`. By default the first two are on, and there's no [limit on depth](#a-limit-on-depth).
 
 A `Tree` has `nodes` (root first, each with a `kind` and a `span`) and `errors`. `fold` turns it into your own type, `children` walks it, and `enclosing` finds the nodes at a cursor. Tokens have no nodes of their own, so use a span to look at them.
 
-A `ParseError` has the furthest `position` that was reached, and everything `expected` there, leaving out what was tried inside a lookahead. Stet doesn't let one function fail with two kinds of `ParseError`, so if you run two grammars, catch the first one's.
+A `ParseError` has the furthest `position` that was reached, and everything `expected` there, leaving out what was tried inside a lookahead. The exception is one that `is_too_deep`. Stet doesn't let one function fail with two kinds of `ParseError`, so if you run two grammars, catch the first one's.
 
 A lookahead that fails has reached the place where it stands, and expects nothing there. So a keyword that's just `"fn"` and a lookahead gives `fnord` the error `unexpected input at position 2`. Written like this, it gives `expected keyword at position 0`:
 
@@ -108,6 +108,25 @@ So an error's position needn't be inside its node. In a stream, each message sta
 After the first mistake, what the writer meant is a guess, and the rule has two limits:
 - A later error lists only what its own recovery point expected. With a recovery point around only the `;` of a sum, `1+;2;3+;` gets `expected digit at position 2`, but then `expected ";" at position 6`.
 - An error that's far ahead, as for a string that's never closed, hides those before it until it's mended.
+
+## A limit on depth
+To refuse deeply nested input early, set `depth_limit` to 1 or more. Every way of parsing takes it, including streams and documents.
+
+```stet
+// value = "[" value* "]" / digit
+_ = parse_text(grammar, "[[[1]]]", is_in_class, Options { depth_limit: 3 }) catch error {
+  if error.is_too_deep { Console.print("{error}") }  // nested too deeply at position 3
+}
+```
+
+- The start rule is at depth 1, also for each message of a stream. A rule that's called from depth d is at depth d + 1. Inline rules count, and no other pattern adds depth.
+- Every call counts, even one that would fail, or that's in a lookahead or a fallback. So `[[[]]]` needs a limit of 4, since a value is tried in the innermost brackets.
+- A left-recursive call, of a rule that's already open at that position, isn't counted. That rule grows at its own depth, so a tree can be deeper than the limit.
+- The first call past the limit ends the parse. No other alternative is tried, and nothing recovers. The `ParseError` has `is_too_deep` set and that call's `position`, and expects nothing.
+- If only the pass with recovery goes too deep, you get the first pass's failure.
+- A stream fails as soon as it reaches that call. `skip` some tokens to go on, as after any bad message.
+
+A parse that stays within the limit gives exactly what it gives with none.
 
 ## Documents
 A document keeps its content and its earlier work, so that an editor can parse after every key. This loop is [demo/editor](demo/editor/main.stet), which `stet run demo/editor/main.stet` runs.
@@ -186,7 +205,9 @@ Left recursion can cost more. Rules that are left-recursive through each other a
 
 The work at one position is quadratic in the number of rules that are tried there, which shows from about a hundred. So put a long list of keywords straight in a `choice`, and don't give each a rule.
 
-Input may nest as deeply as memory allows. A parse numbers the pieces of its tree with 32 bits, and panics if they run out, which would take over 100 GB. Building a grammar does recurse, over the nesting of its patterns, and a program's stack has room for 100,000 levels but not a million.
+With a limit on depth, the parser keeps a little more for each open call and each cached outcome. If you skip through a stream's message that's too deep a token at a time, the rest may be read again once for each depth. That's still linear in the input, but its time and memory can grow with the limit.
+
+Without a limit, input may nest as deeply as memory allows. A parse numbers the pieces of its tree with 32 bits, and panics if they run out, which would take over 100 GB. Building a grammar does recurse, over the nesting of its patterns, and a program's stack has room for 100,000 levels but not a million.
 
 ### A document's costs
 With the cache on, an edit in one item of a list doesn't have the other items read again, unless they had looked that far. The list may be a repetition, or a rule that begins or ends by calling itself, and its items needn't be rules. In text, an edit counts as beginning earlier, by just under the length of the grammar's longest literal. The two passes are cached apart, so each part of the content is read once for each, when that pass first gets there.
@@ -206,16 +227,18 @@ That time is still linear in the content, and most of it goes on building your t
 A document frees what it no longer needs whenever it has grown by half, so its memory depends on the largest content that it has had, and not on the number of edits. With the cache off, each parse starts from nothing.
 
 ## What's proved, and what's tested
-[engine/meaning.stet](engine/meaning.stet) defines what a compiled grammar means for an input, as plain recursion with no cache and no stack. The parser is proved against it, with left recursion, lookahead and recovery.
+[engine/meaning.stet](engine/meaning.stet) defines what a compiled grammar means for an input, as plain recursion with no cache and no stack. The parser is proved against it, with left recursion, lookahead, recovery and the limit on depth.
 
 Proved, of every parse that isn't a document's, and that ends without a panic:
 - **Memoisation changes nothing.** With it on or off, you get the nodes, labels, spans and errors that the definition gives, or else its failure.
-- **A failure is the furthest one.** It has the furthest position at which an attempt failed, and just the expectations that failed there. Attempts inside a lookahead are left out, and `quiet` and `expecting` apply as described above. The position is inside the input or at its end, and a token that's expected there isn't there.
+- **Input that goes deeper than your limit never gets a tree.** If the first pass does, the failure `is_too_deep` and expects nothing. If only the pass with recovery does, you get the first pass's failure. No other error `is_too_deep`. That its position is the first such call's is only tested.
+- **A parse that stays within your limit is unchanged by it.** It gives the tree and the errors, or else the failure, that it gives with no limit.
+- **Any other failure is the furthest one.** It has the furthest position at which an attempt failed, and just the expectations that failed there. Attempts inside a lookahead are left out, and `quiet` and `expecting` apply as described above. The position is inside the input or at its end, and a token that's expected there isn't there.
 - **Spans nest.** A node lies inside its ancestors, and after every other node that comes before it.
-- **Recovery doesn't change whether input is valid.** Input that matches without recovery gets that tree and no errors. Any other input fails, or gets at least one error.
+- **Recovery doesn't change whether input is valid.** Input that matches without recovery, and within any limit, gets that tree and no errors. Any other input fails, or gets at least one error.
 - **A tree's errors follow the rule above.** The first has the position and the expectations of the failure with recovery off, and in a stream, of that failure from the message's start. Each is at a greater position than the one before it. Each skipped node refers to the error that the rule gives it, and every error has a node.
-- **Chunks don't matter.** Each message or failure of a stream is the one that the definition gives at that position, for the whole input. A stream loses, repeats and reorders no tokens, and doesn't wait once it's closed.
-- **Calls go through the cache.** With it on, the step that calls a rule either replays what's cached at that position, or arranges to cache the outcome. The only exception is while a rule of its own cycle is growing there. The same goes for the rest of a repetition that has no `most`, once it has matched and reached `least`. Nothing that's cached is forgotten during a parse or a message. That this adds up to linear cost is only tested.
+- **Chunks don't matter.** Each message or failure of a stream is the one that the definition gives at that position, for the whole input, apart from the position of a failure that's too deep, which is only tested. A stream loses, repeats and reorders no tokens, and doesn't wait once it's closed.
+- **Calls go through the cache.** With it on, the step that calls a rule either replays what's cached at that position, or arranges to cache the outcome. With no limit on depth, the only exception is while a rule of its own cycle is growing there. With one, it may also end the parse, or run again what's cached but would now go too deep. The same goes for the rest of a repetition that has no `most`, once it has matched and reached `least`. Nothing that's cached is forgotten during a parse or a message. That this adds up to linear cost is only tested.
 
 Proved of documents:
 - **An edit replaces just its span,** and a parse leaves the content alone.
@@ -223,7 +246,7 @@ Proved of documents:
 - **A tree's errors are in order.** Each is at a greater position than the one before it, each skipped node refers to one, and every error has a node.
 
 Where the proofs stop:
-- They begin at the compiled grammar, and at the width of each token. Turning patterns into that grammar is only tested. So is the way that `parse_text`, `parse_tokens` and `parse_runs` get widths from your matching function, and that they and `Stream` pass on your options.
+- They begin at the compiled grammar, and at the width of each token. Turning patterns into that grammar is only tested, including which of its rules add depth. So is the way that `parse_text`, `parse_tokens` and `parse_runs` get widths from your matching function, and that they and `Stream` pass on your options.
 - They take it as given that the matching function returns, changes nothing, and in a stream never goes back on an answer. They're checked for a few types of labels and classes, and a stream's only for the matching functions that the demos and test/large.stet use.
 - They're about every table of token widths that agrees with the matching function's answers. That there's always such a table isn't proved.
 - They treat an error's expectations as a set. Their order, and that each is listed once, are only tested.
@@ -231,10 +254,11 @@ Where the proofs stop:
 
 Only tested:
 - **That the definition is what this page describes.** Thousands of random grammars give the same trees, spans, errors, indexes of errors and order of expectations as a separate model (tests/model.tests), with memoisation on and off. They read tokens, text with literals and characters of up to four bytes, runs of tokens, and streams whose chunks cut those runs anywhere. Their inputs have up to 17 tokens. About 1% of the longest are left out, because the model is too slow on them.
-- **Linear time and memory.** tests/costs.tests counts every step and every byte that's allocated, at two sizes of input, for random grammars and for the worst shapes that we know. It also checks that levels of precedence are cached, and that nested patterns and wide choices stay cheap. tests/stream_memory.tests weighs all that a stream holds. test/large.stet runs a million tokens of deep nesting, backtracking, left recursion, errors and streams, under limits on memory and time.
+- **The limit on depth in documents, and where a parse is too deep.** The comparisons with the model, and of documents with fresh parses, are run again with limits from 1 to 7 or 8. tests/depth.tests has examples.
+- **Linear time and memory.** tests/costs.tests counts every step and every byte that's allocated, at two sizes of input, for random grammars and for the worst shapes that we know. It also checks that levels of precedence are cached, that nested patterns and wide choices stay cheap, and that a stream skips through a message that's too deep in linear time. tests/stream_memory.tests weighs all that a stream holds. test/large.stet runs a million tokens of deep nesting, backtracking, left recursion, errors, streams and limits on depth, under limits on memory and time.
 - **That a document gives what a fresh parse gives.** tests/random_edits.tests compares whole trees and failures, for thousands of random grammars with 60 or more random edits each, in tokens and in text. Most of those documents have up to 24 tokens, and some have 300.
 - **A document's costs.** tests/reuse.tests counts what's read again, in each kind of list, and tests/costs.tests checks that edits and parses are linear. tests/document_memory.tests weighs all that a document holds over 20,000 edits, and over the worst edits that we know. test/editing.stet types into a megabyte, and compares the trees, the questions and the time with fresh parses.
 - **That an open stream doesn't hold a message back,** against the same model.
 - **That every parse ends, and without a panic,** by the same runs.
 
-Checked at run time: `Grammar.new` checks that it missed no left recursion, which the proofs rely on, and panics if it did. A span doesn't end before it starts, a `:literal` that you build by hand isn't empty, and `repeat`, `push`, `skip` and the slicing methods are given arguments that make sense.
+Checked at run time: `Grammar.new` checks that it missed no left recursion, which the proofs rely on, and panics if it did. A span doesn't end before it starts, a limit on depth is at least 1, a `:literal` that you build by hand isn't empty, and `repeat`, `push`, `skip` and the slicing methods are given arguments that make sense.
