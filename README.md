@@ -249,6 +249,7 @@ Where the proofs stop:
 - They begin at the compiled grammar, and at the width of each token. Turning patterns into that grammar is only tested, including which of its rules add depth. So is the way that `parse_text`, `parse_tokens` and `parse_runs` get widths from your matching function, and that they and `Stream` pass on your options.
 - They take it as given that the matching function returns, changes nothing, and in a stream never goes back on an answer. They're checked for a few types of labels and classes, and a stream's only for the matching functions that the demos and test/large.stet use.
 - They're about every table of token widths that agrees with the matching function's answers. That there's always such a table isn't proved.
+- They don't cover the position of a failure that's too deep. That it's the same with memoisation on and off is only tested too.
 - They treat an error's expectations as a set. Their order, and that each is listed once, are only tested.
 - They end at a tree's `nodes` and `errors`. `fold`, `children`, `enclosing` and printing are only tested.
 
