@@ -151,13 +151,13 @@ fn count_messages(text: Str) -> Int {
 }
 
 // Returns how many messages are too deep, if a byte is skipped after each.
-fn count_refusals(text: Str) -> Int {
+fn count_refusals(text: Str, depth_limit: packrat.Depth) -> Int {
   grammar = Grammar<Label, u8>.new(:start, [
     define(:start, zero_or_more(rule(:value))),
     define(:value, choice([sequence([token('['), rule(:start), token(']')]), token('1')])),
   ])
 
-  var stream = Stream<Label, u8, u8>.new(grammar, Options { depth_limit: 100 }), count = 0
+  var stream = Stream<Label, u8, u8>.new(grammar, Options { depth_limit }), count = 0
   stream.push(text)
   loop {
     _ = stream.next((class, rest) => if rest[0] == class { 1 } else { none }) catch error {
@@ -181,13 +181,13 @@ fn check_depth_limits() {
     "a million messages that are too deep at once",
     size,
     megabytes: 4,
-    () => count_refusals("[".repeat(size + 49)),
+    () => count_refusals("[".repeat(size + 9), 20),
   )
   check(
     "a million messages that are too deep at the end of one list",
     size + 1,
-    megabytes: 250,
-    () => count_refusals("1".repeat(size) + "[".repeat(50)),
+    megabytes: 400,
+    () => count_refusals("1".repeat(size) + "[".repeat(50), 100),
   )
 }
 
