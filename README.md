@@ -227,31 +227,34 @@ That time is still linear in the content, and most of it goes on building your t
 A document frees what it no longer needs whenever it has grown by half, so its memory depends on the largest content that it has had, and not on the number of edits. With the cache off, each parse starts from nothing.
 
 ## What's proved, and what's tested
-[engine/meaning.stet](engine/meaning.stet) defines what a compiled grammar means for an input, as plain recursion with no cache and no stack. The parser is proved against it, with left recursion, lookahead, recovery and the limit on depth.
+The parser is proved against a definition, [engine/meaning.stet](engine/meaning.stet), which says what a compiled grammar means for an input, with no cache. It covers left recursion, lookahead, recovery and the limit on depth. That the definition is what this page describes is only tested.
 
-Proved, of every parse that isn't a document's, and that ends without a panic:
-- **Memoisation changes nothing.** With it on or off, you get the nodes, labels, spans and errors that the definition gives, or else its failure.
-- **Input that goes deeper than your limit never gets a tree.** If the first pass does, the failure `is_too_deep` and expects nothing. If only the pass with recovery does, you get the first pass's failure. No other error `is_too_deep`. That its position is the first such call's is only tested.
-- **A parse that stays within your limit is unchanged by it.** It gives the tree and the errors, or else the failure, that it gives with no limit.
-- **Any other failure is the furthest one.** It has the furthest position at which an attempt failed, and just the expectations that failed there. Attempts inside a lookahead are left out, and `quiet` and `expecting` apply as described above. The position is inside the input or at its end, and a token that's expected there isn't there.
-- **Spans nest.** A node lies inside its ancestors, and after every other node that comes before it.
-- **Recovery doesn't change whether input is valid.** Input that matches without recovery, and within any limit, gets that tree and no errors. Any other input fails, or gets at least one error.
-- **A tree's errors follow the rule above.** The first has the position and the expectations of the failure with recovery off, and in a stream, of that failure from the message's start. Each is at a greater position than the one before it. Each skipped node refers to the error that the rule gives it, and every error has a node.
-- **Chunks don't matter.** Each message or failure of a stream is the one that the definition gives at that position, for the whole input, apart from the position of a failure that's too deep, which is only tested. A stream loses, repeats and reorders no tokens, and doesn't wait once it's closed.
-- **Calls go through the cache.** With it on, the step that calls a rule either replays what's cached at that position, or arranges to cache the outcome. With no limit on depth, the only exception is while a rule of its own cycle is growing there. With one, it may also end the parse, or run again what's cached but would now go too deep. The same goes for the rest of a repetition that has no `most`, once it has matched and reached `least`. Nothing that's cached is forgotten during a parse or a message. That this adds up to linear cost is only tested.
+Proved of `parse_text`, `parse_tokens`, `parse_runs` and streams, but not of documents:
+- **Memoisation changes nothing.** With it on or off, you get the tree and the errors that the definition gives, or else its failure.
+- **A failure is the furthest one,** unless it's too deep. It has the furthest position at which an attempt failed, and just what was expected there. Attempts inside a lookahead are left out, and `quiet` and `expecting` apply as described above. The position is inside the input or at its end, and a token that's expected there isn't there.
+- **Spans nest.** A node lies inside its parent, and after its elder siblings.
+- **Recovery doesn't change whether input is valid.** If input gets a tree with recovery off, it gets the same tree with it on, and no errors. Any other input fails, or gets at least one error.
+- **A tree's errors follow [the rule above](#a-trees-errors).** The first is the failure that you'd get with recovery off. Each later one is at a greater position, each skipped node refers to the right one, and every error has a node.
+- **Input that goes deeper than your limit never gets a tree.** The failure `is_too_deep` and expects nothing. If only the pass with recovery goes too deep, you get the first pass's failure instead. No other error `is_too_deep`.
+- **A parse that stays within your limit gives what it gives with no limit.**
+- **Chunks don't matter.** A stream gives the same messages and failures however its input is cut. It loses, repeats and reorders no tokens, and doesn't wait once it's closed. That it gives each message as soon as it can is only tested.
+- **With memoisation on, work is kept and reused.** That goes for each rule at each position, and for the rest of a repetition that has no `most`. There are two exceptions: a rule that's called while it's part of a left recursion at that position, and work that would now go too deep. That `Grammar.new` doesn't count too many rules as left-recursive is only tested, and so is linear cost.
 
 Proved of documents:
-- **An edit replaces just its span,** and a parse leaves the content alone.
-- **An edit is refused just when it reaches past the end, or begins or ends inside a character,** and the error says which. A refused edit changes nothing, in the content or the cache.
+- **An edit replaces just its span of the content,** and a parse leaves the content alone.
+- **An edit is refused just when it reaches past the end, or begins or ends inside a character,** and the error says which. A refused edit changes nothing.
 - **A tree's errors are in order.** Each is at a greater position than the one before it, each skipped node refers to one, and every error has a node.
 
+Nothing else is proved of what a document's parse gives. That it's what a fresh parse gives is only tested.
+
 Where the proofs stop:
-- They begin at the compiled grammar, and at the width of each token. Turning patterns into that grammar is only tested, including which of its rules add depth. So is the way that `parse_text`, `parse_tokens` and `parse_runs` get widths from your matching function, and that they and `Stream` pass on your options.
-- They take it as given that the matching function returns, changes nothing, and in a stream never goes back on an answer. They're checked for a few types of labels and classes, and a stream's only for the matching functions that the demos and test/large.stet use.
-- They're about every table of token widths that agrees with the matching function's answers. That there's always such a table isn't proved.
-- They don't cover the position of a failure that's too deep. That it's the same with memoisation on and off is only tested too.
-- They treat an error's expectations as a set. Their order, and that each is listed once, are only tested.
+- They don't show that a parse ends, that it doesn't panic, or how much time and memory it takes.
+- They begin at the compiled grammar. Turning your patterns into it is only tested. That includes which rules add depth, that a tree has one root, and that a parse has to match all of its input.
+- It's only tested that your options are passed on, and that `parse_text`, `parse_tokens` and `parse_runs` ask your matching function the right questions and match literals correctly.
+- They leave out the position of a failure that's too deep, and the order of an error's expectations, and that each is listed once. So it's only tested that memoisation and chunks don't change those.
 - They end at a tree's `nodes` and `errors`. `fold`, `children`, `enclosing` and printing are only tested.
+- They assume that your matching function returns, changes nothing, and in a stream never goes back on an answer. They also assume that its answers can be written as one table of tokens' widths.
+- They're checked for a few types of labels and classes, and for a stream, only with the matching functions that the demos and test/large.stet use.
 
 Only tested:
 - **That the definition is what this page describes.** Thousands of random grammars give the same trees, spans, errors, indexes of errors and order of expectations as a separate model (tests/model.tests), with memoisation on and off. They read tokens, text with literals and characters of up to four bytes, runs of tokens, and streams whose chunks cut those runs anywhere. Their inputs have up to 17 tokens. About 1% of the longest are left out, because the model is too slow on them.
