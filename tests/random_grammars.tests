@@ -93,6 +93,41 @@ pub fn draw_listing_rules(seed: Int) -> List<Definition> {
   bodies.map(body => Definition { body, is_inline: rng.chance(0.3) })
 }
 
+// The rule t is left-recursive, directly or through u, and may grow over all of the input. The rule
+// s begins it after a header, and never gets further. Some headers end further on as they shrink.
+pub fn draw_growing_rules(seed: Int) -> List<Definition> {
+  var rng = random.new(seed)
+  parts = List.filled_by(2, _ => {
+    var part = draw(edit rng, [:letter('a'), :letter('b')], 2)
+    replace_calls(edit part, _ => :anything)
+    part
+  })
+
+  step = Expression.first_of([:all_of([parts[0], :letter('b')]), :anything])
+  nested =
+    Expression.first_of([:all_of([:letter('a'), :call(:u), :anything, :anything]), :all_of([])])
+  shapes: List<(Expression, Label, Expression)> = [
+    (parts[1], :t, :anything),
+    (parts[1], :u, :call(:t)),
+    (:times(:anything, 0, 1 + rng.below(20)), :t, :anything),
+    (:call(:u), :t, nested),
+  ]
+
+  (header, inner, u_body) = shapes[rng.below(shapes.size)]
+  attempt = Expression.all_of([header, :call(:t), :letter('z')])
+  starts: List<Expression> = [
+    attempt,
+    :first_of([attempt, :anything]),
+    :rescued(attempt, :anything),
+  ]
+  bodies: List<Expression> = [
+    starts[rng.below(starts.size)],
+    :first_of([:all_of([:call(inner), step]), :anything]),
+    u_body,
+  ]
+  bodies.map(body => Definition { body, is_inline: rng.chance(0.3) })
+}
+
 fn replace_calls(edit expression: Expression, replacement: fn(Label) -> Expression) {
   match edit expression {
     :letter(_) | :spelled(_) | :counted | :through(_) | :anything | :end => {}

@@ -2,10 +2,12 @@
 
 import packrat {
   Grammar, Options, Pattern, Stream, any_token, choice, define, followed_by, node, optional,
-  recover, repeat, rule, sequence, token,
+  recover, repeat, rule, sequence, token, zero_or_more,
 }
 import random
 import sim
+import ./letters { Label, LetterGrammar, LetterPattern }
+import ./random_grammars { build, draw_growing_rules }
 
 type Numbers = Stream<Int, Int, Int>
 
@@ -22,10 +24,10 @@ fn envelopes() -> Pattern<Int, Int> {
 }
 
 // A copy allocates as much as the stream holds, whichever of its parts that's in.
-fn bytes_held(stream: Numbers) -> Int {
-  var copies = List<Numbers>()
+fn bytes_held<T: Copy + Owned>(stream: T) -> Int {
+  var copies = List<T>()
   bytes = sim.bytes_allocated(() => copies.push(stream))
-  expect copies[0].position() == stream.position()
+  expect copies.size == 1
   bytes
 }
 
@@ -106,4 +108,42 @@ test "a stream doesn't grow while it goes on failing at a message that's too dee
   })
 
   expect held[1] == held[0]
+}
+
+// Returns the most that a stream holds on its way through a text. It skips a token after a failure,
+// and also when it has to wait, as a caller who limits the pending tokens would.
+fn most_held(grammar: LetterGrammar, text: Str, is_closed: Bool) -> Int {
+  var stream = Stream<Label, Char, Char>.new(grammar), most = 0
+  stream.push(text.char_list())
+  if is_closed { stream.close() }
+  while not stream.pending().is_empty() {
+    next = stream.next((class, rest) => if rest[0] == class { 1 } else { none }) catch _ { none }
+    most = max(most, bytes_held(stream))
+    if next is none { stream.skip(1) }
+  }
+
+  most
+}
+
+// Eight times the tokens would take 64 times the memory if it were quadratic.
+fn expect_proportion(grammar: LetterGrammar, is_closed: Bool) {
+  texts = [12, 8 * 12].map(count => "a".repeat(count) + "abb".repeat(count))
+  expect most_held(grammar, texts[1], is_closed) <= 16 * most_held(grammar, texts[0], is_closed)
+}
+
+test "a stream's memory is in proportion to its tokens, however many long matches it grows" {
+  set_time_limit(120s)
+  expect_proportion(build(draw_growing_rules(each(0..40))), is_closed: true)
+}
+
+test "so it is if the caller skips tokens while a message is waiting for more" {
+  set_time_limit(120s)
+  expect_proportion(build(draw_growing_rules(each(0..20))), is_closed: false)
+}
+
+test "that goes for a message that's a plain list, too" {
+  item = each<LetterPattern>(rule(:t), node(:u, rule(:t)))
+  list = each<LetterPattern>(zero_or_more(item), sequence([item, rule(:s)]))
+  grammar = LetterGrammar.new(:s, [define(:s, list), define(:t, any_token())])
+  expect_proportion(grammar, is_closed: false)
 }
