@@ -1,7 +1,7 @@
 # Notes
 
 ## Open questions about the spec
-None.
+- Which gives way if a sender has a stream's messages begin long left-recursive matches at many places ahead, and come back to each? Keeping them all would break rule 8, so the stream keeps only as many as README.md's Costs say, and takes longer.
 
 ## Rules that must always hold
 1. Turning memoisation off never changes my tree or my errors, even with left recursion.
@@ -11,7 +11,7 @@ None.
 5. Recovery never changes whether my input is valid: valid input parses as if there were no recovery points, and invalid input always gets at least one error.
 6. A node's span lies inside its parent's, and after its elder sibling's.
 7. A stream gives me the same messages however its tokens were cut into chunks.
-8. A stream's memory doesn't grow with the number of messages that it has read, whatever a sender puts in them.
+8. A stream's memory doesn't grow with the number of messages and failures that it has given, whatever a sender puts in them, even with left recursion.
 9. The first error in my tree is exactly the failure that I'd get with recovery off.
 10. Each error is at a greater position than the one before it, and each skipped node refers to one of them.
 11. After any edits, my document gives exactly the tree or the failure that a fresh parse of its content gives.

@@ -197,11 +197,13 @@ A `TextDocument<Label, Class>` parses as `parse_text` does, and a `TokenDocument
 Make any number of edits between parses, and carry on after any failure. The matching function has to give the same answers for the document's whole life.
 
 ## Costs
-With the cache on, a grammar without left recursion or recovery takes time and memory linear in its input, if the matching function takes constant time. A `repeat`'s counts are part of the grammar's size, so leave out `most` rather than making it huge. A JSON grammar that reads a character at a time does about 10 MB a second, with 90 bytes of memory for each byte. A stream's memory doesn't grow with the number of its messages. It keeps the room that its largest message and chunks needed.
+With the cache on, a grammar without left recursion or recovery takes time and memory linear in its input, if the matching function takes constant time. A `repeat`'s counts are part of the grammar's size, so leave out `most` rather than making it huge. A JSON grammar that reads a character at a time does about 10 MB a second, with 90 bytes of memory for each byte. A stream's memory doesn't grow with the number of its messages and failures. It keeps the room that its largest message and chunks needed.
 
 With the cache off, a grammar that backtracks can take exponential memory as well as time, since the nodes of failed attempts are kept until the parse ends.
 
 Left recursion can cost more. Rules that are left-recursive through each other aren't cached while one of them is growing, so time can be exponential in the number of rules on one such cycle. Levels of precedence that each call only themselves are cached as usual.
+
+If you skip through a long left-recursive match in a stream, each message grows the rest of it again, which takes quadratic time. The memory stays in proportion to the tokens that the stream holds, unless one message alone needs more. For later messages to reuse, it has room for at least one such match for each place where the grammar calls a left-recursive rule. Past that, it may forget them and grow them again.
 
 The work at one position is quadratic in the number of rules that are tried there, which shows from about a hundred. So put a long list of keywords straight in a `choice`, and don't give each a rule.
 
@@ -259,7 +261,7 @@ Where the proofs stop:
 Only tested:
 - **That the definition is what this page describes.** Thousands of random grammars give the same trees, spans, errors, indexes of errors and order of expectations as a separate model (tests/model.tests), with memoisation on and off. They read tokens, text with literals and characters of up to four bytes, runs of tokens, and streams whose chunks cut those runs anywhere. Their inputs have up to 17 tokens. About 1% of the longest are left out, because the model is too slow on them.
 - **The limit on depth in documents, and where a parse is too deep.** The comparisons with the model, and of documents with fresh parses, are run again with limits from 1 to 7 or 8. tests/depth.tests has examples.
-- **Linear time and memory.** tests/costs.tests counts every step and every byte that's allocated, at two sizes of input, for random grammars and for the worst shapes that we know. It also checks that levels of precedence are cached, that nested patterns and wide choices stay cheap, and that a stream skips through a message that's too deep in linear time. tests/stream_memory.tests weighs all that a stream holds. test/large.stet runs a million tokens of deep nesting, backtracking, left recursion, errors, streams and limits on depth, under limits on memory and time.
+- **Linear time and memory.** tests/costs.tests counts every step and every byte that's allocated, at two sizes of input, for random grammars and for the worst shapes that we know. It also checks that levels of precedence are cached, that nested patterns and wide choices stay cheap, and that a stream takes linear time to skip through a message that's too deep, or to reuse left-recursive matches. tests/stream_memory.tests weighs all that a stream holds, also for random left-recursive grammars, and test/stream_sums.stet skips through long sums in under 50 MB. test/large.stet runs a million tokens of deep nesting, backtracking, left recursion, errors, streams and limits on depth, under limits on memory and time.
 - **That a document gives what a fresh parse gives.** tests/random_edits.tests compares whole trees and failures, for thousands of random grammars with 60 or more random edits each, in tokens and in text. Most of those documents have up to 24 tokens, and some have 300.
 - **A document's costs.** tests/reuse.tests counts what's read again, in each kind of list, and tests/costs.tests checks that edits and parses are linear. tests/document_memory.tests weighs all that a document holds over 20,000 edits, and over the worst edits that we know. test/editing.stet types into a megabyte, and compares the trees, the questions and the time with fresh parses.
 - **That an open stream doesn't hold a message back,** against the same model.

@@ -144,6 +144,7 @@ fn Reparser.new(take grammar: Grammar<Label, Class>, options: Options) -> Repars
   may_recover = options.recover and grammar.has_recovery_points
   machine = Machine.new(
     program.expectation_count,
+    program.entrance_count,
     options.memoise,
     may_recover,
     options.depth_limit,

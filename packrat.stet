@@ -106,7 +106,10 @@ fn Grammar.parse(
 
 fn Grammar.new_machine(self, options: Options) -> Machine {
   may_recover = options.recover and @has_recovery_points
-  Machine.new(@program.expectation_count, options.memoise, may_recover, options.depth_limit)
+  Machine.new(
+    @program.expectation_count, @program.entrance_count, options.memoise, may_recover,
+    options.depth_limit,
+  )
 }
 
 // Returns none if the machine has paused to wait for more input.

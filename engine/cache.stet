@@ -173,6 +173,9 @@ pub fn Cache.renumber(edit self, renumbered: fn(Outcome) -> Outcome) {
   for edit entry in @entries { entry.outcome = renumbered(entry.outcome) }
 }
 
+// How many positions it covers.
+pub fn Cache.position_count(self) -> Size { @chains.size }
+
 // Whether at least half of the positions that it covers are before this one.
 pub fn Cache.is_mostly_before(self, position: Size) -> Bool {
   2 * (position - @base) >= @chains.size

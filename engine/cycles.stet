@@ -20,7 +20,19 @@ pub fn find_left_cycles(edit program: Program) {
   program.ranks = components.labels
   program.may_be_empty =
     List.filled_by(program.ops.size, id => may_be_empty[OpId.at(program.ops, id)])
+  program.entrance_count = count_entrances(program)
   if not program.is_valid() { panic("a compiled grammar is valid") }
+}
+
+fn count_entrances(program: Program) -> Size {
+  var count: Size = 0
+  for id, op in program.ops {
+    if op is :call(rule) and program.cycles[rule] is some(cycle) and cycle != program.rank(id) {
+      count += 1
+    }
+  }
+
+  count
 }
 
 // Returns the ops that `op` may enter at the position where it began.

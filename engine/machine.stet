@@ -24,6 +24,7 @@ import ./meaning {
 import ./program { Op, OpId, Program }
 import ./reach { Reach }
 import ./seeds { Seed, Seeds, has_call_in_cycle }
+import ./surplus { Surplus }
 import ./sweep { sweep }
 
 // A run that gives up records the dead ends in this many of its outermost frames, and one in this
@@ -87,6 +88,8 @@ pub type Machine {
   pub readonly may_recover: Bool,
   cache: Cache,
   dead_ends: DeadEnds = DeadEnds.new(),
+  // Only a stream has any use for this.
+  surplus: Surplus,
   // Only an editable cache has any use for this.
   reach: Reach = Reach.new(),
   pub readonly goal: ProofOnly<Goal> = proof_only(Goal { id: OpId(0), start: 0 }),
@@ -98,6 +101,7 @@ pub type Machine {
 
 pub fn Machine.new(
   expectation_count: Size,
+  entrance_count: Size,
   memoises: Bool,
   may_recover: Bool,
   depth_limit: Depth?,
@@ -117,6 +121,7 @@ pub fn Machine.new(
     may_recover,
     depth_limit,
     cache: Cache.new(is_editable),
+    surplus: Surplus.new(entrance_count),
   }
 }
 
@@ -146,8 +151,11 @@ pub fn Machine.begin(edit self, goal: OpId, position: Size) {
 
   // A stream's memory mustn't grow with each message. But a message may have looked far past its
   // end, and forgetting that work every time would be quadratic. This only forgets as much as has
-  // been consumed. The cache refers to the forest and the sets, so they can only go with it.
-  if @cache.is_mostly_before(position) {
+  // been consumed or left behind. The cache refers to the forest and the sets, so they can only go
+  // with it.
+  @surplus.end_run(dropped_frames: @stack.size)
+  if @cache.is_mostly_before(position) or @surplus.outweighs(@cache) {
+    @surplus.clear()
     @cache.clear(position)
     @forest.clear()
     if @sets.is_overgrown() { @sets = ExpectedSets.new(@sets.expectation_count) }
@@ -768,6 +776,7 @@ fn Machine.grow(edit self, program: Program, before: PieceId) -> Step {
 
   if not seed.was_read { return @resume(before, @mark()) }
 
+  if seed.longest is not none { @surplus.count_growth() }
   @seeds.push(Seed { ..seed, longest: @mark(), was_read: false })
   @rewind(Mark { position: seed.start, built: no_nodes })
   @descend(program.bodies[seed.rule], :grow(before))

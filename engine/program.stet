@@ -31,6 +31,8 @@ pub data Program {
   // The user's rules come first. The package may add others, which don't count toward a depth.
   user_rule_count: Size = 0,
   expectation_count: Size = 0,
+  // How many ops call a left-recursive rule from outside its cycle.
+  entrance_count: Size = 0,
   // These two have an item for each op, and are the evidence that `cycles` is right. An op never
   // enters one of a higher rank before it has consumed something, and a cycle is one rank.
   ranks: List<u32> = [],

@@ -144,6 +144,54 @@ test "a stream takes linear time and memory to skip a message that's too deep, t
   })
 }
 
+// Skips a token after each failure.
+fn fail_throughout(grammar: Grammar<Int, Int>, tokens: [Int]) {
+  var stream = Stream<Int, Int, Int>.new(grammar)
+  stream.push(tokens)
+  stream.close()
+  for _ in tokens {
+    expect stream.next((class, rest) => if rest[0] == class { 1 } else { none }) fails _
+    stream.skip(1)
+  }
+}
+
+// A left-recursive list of the token -1.
+fn chain(label: Int) -> packrat.Rule<Int, Int> {
+  define(label, sequence([optional(rule(label)), token(-1)]))
+}
+
+// Each message grows a chain of its own, and looks at all of the later ones. In the second grammar,
+// it has those begun again from each of their positions.
+test "a stream stays linear if its messages reuse short left-recursive matches far ahead" {
+  item = each<Numbered>(rule(1), sequence([rule(1), token(-3)]))
+  list = zero_or_more<Int, Int>(choice([item, any_token()]))
+  grammar = Grammar<Int, Int>.new(0, [define(0, sequence([list, token(-3)])), chain(1)])
+  expect_linear(4, count => {
+    fail_throughout(grammar, List.filled(count, List.filled(50, -1) + [-2]).flat_map(part => part))
+  })
+}
+
+// Each kind of message skips the other headers, and begins its own chain in the same long tail.
+test "so it does if many kinds of message each reuse a long left-recursive match" {
+  kind_count = 40
+  has_one_rule = each(true, false)
+  kinds = List.filled_by(kind_count, kind => {
+    gap = repeat<Int, Int>(any_token(), kind, kind)
+    tail = rule<Int, Int>(if has_one_rule { 2 } else { 2 + kind })
+    sequence<Int, Int>([token(kind), rule(1), gap, tail, rule(1), token(-3)])
+  })
+
+  headers = zero_or_more<Int, Int>(sequence([not_followed_by(token(-1)), any_token()]))
+  rules = [define(0, choice(kinds)), define(1, headers)]
+  grammar = Grammar<Int, Int>.new(0, rules + List.filled_by(kind_count, kind => chain(2 + kind)))
+  expect_linear(3 * kind_count, size => {
+    fail_throughout(
+      grammar,
+      List.filled_by(size, at => at % kind_count) + List.filled(2 * size, -1),
+    )
+  })
+}
+
 // Opens a document, and then edits and parses it at its start, its middle and its end.
 fn edit_throughout(grammar: LetterGrammar, text: Str) {
   var document = TokenDocument<Label, Char, Char>.new(grammar, text.char_list())
