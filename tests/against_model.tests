@@ -7,7 +7,7 @@ import ./letters { Label, LetterGrammar, parse }
 import ./model { Complaint, Definition, Report, TooSlow }
 import ./random_grammars {
   Terminals, build, build_with, draw_input, draw_limit, draw_listing_rules, draw_looping_rules,
-  draw_rules, words_up_to,
+  draw_rules, draw_skipping_rules, words_up_to,
 }
 
 fn each_cache_setting(depth_limit: Depth?) -> List<Options> {
@@ -127,6 +127,31 @@ test "separated lists, and skipping past a pattern, give the model's answers" {
   }
 
   tally.expect_variety(500)
+}
+
+test "so does skipping groups until a stop" {
+  set_time_limit(120s)
+  var tally = Tally {}
+  for seed in 0..1_000 {
+    compare(seed, draw_skipping_rules(seed), words_up_to(4), edit tally)
+  }
+
+  tally.expect_variety(500)
+}
+
+// This says where the skipping mustn't end, without the model's rule for how it gets there.
+test "skipping groups ends only at its stop or at the end, whatever the group is" {
+  var rules = draw_looping_rules(each(0..200))
+  rules[0].body = :all_of([
+    :until(:call(:t), :call(:u)),
+    :first_of([:ahead(:call(:u), true), :end]),
+    :times(:anything, 0, none),
+  ])
+
+  grammar = build(rules)
+  for input in words_up_to(5) {
+    expect report_of(grammar, input, Options { recover: false }) is :parsed(_, _, _)
+  }
 }
 
 // These take from one to four bytes. Two letters begin with the same byte, and two literals with

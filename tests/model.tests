@@ -16,6 +16,7 @@ pub type Expression =
   | times(Expression, Size, Size?)
   | listed(Expression, Expression)  // Items, and what's between them.
   | past(Expression)                // Everything up to the end of its first match.
+  | until(Expression, Expression)   // Groups and single tokens, and the stop that ends them.
   | ahead(Expression, Bool)
   | call(Label)
   | labeled(Label, Expression)
@@ -173,6 +174,7 @@ fn mentions(expression: Expression) -> List<Text> {
     :described(label, item) => ["{label}"] + mentions(item)
     :listed(first, second) | :rescued(first, second) => mentions(first) + mentions(second)
     :past(stop) => mentions(stop) + mentions(:anything)
+    :until(group, stop) => mentions(stop) + mentions(group) + mentions(:anything)
   }
 }
 
@@ -211,6 +213,7 @@ fn Model.answer(edit self, expression: Expression, at: Int) -> Answer fails TooS
       other = Expression.all_of([:ahead(stop, false), :anything])
       @all_of([:times(other, 0, none), :first_of([stop, :all_of([])])], at)
     }
+    :until(group, stop) => @until(group, stop, at)
     :ahead(item, should_match) => {
       did_match = @answer_strictly(item, at).found is not none
       if did_match == should_match { matched(at) } else { missed(at, none) }
@@ -299,6 +302,31 @@ fn Model.times(edit self, item: Expression, least: Size, most: Size?, at: Int) -
     if count < least or not is_empty { so_far = so_far.then(found) }
     if is_empty { break }
     count += 1
+  }
+
+  Answer { found: so_far, attempts }
+}
+
+// It ends only at its stop, or at the end of the input. Where the group doesn't consume anything,
+// it skips one token.
+fn Model.until(edit self, group: Expression, stop: Expression, at: Int) -> Answer
+    fails TooSlow | TooDeep {
+  var so_far = Match { end: at }, attempts = List<Attempt>()
+  loop {
+    check = @answer(:ahead(stop, false), so_far.end)
+    attempts.extend(check.attempts)
+    if check.found is none { break }
+
+    grouped = @answer(group, so_far.end)
+    attempts.extend(grouped.attempts)
+    if grouped.found is some(found) and found.end > so_far.end {
+      so_far = so_far.then(found)
+      continue
+    }
+
+    single = @answer(:anything, so_far.end)
+    attempts.extend(single.attempts)
+    so_far = so_far.then(single.found else break)
   }
 
   Answer { found: so_far, attempts }

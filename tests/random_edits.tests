@@ -8,7 +8,7 @@ import ./letters { Label, parse }
 import ./model { Definition, Expression }
 import ./random_grammars {
   Terminals, build, build_with, draw_backtracking_rules, draw_input, draw_limit, draw_listing_rules,
-  draw_looping_rules, draw_rules,
+  draw_looping_rules, draw_rules, draw_skipping_rules,
 }
 
 const edit_count = 60
@@ -80,6 +80,7 @@ fn edit_with_each_kind_of_grammar(seed: Int, options: Options, edit tally: Tally
   edit_tokens(seed, draw_looping_rules(seed), options, edit tally)
   edit_tokens(seed, draw_listing_rules(seed), options, edit tally)
   edit_tokens(seed, draw_backtracking_rules(seed), options, edit tally)
+  edit_tokens(seed, draw_skipping_rules(seed), options, edit tally)
 }
 
 test "after any edits, tokens parse as they would afresh" (seed: Int, options: Options) {

@@ -2,8 +2,8 @@
 
 import packrat {
   Depth, Grammar, Pattern, any_token, choice, define, define_inline, end_of_input, expecting,
-  followed_by, node, not_followed_by, quiet, recover, repeat, rule, separated, sequence, skip_past,
-  token,
+  followed_by, node, not_followed_by, quiet, recover, repeat, rule, separated, sequence,
+  skip_groups_until, skip_past, token,
 }
 import random { Rng }
 import ./letters { Label, LetterGrammar }
@@ -93,6 +93,18 @@ pub fn draw_listing_rules(seed: Int) -> List<Definition> {
   bodies.map(body => Definition { body, is_inline: rng.chance(0.3) })
 }
 
+// The rule s recovers by skipping groups, and t skips them as a pattern of its own.
+pub fn draw_skipping_rules(seed: Int) -> List<Definition> {
+  var rng = random.new(seed)
+  parts = List.filled_by(6, _ => draw(edit rng, [:letter('a'), :letter('b')], 2))
+  bodies: List<Expression> = [
+    :all_of([:rescued(parts[0], :until(parts[1], parts[2])), :times(:letter('a'), 0, none)]),
+    :until(parts[3], parts[4]),
+    parts[5],
+  ]
+  bodies.map(body => Definition { body, is_inline: rng.chance(0.3) })
+}
+
 // The rule t is left-recursive, directly or through u, and may grow over all of the input. The rule
 // s begins it after a header, and never gets further. Some headers end further on as they shrink.
 pub fn draw_growing_rules(seed: Int) -> List<Definition> {
@@ -142,7 +154,7 @@ fn replace_calls(edit expression: Expression, replacement: fn(Label) -> Expressi
       | :described(_, item)
       | :hushed(item)
       | :nonempty(item) => replace_calls(edit item, replacement)
-    :listed(first, second) | :rescued(first, second) => {
+    :listed(first, second) | :until(first, second) | :rescued(first, second) => {
       replace_calls(edit first, replacement)
       replace_calls(edit second, replacement)
     }
@@ -215,6 +227,8 @@ fn pattern_of<Class: Owned>(
     :listed(item, separator) =>
       separated(pattern_of(item, terminal_of), pattern_of(separator, terminal_of))
     :past(stop) => skip_past(pattern_of(stop, terminal_of))
+    :until(group, stop) =>
+      skip_groups_until(pattern_of(group, terminal_of), pattern_of(stop, terminal_of))
     :ahead(item, true) => followed_by(pattern_of(item, terminal_of))
     :ahead(item, false) => not_followed_by(pattern_of(item, terminal_of))
     :call(label) => rule(label)
