@@ -92,7 +92,7 @@ Input is first parsed as if there were no recovery points, so valid input is nev
 | `assume_missing()` | Nothing, as for a closing bracket that hasn't been typed yet |
 | `skip_until(stop)` | Up to `stop`, or to the end |
 | `skip_past(stop)` | The same, and `stop` too |
-| `skip_groups_until(group, stop)` | Up to a `stop` that isn't inside a `group`, such as brackets |
+| `skip_groups_until(group, stop)` | Up to a `stop` that isn't inside a `group`, such as brackets, or to the end. A `group` that consumes nothing counts as not matching |
 | Any other pattern | Whatever it matches |
 
 A recovery counts as a match, so later alternatives aren't tried, and an error anywhere can then have a good part of the input skipped. Put a recovery point after the tokens that settle a choice, or around the whole choice. In a repetition, have its fallback stop before whatever closes the list. Nothing recovers inside a lookahead or a fallback. To keep the second pass from failing, let the start rule recover as far as the end, as the calculator does.

@@ -114,6 +114,7 @@ fn Compiler.compile(edit self, pattern: Pattern<Label, Class>) -> OpId fails Gra
     :separated(item, separator) =>
       return @program.add_separated(@compile(item), @compile(separator))
     :skip_past(stop) => return @program.add_skip_past(@compile(stop), @number_expected(:any_token))
+    :nonempty(item) => :advance(@compile(item))
     :lookahead(item, should_match) => :peek(@compile(item), should_match)
     :node(label, item) => return @add_node(label, @compile(item))
     :expecting(label, item) => :describe(@number_expected(:label(label)), @compile(item))

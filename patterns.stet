@@ -17,6 +17,7 @@ type Shape<Label: Owned, Class: Owned> =
   | repeat(Pattern<Label, Class>, Size, Size?)
   | separated(Pattern<Label, Class>, Pattern<Label, Class>)
   | skip_past(Pattern<Label, Class>)
+  | nonempty(Pattern<Label, Class>)
   | lookahead(Pattern<Label, Class>, Bool)
   | rule(Label)
   | node(Label, Pattern<Label, Class>)

@@ -26,7 +26,7 @@ pub fn assume_missing<Label: Owned, Class: Owned>() -> Pattern<Label, Class> { s
 pub fn skip_until<Label: Owned, Class: Owned>(
   take stop: Pattern<Label, Class>,
 ) -> Pattern<Label, Class> {
-  skip_groups_until(choice([]), stop)
+  zero_or_more(sequence([not_followed_by(stop), any_token()]))
 }
 
 // Like `skip_until`, but skips `stop` too.
@@ -37,10 +37,12 @@ pub fn skip_past<Label: Owned, Class: Owned>(
 }
 
 // Like `skip_until`, but doesn't look for `stop` inside a `group`, such as a string or a pair of
-// brackets.
+// brackets. Where `group` matches without consuming anything, that counts as not matching, and one
+// token is skipped.
 pub fn skip_groups_until<Label: Owned, Class: Owned>(
   take group: Pattern<Label, Class>,
   take stop: Pattern<Label, Class>,
 ) -> Pattern<Label, Class> {
-  zero_or_more(sequence([not_followed_by(stop), choice([group, any_token()])]))
+  step = choice([Pattern { shape: :nonempty(group) }, any_token()])
+  zero_or_more(sequence([not_followed_by(stop), step]))
 }
