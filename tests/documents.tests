@@ -1,11 +1,11 @@
 import packrat {
   EditError, Grammar, Options, Pattern, Span, Terminal, TextDocument, TokenDocument, Tree,
-  any_token, char, choice, define, literal, not_followed_by, one_or_more, parse_text, recover, rule,
-  sequence, skip_past, zero_or_more,
+  any_token, char, choice, define, expecting, followed_by, literal, quiet, not_followed_by,
+  one_or_more, parse_text, recover, rule, sequence, skip_past, zero_or_more,
 }
 
-type Label = start | difference | number | keyword | name | item | sum
-type Class = digit | letter
+type Label = start | difference | number | keyword | name | item | sum | line | indent
+type Class = digit | letter | space
 type Syntax = Pattern<Label, Terminal<Class>>
 type TextGrammar = Grammar<Label, Terminal<Class>>
 type Document = TextDocument<Label, Class>
@@ -14,6 +14,7 @@ fn is_in_class(class: Class, c: Char) -> Bool {
   match class {
     :digit => c.is_digit()
     :letter => c is 'a'..='z'
+    :space => c == ' '
   }
 }
 
@@ -202,4 +203,37 @@ test "an error that's reused keeps its expectations, however much is freed aroun
     _ = parsed(edit document, grammar, Options {})
     document.replace(span(0, 1), if round % 5 == 4 { "c" } else { "a" })
   }
+}
+
+// Returns the errors or the failure, which a document of text and one of tokens have to agree on.
+fn errors_in(grammar: TextGrammar, text: Str) -> List<Text> {
+  var document = Document.new(grammar, text)
+  var tokens = TokenDocument<Label, Terminal<Class>, Char>.new(grammar, text.char_list())
+  errors = (document.parse(is_in_class).errors) catch error { [error] }
+  expect errors == ((tokens.parse(is_terminal).errors) catch error { [error] })
+  errors.map(error => "{error}")
+}
+
+fn margin() -> Syntax {
+  expecting(:indent, zero_or_more(quiet(zero_or_more(char(:space)))))
+}
+
+test "a repetition that matches nothing, and misses nothing, isn't expected" {
+  grammar = TextGrammar.new(:line, [define(:line, sequence([margin(), char(:digit)]))])
+  expect errors_in(grammar, "x") == ["expected digit at position 0"]
+
+  (item, text) = each<(Syntax, Text)>((followed_by(literal("b")), "b"), (literal(""), "a"))
+  named = TextGrammar.new(:start, [define(:start, expecting(:name, zero_or_more(item)))])
+  expect errors_in(named, text) == ["expected end of input at position 0"]
+}
+
+test "nor is it in a tree's errors, at any position" {
+  grammar = TextGrammar.new(:start, [
+    define(:start, zero_or_more(recover(rule(:line), skip_past(literal(";"))))),
+    define(:line, sequence([margin(), char(:digit), literal(";")])),
+  ])
+
+  count = each(0..80)
+  expect errors_in(grammar, "1;".repeat(count) + "x;")
+    == ["expected digit or end of input at position {2 * count}"]
 }
