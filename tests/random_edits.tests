@@ -8,7 +8,7 @@ import ./letters { Label, parse }
 import ./model { Definition, Expression }
 import ./random_grammars {
   Terminals, build, build_with, draw_backtracking_rules, draw_input, draw_limit, draw_listing_rules,
-  draw_looping_rules, draw_rules, draw_skipping_rules,
+  draw_looping_rules, draw_nested_rules, draw_rules, draw_skipping_rules,
 }
 
 const edit_count = 60
@@ -110,6 +110,17 @@ test "long documents give a fresh parse's answers too" {
   }
 
   tally.expect_variety()
+}
+
+// What a document adds to a grammar mustn't show, whatever is around it and wherever it stands.
+test "so do documents whose patterns are nested deeply, and often match nothing" {
+  set_time_limit(120s)
+  var tally = Tally {}
+  for seed in 0..400 {
+    edit_tokens(seed, draw_nested_rules(seed), Options {}, edit tally, first_size: 40)
+  }
+
+  expect tally.recovered > 2_000
 }
 
 // An edit can complete or spoil a literal that begins well before it.

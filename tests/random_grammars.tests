@@ -105,6 +105,33 @@ pub fn draw_skipping_rules(seed: Int) -> List<Definition> {
   bodies.map(body => Definition { body, is_inline: rng.chance(0.3) })
 }
 
+// The rule t has a few patterns one inside another, deeper than other rules nest them, and many of
+// those match nothing. The rule s tries it at each position, and shows each of its failures.
+pub fn draw_nested_rules(seed: Int) -> List<Definition> {
+  var rng = random.new(seed)
+  leaves: List<Expression> = [:letter('a'), :all_of([]), :end, :call(:u)]
+  var nested = leaves[rng.below(leaves.size)]
+  for _ in 0..2 + rng.below(4) {
+    nested = match rng.below(12) {
+      0..=2 => :times(nested, rng.below(2), none)
+      3..=5 => :described(draw_label(edit rng), nested)
+      6 => :hushed(nested)
+      7 => :ahead(nested, rng.chance(0.5))
+      8 => :first_of([nested, :all_of([])])
+      9 => :listed(nested, leaves[rng.below(leaves.size)])
+      10 => :rescued(nested, :all_of([]))
+      else => :labeled(:u, nested)
+    }
+  }
+
+  bodies: List<Expression> = [
+    :times(:rescued(:all_of([:call(:t), :letter('b')]), :anything), 0, none),
+    nested,
+    :hushed(:times(:letter('a'), 0, none)),
+  ]
+  bodies.map(body => Definition { body, is_inline: rng.chance(0.3) })
+}
+
 // The rule t is left-recursive, directly or through u, and may grow over all of the input. The rule
 // s begins it after a header, and never gets further. Some headers end further on as they shrink.
 pub fn draw_growing_rules(seed: Int) -> List<Definition> {
