@@ -175,11 +175,7 @@ fn Reparser.run(
   @machine.begin(@grammar.whole_input, 0)
   input = Extent { end: size, is_complete: true }
   is_match = @machine.run(@program, input, (expectation, position) => {
-    if expectation < @grammar.expectations.size {
-      return measure(@grammar.class_of(expectation), position)
-    }
-
-    if is_section_break(position) { 1 } else { none }
+    measure(@grammar.class_of(expectation), position)
   })
 
   @grammar.result_of(@machine, is_match else panic("complete input needs no waiting"))

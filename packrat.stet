@@ -13,7 +13,7 @@ import ./engine/cycles { find_left_cycles }
 import ./engine/failures { Failure }
 import ./engine/forest { PieceId }
 import ./engine/hindsight { Hindsight }
-import ./engine/lists { is_section_break, rewrite_lists }
+import ./engine/lists { rewrite_lists }
 import ./engine/machine { Extent, Machine, outcome_is_reported }
 import ./engine/meaning { Goal, Match, Miss, Question, is_nested, is_whole }
 import ./engine/program { Op, OpId, Program, Repetition }

@@ -42,7 +42,12 @@ fn entered_first(program: Program, op: Op, may_be_empty: SideTable<OpId, Bool>) 
     :then(first, second) => if may_be_empty[first] { [first, second] } else { [first] }
     :either(first, second) | :recover(first, second) => [first, second]
     :repeat(number) => [program.repetitions[number].item]
-    :peek(item, _) | :node(_, item) | :describe(_, item) | :silence(item) | :advance(item) => [item]
+    :peek(item, _)
+      | :node(_, item)
+      | :describe(_, item)
+      | :silence(item)
+      | :advance(item)
+      | :unless_break(item) => [item]
     :call(rule) => [program.bodies[rule]]
   }
 }
@@ -65,7 +70,7 @@ fn find_empty_matches(program: Program) -> SideTable<OpId, Bool> {
 
 fn is_known_empty(program: Program, op: Op, known: SideTable<OpId, Bool>) -> Bool {
   match op {
-    :succeed | :end_of_input(_) | :peek(_, _) => true
+    :succeed | :end_of_input(_) | :peek(_, _) | :unless_break(_) => true
     :refuse | :token(_) | :advance(_) => false
     :then(first, second) => known[first] and known[second]
     :either(first, second) | :recover(first, second) => known[first] or known[second]

@@ -98,7 +98,11 @@ pub proof fn answer_is_isolated(
   } else if op is :peek(item, _) {
     answer_is_isolated(question, item, at, inner, outer, false)
     prove is_isolated
-  } else if op is :node(_, item) | :describe(_, item) | :silence(item) | :advance(item) {
+  } else if op is :node(_, item)
+      | :describe(_, item)
+      | :silence(item)
+      | :advance(item)
+      | :unless_break(item) {
     answer_is_isolated(question, item, at, inner, outer, recovers)
     prove is_isolated
   } else if op is :repeat(number) {

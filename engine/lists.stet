@@ -9,39 +9,29 @@ import graph { Graph }
 import ./cycles { find_left_cycles }
 import ./program { Op, OpId, Program, Repetition }
 
-// On average, a section has 2 to this power of items.
-const section_bits = 6
-
-// A list may be a repetition, or a rule that begins or ends by calling itself. The program gets one
-// more expectation, which has to match where `is_section_break` says so.
+// A list may be a repetition, or a rule that begins or ends by calling itself.
 pub fn rewrite_lists(edit program: Program) {
   claim program.is_valid()
 
   items = find_items(program)
   for item in items { give_rule(edit program, item) }
 
-  no_break = program.add(:peek(program.add(:token(program.expectation_count)), false))
-  program.expectation_count += 1
   for id, op in copy program.ops {
     :repeat(number) = op else continue
     repetition = program.repetitions[number]
     if repetition.most is none and items.has(repetition.item) {
-      call_instead(edit program, OpId(id), add_sections(edit program, repetition, no_break))
+      call_instead(edit program, OpId(id), add_sections(edit program, repetition))
     }
   }
 
   find_left_cycles(edit program)
 }
 
-// Whether a section ends here, if an item does. Breaks may be anywhere, so it does no harm that the
-// cached ones move with each edit. The hash spreads them out even if all items are equally long.
-pub fn is_section_break(position: Size) -> Bool {
-  ((u64(position) *% 0x9e37_79b9_7f4a_7c15) >> (64 - section_bits)) == 0
-}
-
-// Adds ops that match the items that are required, and then `(item (!break item)*)*`.
-fn add_sections(edit program: Program, repetition: Repetition, no_break: OpId) -> OpId {
-  others = program.add_zero_or_more([no_break, repetition.item])
+// Adds ops that match the items that are required, and then `(item other*)*`. An `other` is an
+// item, or at a break, a match of nothing. Failing there would end the section too, but errors
+// would show that it had.
+fn add_sections(edit program: Program, repetition: Repetition) -> OpId {
+  others = program.add_zero_or_more([program.add(:unless_break(repetition.item))])
   sections = program.add_zero_or_more([repetition.item, others])
   required = program.add_repetition(Repetition { ..repetition, most: repetition.least })
   program.add_sequence([required, sections])
@@ -77,7 +67,7 @@ fn entered_last(program: Program, op: Op) -> List<OpId> {
   match op {
     :succeed | :refuse | :token(_) | :end_of_input(_) | :repeat(_) | :peek(_, _) => []
     :either(first, second) => [first, second]
-    :then(_, item) | :recover(item, _) => [item]
+    :then(_, item) | :recover(item, _) | :unless_break(item) => [item]
     :node(_, item) | :describe(_, item) | :silence(item) | :advance(item) => [item]
     :call(rule) => [program.bodies[rule]]
   }

@@ -21,7 +21,7 @@ import ./isolation {
 import ./meaning {
   Answer, Calls, Goal, Match, Miss, Question, end_of, further, is_whole, missed, no_miss,
 }
-import ./program { Op, OpId, Program }
+import ./program { Op, OpId, Program, is_section_break }
 import ./reach { Reach }
 import ./seeds { Seed, Seeds, has_call_in_cycle }
 import ./surplus { Surplus }
@@ -347,6 +347,7 @@ fn Machine.enter(
     :recover(item, _) if @recovery_blocks > 0 => :enter(item)
     :recover(item, fallback) => @descend(item, :guard(fallback, @mark(), @take_furthest()))
     :advance(item) => @descend(item, :advance(@position))
+    :unless_break(item) => if is_section_break(@position) { :matched } else { :enter(item) }
     :call(rule) => @call(program, rule)
   }
 }

@@ -4,7 +4,7 @@
 
 part proofs/meaning, proofs/limit
 
-import ./program { OpId, Program, Repetition }
+import ./program { OpId, Program, Repetition, is_section_break }
 
 // A program, all of its input, and any limit on depth.
 pub spec data Question {
@@ -194,6 +194,9 @@ pub spec fn Question.answer(self, id: OpId, at: Size, calls: Calls, recovers: Bo
         .after([], answer.furthest, answer.height)
     }
     :advance(item) => @answer(item, at, calls, recovers).advanced(at)
+    :unless_break(item) => {
+      if is_section_break(at) { matched(at, calls) } else { @answer(item, at, calls, recovers) }
+    }
     :call(rule) => {
       call = calls.find(rule, at)
         else return @grown(rule, none, at, calls, recovers).raised(@levels(rule))

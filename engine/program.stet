@@ -18,7 +18,17 @@ pub type Op =
   | silence(OpId)
   | recover(OpId, OpId)  // An op, and its fallback.
   | advance(OpId)        // Fails unless the operand consumes something.
+  | unless_break(OpId)   // At a section break, it matches nothing in place of the operand.
   | call(Size)           // The rule's number.
+
+// On average, a section of a document's list has 2 to this power of items.
+const section_bits = 6
+
+// Whether a section ends here, if an item does. Breaks may be anywhere, so it does no harm that the
+// cached ones move with each edit. The hash spreads them out even if all items are equally long.
+pub fn is_section_break(position: Size) -> Bool {
+  ((u64(position) *% 0x9e37_79b9_7f4a_7c15) >> (64 - section_bits)) == 0
+}
 
 pub data Repetition { item: OpId, least: Size, most: Size? }
 
@@ -105,7 +115,7 @@ pub fn Program.is_valid_op(self, id: Int) -> Bool {
       needs_none = repetition.least == 0 or repetition.most == 0
       @may_end_with(id, repetition.item) and (@is_nullable(id) or not needs_none)
     }
-    :peek(item, _) => @may_begin_with(id, item) and @is_nullable(id)
+    :peek(item, _) | :unless_break(item) => @may_begin_with(id, item) and @is_nullable(id)
     :node(_, item) | :silence(item) => @may_end_with(id, item)
     :describe(expectation, item) => expectation < @expectation_count and @may_end_with(id, item)
     :advance(item) => @may_begin_with(id, item)

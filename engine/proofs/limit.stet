@@ -42,7 +42,11 @@ proof fn answer_ignores_limit(
   } else if op is :peek(item, _) {
     answer_ignores_limit(question, item, at, calls, false)
     prove is_same
-  } else if op is :node(_, item) | :describe(_, item) | :silence(item) | :advance(item) {
+  } else if op is :node(_, item)
+      | :describe(_, item)
+      | :silence(item)
+      | :advance(item)
+      | :unless_break(item) {
     answer_ignores_limit(question, item, at, calls, recovers)
     prove is_same
   } else if op is :repeat(number) {

@@ -170,6 +170,7 @@ proof fn operands_may_be_entered(
       | :describe(_, item)
       | :silence(item)
       | :advance(item)
+      | :unless_break(item)
       | :then(item, _)
       | :either(item, _)
       | :recover(item, _) {
@@ -257,6 +258,7 @@ proof fn frames_finish_their_ops(later: Hindsight, machine: Machine, id: OpId) {
       | :describe(_, item)
       | :silence(item)
       | :advance(item)
+      | :unless_break(item)
       | :then(item, _)
       | :either(item, _)
       | :recover(item, _) {
@@ -626,6 +628,14 @@ proof fn leaves_mean(later: Hindsight, machine: Machine, id: OpId) {
 
   claim if op is :succeed {
     whole == Answer { found: later.found(start), furthest: miss, calls, height }
+  }
+
+  claim if op is :unless_break(item) {
+    if is_section_break(at) {
+      whole == Answer { found: later.found(start), furthest: miss, calls, height }
+    } else {
+      answer == question.answer(item, at, calls, recovers)
+    }
   }
 
   claim if op is :refuse {
