@@ -12,7 +12,7 @@ import tasks { Limits, StopReport }
 
 const size = 1_000_000
 
-type Label = start | value | object | member | array | string | number | word
+type Label = start | value | object | member | array | string | number | word | instruction
 type Class = digit | space
 type Syntax = Pattern<Label, Terminal<Class>>
 type Rules = List<Rule<Label, Terminal<Class>>>
@@ -105,6 +105,43 @@ fn check_nested_edits() {
   })
 }
 
+// An instruction is one of 1,000 keywords, or else a prefix and another instruction.
+fn assembler_rules(prefix_place: Size) -> Rules {
+  var alternatives = List<Syntax>.filled_by(1_000, number => literal("op{number.zero_pad(4)}"))
+  alternatives.insert(prefix_place, sequence([literal("lock "), rule(:instruction)]))
+  [
+    define(:start, zero_or_more(sequence([rule(:instruction), literal(";")]))),
+    define(:instruction, choice(alternatives)),
+  ]
+}
+
+data WrongEnding { outline: Text }
+
+fn count_instructions(prefix_place: Size) -> Int {
+  text = List.filled_by(10_000, number => "op{(number % 1_000).zero_pad(4)};").join("")
+  var document =
+    TextDocument<Label, Class>.new(Grammar.new(:start, assembler_rules(prefix_place)), text)
+  count = document.parse(is_in_class).children(0).size
+  document.replace(Span { start: 69_993, end: 69_993 }, "lock ")
+  outline = "{document.parse(is_in_class)}"
+  if not outline.ends_with(", instruction 69993..70004 (instruction 69998..70004))") {
+    fail WrongEnding { outline }
+  }
+
+  count
+}
+
+fn check_keywords() {
+  for place in [0, 500, 1_000] {
+    check(
+      "a document of 1,000 keywords, with a prefix after {place} of them",
+      10_000,
+      megabytes: 20,
+      () => count_instructions(place),
+    )
+  }
+}
+
 // From each position, the first alternative builds a node for every letter that's left, and fails.
 fn check_backtracking() {
   run = sequence<Label, Terminal<Class>>([one_or_more(node(:word, literal("a"))), literal("b")])
@@ -195,6 +232,7 @@ fn main() {
   check_json()
   check_nesting()
   check_nested_edits()
+  check_keywords()
   check_backtracking()
   check_left_recursion()
   check_recovery()

@@ -361,3 +361,25 @@ test "expectations are gathered in nearly linear time and memory, in any order" 
   expect many.steps <= 32 * few.steps
   expect many.bytes <= 64 * few.bytes
 }
+
+// Compares a document's first parse with a fresh one.
+fn expect_cheap_document(grammar: Grammar<Int, Int>, tokens: [Int]) {
+  var document = TokenDocument<Int, Int, Int>.new(grammar, tokens)
+  fresh = cost_of(() => {
+    _ = parse_tokens(grammar, tokens, (class, number) => class == number)
+  })
+
+  first = cost_of(() => { _ = document.parse((class, number) => class == number) })
+  expect first.steps <= 3 * fresh.steps
+}
+
+test "a prefix among 1,000 keywords doesn't make a document three times as slow as a fresh parse" {
+  var alternatives = List<Numbered>.filled_by(1_000, number => token(number))
+  alternatives.insert(each(0, 500, 1_000), sequence([token(-1), rule(1)]))
+  grammar = Grammar<Int, Int>.new(0, [
+    define(0, zero_or_more(sequence([rule(1), token(-2)]))),
+    define(1, choice(alternatives)),
+  ])
+
+  expect_cheap_document(grammar, List.filled_by(200, at => if at % 2 == 0 { 5 * at } else { -2 }))
+}
