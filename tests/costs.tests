@@ -371,6 +371,7 @@ fn expect_cheap_document(grammar: Grammar<Int, Int>, tokens: [Int]) {
 
   first = cost_of(() => { _ = document.parse((class, number) => class == number) })
   expect first.steps <= 3 * fresh.steps
+  expect first.bytes <= 3 * fresh.bytes
 }
 
 test "a prefix among 1,000 keywords doesn't make a document three times as slow as a fresh parse" {
@@ -382,4 +383,41 @@ test "a prefix among 1,000 keywords doesn't make a document three times as slow 
   ])
 
   expect_cheap_document(grammar, List.filled_by(200, at => if at % 2 == 0 { 5 * at } else { -2 }))
+}
+
+// Rule 1 is a choice of 600 keywords, which may be spelled in several ways, and of up to four
+// alternatives that call it again, at either end or both. It may be cut into smaller choices.
+fn draw_wide_choice(seed: Int) -> Grammar<Int, Int> {
+  var rng = random.new(seed)
+  var alternatives = List<Numbered>.filled_by(600, number => match rng.below(1 + seed % 4) {
+    0 => token(number)
+    1 => node(4, token(number))
+    2 => sequence([token(number), optional(rule(3))])
+    else => expecting(number, token(number))
+  })
+
+  recursions: List<Numbered> = [
+    sequence([token(-1), rule(1)]),
+    node(4, sequence([token(-1), optional(rule(1))])),
+    rule(2),
+    sequence([rule(1), token(-1)]),
+    sequence([rule(1), token(-1), rule(1)]),
+  ]
+  for _ in 0..=rng.below(4) {
+    alternatives.insert(rng.below(alternatives.size + 1), recursions[rng.below(recursions.size)])
+  }
+
+  parts = alternatives.chunks(if rng.chance(0.5) { 1 } else { 200 }).map(part => choice(copy part))
+  Grammar.new(0, [
+    define(0, zero_or_more(sequence([rule(1), token(-2)]))),
+    define(1, choice(parts)),
+    define(2, sequence([token(-1), rule(1)])),
+    define(3, token(-3)),
+  ])
+}
+
+test "nor does any wide choice, wherever and however it calls itself" {
+  set_time_limit(120s)
+  tokens = List.filled_by(200, at => if at % 2 == 0 { 3 * at } else { -2 })
+  expect_cheap_document(draw_wide_choice(each(0..60)), tokens)
 }
