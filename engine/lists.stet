@@ -13,6 +13,7 @@ import ./program { Op, OpId, Program, Repetition }
 pub fn rewrite_lists(edit program: Program) {
   claim program.is_valid()
 
+  group_alternatives(edit program)
   items = find_items(program)
   for item in items { give_rule(edit program, item) }
 
@@ -37,13 +38,31 @@ fn add_sections(edit program: Program, repetition: Repetition) -> OpId {
   program.add_sequence([required, sections])
 }
 
+// In a recursive choice, makes one alternative of each run of those that aren't recursive, so that
+// `a / (b / list)` becomes `(a / b) / list`. Otherwise a thousand keywords would be as many items,
+// each with an entry at every position.
+fn group_alternatives(edit program: Program) {
+  (left, right) = (find_shared(program.ranks), find_shared(label_right_cycles(program)))
+  var is_recursive = List.filled_by(program.ops.size, id => left[id] or right[id])
+  for id in 0..program.ops.size {
+    :either(first, others) = program.ops[id] else continue
+    :either(second, rest) = program.ops[others] else continue
+    if is_recursive[Int(rest)] and not (is_recursive[Int(first)] or is_recursive[Int(second)]) {
+      // Only this choice uses the op `others`, so the group can have its place.
+      program.ops[others] = :either(first, second)
+      program.ops[id] = :either(others, rest)
+      is_recursive[Int(others)] = false
+    }
+  }
+
+  find_left_cycles(edit program)
+}
+
 // Leaves out an item that's on a left cycle, since one more rule there would change how it grows.
 fn find_items(program: Program) -> Set<OpId> {
-  endings = Graph.of_lists(program.ops.map(op => entered_last(program, op).map(id => Int(id))))
-  (left, right) = (program.ranks, endings.strongly_connected_components().labels)
-  var items = List<OpId>(), rank_sizes = Map<u32, Int>()
+  (left, right) = (program.ranks, label_right_cycles(program))
+  var items = List<OpId>()
   for id, op in program.ops {
-    rank_sizes.increment(left[id])
     if op is :repeat(number) and not is_token(program, program.repetitions[number].item) {
       items.push(program.repetitions[number].item)
     }
@@ -56,7 +75,21 @@ fn find_items(program: Program) -> Set<OpId> {
     }
   }
 
-  Set.of(items.filter(item => rank_sizes[left[Int(item)]] == 1))
+  is_on_left_cycle = find_shared(left)
+  Set.of(items.filter(item => not is_on_left_cycle[Int(item)]))
+}
+
+// Two ops get the same label if each one's match may end with the other's.
+fn label_right_cycles(program: Program) -> List<u32> {
+  endings = Graph.of_lists(program.ops.map(op => entered_last(program, op).map(id => Int(id))))
+  endings.strongly_connected_components().labels
+}
+
+// Says of each op whether another has the same label.
+fn find_shared(labels: [u32]) -> List<Bool> {
+  var counts = Map<u32, Int>()
+  for label in labels { counts.increment(label) }
+  labels.map(label => counts[label] > 1)
 }
 
 // A repetition of single tokens is a word or a gap, and not a list.

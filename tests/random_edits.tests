@@ -8,7 +8,7 @@ import ./letters { Label, parse }
 import ./model { Definition, Expression }
 import ./random_grammars {
   Terminals, build, build_with, draw_backtracking_rules, draw_input, draw_limit, draw_listing_rules,
-  draw_looping_rules, draw_nested_rules, draw_rules, draw_skipping_rules,
+  draw_looping_rules, draw_nested_rules, draw_rules, draw_skipping_rules, draw_wide_rules,
 }
 
 const edit_count = 60
@@ -121,6 +121,16 @@ test "so do documents whose patterns are nested deeply, and often match nothing"
   }
 
   expect tally.recovered > 2_000
+}
+
+test "so do documents whose recursive choices have many alternatives" {
+  set_time_limit(120s)
+  var tally = Tally {}
+  for seed in 0..400 {
+    edit_tokens(seed, draw_wide_rules(seed), Options {}, edit tally)
+  }
+
+  expect min(tally.valid, tally.refused) > 1_000
 }
 
 // An edit can complete or spoil a literal that begins well before it.

@@ -132,6 +132,20 @@ pub fn draw_nested_rules(seed: Int) -> List<Definition> {
   bodies.map(body => Definition { body, is_inline: rng.chance(0.3) })
 }
 
+// Each rule is a long choice, in which some alternatives end with a call.
+pub fn draw_wide_rules(seed: Int) -> List<Definition> {
+  var rng = random.new(seed)
+  Label.all.map(_ => {
+    alternatives = List.filled_by(4 + rng.below(5), _ => {
+      var items = draw_list(edit rng, [:letter('a'), :letter('b')], 1 + rng.below(2), 1)
+      if rng.chance(0.3) { items.push(:call(draw_label(edit rng))) }
+      Expression.all_of(items)
+    })
+
+    Definition { body: :first_of(alternatives), is_inline: rng.chance(0.3) }
+  })
+}
+
 // The rule t is left-recursive, directly or through u, and may grow over all of the input. The rule
 // s begins it after a header, and never gets further. Some headers end further on as they shrink.
 pub fn draw_growing_rules(seed: Int) -> List<Definition> {

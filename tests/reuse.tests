@@ -115,6 +115,7 @@ test "an edit in one statement doesn't have the others read again, in any kind o
       choice([sequence([rule(:s), word("!")]), sequence([rule(:s), item]), item]),
       choice([sequence([rule(:s), rule(:s)]), item]),
       choice([end_of_input(), word("."), sequence([item, rule(:s)])]),
+      choice([word("."), word("!"), sequence([item, rule(:s)]), word("?"), word("")]),
     )
   )
 }
