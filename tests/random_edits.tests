@@ -13,9 +13,9 @@ import ./random_grammars {
 
 const edit_count = 60
 
-type Outcome<Class: Owned> = parsed(Tree<Label, Class>) | refused(ParseError<Label, Class>)
+pub type Outcome<Class: Owned> = parsed(Tree<Label, Class>) | refused(ParseError<Label, Class>)
 
-fn outcome_of<Class: Owned>(
+pub fn outcome_of<Class: Owned>(
   work: fn() -> Tree<Label, Class> fails ParseError<Label, Class>,
 ) -> Outcome<Class> {
   tree = work() catch error { return :refused(error) }

@@ -1,0 +1,112 @@
+// Types at length in one of a list's long items, and watches which tokens the document asks about.
+
+import packrat {
+  Options, Span, TokenDocument, any_token, choice, define, define_inline, followed_by, node,
+  optional, parse_tokens, recover, repeat, rule, separated, sequence, skip_past, zero_or_more,
+}
+import random { Rng }
+import ./letters { Label, LetterGrammar, LetterPattern, word }
+import ./random_edits { outcome_of }
+
+const line_count = 4
+const term_count = 300
+const line_size = 2 * term_count
+
+// A token knows which line it's in.
+data Token { letter: Char, line: Size }
+
+type Document = TokenDocument<Label, Char, Token>
+
+fn one_of(edit rng: Rng, patterns: [LetterPattern]) -> LetterPattern {
+  patterns[rng.below(patterns.size)]
+}
+
+// The rule s is a list of lines. Each has a sum, t, which may be written in many ways.
+fn draw_grammar(edit rng: Rng) -> LetterGrammar {
+  term: LetterPattern = node(:u, word("1"))
+  sum = one_of(edit rng, [
+    choice([sequence([rule(:t), word("+"), term]), term]),
+    choice([sequence([rule(:u), word("+"), term]), term]),
+    choice([sequence([rule(:t), word("+"), recover(term, any_token())]), term]),
+    sequence([term, optional(sequence([word("+"), rule(:t)]))]),
+    sequence([term, repeat(sequence([word("+"), term]), 0, term_count)]),
+    separated(term, word("+")),
+  ])
+
+  line: LetterPattern = sequence([
+    one_of(edit rng, [
+      rule(:t),
+      choice([sequence([rule(:t), word("!")]), sequence([word("1+"), rule(:t)])]),
+      sequence([followed_by(sequence([any_token(), any_token(), rule(:t)])), rule(:t)]),
+    ]),
+    word(";"),
+  ])
+
+  item = one_of(edit rng, [line, recover(line, skip_past(word(";")))])
+  list = one_of(edit rng, [
+    zero_or_more(item),
+    repeat(item, 1, 100),
+    sequence([item, optional(rule(:s))]),
+    sequence([optional(rule(:s)), item]),
+  ])
+
+  t = if rng.chance(0.3) { define_inline(Label.t, sum) } else { define(Label.t, sum) }
+  LetterGrammar.new(:s, [define(:s, list), t, define(:u, rule(:t))])
+}
+
+type Session { grammar: LetterGrammar, options: Options, document: Document }
+
+fn ask(class: Char, token: Token, edit lines: Set<Size>) -> Bool {
+  lines.add(token.line)
+  class == token.letter
+}
+
+// Returns the lines that a parse asks about, once it has been compared with a fresh one.
+fn Session.parse(edit self) -> Set<Size> {
+  var lines = Set<Size>()
+  found = outcome_of<Char>(() => @document.parse((class, token) => ask(class, token, edit lines)))
+  fresh = outcome_of<Char>(() => {
+    parse_tokens(@grammar, @document.content, (class, token) => class == token.letter, @options)
+  })
+
+  expect found == fresh
+  lines
+}
+
+fn Session.press(edit self, line: Size, column: Size, letter: Char) -> Set<Size> {
+  start = line * line_size + column
+  @document.replace(Span { start, end: start + 1 }, [Token { letter, line }])
+  @parse()
+}
+
+// Splits or damages a line, types on for a while, and mends it. Returns the lines asked about.
+fn Session.type_in(edit self, line: Size, edit rng: Rng) -> Set<Size> {
+  plus = 5 + 2 * rng.below(term_count / 2)
+  var lines = @press(line, plus, if rng.chance(0.5) { ';' } else { 'x' })
+  for _ in 0..rng.below(4) { lines.add_all(@press(line, plus - 1, '1')) }
+  lines.add_all(@press(line, plus, '+'))
+  lines
+}
+
+test "however long I type in one item, the others aren't read again, however long they are" {
+  set_time_limit(120s)
+  var rng = random.new(each(0..60))
+  (grammar, options) = (draw_grammar(edit rng), Options { recover: rng.chance(0.7) })
+  letters = ("1+".repeat(term_count - 1) + "1;").repeat(line_count).char_list()
+  tokens = List.filled_by(letters.size, at => Token { letter: letters[at], line: at / line_size })
+  var session = Session { grammar, options, document: Document.new(grammar, tokens, options) }
+  _ = session.parse()
+
+  // Each pass has to read everything once, and the other lines may have had edits of their own.
+  for line in reverse 0..line_count {
+    _ = session.press(line, 5, 'x')
+    _ = session.press(line, 5, '+')
+    for _ in 0..rng.below(12) { _ = session.type_in(line, edit rng) }
+  }
+
+  line = rng.below(line_count)
+  for _ in 0..15 {
+    expect session.type_in(line, edit rng).keys() == [line]
+    expect session.parse().is_empty()
+  }
+}
