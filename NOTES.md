@@ -14,11 +14,12 @@
 8. A stream's memory doesn't grow with the number of messages and failures that it has given, whatever a sender puts in them, even with left recursion.
 9. The first error in my tree is exactly the failure that I'd get with recovery off.
 10. Each error is at a greater position than the one before it, and each skipped node refers to one of them.
-11. After any edits, my document gives exactly the tree or the failure that a fresh parse of its content gives.
+11. After any edits, or none, my document gives exactly the tree or the failure that a fresh parse of its content gives.
 12. A refused edit changes nothing.
 13. A document's memory doesn't grow with the number of edits and parses.
 14. Input that takes my rules deeper than my limit never gets a tree.
 15. A parse that stays within my limit gives exactly what it gives with no limit.
+16. However long I type in one item of a list, my document goes on reusing its work on the others, however long they are.
 
 ## Other rules
 - An error lists each expectation once, in the order that the grammar first mentions them.

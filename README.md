@@ -228,7 +228,7 @@ That time is still linear in the content, and most of it goes on building your t
 
 That includes a long choice of keywords with a few alternatives that begin or end by calling it again. But each of those alternatives costs a document about as much as a rule, which passes that figure at about fifty. So for many prefixes, write one alternative that begins with a `choice` of them.
 
-A document frees what it no longer needs whenever it has grown by half, so its memory depends on the largest content that it has had, and not on the number of edits. With the cache off, each parse starts from nothing.
+A document frees what it no longer needs whenever it has grown by half, so its memory depends on the largest content that it has had, and not on the number of edits. That leaves a list's items alone, however long they are. But if more than four long matches of one rule start at different places and end at the same one, it may keep only the newest four. With the cache off, each parse starts from nothing.
 
 ## What's proved, and what's tested
 The parser is proved against a definition, [engine/meaning.stet](engine/meaning.stet), which says what a compiled grammar means for an input, with no cache. It covers left recursion, lookahead, recovery and the limit on depth. That the definition is what this page describes is only tested.
@@ -265,7 +265,7 @@ Only tested:
 - **The limit on depth in documents, and where a parse is too deep.** The comparisons with the model, and of documents with fresh parses, are run again with limits from 1 to 7 or 8. tests/depth.tests has examples.
 - **Linear time and memory.** tests/costs.tests counts every step and every byte that's allocated, at two sizes of input, for random grammars and for the worst shapes that we know. It also checks that levels of precedence are cached, that nested patterns and wide choices stay cheap, and that a stream takes linear time to skip through a message that's too deep, or to reuse left-recursive matches. tests/stream_memory.tests weighs all that a stream holds, also for random left-recursive grammars, and test/stream_sums.stet skips through long sums in under 50 MB. test/large.stet runs a million tokens of deep nesting, backtracking, left recursion, errors, streams and limits on depth, under limits on memory and time.
 - **That a document gives what a fresh parse gives.** tests/random_edits.tests compares whole trees and failures, for thousands of random grammars with 60 or more random edits each, in tokens and in text. Most of those documents have up to 24 tokens, and some have 300.
-- **A document's costs.** tests/reuse.tests counts what's read again, in each kind of list, and tests/costs.tests checks that edits and parses are linear, and that a wide choice takes at most three times a fresh parse's steps and memory. tests/document_memory.tests weighs all that a document holds over 20,000 edits, and over the worst edits that we know. test/editing.stet types into a megabyte, and compares the trees, the questions and the time with fresh parses.
+- **A document's costs.** tests/reuse.tests counts what's read again, in each kind of list, tests/long_items.tests watches it through long typing in long items, and tests/costs.tests checks that edits and parses are linear, and that a wide choice takes at most three times a fresh parse's steps and memory. tests/document_memory.tests weighs all that a document holds over 20,000 edits, and over the worst edits that we know. test/editing.stet types into a megabyte, and compares the trees, the questions and the time with fresh parses.
 - **That an open stream doesn't hold a message back,** against the same model.
 - **That every parse ends, and without a panic,** by the same runs.
 

@@ -7,7 +7,7 @@
 // positions inside their entries, so a lookup says how far those are out.
 
 import ./failures { Failure }
-import ./forest { Mark }
+import ./forest { Mark, PieceId }
 
 // What a rule, or the rest of a repetition, did at one position. It has no end if it failed. Even a
 // match has a furthest failure, which has to be reported again wherever the match is reused.
@@ -17,6 +17,9 @@ pub data Outcome { end: Mark?, furthest: Failure }
 // cached, and it looked at `seen` of them. Both are 0 unless the table is editable. It
 // took `height` levels of rules to work out, which are only counted if there's a limit on depth.
 pub data Memo { outcome: Outcome, height: Size, shift: Int = 0, seen: Size = 0 }
+
+// A match's key, and where it ends in the input as that is now.
+pub data Ending { key: Size, position: Int }
 
 // A link is an entry's index plus one, or 0 at the end of a chain.
 type Link = Size
@@ -131,16 +134,25 @@ fn Cache.prune_chain(edit self, index: Size, limit: Size) {
 // How many entries it holds, including those that edits have unlinked.
 pub fn Cache.size(self) -> Size { @entries.size }
 
-// Frees the entries that edits have unlinked, and those that `should_keep` refuses. That's asked
-// about the oldest first.
-pub fn Cache.retain(edit self, should_keep: fn(Outcome) -> Bool) {
+// Frees the entries that edits have unlinked, and the matches that `should_keep` refuses. That's
+// given each one's ending and nodes, the oldest first.
+pub fn Cache.retain(edit self, should_keep: fn(Ending, PieceId) -> Bool) {
   require @is_editable
 
-  is_linked = @find_links()
+  positions = @find_positions()
   var new_links = List<Link>.filled(@entries.size + 1, 0), kept: Size = 0
   for index in 0..@entries.size {
     entry = Entry { ..@entries[index], next: new_links[@entries[index].next] }
-    if is_linked[index + 1] and should_keep(entry.outcome) {
+    is_kept = match (positions[index + 1], entry.outcome.end) {
+      (none, _) => false
+      (some(_), none) => true
+      (some(position), some(end)) => {
+        shift = position - @footprints[index].start
+        should_keep(Ending { key: entry.key, position: end.position + shift }, end.built)
+      }
+    }
+
+    if is_kept {
       @entries[kept] = entry
       @footprints[kept] = @footprints[index]
       if not @heights.is_empty() { @heights[kept] = @heights[index] }
@@ -157,15 +169,15 @@ pub fn Cache.retain(edit self, should_keep: fn(Outcome) -> Bool) {
   @chains = @chains.map(link => new_links[link])
 }
 
-// Says of each link whether it's on a chain.
-fn Cache.find_links(self) -> List<Bool> {
-  var is_linked = List.filled(@entries.size + 1, false)
-  for link in @chains { is_linked[link] = true }
+// Returns the position of each link's chain, if it's on one.
+fn Cache.find_positions(self) -> List<Size?> {
+  var positions = List<Size?>.filled(@entries.size + 1, none)
+  for position, link in @chains { positions[link] = position }
   for index, entry in reverse @entries {
-    if is_linked[index + 1] { is_linked[entry.next] = true }
+    if positions[index + 1] is some(position) { positions[entry.next] = position }
   }
 
-  is_linked
+  positions
 }
 
 // Rewrites each outcome, once the pieces and sets that it refers to have new numbers.

@@ -120,6 +120,21 @@ test "edits can't leave a long left-recursive match behind at every position" {
   })
 }
 
+test "nor can they among other lines, which they move, or in a document that's damaged" {
+  set_time_limit(120s)
+  (count, last_line) = (1_000, each("", "1 +;"))
+  text = "1+".repeat(count) + "1;" + line.repeat(20) + last_line
+  var document = Document.new(calculator(), text)
+  expect_level(300, number => {
+    at = 2 * (count / 2 - number)
+    document.replace(Span { start: at, end: at }, "1;")
+    _ = document.parse(is_in_class)
+    document.replace(Span { start: at, end: at + 2 }, " ".repeat(number % 3))
+    expect document.parse(is_in_class).errors.size == Int(not last_line.is_empty())
+    bytes_held(document)
+  })
+}
+
 // Each header allows a trailer of its own, so the content decides what's expected together.
 test "edits can't leave a new set of expectations behind each time" {
   (kind_count, depth) = (24, 12)

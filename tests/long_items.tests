@@ -56,6 +56,18 @@ fn draw_grammar(edit rng: Rng) -> LetterGrammar {
 
 type Session { grammar: LetterGrammar, options: Options, document: Document }
 
+// Opens a document, and parses it.
+fn Session.new(take grammar: LetterGrammar, take tokens: List<Token>, options: Options) -> Session {
+  var session = Session { grammar, options, document: Document.new(grammar, tokens, options) }
+  _ = session.parse()
+  session
+}
+
+fn long_lines(count: Size) -> List<Token> {
+  letters = ("1+".repeat(term_count - 1) + "1;").repeat(count).char_list()
+  List.filled_by(letters.size, at => Token { letter: letters[at], line: at / line_size })
+}
+
 fn ask(class: Char, token: Token, edit lines: Set<Size>) -> Bool {
   lines.add(token.line)
   class == token.letter
@@ -92,21 +104,38 @@ test "however long I type in one item, the others aren't read again, however lon
   set_time_limit(120s)
   var rng = random.new(each(0..60))
   (grammar, options) = (draw_grammar(edit rng), Options { recover: rng.chance(0.7) })
-  letters = ("1+".repeat(term_count - 1) + "1;").repeat(line_count).char_list()
-  tokens = List.filled_by(letters.size, at => Token { letter: letters[at], line: at / line_size })
-  var session = Session { grammar, options, document: Document.new(grammar, tokens, options) }
-  _ = session.parse()
+  var session = Session.new(grammar, long_lines(line_count), options)
 
-  // Each pass has to read everything once, and the other lines may have had edits of their own.
-  for line in reverse 0..line_count {
-    _ = session.press(line, 5, 'x')
-    _ = session.press(line, 5, '+')
+  for line in 0..line_count {
     for _ in 0..rng.below(12) { _ = session.type_in(line, edit rng) }
   }
 
+  // The pass with recovery has to read each line once, as it now is.
   line = rng.below(line_count)
+  _ = session.press(line, 5, 'x')
+  _ = session.press(line, 5, '+')
   for _ in 0..15 {
     expect session.type_in(line, edit rng).keys() == [line]
     expect session.parse().is_empty()
   }
+}
+
+// Each # in the header has it take one more term from the first line, whose sum then starts later.
+test "nor is an item that's in use again, after edits elsewhere had it start in other places" {
+  grammar = LetterGrammar.new(:s, [
+    define(:s, sequence([rule(:u), zero_or_more(sequence([rule(:t), word(";")]))])),
+    define(:t, choice([sequence([rule(:t), word("+1")]), word("1")])),
+    define(:u, choice([sequence([word("#"), rule(:u), word("1+")]), word(":")])),
+  ])
+
+  tokens = [Token { letter: ':', line: 0 }] + long_lines(20)
+  var session = Session.new(grammar, tokens, Options {})
+  for _ in 0..8 {
+    session.document.replace(Span { start: 0, end: 0 }, [Token { letter: '#', line: 0 }])
+    _ = session.parse()
+  }
+
+  session.document.replace(Span { start: 0, end: 8 }, [])
+  _ = session.parse()
+  for _ in 0..40 { expect session.press(19, 1, '1').keys() == [19] }
 }
