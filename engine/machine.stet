@@ -324,6 +324,19 @@ fn Machine.enter(
       if op is :end_of_input(number) {
         prove (old self).is_entering(later, id, :end_of_input(number))
       }
+
+      // Nor can it take all of the ops at once.
+      is_kept = @is_on_course(later, result else :enter(id))
+      if op is :succeed | :refuse { prove is_kept }
+      if op is :then(_, _) { prove is_kept }
+      if op is :either(_, _) { prove is_kept }
+      if op is :peek(_, _) { prove is_kept }
+      if op is :node(_, _) { prove is_kept }
+      if op is :describe(_, _) { prove is_kept }
+      if op is :silence(_) { prove is_kept }
+      if op is :recover(_, _) { prove is_kept }
+      if op is :advance(_) { prove is_kept }
+      if op is :unless_break(_) { prove is_kept }
     }
   }
 
