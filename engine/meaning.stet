@@ -124,8 +124,6 @@ pub proof fn limit_only_refuses(question: Question, goal: Goal, may_recover: Boo
   prove if not question.stays_within_limit(goal, may_recover) and not question.is_too_deep(goal) {
     question.first_pass(goal).found is none and question.second_pass(goal, may_recover) is none
   }
-
-  errors_ignore_limit(question, goal, nodes)
 }
 
 // The errors of a goal's tree, as far as these nodes go. A skipped node refers to the last error

@@ -109,10 +109,3 @@ proof fn growth_ignores_limit(
     growth_ignores_limit(question, rule, answer.found, at, answer.calls.outer(), recovers)
   }
 }
-
-proof fn errors_ignore_limit(question: Question, goal: Goal, nodes: [Node]) {
-  require question.first_pass(goal).furthest == question.unlimited().first_pass(goal).furthest
-  claim question.errors(goal, nodes) == question.unlimited().errors(goal, nodes)
-
-  if not nodes.is_empty() { errors_ignore_limit(question, goal, nodes[..nodes.size - 1]) }
-}
