@@ -2,6 +2,7 @@
 
 ## Open questions about the spec
 - Which gives way if a sender has a stream's messages begin long left-recursive matches at many places ahead, and come back to each? Keeping them all would break rule 8, so the stream keeps only as many as README.md's Costs say, and takes longer.
+- Rules 13 and 16 clash if a grammar has more than four long matches of one rule in use that end at one place, as when a list is tried again from every token of a long sum. A document can't tell those from what edits leave behind, so rule 13 wins, and the older ones may be read again.
 
 ## Rules that must always hold
 1. Turning memoisation off never changes my tree or my errors, even with left recursion.
