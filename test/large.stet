@@ -9,6 +9,7 @@ import packrat {
   recover, rule, separated, sequence, skip_past, token, zero_or_more,
 }
 import tasks { Limits, StopReport }
+import /tests/tokens { measure_same }
 
 const size = 1_000_000
 
@@ -179,9 +180,7 @@ fn count_messages(text: Str) -> Int {
   var stream = Stream<Label, u8, u8>.new(Grammar.new(:start, [define(:start, line)])), count = 0
   for byte in text.bytes {
     stream.push([byte])
-    if stream.next((class, rest) => if rest[0] == class { 1 } else { none }) is not none {
-      count += 1
-    }
+    if stream.next(measure_same) is not none { count += 1 }
   }
 
   count
@@ -197,7 +196,7 @@ fn count_refusals(text: Str, depth_limit: packrat.Depth) -> Int {
   var stream = Stream<Label, u8, u8>.new(grammar, Options { depth_limit }), count = 0
   stream.push(text)
   loop {
-    _ = stream.next((class, rest) => if rest[0] == class { 1 } else { none }) catch error {
+    _ = stream.next(measure_same) catch error {
       count += Int(error.is_too_deep)
       stream.skip(1)
       continue

@@ -5,6 +5,7 @@ import packrat {
   Grammar, Options, Pattern, Stream, any_token, choice, define, rule, sequence, token,
 }
 import tasks { Limits, StopReport }
+import /tests/tokens { measure_same }
 
 type Label = message | sum | term
 type Syntax = Pattern<Label, u8>
@@ -35,7 +36,7 @@ fn open(case: Case) -> Sums {
 
 fn drain(edit stream: Sums, edit answers: List<Text>) {
   loop {
-    next = stream.next((class, rest) => if rest[0] == class { 1 } else { none }) catch error {
+    next = stream.next(measure_same) catch error {
       answers.push("{error}")
       stream.skip(1)
       continue

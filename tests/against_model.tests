@@ -9,6 +9,7 @@ import ./random_grammars {
   Terminals, build, build_with, draw_input, draw_limit, draw_listing_rules, draw_looping_rules,
   draw_rules, draw_skipping_rules, words_up_to,
 }
+import ./tokens { is_same, measure_same }
 
 fn each_cache_setting(depth_limit: Depth?) -> List<Options> {
   [Options { memoise: true, depth_limit }, Options { memoise: false, depth_limit }]
@@ -183,9 +184,7 @@ fn compare_texts(seed: Int, edit tally: Tally, depth_limit: Depth? = none) {
     }
 
     for options in each_cache_setting(depth_limit) {
-      found = checked_report(
-        parse_text(grammar, input, (class, c) => class == c, options)
-      ) catch error {
+      found = checked_report(parse_text(grammar, input, is_same, options)) catch error {
         report_of_failure(error)
       }
 
@@ -224,11 +223,11 @@ test "a message's first error is the failure without recovery, from where it sta
   grammar = build(draw_rules(seed))
   for input in words_up_to(5) {
     var stream = closed_stream(grammar, input, Options {})
-    while (stream.next(measure_letter) catch _ { none }) is some(message) {
+    while (stream.next(measure_same) catch _ { none }) is some(message) {
       first = message.tree.errors.first() else continue
       var strict = closed_stream(grammar, input, Options { recover: false })
       strict.skip(message.span.start)
-      expect strict.next(measure_letter) fails ParseError(failure) and failure == first
+      expect strict.next(measure_same) fails ParseError(failure) and failure == first
     }
   }
 }
@@ -284,10 +283,6 @@ fn drain<Class: Key + Copy + Owned + Shown>(
   }
 }
 
-fn measure_letter(class: Char, rest: [Char]) -> Width? {
-  if rest[0] == class { 1 } else { none }
-}
-
 fn compare_streams(seed: Int, edit tally: Tally, depth_limit: Depth? = none) {
   rules = draw_rules(seed)
   grammar = build(rules)
@@ -301,7 +296,7 @@ fn compare_streams(seed: Int, edit tally: Tally, depth_limit: Depth? = none) {
     for chunk_size in [1, 2, 3, input.size] {
       chunks = input.char_list().chunks(chunk_size).map(chunk => copy chunk)
       for options in each_cache_setting(depth_limit) {
-        found = messages_of(grammar, chunks, options, measure_letter)
+        found = messages_of(grammar, chunks, options, measure_same)
         expect (seed, chunks, options, found) == (seed, chunks, options, expected)
       }
     }
@@ -338,7 +333,7 @@ test "a stream waits for just the letters that its parse looks at" {
       var stream = Stream<Label, Char, Char>.new(grammar, Options { depth_limit })
       for index, c in input.char_list().first_items(needed) {
         stream.push([c])
-        is_waiting = (stream.next(measure_letter) is none) catch _ { false }
+        is_waiting = (stream.next(measure_same) is none) catch _ { false }
         expect (seed, input, index, is_waiting) == (seed, input, index, index + 1 < needed)
       }
     }

@@ -11,6 +11,7 @@ import runtime
 import sim
 import ./letters { Label, LetterGrammar, LetterPattern, grammar_of, outcome, parse, word }
 import ./random_grammars { build, draw_backtracking_rules }
+import ./tokens { is_same, measure_same }
 
 // The bytes are all that were asked for, so they also count a list that's copied and then freed.
 data Cost { steps: Int, bytes: Int }
@@ -109,7 +110,7 @@ test "a stream takes linear time and memory, in chunks of one token or all at on
 }
 
 fn drain(edit stream: Stream<Label, Char, Char>) {
-  while stream.next((class, rest) => if rest[0] == class { 1 } else { none }) is not none {}
+  while stream.next(measure_same) is not none {}
 }
 
 // The rule t nests in brackets, and u is a list of letters and brackets.
@@ -150,7 +151,7 @@ fn fail_throughout(grammar: Grammar<Int, Int>, tokens: [Int]) {
   stream.push(tokens)
   stream.close()
   for _ in tokens {
-    expect stream.next((class, rest) => if rest[0] == class { 1 } else { none }) fails _
+    expect stream.next(measure_same) fails _
     stream.skip(1)
   }
 }
@@ -195,10 +196,10 @@ test "so it does if many kinds of message each reuse a long left-recursive match
 // Opens a document, and then edits and parses it at its start, its middle and its end.
 fn edit_throughout(grammar: LetterGrammar, text: Str) {
   var document = TokenDocument<Label, Char, Char>.new(grammar, text.char_list())
-  _ = document.parse((class, c) => class == c)
+  _ = document.parse(is_same)
   for at in [0, text.size / 2, text.size] {
     document.replace(Span { start: at, end: at }, ['a'])
-    _ = document.parse((class, c) => class == c)
+    _ = document.parse(is_same)
   }
 }
 
@@ -218,11 +219,11 @@ test "a repetition that's cached in sections can still be started again from eac
 test "an edit at the end of a long repetition doesn't look up each of the items before it" {
   grammar = grammar_of(zero_or_more(sequence([one_or_more(word("a")), word(";")])))
   var document = TokenDocument<Label, Char, Char>.new(grammar, "a;".repeat(20_000).char_list())
-  first = cost_of(() => { _ = document.parse((class, c) => class == c) })
+  first = cost_of(() => { _ = document.parse(is_same) })
   again = cost_of(() => {
     last = document.content.size - 1
     document.replace(Span { start: last, end: last }, ['a'])
-    _ = document.parse((class, c) => class == c)
+    _ = document.parse(is_same)
   })
 
   expect 10 * again.steps < first.steps
@@ -242,7 +243,7 @@ fn precedence_levels(count: Size) -> Grammar<Int, Char> {
 fn steps_with_levels(count: Size, input: Str, options: Options = Options {}) -> Int {
   grammar = precedence_levels(count)
   cost_of(() => {
-    _ = parse_tokens(grammar, input.char_list(), (class, c) => class == c, options)
+    _ = parse_tokens(grammar, input.char_list(), is_same, options)
   }).steps
 }
 
@@ -314,9 +315,7 @@ type Numbered = packrat.Pattern<Int, Int>
 // Returns how many things a grammar expects, at a token that's in no class.
 fn expected_count(take body: Numbered) -> Int {
   grammar = Grammar<Int, Int>.new(0, [define(0, body)])
-  _ = parse_tokens(grammar, [-1], (class, number) => class == number) catch error {
-    return error.expected.size
-  }
+  _ = parse_tokens(grammar, [-1], is_same) catch error { return error.expected.size }
 
   0
 }
@@ -365,11 +364,9 @@ test "expectations are gathered in nearly linear time and memory, in any order" 
 // Compares a document's first parse with a fresh one.
 fn expect_cheap_document(grammar: Grammar<Int, Int>, tokens: [Int]) {
   var document = TokenDocument<Int, Int, Int>.new(grammar, tokens)
-  fresh = cost_of(() => {
-    _ = parse_tokens(grammar, tokens, (class, number) => class == number)
-  })
+  fresh = cost_of(() => { _ = parse_tokens(grammar, tokens, is_same) })
 
-  first = cost_of(() => { _ = document.parse((class, number) => class == number) })
+  first = cost_of(() => { _ = document.parse(is_same) })
   expect first.steps <= 3 * fresh.steps
   expect first.bytes <= 3 * fresh.bytes
 }

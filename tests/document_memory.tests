@@ -7,6 +7,7 @@ import packrat {
 import random { Rng }
 import sim
 import /demo/calculator/syntax { Class, Label, calculator, is_in_class }
+import ./tokens { is_same }
 
 const line = "(10 + 2) * 345 - 6;\n"
 const line_count = 200
@@ -148,7 +149,7 @@ test "edits can't leave a new set of expectations behind each time" {
   expect_level(2_000, _ => {
     start = rng.below(depth)
     document.replace(Span { start, end: start + 1 }, [1 + rng.below(kind_count)])
-    _ = document.parse((class, number) => class == number)
+    _ = document.parse(is_same)
     bytes_held(document)
   })
 }

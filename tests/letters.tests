@@ -2,6 +2,7 @@
 // class.
 
 import packrat { Grammar, Options, Pattern, Tree, define, parse_tokens, sequence, token }
+import ./tokens { is_same }
 
 pub type Label = s | t | u
 pub type LetterPattern = Pattern<Label, Char>
@@ -18,7 +19,7 @@ pub fn parse(
   input: Str,
   options: Options = Options {},
 ) -> Tree<Label, Char> {
-  parse_tokens(grammar, input.char_list(), (class, c) => class == c, options)
+  parse_tokens(grammar, input.char_list(), is_same, options)
 }
 
 // Returns "ok" if there's a tree, or else the error.

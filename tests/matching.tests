@@ -1,5 +1,6 @@
 import packrat { any_token, choice, define, end_of_input, parse_tokens, rule, sequence }
 import ./letters { LetterGrammar, grammar_of, outcome, word }
+import ./tokens { is_same }
 
 test "a sequence has to match all of the input" {
   grammar = grammar_of(word("ab"))
@@ -36,7 +37,7 @@ test "a failure lists what every alternative expected at the furthest position, 
 
 test "a failure is reported from an alternative that was given up for one that matched" {
   grammar = grammar_of(choice([word("abc"), word("a")]))
-  expect parse_tokens(grammar, ['a', 'b', 'x'], (class, c) => class == c) fails packrat.ParseError {
+  expect parse_tokens(grammar, ['a', 'b', 'x'], is_same) fails packrat.ParseError {
     position: 2,
     expected: [:token('c')],
     is_too_deep: false,

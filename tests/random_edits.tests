@@ -10,6 +10,7 @@ import ./random_grammars {
   Terminals, build, build_with, draw_backtracking_rules, draw_input, draw_limit, draw_listing_rules,
   draw_looping_rules, draw_nested_rules, draw_rules, draw_skipping_rules, draw_wide_rules,
 }
+import ./tokens { is_same }
 
 const edit_count = 60
 
@@ -67,7 +68,7 @@ fn edit_tokens(
 
     text = Text.from_chars(content)
     for _ in 0..rng.below(3) {
-      found = outcome_of<Char>(() => document.parse((class, c) => class == c))
+      found = outcome_of<Char>(() => document.parse(is_same))
       fresh = outcome_of<Char>(() => parse(grammar, text, options))
       expect (seed, text, found) == (seed, text, fresh)
       count(edit tally, found)
@@ -180,10 +181,8 @@ fn edit_text(seed: Int, options: Options, edit tally: Tally) {
     expect document.content == content
     if rng.chance(0.4) { continue }
 
-    found = outcome_of<Terminal<Char>>(() => document.parse((class, c) => class == c))
-    fresh = outcome_of<Terminal<Char>>(() => {
-      parse_text(grammar, content, (class, c) => class == c, options)
-    })
+    found = outcome_of<Terminal<Char>>(() => document.parse(is_same))
+    fresh = outcome_of<Terminal<Char>>(() => { parse_text(grammar, content, is_same, options) })
 
     expect (seed, content, found) == (seed, content, fresh)
     count(edit tally, found)

@@ -5,6 +5,7 @@ import packrat {
   one_or_more, parse_tokens, recover, rule, sequence, skip_past, zero_or_more,
 }
 import ./letters { Label, LetterGrammar, LetterPattern, word }
+import ./tokens { is_same }
 
 const line = "aaa=bbb;"
 const line_count = 200
@@ -25,9 +26,7 @@ fn ask(class: Char, c: Char, edit asked: Int) -> Bool {
 fn questions(edit document: Document, grammar: LetterGrammar, options: Options) -> Int {
   var asked = 0
   found = ("{document.parse((class, c) => ask(class, c, edit asked))}") catch error { "{error}" }
-  fresh = ("{parse_tokens(grammar, document.content, (class, c) => class == c, options)}") catch error {
-    "{error}"
-  }
+  fresh = ("{parse_tokens(grammar, document.content, is_same, options)}") catch error { "{error}" }
 
   expect found == fresh
   asked
@@ -91,7 +90,7 @@ test "a limit on depth doesn't have other statements read again, even once it ha
   for number in [0, line_count / 2, line_count - 1] {
     press(edit document, [number], 0, 1, "(")
     expect questions(edit document, grammar, options) <= 5 * line.size
-    expect document.parse((class, c) => class == c) fails error and error.is_too_deep
+    expect document.parse(is_same) fails error and error.is_too_deep
     press(edit document, [number], 0, 1, "a")
     expect questions(edit document, grammar, options) <= 5 * line.size
   }

@@ -8,6 +8,7 @@ import random
 import sim
 import ./letters { Label, LetterGrammar, LetterPattern }
 import ./random_grammars { build, draw_growing_rules }
+import ./tokens { measure_same }
 
 type Numbers = Stream<Int, Int, Int>
 
@@ -38,7 +39,7 @@ fn feed(edit stream: Numbers, count: Size, message: fn() -> List<Int>) -> Int {
   for _ in 0..count {
     stream.push(message())
     loop {
-      next = stream.next((class, rest) => if rest[0] == class { 1 } else { none }) catch _ {
+      next = stream.next(measure_same) catch _ {
         stream.skip(1)
         continue
       }
@@ -100,9 +101,7 @@ test "a stream doesn't grow while it goes on failing at a message that's too dee
   var stream = Numbers.new(grammar, Options { memoise: each(true, false), depth_limit: 2 })
   stream.push([1, 1, 1, 0])
   held = [10, 1_000].map(count => {
-    for _ in 0..count {
-      expect stream.next((class, rest) => if rest[0] == class { 1 } else { none }) fails _
-    }
+    for _ in 0..count { expect stream.next(measure_same) fails _ }
 
     bytes_held(stream)
   })
@@ -117,7 +116,7 @@ fn most_held(grammar: LetterGrammar, text: Str, is_closed: Bool) -> Int {
   stream.push(text.char_list())
   if is_closed { stream.close() }
   while not stream.pending().is_empty() {
-    next = stream.next((class, rest) => if rest[0] == class { 1 } else { none }) catch _ { none }
+    next = stream.next(measure_same) catch _ { none }
     most = max(most, bytes_held(stream))
     if next is none { stream.skip(1) }
   }
