@@ -1,5 +1,4 @@
-// Measures all the work of a parse, including the cache, the sets of expectations and the tree. The
-// test runner counts the steps, so they're the same on any machine.
+// Measures all the work of a parse, including the cache, the sets of expectations and the tree.
 
 import packrat {
   Grammar, Options, Span, Stream, TokenDocument, any_token, choice, define, expecting, followed_by,
@@ -7,33 +6,11 @@ import packrat {
   separated, sequence, skip_groups_until, skip_past, skip_until, token, zero_or_more,
 }
 import random
-import runtime
-import sim
 import ./letters { Label, LetterGrammar, LetterPattern, grammar_of, outcome, parse, word }
+import ./measuring { Cost, cost_of, expect_linear }
+import ./numbers { NumberGrammar, NumberPattern, NumberStream }
 import ./random_grammars { build, draw_backtracking_rules }
 import ./tokens { is_same, measure_same }
-
-// The bytes are all that were asked for, so they also count a list that's copied and then freed.
-data Cost { steps: Int, bytes: Int }
-
-fn steps_so_far() -> Int {
-  runtime.read(:test_steps) else panic("a test counts its steps")
-}
-
-fn cost_of<E>(work: fn() fails E) -> Cost fails E {
-  before = steps_so_far()
-  bytes = sim.bytes_allocated(work)
-  Cost { steps: steps_so_far() - before, bytes }
-}
-
-// Sixteen times the input would take quadratic work 256 times as long. A list doubles its room as
-// it grows, so the bytes may be out by a factor of two.
-fn expect_linear<E>(size: Size, work: fn(Size) fails E) fails E {
-  short = cost_of(() => work(size))
-  long = cost_of(() => work(16 * size))
-  expect long.steps <= 20 * short.steps
-  expect long.bytes <= 32 * short.bytes
-}
 
 test "time and memory are linear in any grammar without left recursion or recovery" {
   set_time_limit(120s)
@@ -146,8 +123,8 @@ test "a stream takes linear time and memory to skip a message that's too deep, t
 }
 
 // Skips a token after each failure.
-fn fail_throughout(grammar: Grammar<Int, Int>, tokens: [Int]) {
-  var stream = Stream<Int, Int, Int>.new(grammar)
+fn fail_throughout(grammar: NumberGrammar, tokens: [Int]) {
+  var stream = NumberStream.new(grammar)
   stream.push(tokens)
   stream.close()
   for _ in tokens {
@@ -164,9 +141,9 @@ fn chain(label: Int) -> packrat.Rule<Int, Int> {
 // Each message grows a chain of its own, and looks at all of the later ones. In the second grammar,
 // it has those begun again from each of their positions.
 test "a stream stays linear if its messages reuse short left-recursive matches far ahead" {
-  item = each<Numbered>(rule(1), sequence([rule(1), token(-3)]))
+  item = each<NumberPattern>(rule(1), sequence([rule(1), token(-3)]))
   list = zero_or_more<Int, Int>(choice([item, any_token()]))
-  grammar = Grammar<Int, Int>.new(0, [define(0, sequence([list, token(-3)])), chain(1)])
+  grammar = NumberGrammar.new(0, [define(0, sequence([list, token(-3)])), chain(1)])
   expect_linear(4, count => {
     fail_throughout(grammar, List.filled(count, List.filled(50, -1) + [-2]).flat_map(part => part))
   })
@@ -184,7 +161,7 @@ test "so it does if many kinds of message each reuse a long left-recursive match
 
   headers = zero_or_more<Int, Int>(sequence([not_followed_by(token(-1)), any_token()]))
   rules = [define(0, choice(kinds)), define(1, headers)]
-  grammar = Grammar<Int, Int>.new(0, rules + List.filled_by(kind_count, kind => chain(2 + kind)))
+  grammar = NumberGrammar.new(0, rules + List.filled_by(kind_count, kind => chain(2 + kind)))
   expect_linear(3 * kind_count, size => {
     fail_throughout(
       grammar,
@@ -310,18 +287,16 @@ test "building a grammar takes time and memory linear in its nesting, with any c
   })
 }
 
-type Numbered = packrat.Pattern<Int, Int>
-
 // Returns how many things a grammar expects, at a token that's in no class.
-fn expected_count(take body: Numbered) -> Int {
-  grammar = Grammar<Int, Int>.new(0, [define(0, body)])
+fn expected_count(take body: NumberPattern) -> Int {
+  grammar = NumberGrammar.new(0, [define(0, body)])
   _ = parse_tokens(grammar, [-1], is_same) catch error { return error.expected.size }
 
   0
 }
 
 test "a choice of 3,000 keywords takes a few megabytes" {
-  keywords = List<Numbered>.filled_by(3_000, number => token(number))
+  keywords = List<NumberPattern>.filled_by(3_000, number => token(number))
   cost = cost_of(() => { expect expected_count(choice(keywords)) == 3_000 })
   expect cost.bytes < 16 << 20
 }
@@ -330,7 +305,7 @@ type Order = rising | falling | shuffled
 type Gathering = alternatives | optionals | labels | repeats
 
 // Tries each of the classes at one position.
-fn gather(classes: [Int], gathering: Gathering) -> Numbered {
+fn gather(classes: [Int], gathering: Gathering) -> NumberPattern {
   match gathering {
     :alternatives => choice(classes.map(class => token(class)))
     :optionals => sequence(classes.map(class => optional(token(class))) + [choice([])])
@@ -362,7 +337,7 @@ test "expectations are gathered in nearly linear time and memory, in any order" 
 }
 
 // Compares a document's first parse with a fresh one.
-fn expect_cheap_document(grammar: Grammar<Int, Int>, tokens: [Int]) {
+fn expect_cheap_document(grammar: NumberGrammar, tokens: [Int]) {
   var document = TokenDocument<Int, Int, Int>.new(grammar, tokens)
   fresh = cost_of(() => { _ = parse_tokens(grammar, tokens, is_same) })
 
@@ -372,9 +347,9 @@ fn expect_cheap_document(grammar: Grammar<Int, Int>, tokens: [Int]) {
 }
 
 test "a prefix among 1,000 keywords doesn't make a document three times as slow as a fresh parse" {
-  var alternatives = List<Numbered>.filled_by(1_000, number => token(number))
+  var alternatives = List<NumberPattern>.filled_by(1_000, number => token(number))
   alternatives.insert(each(0, 500, 1_000), sequence([token(-1), rule(1)]))
-  grammar = Grammar<Int, Int>.new(0, [
+  grammar = NumberGrammar.new(0, [
     define(0, zero_or_more(sequence([rule(1), token(-2)]))),
     define(1, choice(alternatives)),
   ])
@@ -384,16 +359,16 @@ test "a prefix among 1,000 keywords doesn't make a document three times as slow 
 
 // Rule 1 is a choice of 600 keywords, which may be spelled in several ways, and of up to four
 // alternatives that call it again, at either end or both. It may be cut into smaller choices.
-fn draw_wide_choice(seed: Int) -> Grammar<Int, Int> {
+fn draw_wide_choice(seed: Int) -> NumberGrammar {
   var rng = random.new(seed)
-  var alternatives = List<Numbered>.filled_by(600, number => match rng.below(1 + seed % 4) {
+  var alternatives = List<NumberPattern>.filled_by(600, number => match rng.below(1 + seed % 4) {
     0 => token(number)
     1 => node(4, token(number))
     2 => sequence([token(number), optional(rule(3))])
     else => expecting(number, token(number))
   })
 
-  recursions: List<Numbered> = [
+  recursions: List<NumberPattern> = [
     sequence([token(-1), rule(1)]),
     node(4, sequence([token(-1), optional(rule(1))])),
     rule(2),

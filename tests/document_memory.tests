@@ -1,26 +1,16 @@
 // Measures all that a document holds between its edits.
 
-import packrat {
-  Grammar, Options, Span, TextDocument, TokenDocument, choice, define, optional, parse_text, rule,
-  sequence, token,
-}
+import packrat { Options, Span, TextDocument, TokenDocument, define, parse_text }
 import random { Rng }
-import sim
 import /demo/calculator/syntax { Class, Label, calculator, is_in_class }
+import ./measuring { bytes_held }
+import ./numbers { NumberGrammar, envelope_kinds, envelopes }
 import ./tokens { is_same }
 
 const line = "(10 + 2) * 345 - 6;\n"
 const line_count = 200
 
 type Document = TextDocument<Label, Class>
-
-// A copy allocates as much as the document holds, whichever of its parts that's in.
-fn bytes_held<T: Copy + Owned>(document: T) -> Int {
-  var copies = List<T>()
-  bytes = sim.bytes_allocated(() => copies.push(document))
-  expect copies.size == 1
-  bytes
-}
 
 // `step` is given its number, and returns what the document then holds.
 fn expect_level<E>(count: Size, step: fn(Size) -> Int fails E) fails E {
@@ -136,19 +126,14 @@ test "nor can they among other lines, which they move, or in a document that's d
   })
 }
 
-// Each header allows a trailer of its own, so the content decides what's expected together.
 test "edits can't leave a new set of expectations behind each time" {
-  (kind_count, depth) = (24, 12)
-  kinds = List.filled_by(kind_count, kind => {
-    sequence<Int, Int>([token(1 + kind), rule(0), optional(token(100 + kind))])
-  })
-
-  grammar = Grammar<Int, Int>.new(0, [define(0, choice(kinds + [token(0)]))])
+  depth = 12
+  grammar = NumberGrammar.new(0, [define(0, envelopes())])
   var document = TokenDocument<Int, Int, Int>.new(grammar, List.filled(depth, 1) + [0])
   var rng = random.new(1)
   expect_level(2_000, _ => {
     start = rng.below(depth)
-    document.replace(Span { start, end: start + 1 }, [1 + rng.below(kind_count)])
+    document.replace(Span { start, end: start + 1 }, [1 + rng.below(envelope_kinds)])
     _ = document.parse(is_same)
     bytes_held(document)
   })

@@ -1,40 +1,19 @@
 // Measures all that a stream holds between its messages.
 
 import packrat {
-  Grammar, Options, Pattern, Stream, any_token, choice, define, followed_by, node, optional,
-  recover, repeat, rule, sequence, token, zero_or_more,
+  Grammar, Options, Stream, any_token, define, followed_by, node, optional, recover, repeat, rule,
+  sequence, token, zero_or_more,
 }
 import random
-import sim
 import ./letters { Label, LetterGrammar, LetterPattern }
+import ./measuring { bytes_held }
+import ./numbers { NumberGrammar, NumberPattern, NumberStream, envelope_kinds, envelopes }
 import ./random_grammars { build, draw_growing_rules }
 import ./tokens { measure_same }
 
-type Numbers = Stream<Int, Int, Int>
-
-const kind_count = 24
-
-// A message is the token 0, inside any number of envelopes. Each kind of envelope has a header,
-// from 1 to `kind_count`, and may have a trailer.
-fn envelopes() -> Pattern<Int, Int> {
-  kinds = List.filled_by(kind_count, kind => {
-    sequence<Int, Int>([token(1 + kind), rule(0), optional(token(100 + kind))])
-  })
-
-  choice(kinds + [token(0)])
-}
-
-// A copy allocates as much as the stream holds, whichever of its parts that's in.
-fn bytes_held<T: Copy + Owned>(stream: T) -> Int {
-  var copies = List<T>()
-  bytes = sim.bytes_allocated(() => copies.push(stream))
-  expect copies.size == 1
-  bytes
-}
-
 // Returns the most that the stream held after any of the messages. It skips a token after a
 // failure.
-fn feed(edit stream: Numbers, count: Size, message: fn() -> List<Int>) -> Int {
+fn feed(edit stream: NumberStream, count: Size, message: fn() -> List<Int>) -> Int {
   var most = 0
   for _ in 0..count {
     stream.push(message())
@@ -55,14 +34,15 @@ fn feed(edit stream: Numbers, count: Size, message: fn() -> List<Int>) -> Int {
 
 test "a stream of short, valid messages holds less than a megabyte" {
   set_time_limit(120s)
-  var stream = Numbers.new(Grammar.new(0, [define(0, envelopes())])), rng = random.new(1)
-  most = feed(edit stream, 3_000, () => List.filled_by(12, _ => 1 + rng.below(kind_count)) + [0])
+  var stream = NumberStream.new(Grammar.new(0, [define(0, envelopes())])), rng = random.new(1)
+  most =
+    feed(edit stream, 3_000, () => List.filled_by(12, _ => 1 + rng.below(envelope_kinds)) + [0])
   expect most < 1 << 20
 }
 
 test "what a stream holds levels off, whatever its messages are and whether or not they're valid" {
   set_time_limit(120s)
-  body = each<Pattern<Int, Int>>(
+  body = each<NumberPattern>(
     envelopes(),
     recover(envelopes(), any_token()),
     sequence([envelopes(), followed_by(repeat(any_token(), 20, 20))]),
@@ -70,9 +50,9 @@ test "what a stream holds levels off, whatever its messages are and whether or n
 
   options = Options { memoise: each(true, false) }
   endings: List<Int> = each([0], [0, -1, 100])
-  var stream = Numbers.new(Grammar.new(0, [define(0, body)]), options), rng = random.new(2)
+  var stream = NumberStream.new(Grammar.new(0, [define(0, body)]), options), rng = random.new(2)
   most = [1_000, 4_000].map(count => feed(edit stream, count, () => {
-    headers = List.filled_by(rng.below(16), _ => 1 + rng.below(kind_count))
+    headers = List.filled_by(rng.below(16), _ => 1 + rng.below(envelope_kinds))
     headers + [endings[rng.below(endings.size)]]
   }))
 
@@ -82,23 +62,24 @@ test "what a stream holds levels off, whatever its messages are and whether or n
 test "it levels off too if many of its messages are nested too deeply" {
   set_time_limit(120s)
   options = Options { memoise: each(true, false), depth_limit: 8 }
-  var stream = Numbers.new(Grammar.new(0, [define(0, envelopes())]), options), rng = random.new(3)
+  var stream = NumberStream.new(Grammar.new(0, [define(0, envelopes())]), options)
+  var rng = random.new(3)
   endings: List<Int> = each([0], [1])
   most = [1_000, 4_000].map(count => feed(edit stream, count, () => {
-    List.filled_by(rng.below(16), _ => 1 + rng.below(kind_count)) + endings
+    List.filled_by(rng.below(16), _ => 1 + rng.below(envelope_kinds)) + endings
   }))
 
   expect most[1] <= 2 * most[0]
 }
 
 test "a stream doesn't grow while it goes on failing at a message that's too deep" {
-  first = each<Pattern<Int, Int>>(token(1), recover(token(2), any_token()))
-  grammar = Grammar<Int, Int>.new(0, [
+  first = each<NumberPattern>(token(1), recover(token(2), any_token()))
+  grammar = NumberGrammar.new(0, [
     define(0, sequence([node(0, first), rule(1), rule(1)])),
     define(1, sequence([token(1), optional(sequence([token(0), rule(1)]))])),
   ])
 
-  var stream = Numbers.new(grammar, Options { memoise: each(true, false), depth_limit: 2 })
+  var stream = NumberStream.new(grammar, Options { memoise: each(true, false), depth_limit: 2 })
   stream.push([1, 1, 1, 0])
   held = [10, 1_000].map(count => {
     for _ in 0..count { expect stream.next(measure_same) fails _ }
