@@ -1,35 +1,12 @@
 // The limit on how deeply rules may nest.
 
 import packrat {
-  Grammar, Options, ParseError, Pattern, Rule, Span, Stream, Terminal, TextDocument, Width,
-  any_token, char, choice, define, define_inline, followed_by, literal, node, not_followed_by,
-  optional, parse_text, recover, rule, sequence, skip_past, zero_or_more,
+  Grammar, Options, ParseError, Rule, Span, Terminal, TextDocument, any_token, char, choice, define,
+  define_inline, followed_by, literal, node, not_followed_by, optional, parse_text, recover, rule,
+  sequence, skip_past, zero_or_more,
 }
-
-type Label = start | value | pair | second | sum | group
-type Class = digit
-type Syntax = Pattern<Label, Terminal<Class>>
-type TextGrammar = Grammar<Label, Terminal<Class>>
-type TextStream = Stream<Label, Terminal<Class>, Char>
-
-fn is_in_class(class: Class, c: Char) -> Bool {
-  match class {
-    :digit => c.is_digit()
-  }
-}
-
-// Returns the tree and its errors, or else the failure. The cache has to make no difference.
-fn outline(grammar: TextGrammar, text: Str, depth_limit: packrat.Depth?) -> Text {
-  outlines = [true, false].map(memoise => {
-    tree = parse_text(grammar, text, is_in_class, Options { memoise, depth_limit }) catch error {
-      return "{error}"
-    }
-
-    "{tree}" + tree.errors.map(error => "; {error}").join("")
-  })
-
-  expect outlines[0] == outlines[1]
-  outlines[0]
+import ./text_grammars {
+  Class, Label, Syntax, TextGrammar, TextStream, is_in_class, measure_terminal, outline_text,
 }
 
 fn value_rule() -> Rule<Label, Terminal<Class>> {
@@ -45,12 +22,12 @@ fn starting_with(take body: Syntax) -> TextGrammar {
 }
 
 test "the first call past the limit ends the parse, even if it would fail" {
-  expect outline(values(), "[[1]]", 3) == "value 0..5 (value 1..4 (value 2..3))"
-  expect outline(values(), "[[[1]]]", 3) == "nested too deeply at position 3"
-  expect outline(values(), "[[[]]]", 3) == "nested too deeply at position 3"
-  expect outline(values(), "[[[]]]", 4) == "value 0..6 (value 1..5 (value 2..4))"
-  expect outline(values(), "7", 1) == "value 0..1"
-  expect outline(values(), "[]", 1) == "nested too deeply at position 1"
+  expect outline_text(values(), "[[1]]", 3) == "value 0..5 (value 1..4 (value 2..3))"
+  expect outline_text(values(), "[[[1]]]", 3) == "nested too deeply at position 3"
+  expect outline_text(values(), "[[[]]]", 3) == "nested too deeply at position 3"
+  expect outline_text(values(), "[[[]]]", 4) == "value 0..6 (value 1..5 (value 2..4))"
+  expect outline_text(values(), "7", 1) == "value 0..1"
+  expect outline_text(values(), "[]", 1) == "nested too deeply at position 1"
 }
 
 test "code can tell that failure from the usual one, and it expects nothing" {
@@ -68,14 +45,14 @@ test "code can tell that failure from the usual one, and it expects nothing" {
 }
 
 test "input that's within the limit parses or fails as usual, however long it is" {
-  expect outline(values(), "[[x", 3) == `expected "[", "]" or digit at position 2`
+  expect outline_text(values(), "[[x", 3) == `expected "[", "]" or digit at position 2`
   wide = "[" + "[1]".repeat(50) + "]"
-  expect outline(values(), wide, each(3, Int.max_value())) == outline(values(), wide, none)
-  expect outline(values(), wide, 3).starts_with("value 0..152 (value 1..4 (value 2..3), ")
+  expect outline_text(values(), wide, each(3, Int.max_value())) == outline_text(values(), wide)
+  expect outline_text(values(), wide, 3).starts_with("value 0..152 (value 1..4 (value 2..3), ")
 }
 
 test "a million open brackets are refused at the limit" {
-  expect outline(values(), "[".repeat(1_000_000), 100) == "nested too deeply at position 100"
+  expect outline_text(values(), "[".repeat(1_000_000), 100) == "nested too deeply at position 100"
 }
 
 test "inline rules count, and so do calls in a lookahead" {
@@ -86,14 +63,14 @@ test "inline rules count, and so do calls in a lookahead" {
     define_inline(:second, literal("b")),
   ])
 
-  expect outline(grammar, "ax", 2) == "nested too deeply at position 1"
-  expect outline(grammar, "xa", 2) == "start 0..2"
-  expect outline(grammar, "ax", 3) == "start 0..2"
+  expect outline_text(grammar, "ax", 2) == "nested too deeply at position 1"
+  expect outline_text(grammar, "xa", 2) == "start 0..2"
+  expect outline_text(grammar, "ax", 3) == "start 0..2"
 }
 
 test "an inline start rule is at depth 1, and a node adds no depth" {
   grammar = TextGrammar.new(:start, [define_inline(:start, node(:pair, char(:digit)))])
-  expect outline(grammar, "7", 1) == "start 0..1 (pair 0..1)"
+  expect outline_text(grammar, "7", 1) == "start 0..1 (pair 0..1)"
 }
 
 test "a left-recursive call isn't counted, but a right-recursive one is" {
@@ -105,8 +82,8 @@ test "a left-recursive call isn't counted, but a right-recursive one is" {
     define(:sum, sequence([char(:digit), optional(sequence([literal("+"), rule(:sum)]))])),
   ])
 
-  expect outline(left, "1+2+3", 1) == "sum 0..5 (sum 0..3 (sum 0..1))"
-  expect outline(right, "1+2+3", 2) == "nested too deeply at position 4"
+  expect outline_text(left, "1+2+3", 1) == "sum 0..5 (sum 0..3 (sum 0..1))"
+  expect outline_text(right, "1+2+3", 2) == "nested too deeply at position 4"
 }
 
 test "what fitted at one depth can be too deep at the next, although it's cached" {
@@ -116,38 +93,29 @@ test "what fitted at one depth can be too deep at the next, although it's cached
     value_rule(),
   ])
 
-  expect outline(grammar, "[1[2]]", 4) == "nested too deeply at position 3"
-  expect outline(grammar, "[1[2]]", 5) == outline(grammar, "[1[2]]", none)
+  expect outline_text(grammar, "[1[2]]", 4) == "nested too deeply at position 3"
+  expect outline_text(grammar, "[1[2]]", 5) == outline_text(grammar, "[1[2]]")
 }
 
 test "nothing recovers from it, and if only recovery goes too deep, the first failure stands" {
   statement: Syntax = sequence([rule(:value), literal(";")])
   grammar = starting_with(zero_or_more(recover(statement, skip_past(literal(";")))))
   failure = `expected "[", digit or end of input at position 0`
-  expect outline(grammar, "x;[1];", 3)
+  expect outline_text(grammar, "x;[1];", 3)
     == "start 0..6 (<skipped> 0..2, value 2..5 (value 3..4)); {failure}"
-  expect outline(grammar, "[[1]];x;", 3) == "nested too deeply at position 2"
-  expect outline(grammar, "x;[[1]];", 3) == failure
+  expect outline_text(grammar, "[[1]];x;", 3) == "nested too deeply at position 2"
+  expect outline_text(grammar, "x;[[1]];", 3) == failure
 }
 
 test "calls in a fallback count" {
   grammar = starting_with(recover(literal("x"), rule(:value)))
-  expect outline(grammar, "[1]", 3) == `start 0..3 (<skipped> 0..3); expected "x" at position 0`
-  expect outline(grammar, "[1]", 2) == `expected "x" at position 0`
-}
-
-// These grammars' literals are all one character.
-fn measure(terminal: Terminal<Class>, rest: [Char]) -> Width? {
-  is_match = match terminal {
-    :literal(text) => text == "{rest[0]}"
-    :char(class) => is_in_class(class, rest[0])
-  }
-
-  if is_match { 1 } else { none }
+  expect outline_text(grammar, "[1]", 3)
+    == `start 0..3 (<skipped> 0..3); expected "x" at position 0`
+  expect outline_text(grammar, "[1]", 2) == `expected "x" at position 0`
 }
 
 fn next_outline(edit stream: TextStream) -> Text? {
-  message = stream.next(measure) catch error { return "{error}" }
+  message = stream.next(measure_terminal) catch error { return "{error}" }
   "{(try message).tree}"
 }
 

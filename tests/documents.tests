@@ -1,34 +1,14 @@
 import packrat {
-  EditError, Grammar, Options, Pattern, Span, Terminal, TextDocument, TokenDocument, Tree,
-  any_token, char, choice, define, expecting, followed_by, literal, quiet, not_followed_by,
-  one_or_more, parse_text, recover, rule, sequence, skip_past, zero_or_more,
+  EditError, Grammar, Options, Span, Terminal, TextDocument, TokenDocument, any_token, char, choice,
+  define, expecting, followed_by, literal, quiet, not_followed_by, one_or_more, parse_text, recover,
+  rule, sequence, skip_past, zero_or_more,
 }
+import ./outcomes { Outcome, damage_in, outcome_of }
+import ./text_grammars { Class, Label, Syntax, TextGrammar, is_in_class, is_terminal, text_grammar }
 
-type Label = start | difference | number | keyword | name | item | sum | line | indent
-type Class = digit | letter | space
-type Syntax = Pattern<Label, Terminal<Class>>
-type TextGrammar = Grammar<Label, Terminal<Class>>
 type Document = TextDocument<Label, Class>
 
-fn is_in_class(class: Class, c: Char) -> Bool {
-  match class {
-    :digit => c.is_digit()
-    :letter => c is 'a'..='z'
-    :space => c == ' '
-  }
-}
-
 fn span(start: Size, end: Size) -> Span { Span { start, end } }
-
-// Returns the tree, and the error of each skipped node.
-fn outline(tree: Tree<Label, Terminal<Class>>) -> Text {
-  var text = "{tree}"
-  for node in tree.nodes {
-    if node.kind is :skipped(index) { text.add("; {node.span} has {index}: {tree.errors[index]}") }
-  }
-
-  text
-}
 
 // Returns the outline or the failure, which has to be that of a fresh parse.
 fn parsed(edit document: Document, grammar: TextGrammar, options: Options) -> Text {
@@ -39,7 +19,7 @@ fn parsed(edit document: Document, grammar: TextGrammar, options: Options) -> Te
   }
 
   expect tree == parse_text(grammar, document.content, is_in_class, options)
-  outline(tree)
+  Outcome.parsed(tree).outline()
 }
 
 fn differences() -> TextGrammar {
@@ -75,13 +55,6 @@ test "a left-recursive match follows its edits, and a document outlives a failur
   }
 }
 
-fn is_terminal(terminal: Terminal<Class>, c: Char) -> Bool {
-  match terminal {
-    :literal(text) => text == "{c}"
-    :char(class) => is_in_class(class, c)
-  }
-}
-
 test "a document of tokens gives the same" {
   options = Options { memoise: each(true, false) }
   var document =
@@ -90,7 +63,8 @@ test "a document of tokens gives the same" {
     for (place, text) in edits { document.replace(place, text.char_list()) }
     expect document.replace(span(0, content.size + 1), ['9']) fails :past_end
     expect document.content == content.char_list()
-    expect (outline(document.parse(is_terminal)) catch error { "{error}" }) == expected
+    expect outcome_of<Label, Terminal<Class>>(() => document.parse(is_terminal)).outline()
+      == expected
   }
 }
 
@@ -164,11 +138,13 @@ test "a later error becomes the first, once the one before it is mended" {
   var document = Document.new(grammar, "1+;2;3+;", options)
   expect parsed(edit document, grammar, options)
     == "start 0..8 (sum 0..3 (<skipped> 1..3), sum 3..5, sum 5..8 (<skipped> 6..8))"
-      + `; 1..3 has 0: expected digit at position 2; 6..8 has 1: expected ";" at position 6`
+      + `; expected digit at position 2; expected ";" at position 6`
+  expect damage_in(document.parse(is_in_class)).first_items(2) == ["1..3 (0)", "6..8 (1)"]
   document.replace(span(2, 2), "5")
   expect parsed(edit document, grammar, options)
     == "start 0..9 (sum 0..4, sum 4..6, sum 6..9 (<skipped> 7..9))"
-      + "; 7..9 has 0: expected digit at position 8"
+      + "; expected digit at position 8"
+  expect damage_in(document.parse(is_in_class))[0] == "7..9 (0)"
   document.replace(span(7, 8), "")
   expect parsed(edit document, grammar, options) == "start 0..8 (sum 0..4, sum 4..6, sum 6..8)"
 }
@@ -219,11 +195,11 @@ fn margin() -> Syntax {
 }
 
 test "a repetition that matches nothing, and misses nothing, isn't expected" {
-  grammar = TextGrammar.new(:line, [define(:line, sequence([margin(), char(:digit)]))])
+  grammar = text_grammar(:line, sequence([margin(), char(:digit)]))
   expect errors_in(grammar, "x") == ["expected digit at position 0"]
 
   (item, text) = each<(Syntax, Text)>((followed_by(literal("b")), "b"), (literal(""), "a"))
-  named = TextGrammar.new(:start, [define(:start, expecting(:name, zero_or_more(item)))])
+  named = text_grammar(:start, expecting(:name, zero_or_more(item)))
   expect errors_in(named, text) == ["expected end of input at position 0"]
 }
 

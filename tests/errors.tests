@@ -1,36 +1,15 @@
 // Which errors a recovered tree lists, and which of them each skipped node refers to.
 
 import packrat {
-  Grammar, Options, Pattern, Stream, Terminal, Tree, Width, any_token, assume_missing, char, choice,
-  define, literal, not_followed_by, parse_text, recover, sequence, skip_past, zero_or_more,
+  Options, any_token, assume_missing, char, choice, literal, not_followed_by, parse_text, recover,
+  sequence, skip_past, zero_or_more,
 }
-
-type Label = start
-type Class = digit
-type Syntax = Pattern<Label, Terminal<Class>>
-
-fn is_in_class(class: Class, c: Char) -> Bool {
-  match class {
-    :digit => c.is_digit()
-  }
-}
-
-fn grammar_of(take body: Syntax) -> Grammar<Label, Terminal<Class>> {
-  Grammar.new(:start, [define(:start, body)])
-}
-
-// Each skipped node's span and the index of its error, and then the errors.
-fn damage_in(tree: Tree<Label, Terminal<Class>>) -> List<Text> {
-  skipped = tree.nodes.filter_map(node => {
-    if node.kind is :skipped(index) { "{node.span} ({index})" } else { none }
-  })
-
-  skipped + tree.errors.map(error => "{error}")
-}
+import ./outcomes { damage_in }
+import ./text_grammars { Syntax, TextStream, is_in_class, measure_terminal, text_grammar }
 
 fn damage(take body: Syntax, text: Str) -> List<Text> {
   options = Options { memoise: each(true, false) }
-  damage_in(parse_text(grammar_of(body), text, is_in_class, options))
+  damage_in(parse_text(text_grammar(:start, body), text, is_in_class, options))
 }
 
 fn sum() -> Syntax {
@@ -98,26 +77,16 @@ test "an error that's far ahead hides those before it" {
     == ["0..2 (0)", "4..6 (0)", `expected ">" or anything at position 6`]
 }
 
-// The literals that are streamed here are all one character long.
-fn measure(terminal: Terminal<Class>, rest: [Char]) -> Width? {
-  is_match = match terminal {
-    :literal(text) => text == "{rest[0]}"
-    :char(class) => is_in_class(class, rest[0])
-  }
-
-  if is_match { 1 } else { none }
-}
-
 test "each message of a stream has its own first error, however it's cut" {
   options = Options { memoise: each(true, false) }
-  var stream = Stream<Label, Terminal<Class>, Char>.new(grammar_of(sum()), options)
+  var stream = TextStream.new(text_grammar(:start, sum()), options)
   var messages = List<(Text, List<Text>)>(), chunk = List<Char>()
   input = "1+;2;3+;".char_list()
   for index, c in input {
     chunk.push(c)
     if index + 1 < input.size and each(true, false) { continue }
     stream.push(replace(edit chunk, []))
-    while stream.next(measure) is some(message) {
+    while stream.next(measure_terminal) is some(message) {
       messages.push(("{message.span}", damage_in(message.tree)))
     }
   }

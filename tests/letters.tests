@@ -2,6 +2,7 @@
 // class.
 
 import packrat { Grammar, Options, Pattern, Tree, define, parse_tokens, sequence, token }
+import ./outcomes { outcome_of }
 import ./tokens { is_same }
 
 pub type Label = s | t | u
@@ -30,6 +31,5 @@ pub fn outcome(grammar: LetterGrammar, input: Str) -> Text {
 
 // Returns the tree and the errors that it recovered from, or else the error.
 pub fn outline(grammar: LetterGrammar, input: Str) -> Text {
-  tree = parse(grammar, input) catch error { return "{error}" }
-  "{tree}" + tree.errors.map(error => "; {error}").join("")
+  outcome_of<Label, Char>(() => parse(grammar, input)).outline()
 }

@@ -6,7 +6,7 @@ import packrat {
 }
 import random { Rng }
 import ./letters { Label, LetterGrammar, LetterPattern, word }
-import ./random_edits { outcome_of }
+import ./outcomes { outcome_of }
 
 const line_count = 4
 const term_count = 300
@@ -76,8 +76,9 @@ fn ask(class: Char, token: Token, edit lines: Set<Size>) -> Bool {
 // Returns the lines that a parse asks about, once it has been compared with a fresh one.
 fn Session.parse(edit self) -> Set<Size> {
   var lines = Set<Size>()
-  found = outcome_of<Char>(() => @document.parse((class, token) => ask(class, token, edit lines)))
-  fresh = outcome_of<Char>(() => {
+  found =
+    outcome_of<Label, Char>(() => @document.parse((class, token) => ask(class, token, edit lines)))
+  fresh = outcome_of<Label, Char>(() => {
     parse_tokens(@grammar, @document.content, (class, token) => class == token.letter, @options)
   })
 

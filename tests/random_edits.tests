@@ -1,11 +1,10 @@
 // Edits documents at random, and compares each of their parses with a fresh one.
 
-import packrat {
-  Options, ParseError, Span, Terminal, TextDocument, TokenDocument, Tree, char, literal, parse_text,
-}
+import packrat { Options, Span, Terminal, TextDocument, TokenDocument, char, literal, parse_text }
 import random { Rng }
 import ./letters { Label, parse }
 import ./model { Definition, Expression }
+import ./outcomes { Outcome, outcome_of }
 import ./random_grammars {
   Terminals, build, build_with, draw_backtracking_rules, draw_input, draw_limit, draw_listing_rules,
   draw_looping_rules, draw_nested_rules, draw_rules, draw_skipping_rules, draw_wide_rules,
@@ -14,18 +13,9 @@ import ./tokens { is_same }
 
 const edit_count = 60
 
-pub type Outcome<Class: Owned> = parsed(Tree<Label, Class>) | refused(ParseError<Label, Class>)
-
-pub fn outcome_of<Class: Owned>(
-  work: fn() -> Tree<Label, Class> fails ParseError<Label, Class>,
-) -> Outcome<Class> {
-  tree = work() catch error { return :refused(error) }
-  :parsed(tree)
-}
-
 data Tally { valid: Int = 0, recovered: Int = 0, refused: Int = 0, too_deep: Int = 0 }
 
-fn count<Class: Owned>(edit tally: Tally, outcome: Outcome<Class>) {
+fn count<Class: Owned>(edit tally: Tally, outcome: Outcome<Label, Class>) {
   match outcome {
     :parsed(tree) => if tree.errors.is_empty() { tally.valid += 1 } else { tally.recovered += 1 }
     :refused(error) => if error.is_too_deep { tally.too_deep += 1 } else { tally.refused += 1 }
@@ -68,8 +58,8 @@ fn edit_tokens(
 
     text = Text.from_chars(content)
     for _ in 0..rng.below(3) {
-      found = outcome_of<Char>(() => document.parse(is_same))
-      fresh = outcome_of<Char>(() => parse(grammar, text, options))
+      found = outcome_of<Label, Char>(() => document.parse(is_same))
+      fresh = outcome_of<Label, Char>(() => parse(grammar, text, options))
       expect (seed, text, found) == (seed, text, fresh)
       count(edit tally, found)
     }
@@ -181,8 +171,8 @@ fn edit_text(seed: Int, options: Options, edit tally: Tally) {
     expect document.content == content
     if rng.chance(0.4) { continue }
 
-    found = outcome_of<Terminal<Char>>(() => document.parse(is_same))
-    fresh = outcome_of<Terminal<Char>>(() => { parse_text(grammar, content, is_same, options) })
+    found = outcome_of<Label, Terminal<Char>>(() => document.parse(is_same))
+    fresh = outcome_of<Label, Terminal<Char>>(() => parse_text(grammar, content, is_same, options))
 
     expect (seed, content, found) == (seed, content, fresh)
     count(edit tally, found)
