@@ -3,24 +3,13 @@ import packrat {
   define, expecting, followed_by, literal, quiet, not_followed_by, one_or_more, parse_text, recover,
   rule, sequence, skip_past, zero_or_more,
 }
-import ./outcomes { Outcome, damage_in, outcome_of }
+import ./outcomes { damage_in, outcome_of }
+import ./sessions { TextSession }
 import ./text_grammars { Class, Label, Syntax, TextGrammar, is_in_class, is_terminal, text_grammar }
 
 type Document = TextDocument<Label, Class>
 
 fn span(start: Size, end: Size) -> Span { Span { start, end } }
-
-// Returns the outline or the failure, which has to be that of a fresh parse.
-fn parsed(edit document: Document, grammar: TextGrammar, options: Options) -> Text {
-  tree = document.parse(is_in_class) catch error {
-    expect parse_text(grammar, document.content, is_in_class, options) fails fresh
-      and fresh == error
-    return "{error}"
-  }
-
-  expect tree == parse_text(grammar, document.content, is_in_class, options)
-  Outcome.parsed(tree).outline()
-}
 
 fn differences() -> TextGrammar {
   Grammar.new(:difference, [
@@ -46,12 +35,12 @@ const difference_stages: List<(List<(Span, Text)>, Text, Text)> = [
 ]
 
 test "a left-recursive match follows its edits, and a document outlives a failure" {
-  (grammar, options) = (differences(), Options { memoise: each(true, false) })
-  var document = Document.new(grammar, "10-2", options)
+  options = Options { memoise: each(true, false) }
+  var session = TextSession.new(differences(), "10-2", options)
   for (edits, content, expected) in difference_stages {
-    for (place, text) in edits { document.replace(place, text) }
-    expect document.content == content
-    expect parsed(edit document, grammar, options) == expected
+    for (place, text) in edits { session.document.replace(place, text) }
+    expect session.document.content == content
+    expect session.outline() == expected
   }
 }
 
@@ -77,27 +66,27 @@ fn words() -> TextGrammar {
 }
 
 test "an edit changes what a lookahead saw, and one that's refused changes nothing" {
-  (grammar, options) = (words(), Options { memoise: each(true, false) })
-  var document = Document.new(grammar, "if x", options)
-  expect parsed(edit document, grammar, options) == "start 0..4 (keyword 0..2, name 3..4)"
-  document.replace(span(2, 3), "")
-  expect parsed(edit document, grammar, options) == "start 0..3 (name 0..3)"
-  document.replace(span(2, 2), " ")
-  expect parsed(edit document, grammar, options) == "start 0..4 (keyword 0..2, name 3..4)"
-  document.replace(span(0, 0), "€")
-  expect parsed(edit document, grammar, options) == "start 0..7 (keyword 3..5, name 6..7)"
+  options = Options { memoise: each(true, false) }
+  var session = TextSession.new(words(), "if x", options)
+  expect session.outline() == "start 0..4 (keyword 0..2, name 3..4)"
+  session.document.replace(span(2, 3), "")
+  expect session.outline() == "start 0..3 (name 0..3)"
+  session.document.replace(span(2, 2), " ")
+  expect session.outline() == "start 0..4 (keyword 0..2, name 3..4)"
+  session.document.replace(span(0, 0), "€")
+  expect session.outline() == "start 0..7 (keyword 3..5, name 6..7)"
 
-  expect document.replace(span(1, 3), "z") fails :inside_character
-  expect document.replace(span(0, 2), "z") fails :inside_character
-  expect document.replace(span(1, 1), "") fails :inside_character
-  expect document.replace(span(7, 8), "z") fails :past_end
-  expect document.replace(span(8, 8), "z") fails :past_end
-  expect document.replace(span(1, 8), "z") fails :past_end
-  expect document.content == "€if x"
-  expect parsed(edit document, grammar, options) == "start 0..7 (keyword 3..5, name 6..7)"
+  expect session.document.replace(span(1, 3), "z") fails :inside_character
+  expect session.document.replace(span(0, 2), "z") fails :inside_character
+  expect session.document.replace(span(1, 1), "") fails :inside_character
+  expect session.document.replace(span(7, 8), "z") fails :past_end
+  expect session.document.replace(span(8, 8), "z") fails :past_end
+  expect session.document.replace(span(1, 8), "z") fails :past_end
+  expect session.document.content == "€if x"
+  expect session.outline() == "start 0..7 (keyword 3..5, name 6..7)"
 
-  document.replace(span(7, 7), "z")
-  expect parsed(edit document, grammar, options) == "start 0..8 (keyword 3..5, name 6..8)"
+  session.document.replace(span(7, 7), "z")
+  expect session.outline() == "start 0..8 (keyword 3..5, name 6..8)"
 }
 
 expect "{EditError.past_end}" == "the edit reaches past the end"
@@ -112,14 +101,14 @@ test "an edit changes what an alternative that failed had read, even part way th
   ])
 
   options = Options { memoise: each(true, false) }
-  var document = Document.new(grammar, "<ab", options)
-  expect parsed(edit document, grammar, options) == "start 0..3 (item 0..1, item 1..2, item 2..3)"
-  document.replace(span(3, 3), ">")
-  expect parsed(edit document, grammar, options) == "start 0..4 (item 0..4)"
-  document.replace(span(0, 1), "")
-  expect parsed(edit document, grammar, options) == "start 0..3 (item 0..1, item 1..2, item 2..3)"
-  document.replace(span(2, 3), "c")
-  expect parsed(edit document, grammar, options) == "start 0..3 (item 0..3)"
+  var session = TextSession.new(grammar, "<ab", options)
+  expect session.outline() == "start 0..3 (item 0..1, item 1..2, item 2..3)"
+  session.document.replace(span(3, 3), ">")
+  expect session.outline() == "start 0..4 (item 0..4)"
+  session.document.replace(span(0, 1), "")
+  expect session.outline() == "start 0..3 (item 0..1, item 1..2, item 2..3)"
+  session.document.replace(span(2, 3), "c")
+  expect session.outline() == "start 0..3 (item 0..3)"
 }
 
 fn sums() -> TextGrammar {
@@ -134,29 +123,29 @@ fn sums() -> TextGrammar {
 }
 
 test "a later error becomes the first, once the one before it is mended" {
-  (grammar, options) = (sums(), Options { memoise: each(true, false) })
-  var document = Document.new(grammar, "1+;2;3+;", options)
-  expect parsed(edit document, grammar, options)
+  options = Options { memoise: each(true, false) }
+  var session = TextSession.new(sums(), "1+;2;3+;", options)
+  expect session.outline()
     == "start 0..8 (sum 0..3 (<skipped> 1..3), sum 3..5, sum 5..8 (<skipped> 6..8))"
       + `; expected digit at position 2; expected ";" at position 6`
-  expect damage_in(document.parse(is_in_class)).first_items(2) == ["1..3 (0)", "6..8 (1)"]
-  document.replace(span(2, 2), "5")
-  expect parsed(edit document, grammar, options)
+  expect damage_in(session.document.parse(is_in_class)).first_items(2) == ["1..3 (0)", "6..8 (1)"]
+  session.document.replace(span(2, 2), "5")
+  expect session.outline()
     == "start 0..9 (sum 0..4, sum 4..6, sum 6..9 (<skipped> 7..9))"
       + "; expected digit at position 8"
-  expect damage_in(document.parse(is_in_class))[0] == "7..9 (0)"
-  document.replace(span(7, 8), "")
-  expect parsed(edit document, grammar, options) == "start 0..8 (sum 0..4, sum 4..6, sum 6..8)"
+  expect damage_in(session.document.parse(is_in_class))[0] == "7..9 (0)"
+  session.document.replace(span(7, 8), "")
+  expect session.outline() == "start 0..8 (sum 0..4, sum 4..6, sum 6..8)"
 }
 
 test "with recovery off, a document fails until it's mended" {
-  (grammar, options) = (sums(), Options { memoise: each(true, false), recover: false })
-  var document = Document.new(grammar, "1+;2;3+;", options)
-  expect parsed(edit document, grammar, options) == "expected digit at position 2"
-  document.replace(span(2, 2), "5")
-  expect parsed(edit document, grammar, options) == "expected digit at position 8"
-  document.replace(span(7, 8), "")
-  expect parsed(edit document, grammar, options) == "start 0..8 (sum 0..4, sum 4..6, sum 6..8)"
+  options = Options { memoise: each(true, false), recover: false }
+  var session = TextSession.new(sums(), "1+;2;3+;", options)
+  expect session.outline() == "expected digit at position 2"
+  session.document.replace(span(2, 2), "5")
+  expect session.outline() == "expected digit at position 8"
+  session.document.replace(span(7, 8), "")
+  expect session.outline() == "start 0..8 (sum 0..4, sum 4..6, sum 6..8)"
 }
 
 test "a tree doesn't change with its document" {
@@ -174,10 +163,10 @@ test "an error that's reused keeps its expectations, however much is freed aroun
     define(:item, choice([char(:digit), literal("d"), literal("e")])),
   ])
 
-  var document = Document.new(grammar, "c?a?a?")
+  var session = TextSession.new(grammar, "c?a?a?", Options {})
   for round in 0..50 {
-    _ = parsed(edit document, grammar, Options {})
-    document.replace(span(0, 1), if round % 5 == 4 { "c" } else { "a" })
+    _ = session.outline()
+    session.document.replace(span(0, 1), if round % 5 == 4 { "c" } else { "a" })
   }
 }
 

@@ -5,31 +5,18 @@ import packrat {
   one_or_more, parse_tokens, recover, rule, sequence, skip_past, zero_or_more,
 }
 import ./letters { Label, LetterGrammar, LetterPattern, word }
+import ./sessions { TokenSession }
 import ./tokens { is_same }
 
 const line = "aaa=bbb;"
 const line_count = 200
 
 type Document = TokenDocument<Label, Char, Char>
+type Session = TokenSession<Char>
 
 fn statement() -> LetterPattern {
   parts = [one_or_more(word("a")), word("="), one_or_more(word("b")), word(";")]
   recover(sequence(parts), skip_past(word(";")))
-}
-
-fn ask(class: Char, c: Char, edit asked: Int) -> Bool {
-  asked += 1
-  class == c
-}
-
-// Returns how many questions a parse asks, once it has been compared with a fresh one.
-fn questions(edit document: Document, grammar: LetterGrammar, options: Options) -> Int {
-  var asked = 0
-  found = ("{document.parse((class, c) => ask(class, c, edit asked))}") catch error { "{error}" }
-  fresh = ("{parse_tokens(grammar, document.content, is_same, options)}") catch error { "{error}" }
-
-  expect found == fresh
-  asked
 }
 
 // Edits each of the lines, which are in rising order and have all had the same edits.
@@ -48,31 +35,31 @@ const typing: List<(Size, Size, Text)> = [(5, 0, "b"), (3, 1, ""), (4, 1, ""), (
 fn expect_reuse(take list: LetterPattern, copies: Int = 1) {
   grammar = LetterGrammar.new(:s, [define(:s, list), define(:t, statement())])
   options = Options { recover: each(true, false) }
-  var document = Document.new(grammar, line.repeat(line_count).char_list(), options)
-  expect questions(edit document, grammar, options) >= line_count * line.size
-  expect questions(edit document, grammar, options) == 0
+  var session = Session.new(grammar, line.repeat(line_count).char_list(), options)
+  expect session.questions(is_same).size >= line_count * line.size
+  expect session.questions(is_same).is_empty()
   for (column, removed, added) in typing {
-    press(edit document, [line_count / 3], column, removed, added)
-    _ = questions(edit document, grammar, options)
+    press(edit session.document, [line_count / 3], column, removed, added)
+    _ = session.questions(is_same)
   }
 
   (middle, last) = (line_count / 2, line_count - 1)
   places: List<List<Size>> = [[0], [middle], [last], [0, middle, last]]
   for lines in places {
     for (column, removed, added) in typing {
-      press(edit document, lines, column, removed, added)
-      expect questions(edit document, grammar, options) <= 5 * line.size * lines.size * copies
+      press(edit session.document, lines, column, removed, added)
+      expect session.questions(is_same).size <= 5 * line.size * lines.size * copies
     }
   }
 }
 
 test "freeing what edits have left behind doesn't have anything read again" {
   grammar = LetterGrammar.new(:s, [define(:s, zero_or_more(rule(:t))), define(:t, statement())])
-  var document = Document.new(grammar, line.repeat(line_count).char_list())
+  var session = Session.new(grammar, line.repeat(line_count).char_list())
   for number in 0..line_count {
     for (column, removed, added) in typing {
-      press(edit document, [number], column, removed, added)
-      expect questions(edit document, grammar, Options {}) <= 5 * line.size or number == 0
+      press(edit session.document, [number], column, removed, added)
+      expect session.questions(is_same).size <= 5 * line.size or number == 0
     }
   }
 }
@@ -85,14 +72,14 @@ test "a limit on depth doesn't have other statements read again, even once it ha
   ])
 
   options = Options { depth_limit: 2 }
-  var document = Document.new(grammar, line.repeat(line_count).char_list(), options)
-  _ = questions(edit document, grammar, options)
+  var session = Session.new(grammar, line.repeat(line_count).char_list(), options)
+  _ = session.questions(is_same)
   for number in [0, line_count / 2, line_count - 1] {
-    press(edit document, [number], 0, 1, "(")
-    expect questions(edit document, grammar, options) <= 5 * line.size
-    expect document.parse(is_same) fails error and error.is_too_deep
-    press(edit document, [number], 0, 1, "a")
-    expect questions(edit document, grammar, options) <= 5 * line.size
+    press(edit session.document, [number], 0, 1, "(")
+    expect session.questions(is_same).size <= 5 * line.size
+    expect session.document.parse(is_same) fails error and error.is_too_deep
+    press(edit session.document, [number], 0, 1, "a")
+    expect session.questions(is_same).size <= 5 * line.size
   }
 }
 
