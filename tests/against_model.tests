@@ -9,6 +9,7 @@ import ./random_grammars {
   Terminals, build, build_with, draw_input, draw_limit, draw_listing_rules, draw_looping_rules,
   draw_rules, draw_skipping_rules, words_up_to,
 }
+import ./tallies { Tally }
 import ./tokens { is_same, measure_same }
 
 fn each_cache_setting(depth_limit: Depth?) -> List<Options> {
@@ -51,29 +52,6 @@ fn expect_nested_spans<Class: Owned>(tree: Tree<Label, Class>) {
   }
 }
 
-data Tally {
-  valid: Int = 0,
-  recovered: Int = 0,
-  refused: Int = 0,
-  too_deep: Int = 0,
-  too_slow: Int = 0,
-}
-
-fn Tally.add(edit self, report: Report) {
-  match report {
-    :parsed(_, [], _) => @valid += 1
-    :parsed(_, _, _) => @recovered += 1
-    :refused(_) => @refused += 1
-    :too_deep(_) => @too_deep += 1
-  }
-}
-
-// Shows that a comparison didn't pass for want of interesting cases.
-fn Tally.expect_variety(self, least: Int = 1_500) {
-  expect @valid > least and @recovered > least and @refused > least
-  expect @too_slow < 50
-}
-
 fn compare(
   seed: Int,
   rules: [Definition],
@@ -93,7 +71,7 @@ fn compare(
         == (seed, input, options, expected)
     }
 
-    tally.add(expected)
+    tally.add_report(expected)
   }
 }
 
@@ -106,7 +84,7 @@ test "thousands of grammars give the model's answers, of every kind" {
   set_time_limit(120s)
   var tally = Tally {}
   for seed in 0..2_000 { compare(seed, draw_rules(seed), words_up_to(4), edit tally) }
-  tally.expect_variety()
+  tally.expect_variety(1_500)
 }
 
 test "longer inputs give the model's answers too" {
@@ -191,7 +169,7 @@ fn compare_texts(seed: Int, edit tally: Tally, depth_limit: Depth? = none) {
       expect (seed, input, options, found) == (seed, input, options, expected)
     }
 
-    tally.add(expected)
+    tally.add_report(expected)
   }
 }
 
@@ -292,7 +270,7 @@ fn compare_streams(seed: Int, edit tally: Tally, depth_limit: Depth? = none) {
       continue
     }
 
-    for report in expected { tally.add(report) }
+    for report in expected { tally.add_report(report) }
     for chunk_size in [1, 2, 3, input.size] {
       chunks = input.char_list().chunks(chunk_size).map(chunk => copy chunk)
       for options in each_cache_setting(depth_limit) {
@@ -312,7 +290,7 @@ test "thousands of streams give the model's messages, of every kind" {
   set_time_limit(120s)
   var tally = Tally {}
   for seed in 0..2_000 { compare_streams(seed, edit tally) }
-  tally.expect_variety()
+  tally.expect_variety(1_500)
 }
 
 // The claims would let an open stream wait forever.
@@ -409,8 +387,8 @@ fn compare_runs(seed: Int, edit whole: Tally, edit streamed: Tally, depth_limit:
       continue
     }
 
-    whole.add(expected)
-    for report in expected_messages { streamed.add(report) }
+    whole.add_report(expected)
+    for report in expected_messages { streamed.add_report(report) }
     singly = input.char_list().map(c => List.filled(1, c))
     for options in each_cache_setting(depth_limit) {
       found = checked_report(

@@ -4,26 +4,15 @@ import packrat { Options, Span, Terminal, TextDocument, TokenDocument, char, lit
 import random { Rng }
 import ./letters { Label, parse }
 import ./model { Definition, Expression }
-import ./outcomes { Outcome, outcome_of }
+import ./outcomes { outcome_of }
 import ./random_grammars {
   Terminals, build, build_with, draw_backtracking_rules, draw_input, draw_limit, draw_listing_rules,
   draw_looping_rules, draw_nested_rules, draw_rules, draw_skipping_rules, draw_wide_rules,
 }
+import ./tallies { Tally }
 import ./tokens { is_same }
 
 const edit_count = 60
-
-data Tally { valid: Int = 0, recovered: Int = 0, refused: Int = 0, too_deep: Int = 0 }
-
-fn count<Class: Owned>(edit tally: Tally, outcome: Outcome<Label, Class>) {
-  match outcome {
-    :parsed(tree) => if tree.errors.is_empty() { tally.valid += 1 } else { tally.recovered += 1 }
-    :refused(error) => if error.is_too_deep { tally.too_deep += 1 } else { tally.refused += 1 }
-  }
-}
-
-// Shows that a comparison didn't pass for want of interesting cases.
-fn Tally.expect_variety(self) { expect min(@valid, min(@recovered, @refused)) > 2_000 }
 
 // Draws a span of at most two positions, or now and then of any length.
 fn draw_span(edit rng: Rng, size: Size) -> Span {
@@ -61,7 +50,7 @@ fn edit_tokens(
       found = outcome_of<Label, Char>(() => document.parse(is_same))
       fresh = outcome_of<Label, Char>(() => parse(grammar, text, options))
       expect (seed, text, found) == (seed, text, fresh)
-      count(edit tally, found)
+      tally.add_outcome(found)
     }
   }
 }
@@ -83,7 +72,7 @@ test "thousands of documents of tokens give a fresh parse's answers, of every ki
   set_time_limit(120s)
   var tally = Tally {}
   for seed in 0..500 { edit_with_each_kind_of_grammar(seed, Options {}, edit tally) }
-  tally.expect_variety()
+  tally.expect_variety(2_000)
 }
 
 // A document caches a long repetition in sections, which short content never has.
@@ -100,7 +89,7 @@ test "long documents give a fresh parse's answers too" {
     }
   }
 
-  tally.expect_variety()
+  tally.expect_variety(2_000)
 }
 
 // What a document adds to a grammar mustn't show, whatever is around it and wherever it stands.
@@ -175,7 +164,7 @@ fn edit_text(seed: Int, options: Options, edit tally: Tally) {
     fresh = outcome_of<Label, Terminal<Char>>(() => parse_text(grammar, content, is_same, options))
 
     expect (seed, content, found) == (seed, content, fresh)
-    count(edit tally, found)
+    tally.add_outcome(found)
   }
 }
 
@@ -188,7 +177,7 @@ test "thousands of documents of text give a fresh parse's answers, of every kind
   set_time_limit(120s)
   var tally = Tally {}
   for seed in 0..2_000 { edit_text(seed, Options {}, edit tally) }
-  tally.expect_variety()
+  tally.expect_variety(2_000)
 }
 
 test "with a limit on depth, documents give a fresh parse's answers, of every kind" {
@@ -200,7 +189,7 @@ test "with a limit on depth, documents give a fresh parse's answers, of every ki
     edit_text(seed, options, edit tally)
   }
 
-  tally.expect_variety()
+  tally.expect_variety(2_000)
   expect tally.too_deep > 2_000
 }
 
