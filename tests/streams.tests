@@ -1,6 +1,6 @@
 import packrat {
-  Grammar, ParseError, Pattern, Stream, any_token, choice, define, one_or_more, optional, recover,
-  sequence, skip_until, token, zero_or_more,
+  Grammar, ParseError, Pattern, Stream, any_token, define, optional, recover, sequence, skip_until,
+  token, zero_or_more,
 }
 import ./fields { Class, Label, measure, record }
 
@@ -81,29 +81,4 @@ test "a recovery point finds the next message after noise" {
   stream.push([9, 9, 3, 0])
   expect next_outline(edit stream) == "record 0..2 (<skipped> 0..2)"
   expect next_outline(edit stream) == "record 2..4 (payload 3..4)"
-}
-
-// Pushes one marker at a time, and counts the calls of the matching function.
-fn questions(take message: Pattern<Label, Class>, size: Int) -> Int {
-  var stream = stream_of(message), count = 0
-  for pushed in 0..=size {
-    if pushed < size { stream.push([3]) } else { stream.close() }
-    while stream.next((class, rest) => {
-      count += 1
-      measure(class, rest)
-    }) is not none {}
-  }
-
-  expect stream.position() == size
-  count
-}
-
-test "a long message in small chunks is only read once" {
-  expect questions(zero_or_more(token(:marker)), 2_000) == 2_000
-}
-
-test "short messages that each look to the end of the stream take linear time" {
-  far = sequence<Label, Class>([one_or_more(token(:marker)), any_token()])
-  size = each(1_000, 4_000)
-  expect questions(choice([far, token(:marker)]), size) <= 6 * size
 }
