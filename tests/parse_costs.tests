@@ -5,7 +5,9 @@ import packrat {
   optional, parse_tokens, rule, sequence, token,
 }
 import random
-import ./letters { LetterGrammar, grammar_of, nesting_after, outcome, parse, restarting, word }
+import ./letters {
+  LetterGrammar, LetterPattern, grammar_of, nesting_after, outcome, parse, restarting, word,
+}
 import ./measuring { Cost, cost_of, expect_linear }
 import ./numbers { NumberGrammar, NumberPattern }
 import ./random_grammars { build, draw_backtracking_rules }
@@ -13,7 +15,7 @@ import ./tokens { is_same }
 
 test "time and memory are linear in any grammar without left recursion or recovery" {
   set_time_limit(120s)
-  grammar = build(draw_backtracking_rules(each(0..150)))
+  grammar = build(draw_backtracking_rules(each(0..300)))
   for unit in ["a", "b", "ab", "aab"] {
     expect_linear(48 / unit.size, count => { _ = parse(grammar, unit.repeat(count)) })
   }
@@ -36,15 +38,15 @@ test "reusing a long run of nodes, or a failure with many expectations, takes co
 }
 
 // Without the cache, each level of brackets is parsed twice.
-fn brackets() -> LetterGrammar {
+fn brackets(take inside: LetterPattern) -> LetterGrammar {
   LetterGrammar.new(:s, [
     define(:s, choice([sequence([rule(:t), word("!")]), rule(:t)])),
-    define(:t, choice([sequence([word("("), one_or_more(rule(:s)), word(")")]), word("x")])),
+    define(:t, choice([sequence([word("("), inside, word(")")]), word("x")])),
   ])
 }
 
 test "a deep or a wide tree is built, folded, printed and searched in linear time and memory" {
-  grammar = brackets()
+  grammar = brackets(one_or_more(rule(:s)))
   (opening, closing) = each(("(", ")"), ("x", ""), ("(x", "x)"))
   expect_linear(200, size => {
     text = "(" + opening.repeat(size) + "x" + closing.repeat(size) + ")"
@@ -57,7 +59,7 @@ test "a deep or a wide tree is built, folded, printed and searched in linear tim
 }
 
 test "a parse that fails deep inside takes linear time and memory too" {
-  grammar = brackets()
+  grammar = brackets(one_or_more(rule(:s)))
   expect_linear(200, size => {
     expect outcome(grammar, "(".repeat(size)) == "expected ( or x at position {size}"
   })
@@ -70,6 +72,27 @@ test "a parse takes linear time and memory to find that what it has cached is to
     expect parse(grammar, text, Options { depth_limit: 8 }) fails packrat.ParseError(error)
       and error.is_too_deep
   })
+}
+
+// Counts the calls of the matching function, in a parse that succeeds.
+fn questions(grammar: LetterGrammar, input: Str, options: Options = Options {}) -> Int {
+  var count = 0
+  _ = parse_tokens(grammar, input.char_list(), (class, c) => {
+    count += 1
+    class == c
+  }, options)
+
+  count
+}
+
+// Linear growth alone would allow any number of questions for each token.
+test "the cache keeps a backtracking parse to a few questions for each token" {
+  nested = [10, 1_000].map(depth => "(".repeat(depth) + "x" + ")".repeat(depth))
+  expect questions(brackets(rule(:s)), nested[0], Options { memoise: false }) > 4_000
+  expect questions(brackets(rule(:s)), nested[1]) < 4_000
+
+  size = each(1_000, 4_000)
+  expect questions(grammar_of(restarting(node(:t, word("a")))), "a".repeat(size)) <= 4 * size
 }
 
 // Each level is `level operator next / next`, and after the last comes a number or brackets.

@@ -1,8 +1,8 @@
 // Measures all that a stream holds between its messages.
 
 import packrat {
-  Grammar, Options, Stream, any_token, define, followed_by, node, optional, recover, repeat, rule,
-  sequence, token, zero_or_more,
+  Grammar, Options, Stream, any_token, define, define_inline, followed_by, node, optional, recover,
+  repeat, rule, sequence, token, zero_or_more,
 }
 import random
 import ./letters { Label, LetterGrammar, LetterPattern }
@@ -30,6 +30,18 @@ fn feed(edit stream: NumberStream, count: Size, message: fn() -> List<Int>) -> I
   }
 
   most
+}
+
+test "a stream doesn't grow at all while it gives the same message again and again" {
+  grammar = NumberGrammar.new(0, [
+    define(0, sequence([zero_or_more(rule(1)), token(0)])),
+    define(1, token(1)),
+  ])
+
+  var stream = NumberStream.new(grammar, Options { memoise: each(true, false) })
+  most = [1, 1_000].map(count => feed(edit stream, count, () => [1, 1, 1, 0]))
+  expect most[1] == most[0]
+  expect stream.position() == 4 * 1_001
 }
 
 test "a stream of short, valid messages holds less than a megabyte" {
@@ -72,6 +84,23 @@ test "it levels off too if many of its messages are nested too deeply" {
   expect most[1] <= 2 * most[0]
 }
 
+fn expect_to_fail_without_growing(edit stream: NumberStream) {
+  held = [10, 1_000].map(count => {
+    for _ in 0..count { expect stream.next(measure_same) fails _ }
+    bytes_held(stream)
+  })
+
+  expect held[1] == held[0]
+}
+
+test "a stream doesn't grow while it goes on failing at a message that matches nothing" {
+  body: NumberPattern = zero_or_more(token(1))
+  grammar = NumberGrammar.new(0, [each(define(0, body), define_inline(0, body))])
+  var stream = NumberStream.new(grammar, Options { memoise: each(true, false) })
+  stream.push([2])
+  expect_to_fail_without_growing(edit stream)
+}
+
 test "a stream doesn't grow while it goes on failing at a message that's too deep" {
   first = each<NumberPattern>(token(1), recover(token(2), any_token()))
   grammar = NumberGrammar.new(0, [
@@ -81,13 +110,7 @@ test "a stream doesn't grow while it goes on failing at a message that's too dee
 
   var stream = NumberStream.new(grammar, Options { memoise: each(true, false), depth_limit: 2 })
   stream.push([1, 1, 1, 0])
-  held = [10, 1_000].map(count => {
-    for _ in 0..count { expect stream.next(measure_same) fails _ }
-
-    bytes_held(stream)
-  })
-
-  expect held[1] == held[0]
+  expect_to_fail_without_growing(edit stream)
 }
 
 // Returns the most that a stream holds on its way through a text. It skips a token after a failure,
