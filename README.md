@@ -263,9 +263,9 @@ Where the proofs stop:
 Only tested:
 - **That the definition is what this page describes.** Thousands of random grammars give the same trees, spans, errors, indexes of errors and order of expectations as a separate model (tests/model.tests), with memoisation on and off. They read tokens, text with literals and characters of up to four bytes, runs of tokens, and streams whose chunks cut those runs anywhere. Their inputs have up to 17 tokens. About 1% of the longest are left out, because the model is too slow on them.
 - **The limit on depth in documents, and where a parse is too deep.** The comparisons with the model, and of documents with fresh parses, are run again with limits from 1 to 7 or 8. tests/depth.tests has examples.
-- **Linear time and memory.** tests/costs.tests counts every step and every byte that's allocated, at two sizes of input, for random grammars and for the worst shapes that we know. It also checks that levels of precedence are cached, that nested patterns and wide choices stay cheap, and that a stream takes linear time to skip through a message that's too deep, or to reuse left-recursive matches. tests/stream_memory.tests weighs all that a stream holds, also for random left-recursive grammars, and test/stream_sums.stet skips through long sums in under 50 MB. test/large.stet runs a million tokens of deep nesting, backtracking, left recursion, errors, streams and limits on depth, under limits on memory and time.
+- **Linear time and memory.** tests/parse_costs.tests counts every step and every byte that's allocated, at two sizes of input, for random grammars and for the worst shapes that we know. It also checks that levels of precedence are cached, that nested patterns and wide choices stay cheap, and that a stream takes linear time to skip through a message that's too deep, or to reuse left-recursive matches. tests/stream_memory.tests weighs all that a stream holds, also for random left-recursive grammars, and test/stream_sums.stet skips through long sums in under 50 MB. test/large.stet runs a million tokens of deep nesting, backtracking, left recursion, errors, streams and limits on depth, under limits on memory and time.
 - **That a document gives what a fresh parse gives.** tests/random_edits.tests compares whole trees and failures, for thousands of random grammars with 60 or more random edits each, in tokens and in text. Most of those documents have up to 24 tokens, and some have 300.
-- **A document's costs.** tests/reuse.tests counts what's read again, in each kind of list, tests/long_items.tests watches it through long typing in long items, and tests/costs.tests checks that edits and parses are linear, and that a wide choice takes at most three times a fresh parse's steps and memory. tests/document_memory.tests weighs all that a document holds over 20,000 edits, and over the worst edits that we know. test/editing.stet types into a megabyte, and compares the trees, the questions and the time with fresh parses.
+- **A document's costs.** tests/document_reuse.tests counts what's read again, in each kind of list, tests/document_long_items.tests watches it through long typing in long items, and tests/document_costs.tests checks that edits and parses are linear, and that a wide choice takes at most three times a fresh parse's steps and memory. tests/document_memory.tests weighs all that a document holds over 20,000 edits, and over the worst edits that we know. test/editing.stet types into a megabyte, and compares the trees, the questions and the time with fresh parses.
 - **That an open stream doesn't hold a message back,** against the same model.
 - **That every parse ends, and without a panic,** by the same runs.
 

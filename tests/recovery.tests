@@ -1,8 +1,10 @@
 import packrat {
-  Options, assume_missing, choice, define, define_inline, end_of_input, followed_by, node, recover,
-  rule, sequence, skip_groups_until, skip_past, skip_until, zero_or_more,
+  Options, any_token, assume_missing, char, choice, define, define_inline, end_of_input,
+  followed_by, literal, node, one_or_more, optional, recover, rule, sequence, skip_groups_until,
+  skip_past, skip_until, zero_or_more,
 }
 import ./letters { LetterGrammar, LetterPattern, grammar_of, outline, parse, word }
+import ./text_grammars { Syntax, outline_text, text_grammar }
 
 fn statements(fallback: LetterPattern) -> LetterPattern {
   zero_or_more(recover(node(:t, word("ab;")), fallback))
@@ -46,6 +48,32 @@ test "skipping can step over groups" {
   ])
 
   expect outline(grammar, "x(;(;);)y;") == "s 0..10 (<skipped> 0..9); expected a at position 0"
+}
+
+// The last two can match nothing.
+fn groups() -> List<Syntax> {
+  comment: Syntax = sequence([literal("\{"), skip_past(literal("}"))])
+  blank: Syntax = choice([char(:space), comment])
+  [one_or_more(blank), zero_or_more(blank), optional(comment)]
+}
+
+test "a statement is skipped as far as its end, even if a group can match nothing" {
+  statement: Syntax = node(:statement, sequence([char(:digit), literal(";")]))
+  fallback: Syntax = sequence([skip_groups_until(each(groups()), literal(";")), literal(";")])
+  grammar = text_grammar(:program, zero_or_more(recover(statement, fallback)))
+  error = "; expected digit or end of input at position 0"
+  expect outline_text(grammar, "x;1;") == "program 0..4 (<skipped> 0..2, statement 2..4)" + error
+  expect outline_text(grammar, "x\{;}y;1;")
+    == "program 0..8 (<skipped> 0..6, statement 6..8)" + error
+}
+
+test "skipping groups ends at the stop or at the end of the input, even if a group is empty" {
+  fallback: Syntax = skip_groups_until(each(groups() + [literal("")]), literal(";"))
+  grammar =
+    text_grammar(:start, sequence([recover(char(:digit), fallback), zero_or_more(any_token())]))
+  error = "; expected digit at position 0"
+  expect outline_text(grammar, "x;1") == "start 0..3 (<skipped> 0..1)" + error
+  expect outline_text(grammar, "xy") == "start 0..2 (<skipped> 0..2)" + error
 }
 
 test "valid input isn't touched by a recovery point that would have matched" {

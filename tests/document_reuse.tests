@@ -2,7 +2,7 @@
 
 import packrat {
   Options, Span, TokenDocument, choice, define, end_of_input, node, optional, repeat, separated,
-  one_or_more, parse_tokens, recover, rule, sequence, skip_past, zero_or_more,
+  one_or_more, recover, rule, sequence, skip_past, zero_or_more,
 }
 import ./letters { Label, LetterGrammar, LetterPattern, word }
 import ./sessions { TokenSession }
@@ -108,38 +108,4 @@ test "an edit in one statement doesn't have the others read again, in any kind o
 
 test "nor does it in a list that spells its statement out twice" {
   expect_reuse(choice([sequence([statement(), rule(:s)]), statement()]), copies: 2)
-}
-
-fn is_in_sum(class: Char, c: Char) -> Bool { class == c or (class == 'd' and c.is_digit()) }
-
-fn note_question(class: Char, c: Char, edit asked: List<Char>) -> Bool {
-  asked.push(c)
-  is_in_sum(class, c)
-}
-
-test "typing in one long left-recursive line never has the others read again" {
-  set_time_limit(120s)
-  grammar = LetterGrammar.new(:s, [
-    define(:s, zero_or_more(rule(:t))),
-    define(:t, sequence([rule(:u), word(";")])),
-    define(:u, choice([sequence([rule(:u), word("+d")]), word("d")])),
-  ])
-
-  text = ("1" + "+1".repeat(299) + ";").repeat(99) + "2" + "+2".repeat(299) + ";"
-  var document = Document.new(grammar, text.char_list())
-  _ = document.parse(is_in_sum)
-  fresh = ['3', '2'].map(digit => {
-    parse_tokens(grammar, (text[..text.size - 2] + "{digit};").char_list(), is_in_sum)
-  })
-
-  for key in 0..300 {
-    var asked = List<Char>()
-    document.replace(Span { start: text.size - 2, end: text.size - 1 }, [['3', '2'][key % 2]])
-    expect document.parse((class, c) => note_question(class, c, edit asked)) == fresh[key % 2]
-    expect asked.size <= 5 and not asked.has('1')
-  }
-
-  var asked = List<Char>()
-  _ = document.parse((class, c) => note_question(class, c, edit asked))
-  expect asked.is_empty()
 }

@@ -1,8 +1,8 @@
 // Types at length in one of a list's long items, and watches which tokens the document asks about.
 
 import packrat {
-  Options, Span, any_token, choice, define, define_inline, followed_by, node, optional, recover,
-  repeat, rule, separated, sequence, skip_past, zero_or_more,
+  Options, Span, TokenDocument, any_token, choice, define, define_inline, followed_by, node,
+  optional, parse_tokens, recover, repeat, rule, separated, sequence, skip_past, zero_or_more,
 }
 import random { Rng }
 import ./letters { Label, LetterGrammar, LetterPattern, word }
@@ -119,4 +119,38 @@ test "nor is an item that's in use again, after edits elsewhere had it start in 
   session.document.replace(Span { start: 0, end: 8 }, [])
   _ = lines_read(edit session)
   for _ in 0..40 { expect press(edit session, 19, 1, '1').keys() == [19] }
+}
+
+fn is_in_sum(class: Char, c: Char) -> Bool { class == c or (class == 'd' and c.is_digit()) }
+
+fn note_question(class: Char, c: Char, edit asked: List<Char>) -> Bool {
+  asked.push(c)
+  is_in_sum(class, c)
+}
+
+test "typing in one long left-recursive line never has the others read again" {
+  set_time_limit(120s)
+  grammar = LetterGrammar.new(:s, [
+    define(:s, zero_or_more(rule(:t))),
+    define(:t, sequence([rule(:u), word(";")])),
+    define(:u, choice([sequence([rule(:u), word("+d")]), word("d")])),
+  ])
+
+  text = ("1" + "+1".repeat(299) + ";").repeat(99) + "2" + "+2".repeat(299) + ";"
+  var document = TokenDocument<Label, Char, Char>.new(grammar, text.char_list())
+  _ = document.parse(is_in_sum)
+  fresh = ['3', '2'].map(digit => {
+    parse_tokens(grammar, (text[..text.size - 2] + "{digit};").char_list(), is_in_sum)
+  })
+
+  for key in 0..300 {
+    var asked = List<Char>()
+    document.replace(Span { start: text.size - 2, end: text.size - 1 }, [['3', '2'][key % 2]])
+    expect document.parse((class, c) => note_question(class, c, edit asked)) == fresh[key % 2]
+    expect asked.size <= 5 and not asked.has('1')
+  }
+
+  var asked = List<Char>()
+  _ = document.parse((class, c) => note_question(class, c, edit asked))
+  expect asked.is_empty()
 }

@@ -1,3 +1,5 @@
+// How `expecting` and `quiet` change what an error expects.
+
 import packrat { choice, expecting, node, quiet, sequence, zero_or_more }
 import ./letters { grammar_of, outcome, outline, word }
 
