@@ -87,7 +87,7 @@ test "thousands of grammars give the model's answers, of every kind" {
   tally.expect_variety(1_500)
 }
 
-test "longer inputs give the model's answers too" {
+test "longer inputs give the model's answers" {
   set_time_limit(120s)
   var tally = Tally {}, rng = random.new(1)
   for seed in 0..1_000 {
@@ -108,7 +108,7 @@ test "separated lists, and skipping past a pattern, give the model's answers" {
   tally.expect_variety(500)
 }
 
-test "so does skipping groups until a stop" {
+test "skipping groups until a stop gives the model's answers" {
   set_time_limit(120s)
   var tally = Tally {}
   for seed in 0..1_000 {

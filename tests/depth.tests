@@ -30,7 +30,7 @@ test "the first call past the limit ends the parse, even if it would fail" {
   expect outline_text(values(), "[]", 1) == "nested too deeply at position 1"
 }
 
-test "code can tell that failure from the usual one, and it expects nothing" {
+test "a failure that's too deep says so, and expects nothing" {
   options = Options { depth_limit: 3 }
   expect parse_text(values(), "[[[1]]]", is_in_class, options) fails ParseError {
     position: 3,
@@ -55,7 +55,7 @@ test "a million open brackets are refused at the limit" {
   expect outline_text(values(), "[".repeat(1_000_000), 100) == "nested too deeply at position 100"
 }
 
-test "inline rules count, and so do calls in a lookahead" {
+test "inline rules and calls in a lookahead count toward the limit on depth" {
   others: Syntax = sequence([not_followed_by(rule(:pair)), zero_or_more(any_token())])
   grammar = TextGrammar.new(:start, [
     define(:start, choice([others, literal("ax")])),
@@ -73,7 +73,7 @@ test "an inline start rule is at depth 1, and a node adds no depth" {
   expect outline_text(grammar, "7", 1) == "start 0..1 (pair 0..1)"
 }
 
-test "a left-recursive call isn't counted, but a right-recursive one is" {
+test "a left-recursive call adds no depth, but a right-recursive one does" {
   left = TextGrammar.new(:sum, [
     define(:sum, choice([sequence([rule(:sum), literal("+"), char(:digit)]), char(:digit)])),
   ])
@@ -97,7 +97,7 @@ test "what fitted at one depth can be too deep at the next, although it's cached
   expect outline_text(grammar, "[1[2]]", 5) == outline_text(grammar, "[1[2]]")
 }
 
-test "nothing recovers from it, and if only recovery goes too deep, the first failure stands" {
+test "nothing recovers from being too deep, and if only recovery is, the first failure stands" {
   statement: Syntax = sequence([rule(:value), literal(";")])
   grammar = starting_with(zero_or_more(recover(statement, skip_past(literal(";")))))
   failure = `expected "[", digit or end of input at position 0`
@@ -107,7 +107,7 @@ test "nothing recovers from it, and if only recovery goes too deep, the first fa
   expect outline_text(grammar, "x;[[1]];", 3) == failure
 }
 
-test "calls in a fallback count" {
+test "calls in a fallback count toward the limit on depth" {
   grammar = starting_with(recover(literal("x"), rule(:value)))
   expect outline_text(grammar, "[1]", 3)
     == `start 0..3 (<skipped> 0..3); expected "x" at position 0`
@@ -119,7 +119,7 @@ fn next_outline(edit stream: TextStream) -> Text? {
   "{(try message).tree}"
 }
 
-test "a stream fails as soon as it reaches the call, and goes on once tokens are skipped" {
+test "a stream fails as soon as a call is too deep, and goes on once tokens are skipped" {
   var stream = TextStream.new(values(), Options { memoise: each(true, false), depth_limit: 2 })
   stream.push("[1][[".char_list())
   expect next_outline(edit stream) == "value 0..3 (value 1..2)"

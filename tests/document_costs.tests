@@ -99,7 +99,7 @@ fn draw_wide_choice(seed: Int) -> NumberGrammar {
   ])
 }
 
-test "nor does any wide choice, wherever and however it calls itself" {
+test "a document costs at most three fresh parses for any wide choice with a few recursions" {
   set_time_limit(120s)
   tokens = List.filled_by(200, at => if at % 2 == 0 { 3 * at } else { -2 })
   expect_cheap_document(draw_wide_choice(each(0..60)), tokens)

@@ -101,7 +101,7 @@ test "however long I type in one item, the others aren't read again, however lon
 }
 
 // Each # in the header has it take one more term from the first line, whose sum then starts later.
-test "nor is an item that's in use again, after edits elsewhere had it start in other places" {
+test "a long item stays cached once it's back in use, after edits had it start in other places" {
   grammar = LetterGrammar.new(:s, [
     define(:s, sequence([rule(:u), zero_or_more(sequence([rule(:t), word(";")]))])),
     define(:t, choice([sequence([rule(:t), word("+1")]), word("1")])),

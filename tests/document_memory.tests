@@ -55,7 +55,7 @@ test "what a document holds levels off, over 20,000 edits and parses" {
 
 type Habit = only_edits | only_parses | both
 
-test "it levels off with no parses, with no edits, with parses that fail, and with no cache" {
+test "a document's memory levels off with no parses, no edits, parses that fail, or no cache" {
   options = Options { memoise: each(true, false), recover: each(true, false) }
   habit = each(Habit.all)
   var document = Document.new(calculator(), line + line + "1 +;", options)
@@ -73,7 +73,7 @@ test "it levels off with no parses, with no edits, with parses that fail, and wi
   })
 }
 
-test "it levels off while its content is nested too deeply, with edits or without" {
+test "a document's memory levels off while it's nested too deeply, with edits or without" {
   text = line.repeat(10) + "((1));"
   var document = Document.new(calculator(), text, Options { depth_limit: 8 })
   is_edited = each(true, false)
@@ -111,7 +111,7 @@ test "edits can't leave a long left-recursive match behind at every position" {
   })
 }
 
-test "nor can they among other lines, which they move, or in a document that's damaged" {
+test "edits can't pile up long left-recursive matches among other lines, even damaged ones" {
   set_time_limit(120s)
   (count, last_line) = (1_000, each("", "1 +;"))
   text = "1+".repeat(count) + "1;" + line.repeat(20) + last_line

@@ -106,6 +106,6 @@ test "an edit in one statement doesn't have the others read again, in any kind o
   )
 }
 
-test "nor does it in a list that spells its statement out twice" {
+test "an edit doesn't have other statements read again if the list spells its item out twice" {
   expect_reuse(choice([sequence([statement(), rule(:s)]), statement()]), copies: 2)
 }

@@ -44,7 +44,7 @@ test "a left-recursive match follows its edits, and a document outlives a failur
   }
 }
 
-test "a document of tokens gives the same" {
+test "a document of tokens follows its edits, and refuses one that's past the end" {
   options = Options { memoise: each(true, false) }
   var document =
     TokenDocument<Label, Terminal<Class>, Char>.new(differences(), "10-2".char_list(), options)
@@ -183,7 +183,7 @@ fn margin() -> Syntax {
   expecting(:indent, zero_or_more(quiet(zero_or_more(char(:space)))))
 }
 
-test "a repetition that matches nothing, and misses nothing, isn't expected" {
+test "a document's failure doesn't expect a repetition that matched and missed nothing" {
   grammar = text_grammar(:line, sequence([margin(), char(:digit)]))
   expect errors_in(grammar, "x") == ["expected digit at position 0"]
 
@@ -192,7 +192,7 @@ test "a repetition that matches nothing, and misses nothing, isn't expected" {
   expect errors_in(named, text) == ["expected end of input at position 0"]
 }
 
-test "nor is it in a tree's errors, at any position" {
+test "a document's recovered errors don't expect a repetition that missed nothing, anywhere" {
   grammar = TextGrammar.new(:start, [
     define(:start, zero_or_more(recover(rule(:line), skip_past(literal(";"))))),
     define(:line, sequence([margin(), char(:digit), literal(";")])),

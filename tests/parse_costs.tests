@@ -58,7 +58,7 @@ test "a deep or a wide tree is built, folded, printed and searched in linear tim
   })
 }
 
-test "a parse that fails deep inside takes linear time and memory too" {
+test "a parse that fails deep inside brackets takes linear time and memory" {
   grammar = brackets(one_or_more(rule(:s)))
   expect_linear(200, size => {
     expect outcome(grammar, "(".repeat(size)) == "expected ( or x at position {size}"

@@ -76,7 +76,7 @@ test "thousands of documents of tokens give a fresh parse's answers, of every ki
 }
 
 // A document caches a long repetition in sections, which short content never has.
-test "long documents give a fresh parse's answers too" {
+test "long documents give a fresh parse's answers" {
   set_time_limit(120s)
   var tally = Tally {}
   for seed in 0..100 {
@@ -93,7 +93,7 @@ test "long documents give a fresh parse's answers too" {
 }
 
 // What a document adds to a grammar mustn't show, whatever is around it and wherever it stands.
-test "so do documents whose patterns are nested deeply, and often match nothing" {
+test "documents give a fresh parse's answers for deep patterns that often match nothing" {
   set_time_limit(120s)
   var tally = Tally {}
   for seed in 0..400 {
@@ -103,7 +103,7 @@ test "so do documents whose patterns are nested deeply, and often match nothing"
   expect tally.recovered > 2_000
 }
 
-test "so do documents whose recursive choices have many alternatives" {
+test "documents give a fresh parse's answers for recursive choices with many alternatives" {
   set_time_limit(120s)
   var tally = Tally {}
   for seed in 0..400 {
@@ -193,7 +193,7 @@ test "with a limit on depth, documents give a fresh parse's answers, of every ki
   expect tally.too_deep > 2_000
 }
 
-test "so do long documents, whose sections add no depth" {
+test "with a limit on depth, long documents give a fresh parse's answers" {
   set_time_limit(120s)
   var tally = Tally {}
   for seed in 0..100 {

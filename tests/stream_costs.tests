@@ -72,7 +72,7 @@ test "a stream stays linear if its messages reuse short left-recursive matches f
 }
 
 // Each kind of message skips the other headers, and begins its own chain in the same long tail.
-test "so it does if many kinds of message each reuse a long left-recursive match" {
+test "a stream stays linear if many kinds of message each reuse a long left-recursive match" {
   kind_count = 40
   has_one_rule = each(true, false)
   kinds = List.filled_by(kind_count, kind => {

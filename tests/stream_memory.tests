@@ -71,7 +71,7 @@ test "what a stream holds levels off, whatever its messages are and whether or n
   expect most[1] <= 2 * most[0]
 }
 
-test "it levels off too if many of its messages are nested too deeply" {
+test "what a stream holds levels off if many of its messages are nested too deeply" {
   set_time_limit(120s)
   options = Options { memoise: each(true, false), depth_limit: 8 }
   var stream = NumberStream.new(Grammar.new(0, [define(0, envelopes())]), options)
@@ -139,12 +139,12 @@ test "a stream's memory is in proportion to its tokens, however many long matche
   expect_proportion(build(draw_growing_rules(each(0..40))), is_closed: true)
 }
 
-test "so it is if the caller skips tokens while a message is waiting for more" {
+test "a stream's memory stays in proportion if tokens are skipped while a long match waits" {
   set_time_limit(120s)
   expect_proportion(build(draw_growing_rules(each(0..20))), is_closed: false)
 }
 
-test "that goes for a message that's a plain list, too" {
+test "a stream's memory stays in proportion if tokens are skipped while a plain list waits" {
   item = each<LetterPattern>(rule(:t), node(:u, rule(:t)))
   list = each<LetterPattern>(zero_or_more(item), sequence([item, rule(:s)]))
   grammar = LetterGrammar.new(:s, [define(:s, list), define(:t, any_token())])

@@ -10,6 +10,6 @@ test "the sample's good statements are worked out, and its bad ones are explaine
 
 test "any text at all gets a report" (text: Text) { expect report(text) succeeds }
 
-test "so does every prefix of a program, as it's typed" {
+test "every prefix of a program gets a report, as it's typed" {
   for size in 0..=sample.size { expect report(sample[..size]) succeeds }
 }
