@@ -57,6 +57,34 @@ test "a document of tokens follows its edits, and refuses one that's past the en
   }
 }
 
+test "a copy of a document is edited apart from the original" {
+  var original = TextSession.new(differences(), "10-2", Options { memoise: each(true, false) })
+  _ = original.outline()
+  var other = copy original
+  other.document.replace(span(0, 3), "")
+  original.document.replace(span(4, 4), "3")
+  expect other.outline() == "difference 0..1 (number 0..1)"
+  expect original.outline() == "difference 0..5 (difference 0..2 (number 0..2), number 3..5)"
+}
+
+test "a document keeps the order of a choice that's recursive at both ends" {
+  grammar = text_grammar(:e, choice([
+    sequence([rule(:e), literal("!")]),
+    literal("a"),
+    literal("b"),
+    sequence([literal("-"), rule(:e)]),
+    literal("c"),
+    literal("d"),
+  ]))
+
+  var session = TextSession.new(grammar, "-b!", Options { memoise: each(true, false) })
+  expect session.outline() == "e 0..3 (e 1..3 (e 1..2))"
+  session.document.replace(span(1, 2), "")
+  expect session.outline() == `expected "a", "b", "-", "c" or "d" at position 1`
+  session.document.replace(span(0, 1), "c")
+  expect session.outline() == "e 0..2 (e 0..1)"
+}
+
 fn words() -> TextGrammar {
   Grammar.new(:start, [
     define(:start, zero_or_more(choice([rule(:keyword), rule(:name), any_token()]))),

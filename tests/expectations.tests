@@ -1,7 +1,17 @@
-// How `expecting` and `quiet` change what an error expects.
+// The order of what an error expects, and how `expecting` and `quiet` change it.
 
-import packrat { choice, expecting, node, quiet, sequence, zero_or_more }
+import packrat { choice, define, expecting, literal, node, quiet, rule, sequence, zero_or_more }
 import ./letters { grammar_of, outcome, outline, word }
+import ./text_grammars { TextGrammar, outline_text }
+
+test "expectations are in the order that the rules first mention them, whichever rule starts" {
+  grammar = TextGrammar.new(:start, [
+    define(:word, literal("b")),
+    define(:start, choice([literal("c"), literal("a"), rule(:word), literal("c")])),
+  ])
+
+  expect outline_text(grammar, "x") == `expected "b", "c" or "a" at position 0`
+}
 
 test "a label stands for what its pattern may begin with, but not for what comes later" {
   grammar = grammar_of(choice([word("x"), expecting(:t, choice([word("ab"), word("c")]))]))

@@ -121,3 +121,10 @@ test "a left-recursive match grows past an error" {
   expect outline(grammar, "n++n")
     == "s 0..4 (s 0..2 (s 0..1, <skipped> 2..2)); expected n at position 2"
 }
+
+test "a left-recursive call in a lookahead stands for the match so far, even if that recovered" {
+  operand: Syntax = recover(char(:digit), assume_missing())
+  addition: Syntax = sequence([followed_by(rule(:sum)), rule(:sum), literal("+"), operand])
+  expect outline_text(text_grammar(:sum, choice([addition, char(:digit)])), "1++2")
+    == "sum 0..4 (sum 0..2 (sum 0..1, <skipped> 2..2)); expected digit at position 2"
+}

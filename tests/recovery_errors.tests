@@ -1,11 +1,13 @@
 // Which errors a recovered tree lists, and which of them each skipped node refers to.
 
 import packrat {
-  Options, any_token, assume_missing, char, choice, literal, not_followed_by, parse_text, recover,
-  sequence, skip_past, zero_or_more,
+  Options, any_token, assume_missing, char, choice, expecting, literal, not_followed_by,
+  parse_text, quiet, recover, sequence, skip_past, zero_or_more,
 }
 import ./outcomes { damage_in }
-import ./text_grammars { Syntax, TextStream, is_in_class, measure_terminal, text_grammar }
+import ./text_grammars {
+  Syntax, TextStream, is_in_class, measure_terminal, outline_text, text_grammar,
+}
 
 fn damage(take body: Syntax, text: Str) -> List<Text> {
   options = Options { memoise: each(true, false) }
@@ -75,6 +77,23 @@ test "an error that's far ahead hides those before it" {
 
   expect damage(zero_or_more(recover(item, skip_past(literal(";")))), "<;1;x;")
     == ["0..2 (0)", "4..6 (0)", `expected ">" or anything at position 6`]
+}
+
+fn statement() -> Syntax {
+  recover(sequence([char(:digit), literal(";")]), skip_past(literal(";")))
+}
+
+test "a label around a recovery point applies to the first error, and not to a later one" {
+  grammar = text_grammar(:start, zero_or_more(expecting(:statement, statement())))
+  expect outline_text(grammar, "x;1;y;")
+    == "start 0..6 (<skipped> 0..2, <skipped> 4..6)"
+      + "; expected statement or end of input at position 0; expected digit at position 4"
+}
+
+test "a quiet pattern around a recovery point applies to the first error, and not to a later one" {
+  expect outline_text(text_grammar(:start, zero_or_more(quiet(statement()))), "1x;2y;")
+    == "start 0..6 (<skipped> 0..3, <skipped> 3..6)"
+      + `; expected end of input at position 0; expected ";" at position 4`
 }
 
 test "each message of a stream has its own first error, however it's cut" {

@@ -1,8 +1,9 @@
 import packrat {
-  Grammar, ParseError, Pattern, Stream, any_token, define, optional, recover, sequence, skip_until,
-  token, zero_or_more,
+  Grammar, Options, ParseError, Pattern, Stream, any_token, choice, define, end_of_input, literal,
+  one_or_more, optional, recover, sequence, skip_until, token, zero_or_more,
 }
 import ./fields { Class, Label, measure, record }
+import ./text_grammars { Syntax, TextStream, measure_terminal, text_grammar }
 
 type ByteStream = Stream<Label, Class, u8>
 
@@ -33,6 +34,22 @@ test "a message that could go on waits for the next token, or for the stream to 
   stream.close()
   expect next_outline(edit stream) == "record 0..2"
   expect next_outline(edit stream) is none
+}
+
+test "the end of the input only matches once the stream is closed, even after skipping nothing" {
+  line: Syntax = sequence([one_or_more(literal("a")), choice([literal(";"), end_of_input()])])
+  var stream = TextStream.new(text_grammar(:line, line), Options { memoise: each(true, false) })
+  stream.push("a;aa".char_list())
+  expect "{(try stream.next(measure_terminal)).tree}" == "line 0..2"
+  expect stream.next(measure_terminal) is none
+
+  stream.skip(0)
+  expect stream.next(measure_terminal) is none
+  expect stream.position() == 2 and stream.pending() == ['a', 'a']
+
+  stream.close()
+  expect "{(try stream.next(measure_terminal)).tree}" == "line 2..4"
+  expect stream.next(measure_terminal) is none
 }
 
 test "a message that's cut off fails when the stream closes" {

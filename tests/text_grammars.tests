@@ -22,6 +22,8 @@ pub type Label =
   | keyword
   | name
   | quoted
+  | word
+  | e
 
 pub type Class = digit | letter | space
 pub type Syntax = Pattern<Label, Terminal<Class>>
