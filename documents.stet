@@ -127,9 +127,8 @@ pub fn TokenDocument.parse(edit self, matches: fn(Class, Token) -> Bool) -> Tree
 
 // All of a document but its content.
 type Reparser<Label: Key + Copy + Owned, Class: Key + Copy + Owned> {
+  // With the cache on, this has its lists rewritten.
   grammar: Grammar<Label, Class>,
-  // The machine runs this in place of the grammar's own.
-  program: Program,
   machine: Machine,
   // How large things were after the last sweep, or else the first parse.
   swept: Sizes? = none,
@@ -138,19 +137,8 @@ type Reparser<Label: Key + Copy + Owned, Class: Key + Copy + Owned> {
 data Sizes { machine: Int, content: Size }
 
 fn Reparser.new(take grammar: Grammar<Label, Class>, options: Options) -> Reparser<Label, Class> {
-  var program = grammar.program
-  if options.memoise { rewrite_lists(edit program) }
-
-  may_recover = options.recover and grammar.has_recovery_points
-  machine = Machine.new(
-    program.expectation_count,
-    program.entrance_count,
-    options.memoise,
-    may_recover,
-    options.depth_limit,
-    is_editable: true,
-  )
-  Reparser { grammar, program, machine }
+  if options.memoise { rewrite_lists(edit grammar.program) }
+  Reparser { machine: grammar.new_machine(options, is_editable: true), grammar }
 }
 
 fn Reparser.parse(
@@ -158,27 +146,14 @@ fn Reparser.parse(
   size: Size,
   measure: fn(read Class?, Size) -> Width?,
 ) -> Tree<Label, Class> fails ParseError<Label, Class> {
-  tree = @run(size, measure) catch error {
+  @machine.begin(@grammar.whole_input, 0)
+  tree = @grammar.run(edit @machine, Extent { end: size, is_complete: true }, measure) catch error {
     @sweep_if_due(size)
     fail error
   }
 
   @sweep_if_due(size)
-  tree
-}
-
-fn Reparser.run(
-  edit self,
-  size: Size,
-  measure: fn(read Class?, Size) -> Width?,
-) -> Tree<Label, Class> fails ParseError<Label, Class> {
-  @machine.begin(@grammar.whole_input, 0)
-  input = Extent { end: size, is_complete: true }
-  is_match = @machine.run(@program, input, (expectation, position) => {
-    measure(@grammar.class_of(expectation), position)
-  })
-
-  @grammar.result_of(@machine, is_match else panic("complete input needs no waiting"))
+  tree else panic("complete input needs no waiting")
 }
 
 // A sweep visits all that the machine holds, so it waits until that has grown by half. But once

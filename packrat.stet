@@ -14,7 +14,7 @@ import ./engine/failures { Failure }
 import ./engine/forest { PieceId }
 import ./engine/hindsight { Hindsight }
 import ./engine/lists { rewrite_lists }
-import ./engine/machine { Extent, Machine, outcome_is_reported }
+import ./engine/machine { Extent, Machine, Settings, outcome_is_reported }
 import ./engine/meaning { Goal, Match, Miss, Question, is_nested, is_whole }
 import ./engine/program { Op, OpId, Program, Repetition }
 
@@ -104,12 +104,13 @@ fn Grammar.parse(
   tree else panic("complete input needs no waiting")
 }
 
-fn Grammar.new_machine(self, options: Options) -> Machine {
-  may_recover = options.recover and @has_recovery_points
-  Machine.new(
-    @program.expectation_count, @program.entrance_count, options.memoise, may_recover,
-    options.depth_limit,
-  )
+fn Grammar.new_machine(self, options: Options, is_editable: Bool = false) -> Machine {
+  Machine.new(@program, Settings {
+    memoises: options.memoise,
+    may_recover: options.recover and @has_recovery_points,
+    depth_limit: options.depth_limit,
+    is_editable,
+  })
 }
 
 // Returns none if the machine has paused to wait for more input.

@@ -12,6 +12,8 @@ import ./program { Op, OpId, Program, Repetition }
 // A list may be a repetition, or a rule that begins or ends by calling itself.
 pub fn rewrite_lists(edit program: Program) {
   claim program.is_valid()
+  claim program.ops.size >= old program.ops.size
+  claim program.expectation_count == old program.expectation_count
 
   group_alternatives(edit program)
   items = find_items(program)

@@ -40,6 +40,14 @@ type Depth = Int where it >= 1
 // How much of the input has come.
 pub data Extent { end: Size, is_complete: Bool }
 
+pub data Settings {
+  memoises: Bool,
+  may_recover: Bool,
+  depth_limit: Depth?,
+  // Whether its input may change between runs, as a document's does. That costs a larger cache.
+  is_editable: Bool,
+}
+
 // What the machine does next: begin an op, or give the last op's verdict to the top frame.
 type Step = enter(OpId) | matched | failed
 
@@ -99,29 +107,23 @@ pub type Machine {
     @cache.has_all_of(old @cache) and @memoises == old @memoises
   }
 
-pub fn Machine.new(
-  expectation_count: Size,
-  entrance_count: Size,
-  memoises: Bool,
-  may_recover: Bool,
-  depth_limit: Depth?,
-  is_editable: Bool = false,
-) -> Machine {
-  claim result.may_recover == may_recover and not result.is_paused()
+// Returns a machine that can run this program, and no other.
+pub fn Machine.new(program: Program, settings: Settings) -> Machine {
+  claim result.may_recover == settings.may_recover and not result.is_paused()
   claim every question: Question {
-    if question.program.expectation_count == expectation_count
-        and question.depth_limit == depth_limit {
+    if question.program.expectation_count == program.expectation_count
+        and question.depth_limit == settings.depth_limit {
       result.is_ready_for(question)
     }
   }
 
   Machine {
-    sets: ExpectedSets.new(expectation_count),
-    memoises,
-    may_recover,
-    depth_limit,
-    cache: Cache.new(is_editable),
-    surplus: Surplus.new(entrance_count),
+    sets: ExpectedSets.new(program.expectation_count),
+    memoises: settings.memoises,
+    may_recover: settings.may_recover,
+    depth_limit: settings.depth_limit,
+    cache: Cache.new(settings.is_editable),
+    surplus: Surplus.new(program.entrance_count),
   }
 }
 

@@ -1,8 +1,8 @@
 // Which errors a recovered tree lists, and which of them each skipped node refers to.
 
 import packrat {
-  Options, any_token, assume_missing, char, choice, expecting, literal, not_followed_by,
-  parse_text, quiet, recover, sequence, skip_past, zero_or_more,
+  Options, any_token, assume_missing, char, choice, expecting, literal, not_followed_by, parse_text,
+  quiet, recover, sequence, skip_past, zero_or_more,
 }
 import ./outcomes { damage_in }
 import ./text_grammars {
