@@ -146,6 +146,9 @@ fn Reparser.parse(
   size: Size,
   measure: fn(read Class?, Size) -> Width?,
 ) -> Tree<Label, Class> fails ParseError<Label, Class> {
+  // With nothing cached, as when the cache is off, earlier work can go without waiting for a sweep.
+  if @machine.has_empty_cache() { @machine.forget(0) }
+
   @machine.begin(@grammar.whole_input, 0)
   tree = @grammar.run(edit @machine, Extent { end: size, is_complete: true }, measure) catch error {
     @sweep_if_due(size)

@@ -124,11 +124,11 @@ pub fn Stream.next(
     }
   }
 
+  if @pending().is_empty() { return none }
+  if not @machine.is_paused() { @begin_message() }
+
   start = @backlog.start
   pending = @backlog.pending()
-  if pending.is_empty() { return none }
-  if not @machine.is_paused() { @machine.begin(@grammar.one_message, start) }
-
   input = Extent { end: start + pending.size, is_complete: @is_closed }
   tree = try @grammar.run(edit @machine, input, (class, position) => {
     measure(class else return 1, pending[position - start..])
@@ -147,5 +147,11 @@ pub fn Stream.skip(edit self, count: Size) {
   claim @position() == (old self).position() + count
 
   @backlog.drop(count)
+  @begin_message()
+}
+
+// Gives up any message that's half read, and begins one at the first pending token.
+fn Stream.begin_message(edit self) {
+  @machine.move_on(@backlog.start)
   @machine.begin(@grammar.one_message, @backlog.start)
 }

@@ -102,8 +102,8 @@ pub type Machine {
   reach: Reach = Reach.new(),
   pub readonly goal: ProofOnly<Goal> = proof_only(Goal { id: OpId(0), start: 0 }),
 }
-  // Nothing that's been cached is forgotten before the next goal, edit or sweep.
-  claim every method except [begin, replace, sweep] {
+  // Nothing that's been cached is forgotten, unless the machine's owner asks for that between runs.
+  claim every method except [move_on, forget, replace, sweep] {
     @cache.has_all_of(old @cache) and @memoises == old @memoises
   }
 
@@ -128,7 +128,7 @@ pub fn Machine.new(program: Program, settings: Settings) -> Machine {
 }
 
 // Gets ready to match `goal` at a position, and gives up any match that's in progress. The
-// position is never before the last one.
+// position is never before one that was given to `move_on` or `forget`.
 pub fn Machine.begin(edit self, goal: OpId, position: Size) {
   claim @goal == Goal { id: goal, start: position }
     and @may_recover == old @may_recover
@@ -151,19 +151,6 @@ pub fn Machine.begin(edit self, goal: OpId, position: Size) {
     }
   }
 
-  // A stream's memory mustn't grow with each message. But a message may have looked far past its
-  // end, and forgetting that work every time would be quadratic. This only forgets as much as has
-  // been consumed or left behind. The cache refers to the forest and the sets, so they can only go
-  // with it.
-  @surplus.end_run(dropped_frames: @stack.size)
-  if @cache.is_mostly_before(position) or @surplus.outweighs(@cache) {
-    @surplus.clear()
-    @cache.clear(position)
-    @forest.clear()
-    if @sets.is_overgrown() { @sets = ExpectedSets.new(@sets.expectation_count) }
-  }
-
-  @dead_ends.move_on(position)
   @stack.clear()
   @seeds = Seeds.new()
   @reach = Reach.new()
@@ -177,6 +164,43 @@ pub fn Machine.begin(edit self, goal: OpId, position: Size) {
   @stack.push(:retry(goal, position))
   @paused_at = goal
   @goal = proof_only(Goal { id: goal, start: position })
+}
+
+// Says that a stream has no more use for the input before this position. Call `begin` next.
+//
+// A stream's memory mustn't grow with each message. But a message may have looked far past its end,
+// and forgetting that work every time would be quadratic. So this waits until as much has been
+// consumed or left behind as would be lost.
+pub fn Machine.move_on(edit self, position: Size) {
+  claim @may_recover == old @may_recover
+  claim every question: Question {
+    if (old self).is_ready_for(question) { @is_ready_for(question) }
+  }
+
+  @surplus.end_run(dropped_frames: @stack.size)
+  if @cache.is_mostly_before(position) or @surplus.outweighs(@cache) { @forget(position) }
+  @dead_ends.move_on(position)
+}
+
+pub fn Machine.has_empty_cache(self) -> Bool { @cache.position_count() == 0 }
+
+// Forgets the cache, any match that's in progress, and the nodes and sets that those refer to. From
+// now on, it only caches what's at or after this position. Call `begin` next.
+pub fn Machine.forget(edit self, position: Size) {
+  claim @may_recover == old @may_recover
+  claim every question: Question {
+    if (old self).is_ready_for(question) { @is_ready_for(question) }
+  } by {
+    if (old self).is_ready_for(question) {
+      ready_machine_knows_its_limit((old self).hindsight(question), question, old self)
+    }
+  }
+
+  @paused_at = none
+  @surplus.clear()
+  @cache.clear(position)
+  @forest.clear()
+  if @sets.is_overgrown() { @sets = ExpectedSets.new(@sets.expectation_count) }
 }
 
 // Gets ready for an input that has `count` positions in place of `start..end`. Everywhere else,

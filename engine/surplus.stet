@@ -34,7 +34,5 @@ pub fn Surplus.end_run(edit self, dropped_frames: Size) {
 pub fn Surplus.outweighs(self, cache: Cache) -> Bool {
   reusable = cache.size() + @entrance_count * @in_largest_run
   allowance = @in_largest_run + steps_kept_per_position * cache.position_count()
-
-  // A document has sweeps instead.
-  not cache.is_editable and @total > reusable + allowance
+  @total > reusable + allowance
 }
