@@ -8,6 +8,7 @@
 
 import ./failures { Failure }
 import ./forest { Mark, PieceId }
+import ./keys { CacheKey }
 
 // What a rule, or the rest of a repetition, did at one position. It has no end if it failed. Even a
 // match has a furthest failure, which has to be reported again wherever the match is reused.
@@ -19,12 +20,12 @@ pub data Outcome { end: Mark?, furthest: Failure }
 pub data Memo { outcome: Outcome, height: Size, shift: Int = 0, seen: Size = 0 }
 
 // A match's key, and where it ends in the input as that is now.
-pub data Ending { key: Size, position: Int }
+pub data Ending { key: CacheKey, position: Int }
 
 // A link is an entry's index plus one, or 0 at the end of a chain.
 type Link = Size
 
-type Entry { key: Size, next: Link, outcome: Outcome }
+type Entry { key: CacheKey, next: Link, outcome: Outcome }
 
 // Where an entry was when it was cached, and how many positions it looked at from there.
 type Footprint { start: Size, seen: Size }
@@ -50,7 +51,7 @@ pub type Cache {
 
 pub fn Cache.new(is_editable: Bool) -> Cache { Cache { is_editable } }
 
-pub fn Cache.get(self, key: Size, position: Size) -> Memo? {
+pub fn Cache.get(self, key: CacheKey, position: Size) -> Memo? {
   claim result == @stored(key, position)
 
   var link = try @chains.get(position - @base)
@@ -69,13 +70,20 @@ pub fn Cache.get(self, key: Size, position: Size) -> Memo? {
   none
 }
 
-pub fn Cache.put(edit self, key: Size, position: Size, outcome: Outcome, height: Size, seen: Size) {
+pub fn Cache.put(
+  edit self,
+  key: CacheKey,
+  position: Size,
+  outcome: Outcome,
+  height: Size,
+  seen: Size,
+) {
   require position >= @base
   claim @stored(key, position) is some(memo)
     and memo.outcome == outcome
     and memo.height == height
     and memo.shift == 0
-  claim every other_key: Size, other_position: Size {
+  claim every other_key: CacheKey, other_position: Size {
     (other_key, other_position) == (key, position)
       or @stored(other_key, other_position) == (old self).stored(other_key, other_position)
   }
@@ -195,7 +203,7 @@ pub fn Cache.is_mostly_before(self, position: Size) -> Bool {
 
 // Forgets everything, and from now on only holds positions from `base` on.
 pub fn Cache.clear(edit self, base: Size) {
-  claim every key: Size, position: Size { @stored(key, position) is none }
+  claim every key: CacheKey, position: Size { @stored(key, position) is none }
 
   @base = base
   @chains.clear()
@@ -207,7 +215,7 @@ pub fn Cache.clear(edit self, base: Size) {
 
 // The claims above are written in terms of these definitions, which are never compiled.
 
-pub spec fn Cache.stored(self, key: Size, position: Size) -> Memo? {
+pub spec fn Cache.stored(self, key: CacheKey, position: Size) -> Memo? {
   index = try along_chain(@entries, try @chains.get(position - @base), key)
   outcome = (try @entries.get(index)).outcome
   height = @heights.get(index) else 0
@@ -216,13 +224,13 @@ pub spec fn Cache.stored(self, key: Size, position: Size) -> Memo? {
 }
 
 pub spec fn Cache.has_all_of(self, earlier: Cache) -> Bool {
-  every key: Size, position: Size {
+  every key: CacheKey, position: Size {
     earlier.stored(key, position) is none or @stored(key, position) is not none
   }
 }
 
 // The index of the first entry with this key.
-spec fn along_chain(entries: [Entry], link: Int, key: Size) -> Int? {
+spec fn along_chain(entries: [Entry], link: Int, key: CacheKey) -> Int? {
   decreases max(link, 0)
   claim if result is some(index) { 0 <= index < entries.size }
 

@@ -3,8 +3,10 @@
 // They have no outcome to cache. But a stream that skips a little of a message that's too deep may
 // come to them again, and reading on to the same call each time would be quadratic.
 
+import ./keys { CacheKey }
+
 // A key of the cache, and where and how deep it began. At another depth it may end elsewhere.
-pub data Attempt { key: Size, position: Size, depth: Size }
+pub data Attempt { key: CacheKey, position: Size, depth: Size }
 
 pub type DeadEnds {
   // The position of each attempt's call that was too deep.

@@ -18,6 +18,7 @@ import ./isolation {
   among, are_above, levels_fall, op_level, plain_rule_is_its_body, repetition_starts_afresh,
   rule_level, rule_starts_afresh,
 }
+import ./keys { CacheKey, Subject }
 import ./meaning {
   Answer, Calls, Goal, Match, Miss, Question, end_of, further, is_whole, missed, no_miss,
 }
@@ -65,7 +66,7 @@ type Frame =
   | guard(OpId, Mark, Failure)  // Recover by this fallback if the op fails.
   | skip(Failure, Mark)  // Record this failure if the fallback matches.
   | grow(PieceId)  // Try for a longer match of the top seed's rule, and then add it to these nodes.
-  | remember(Size, Mark, Failure)  // Cache the outcome under this key.
+  | remember(CacheKey, Mark, Failure)  // Cache the outcome under this key.
   | ascend(Size, Size)  // Go up this many levels of rules, to where this was the height.
   | advance(Size)  // Fail unless the op gets past this position.
   | retry(OpId, Size)  // The first pass of this goal, from this position.
@@ -499,7 +500,7 @@ fn Machine.repeat(edit self, program: Program, number: Size, count: Size) -> Ste
   claim if program.repetitions.get(number) is some(rest)
       and count >= max(rest.least, 1)
       and rest.most is none {
-    @went_to_cache(old self, program.bodies.size + number, result)
+    @went_to_cache(old self, :rest_of_repetition(number), result)
   }
 
   claim @follows(old self)
@@ -536,7 +537,7 @@ fn Machine.repeat(edit self, program: Program, number: Size, count: Size) -> Ste
   // each of its positions. So once the count no longer matters, the rest of it is cached too. It
   // has consumed something by then, so there are no seeds at this position.
   if count > 0 and count >= repetition.least and repetition.most is none {
-    if @recall(program.bodies.size + number) is some(verdict) { return verdict }
+    if @recall(:rest_of_repetition(number)) is some(verdict) { return verdict }
   }
 
   @descend(repetition.item, :repeat(number, count, @mark()))
@@ -549,7 +550,7 @@ fn Machine.call(edit self, program: Program, rule: Size) -> Step {
   // Only a call of its own cycle, at this position, keeps a rule out of the cache.
   claim if not (program.cycles.get(rule) is some(some(own))
       and any seed in old @seeds.calls { seed.cycle == own and seed.start >= old @position }) {
-    @went_to_cache(old self, rule, result)
+    @went_to_cache(old self, :rule(rule), result)
   }
 
   claim @follows(old self)
@@ -585,13 +586,14 @@ fn Machine.call(edit self, program: Program, rule: Size) -> Step {
   }
 
   body = program.bodies[rule]
-  cycle = program.cycles[rule] else return @recall(rule) else @nest(program, rule) else :enter(body)
+  cycle = program.cycles[rule]
+    else return @recall(:rule(rule)) else @nest(program, rule) else :enter(body)
   if @seeds.is_growing(cycle, @position) {
     if @seeds.read(rule, @position) is some(seed) {
       if seed.longest is none { @note(Failure.at(@position)) }
       return @resume(@built, seed.longest)
     }
-  } else if @recall(rule) is some(verdict) {
+  } else if @recall(:rule(rule)) is some(verdict) {
     return verdict
   }
 
@@ -698,14 +700,14 @@ fn Machine.give_up(edit self, position: Size) -> Step {
 
 // Replays what's cached for a rule or a repetition at this position, and returns its verdict. If
 // there's nothing, it returns none, and the outcome of what the caller runs next will be cached.
-fn Machine.recall(edit self, subject: Size) -> Step? {
+fn Machine.recall(edit self, subject: Subject) -> Step? {
   claim @went_to_cache(old self, subject, result)
   claim @follows(old self)
   claim @position == old @position or result is not none
   claim @seeds == old @seeds and @recovery_blocks == old @recovery_blocks
   claim every later: Hindsight {
     fresh = among(
-      fresh_answer(later.question, 2 * subject + Int(old @recovery_blocks == 0), old @position),
+      fresh_answer(later.question, (old self).key_for(subject), old @position),
       (old self).calls(later),
     )
     if later.covers(@forest, @sets)
@@ -718,7 +720,7 @@ fn Machine.recall(edit self, subject: Size) -> Step? {
     }
   } by {
     fresh = among(
-      fresh_answer(later.question, 2 * subject + Int(old @recovery_blocks == 0), old @position),
+      fresh_answer(later.question, (old self).key_for(subject), old @position),
       (old self).calls(later),
     )
     frame_finishes_call(later, old self, 0, fresh)
@@ -731,8 +733,7 @@ fn Machine.recall(edit self, subject: Size) -> Step? {
 
   if not @memoises { return none }
 
-  // The same rule may do something else where it can recover.
-  key = 2 * subject + Int(@recovery_blocks == 0)
+  key = @key_for(subject)
 
   // An outcome that was found at a lesser depth may be too tall to fit here. Running it again finds
   // the call that's too deep.
@@ -755,6 +756,10 @@ fn Machine.recall(edit self, subject: Size) -> Step? {
   none
 }
 
+fn Machine.key_for(self, subject: Subject) -> CacheKey {
+  CacheKey.new(subject, recovers: @recovery_blocks == 0)
+}
+
 // Returns a cached outcome with the positions that its input has now.
 fn Machine.bring_up_to_date(edit self, memo: Memo) -> Outcome {
   claim every later: Hindsight {
@@ -773,7 +778,7 @@ fn Machine.bring_up_to_date(edit self, memo: Memo) -> Outcome {
   Outcome { end: Mark { position: end.position + memo.shift, built }, furthest }
 }
 
-fn Machine.remember(edit self, key: Size, start: Mark, earlier: Failure, end: Mark?) -> Step {
+fn Machine.remember(edit self, key: CacheKey, start: Mark, earlier: Failure, end: Mark?) -> Step {
   spec verdict = if end is none { Step.failed } else { Step.matched }
   claim @cache.stored(key, start.position) is not none
   claim @follows(old self)
@@ -1018,8 +1023,8 @@ pub spec fn Machine.reports(self, later: Hindsight, is_match: Bool) -> Bool {
 // Whether a rule, or the rest of a repetition, was answered from the cache without being run, or
 // else is being run under a frame that will cache it. So once it has ended, it's never run there
 // again, except to find a call that's past the limit on depth.
-spec fn Machine.went_to_cache(self, earlier: Machine, subject: Int, next: Step?) -> Bool {
-  key = Size.of(2 * subject + Int(earlier.recovery_blocks == 0)) else return true
+spec fn Machine.went_to_cache(self, earlier: Machine, subject: Subject, next: Step?) -> Bool {
+  key = earlier.key_for(subject)
   if not earlier.memoises { return true }
   if earlier.cache.stored(key, earlier.position) is some(memo)
       and not (earlier.depth_limit is some(limit) and earlier.depth + memo.height > limit) {

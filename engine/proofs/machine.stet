@@ -26,22 +26,23 @@ spec fn may_enter(question: Question, id: OpId, at: Size, calls: Calls) -> Bool 
 }
 
 // What a key of the cache stands for: a rule, or the rest of a repetition, from a fresh start.
-spec fn fresh_answer(question: Question, key: Int, at: Size) -> Answer {
+spec fn fresh_answer(question: Question, key: CacheKey, at: Size) -> Answer {
   opaque
-  (subject, recovers) = (key / 2, key % 2 == 1)
-  rule_count = question.program.bodies.size
-  if 0 <= subject < rule_count {
-    return question.grown(subject, none, at, :outermost, recovers).raised(question.levels(subject))
+  recovers = key.recovers()
+  match key.subject() {
+    :rule(rule) if rule < question.program.bodies.size =>
+      question.grown(rule, none, at, :outermost, recovers).raised(question.levels(rule))
+    :rest_of_repetition(number) if number < question.program.repetitions.size => {
+      repetition = question.program.repetitions[number]
+      question.repeated(repetition, repetition.least, at, :outermost, recovers)
+    }
+    else => missed(at, false, :outermost)
   }
-
-  repetition =
-    question.program.repetitions.get(subject - rule_count) else return missed(at, false, :outermost)
-  question.repeated(repetition, repetition.least, at, :outermost, recovers)
 }
 
 spec fn is_fresh(later: Hindsight, cache: Cache) -> Bool {
   opaque
-  every key: Size, at: Size {
+  every key: CacheKey, at: Size {
     if cache.stored(key, at) is some(memo) {
       answer = fresh_answer(later.question, key, at)
       later.moved_match(memo.outcome.end, memo.shift) == answer.found

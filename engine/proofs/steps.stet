@@ -455,7 +455,7 @@ proof fn call_means(
   spec calls = later.calls(seeds)
   spec whole = question.answer(id, at, calls, recovers)
   spec grown = question.grown(rule, none, at, calls, recovers)
-  spec fresh = among(fresh_answer(question, 2 * rule + Int(recovers), at), calls)
+  spec fresh = among(fresh_answer(question, CacheKey.new(:rule(rule), recovers), at), calls)
 
   require program.is_valid(), may_enter(question, id, at, calls), program.ops[id] == :call(rule)
   require has_cycles_of(seeds, program)
@@ -489,7 +489,7 @@ proof fn call_means(
   prove program.is_valid_op(Int(id))
   unfold question.answer(id, at, calls, recovers)
   prove rule < program.bodies.size and rule < program.cycles.size
-  prove fresh_answer(question, 2 * rule + Int(recovers), at)
+  prove fresh_answer(question, CacheKey.new(:rule(rule), recovers), at)
     == question.grown(rule, none, at, :outermost, recovers).raised(question.levels(rule))
   level = op_level(program, id) - 1
   if program.cycles[rule] is some(cycle) {
@@ -507,7 +507,7 @@ proof fn call_means(
 // A frame that caches an outcome has been promised the fresh one.
 proof fn frame_remembers_fresh_answer(
   later: Hindsight,
-  key: Size,
+  key: CacheKey,
   start: Mark,
   earlier: Failure,
   calls: Calls,
@@ -532,7 +532,7 @@ proof fn repetition_is_fresh(
   recovers: Bool,
 ) {
   spec repetition = question.program.repetitions[number]
-  spec key = 2 * (question.program.bodies.size + number) + Int(recovers)
+  spec key = CacheKey.new(:rest_of_repetition(number), recovers)
 
   require number < question.program.repetitions.size
   require are_above(
