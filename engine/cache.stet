@@ -22,6 +22,9 @@ pub data Memo { outcome: Outcome, height: Size, shift: Int = 0, seen: Size = 0 }
 // A match's key, and where it ends in the input as that is now.
 pub data Ending { key: CacheKey, position: Int }
 
+// An entry whose outcome is a match, with its index among the entries, and its nodes.
+pub data CachedMatch { index: Size, ending: Ending, run: PieceId }
+
 // A link is an entry's index plus one, or 0 at the end of a chain.
 type Link = Size
 
@@ -142,25 +145,39 @@ fn Cache.prune_chain(edit self, index: Size, limit: Size) {
 // How many entries it holds, including those that edits have unlinked.
 pub fn Cache.size(self) -> Size { @entries.size }
 
-// Frees the entries that edits have unlinked, and the matches that `should_keep` refuses. That's
-// given each one's ending and nodes, the oldest first.
-pub fn Cache.retain(edit self, should_keep: fn(Ending, PieceId) -> Bool) {
-  require @is_editable
+// Returns each entry's position, from the oldest on. One that an edit has unlinked has none.
+pub fn Cache.find_positions(self) -> List<Size?> {
+  var positions = List<Size?>.filled(@entries.size, none)
+  for position, link in @chains {
+    if link > 0 { positions[link - 1] = position }
+  }
 
-  positions = @find_positions()
+  for index, entry in reverse @entries {
+    if entry.next > 0 and positions[index] is some(position) {
+      positions[entry.next - 1] = position
+    }
+  }
+
+  positions
+}
+
+// Returns the entry that has this index and is now at this position, unless it's a failure.
+pub fn Cache.match_at(self, index: Size, position: Size) -> CachedMatch? {
+  entry = @entries[index]
+  end = try entry.outcome.end
+  shift = position - @footprints[index].start
+  ending = Ending { key: entry.key, position: end.position + shift }
+  CachedMatch { index, ending, run: end.built }
+}
+
+// Frees all but the entries whose indexes are marked.
+pub fn Cache.retain(edit self, is_kept: [Bool]) {
+  require @is_editable, is_kept.size == @entries.size
+
   var new_links = List<Link>.filled(@entries.size + 1, 0), kept: Size = 0
   for index in 0..@entries.size {
     entry = Entry { ..@entries[index], next: new_links[@entries[index].next] }
-    is_kept = match (positions[index + 1], entry.outcome.end) {
-      (none, _) => false
-      (some(_), none) => true
-      (some(position), some(end)) => {
-        shift = position - @footprints[index].start
-        should_keep(Ending { key: entry.key, position: end.position + shift }, end.built)
-      }
-    }
-
-    if is_kept {
+    if is_kept[index] {
       @entries[kept] = entry
       @footprints[kept] = @footprints[index]
       if not @heights.is_empty() { @heights[kept] = @heights[index] }
@@ -175,17 +192,6 @@ pub fn Cache.retain(edit self, should_keep: fn(Ending, PieceId) -> Bool) {
   @heights.truncate(kept)
   @footprints.truncate(kept)
   @chains = @chains.map(link => new_links[link])
-}
-
-// Returns the position of each link's chain, if it's on one.
-fn Cache.find_positions(self) -> List<Size?> {
-  var positions = List<Size?>.filled(@entries.size + 1, none)
-  for position, link in @chains { positions[link] = position }
-  for index, entry in reverse @entries {
-    if positions[index + 1] is some(position) { positions[entry.next] = position }
-  }
-
-  positions
 }
 
 // Rewrites each outcome, once the pieces and sets that it refers to have new numbers.

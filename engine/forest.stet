@@ -76,7 +76,11 @@ pub fn Forest.move(edit self, run: PieceId, shift: Int) -> PieceId {
 }
 
 // The pieces that a sweep will keep. With each one, it has all that the piece is made from.
-pub type Survivors { has: SideTable<PieceId, Bool>, newest: List<PieceId> = [] }
+pub type Survivors {
+  has: SideTable<PieceId, Bool>,
+  // The pieces that the last walk marked. It's a field so that its room is used again.
+  newest: List<PieceId> = [],
+}
 
 pub fn Survivors.new(forest: Forest) -> Survivors {
   var has = SideTable<PieceId, Bool>.filled(forest.pieces, false)
@@ -84,17 +88,27 @@ pub fn Survivors.new(forest: Forest) -> Survivors {
   Survivors { has }
 }
 
-// Adds a run's pieces. If more than `limit` of them are new, it adds none and returns false.
-pub fn Survivors.add(edit self, forest: Forest, run: PieceId, limit: Size) -> Bool {
+// Whether a run has at most `limit` pieces that aren't survivors yet. It adds none of them, and
+// only marks them while it counts, so that a piece that's used twice counts once.
+pub fn Survivors.lacks_at_most(edit self, forest: Forest, run: PieceId, limit: Size) -> Bool {
+  if @has[run] { return true }
+
+  @mark_run(forest, run, limit)
+  for id in @newest { @has[id] = false }
+  @newest.size <= limit
+}
+
+// Adds all of a run's pieces.
+pub fn Survivors.add(edit self, forest: Forest, run: PieceId) {
+  if not @has[run] { @mark_run(forest, run, forest.pieces.size) }
+}
+
+// Marks the pieces that a run adds, and stops early once it has marked more than `limit`.
+fn Survivors.mark_run(edit self, forest: Forest, run: PieceId, limit: Size) {
   @newest.clear()
   @mark(run)
   var visited = 0
-  while visited < @newest.size {
-    if @newest.size > limit {
-      for id in @newest { @has[id] = false }
-      return false
-    }
-
+  while visited < @newest.size and @newest.size <= limit {
     match forest.pieces[@newest[visited]] {
       :empty | :skipped(_) => {}
       :pair(first, second) => for half in [first, second] { @mark(half) }
@@ -104,8 +118,6 @@ pub fn Survivors.add(edit self, forest: Forest, run: PieceId, limit: Size) -> Bo
 
     visited += 1
   }
-
-  true
 }
 
 fn Survivors.mark(edit self, id: PieceId) {
