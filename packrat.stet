@@ -7,6 +7,7 @@ pub module
 
 part patterns, recovery, grammars, errors, trees, texts, streams, documents, claims
 
+import hint
 import json
 import ./engine/backlog { Backlog }
 import ./engine/cycles { find_left_cycles }

@@ -9,6 +9,7 @@
 
 part proofs/machine, proofs/steps
 
+import hint
 import ./cache { Cache, Memo, Outcome }
 import ./dead_ends { Attempt, DeadEnds }
 import ./failures { ExpectedSets, Failure, no_failure }
@@ -151,6 +152,9 @@ pub fn Machine.begin(edit self, goal: OpId, position: Size) {
       }
     }
   }
+
+  // Inlined beside the loop in `run`, this would leave that loop with slower code.
+  hint.no_inline()
 
   @stack.clear()
   @seeds = Seeds.new()
