@@ -504,7 +504,7 @@ fn Machine.repeat(edit self, program: Program, number: Size, count: Size) -> Ste
   claim if program.repetitions.get(number) is some(rest)
       and count >= max(rest.least, 1)
       and rest.most is none {
-    @went_to_cache(old self, :rest_of_repetition(number), result)
+    @went_to_cache(old self, (old self).key_for(:rest_of_repetition(number)), result)
   }
 
   claim @follows(old self)
@@ -541,7 +541,7 @@ fn Machine.repeat(edit self, program: Program, number: Size, count: Size) -> Ste
   // each of its positions. So once the count no longer matters, the rest of it is cached too. It
   // has consumed something by then, so there are no seeds at this position.
   if count > 0 and count >= repetition.least and repetition.most is none {
-    if @recall(:rest_of_repetition(number)) is some(verdict) { return verdict }
+    if @recall(@key_for(:rest_of_repetition(number))) is some(verdict) { return verdict }
   }
 
   @descend(repetition.item, :repeat(number, count, @mark()))
@@ -554,7 +554,7 @@ fn Machine.call(edit self, program: Program, rule: Size) -> Step {
   // Only a call of its own cycle, at this position, keeps a rule out of the cache.
   claim if not (program.cycles.get(rule) is some(some(own))
       and any seed in old @seeds.calls { seed.cycle == own and seed.start >= old @position }) {
-    @went_to_cache(old self, :rule(rule), result)
+    @went_to_cache(old self, (old self).key_for(:rule(rule)), result)
   }
 
   claim @follows(old self)
@@ -590,14 +590,14 @@ fn Machine.call(edit self, program: Program, rule: Size) -> Step {
   }
 
   body = program.bodies[rule]
-  cycle = program.cycles[rule]
-    else return @recall(:rule(rule)) else @nest(program, rule) else :enter(body)
+  key = @key_for(:rule(rule))
+  cycle = program.cycles[rule] else return @recall(key) else @nest(program, rule) else :enter(body)
   if @seeds.is_growing(cycle, @position) {
     if @seeds.read(rule, @position) is some(seed) {
       if seed.longest is none { @note(Failure.at(@position)) }
       return @resume(@built, seed.longest)
     }
-  } else if @recall(:rule(rule)) is some(verdict) {
+  } else if @recall(key) is some(verdict) {
     return verdict
   }
 
@@ -702,18 +702,15 @@ fn Machine.give_up(edit self, position: Size) -> Step {
   :failed
 }
 
-// Replays what's cached for a rule or a repetition at this position, and returns its verdict. If
-// there's nothing, it returns none, and the outcome of what the caller runs next will be cached.
-fn Machine.recall(edit self, subject: Subject) -> Step? {
-  claim @went_to_cache(old self, subject, result)
+// Replays what's cached under a key at this position, and returns its verdict. If there's nothing,
+// it returns none, and the outcome of what the caller runs next will be cached.
+fn Machine.recall(edit self, key: CacheKey) -> Step? {
+  claim @went_to_cache(old self, key, result)
   claim @follows(old self)
   claim @position == old @position or result is not none
   claim @seeds == old @seeds and @recovery_blocks == old @recovery_blocks
   claim every later: Hindsight {
-    fresh = among(
-      fresh_answer(later.question, (old self).key_for(subject), old @position),
-      (old self).calls(later),
-    )
+    fresh = among(fresh_answer(later.question, key, old @position), (old self).calls(later))
     if later.covers(@forest, @sets)
         and (old self).may_give(later, (old self).so_far(later, fresh)) {
       if result is some(verdict) {
@@ -723,21 +720,23 @@ fn Machine.recall(edit self, subject: Subject) -> Step? {
       }
     }
   } by {
-    fresh = among(
-      fresh_answer(later.question, (old self).key_for(subject), old @position),
-      (old self).calls(later),
-    )
+    fresh = among(fresh_answer(later.question, key, old @position), (old self).calls(later))
     frame_finishes_call(later, old self, 0, fresh)
     cannot_go_on(later, old self, fresh)
-    if @stack.last() is some(:remember(key, start, earlier)) {
+    if @stack.last() is some(:remember(pushed, start, earlier)) {
       // What this frame will cache is the answer from a fresh start.
-      frame_remembers_fresh_answer(later, key, start, earlier, @calls(later), @recovery_blocks == 0)
+      frame_remembers_fresh_answer(
+        later,
+        pushed,
+        start,
+        earlier,
+        @calls(later),
+        @recovery_blocks == 0,
+      )
     }
   }
 
   if not @memoises { return none }
-
-  key = @key_for(subject)
 
   // An outcome that was found at a lesser depth may be too tall to fit here. Running it again finds
   // the call that's too deep.
@@ -1027,8 +1026,7 @@ pub spec fn Machine.reports(self, later: Hindsight, is_match: Bool) -> Bool {
 // Whether a rule, or the rest of a repetition, was answered from the cache without being run, or
 // else is being run under a frame that will cache it. So once it has ended, it's never run there
 // again, except to find a call that's past the limit on depth.
-spec fn Machine.went_to_cache(self, earlier: Machine, subject: Subject, next: Step?) -> Bool {
-  key = earlier.key_for(subject)
+spec fn Machine.went_to_cache(self, earlier: Machine, key: CacheKey, next: Step?) -> Bool {
   if not earlier.memoises { return true }
   if earlier.cache.stored(key, earlier.position) is some(memo)
       and not (earlier.depth_limit is some(limit) and earlier.depth + memo.height > limit) {
