@@ -82,7 +82,7 @@ pub fn Grammar.new(start: Label, rules: [Rule<Label, Class>]) -> Grammar<Label, 
   one_message = compiler.program.add(:advance(root))
   compiler.program.user_rule_count = rules.size
   compiler.program.expectation_count = compiler.expectations.size
-  find_left_cycles(edit compiler.program)
+  analyse(edit compiler.program)
   Grammar {
     has_recovery_points: compiler.program.has_recovery_points(),
     program: compiler.program,

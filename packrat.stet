@@ -9,8 +9,8 @@ part patterns, recovery, grammars, errors, trees, texts, streams, documents, cla
 
 import hint
 import json
+import ./engine/analysis { analyse }
 import ./engine/backlog { Backlog }
-import ./engine/cycles { find_left_cycles }
 import ./engine/failures { Failure }
 import ./engine/forest { PieceId }
 import ./engine/hindsight { Hindsight }

@@ -6,7 +6,7 @@
 // Even looking them all up is slow, so a repetition is also cached a section at a time.
 
 import graph { Graph }
-import ./cycles { find_left_cycles }
+import ./analysis { analyse }
 import ./program { Op, OpId, Program, Repetition }
 
 // A list may be a repetition, or a rule that begins or ends by calling itself.
@@ -27,7 +27,7 @@ pub fn rewrite_lists(edit program: Program) {
     }
   }
 
-  find_left_cycles(edit program)
+  analyse(edit program)
 }
 
 // Adds ops that match the items that are required, and then `(item other*)*`. An `other` is an
@@ -57,7 +57,7 @@ fn group_alternatives(edit program: Program) {
     }
   }
 
-  find_left_cycles(edit program)
+  analyse(edit program)
 }
 
 // Leaves out an item that's on a left cycle, since one more rule there would change how it grows.

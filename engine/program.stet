@@ -26,6 +26,9 @@ const section_bits = 6
 
 // Whether a section ends here, if an item does. Breaks may be anywhere, so it does no harm that the
 // cached ones move with each edit. The hash spreads them out even if all items are equally long.
+//
+// It's here, and not in lists.stet, because it's part of what the op `unless_break` means. The
+// machine and meaning.stet have to agree on that, and may share nothing but this file.
 pub fn is_section_break(position: Size) -> Bool {
   ((u64(position) *% 0x9e37_79b9_7f4a_7c15) >> (64 - section_bits)) == 0
 }
@@ -35,18 +38,19 @@ pub data Repetition { item: OpId, least: Size, most: Size? }
 pub data Program {
   ops: List<Op> = [],
   repetitions: List<Repetition> = [],
-  // These two have an item for each rule. A rule that isn't left-recursive has no cycle.
+  // Each rule's first op.
   bodies: List<OpId> = [],
-  cycles: List<Int?> = [],
   // The user's rules come first. The package may add others, which don't count toward a depth.
   user_rule_count: Size = 0,
   expectation_count: Size = 0,
+  // `analyse` fills in the rest. First is each rule's left cycle, if it's on one.
+  cycles: List<Int?> = [],
   // How many ops call a left-recursive rule from outside its cycle.
   entrance_count: Size = 0,
   // These two have an item for each op, and are the evidence that `cycles` is right. An op never
   // enters one of a higher rank before it has consumed something, and a cycle is one rank.
   ranks: List<u32> = [],
-  may_be_empty: List<Bool> = [],
+  nullable: List<Bool> = [],
 }
 
 pub fn Program.add(edit self, op: Op) -> OpId {
@@ -145,4 +149,4 @@ fn Program.may_end_with(self, id: Int, operand: OpId) -> Bool {
 pub fn Program.rank(self, id: Int) -> u32 { @ranks.get(id) else 0 }
 
 // Whether an op may match without consuming anything.
-pub fn Program.is_nullable(self, id: Int) -> Bool { @may_be_empty.get(id) else true }
+pub fn Program.is_nullable(self, id: Int) -> Bool { @nullable.get(id) else true }

@@ -1,16 +1,26 @@
-// Finds the rules that may be left-recursive.
+// Works out what follows from a program's ops: which are nullable, their ranks, which rules may be
+// left-recursive, and how many calls lead into those.
 
 import graph { Graph }
 import ./program { Op, OpId, Program }
 
-// Gives each rule that may call itself before it has consumed anything a number that it shares with
-// the other rules on its cycles. It may see a cycle that no input can follow, which only costs
-// time. If it missed one, the cache could change a result, so its answer is checked.
-pub fn find_left_cycles(edit program: Program) {
+// Records all of that in the program, so call it again after changing any op. If it missed a left
+// cycle, the cache could change a result, so its answer is checked.
+pub fn analyse(edit program: Program) {
   claim program.is_valid()
 
-  may_be_empty = find_empty_matches(program)
-  successors = program.ops.map(op => entered_first(program, op, may_be_empty).map(id => Int(id)))
+  nullable = find_nullable(program)
+  record_ranks_and_cycles(edit program, nullable)
+  program.nullable = nullable.items
+  program.entrance_count = count_entrances(program)
+  if not program.is_valid() { panic("a compiled grammar is valid") }
+}
+
+// Ops share a rank if each may enter the other before consuming anything. A rule that may call
+// itself that way has its body's rank for its cycle. This may see a cycle that no input can follow,
+// which changes no answer, but costs as much time and memory as a real one.
+fn record_ranks_and_cycles(edit program: Program, nullable: SideTable<OpId, Bool>) {
+  successors = program.ops.map(op => entered_first(program, op, nullable).map(id => Int(id)))
   calls = Graph.of_lists(successors)
   components = calls.strongly_connected_components()
   program.cycles = program.bodies.map(body => {
@@ -18,10 +28,6 @@ pub fn find_left_cycles(edit program: Program) {
   })
 
   program.ranks = components.labels
-  program.may_be_empty =
-    List.filled_by(program.ops.size, id => may_be_empty[OpId.at(program.ops, id)])
-  program.entrance_count = count_entrances(program)
-  if not program.is_valid() { panic("a compiled grammar is valid") }
 }
 
 fn count_entrances(program: Program) -> Size {
@@ -36,10 +42,10 @@ fn count_entrances(program: Program) -> Size {
 }
 
 // Returns the ops that `op` may enter at the position where it began.
-fn entered_first(program: Program, op: Op, may_be_empty: SideTable<OpId, Bool>) -> List<OpId> {
+fn entered_first(program: Program, op: Op, nullable: SideTable<OpId, Bool>) -> List<OpId> {
   match op {
     :succeed | :refuse | :token(_) | :end_of_input(_) => []
-    :then(first, second) => if may_be_empty[first] { [first, second] } else { [first] }
+    :then(first, second) => if nullable[first] { [first, second] } else { [first] }
     :either(first, second) | :recover(first, second) => [first, second]
     :repeat(number) => [program.repetitions[number].item]
     :peek(item, _)
@@ -52,13 +58,13 @@ fn entered_first(program: Program, op: Op, may_be_empty: SideTable<OpId, Bool>) 
   }
 }
 
-// Says of each op whether it may match without consuming anything.
-fn find_empty_matches(program: Program) -> SideTable<OpId, Bool> {
+// Says of each op whether it's nullable, which means that it may match without consuming anything.
+fn find_nullable(program: Program) -> SideTable<OpId, Bool> {
   var known = SideTable<OpId, Bool>.filled(program.ops, false), has_changed = true
   while has_changed {
     has_changed = false
     for id: OpId, op in program.ops {
-      if not known[id] and is_known_empty(program, op, known) {
+      if not known[id] and is_known_nullable(program, op, known) {
         known[id] = true
         has_changed = true
       }
@@ -68,7 +74,7 @@ fn find_empty_matches(program: Program) -> SideTable<OpId, Bool> {
   known
 }
 
-fn is_known_empty(program: Program, op: Op, known: SideTable<OpId, Bool>) -> Bool {
+fn is_known_nullable(program: Program, op: Op, known: SideTable<OpId, Bool>) -> Bool {
   match op {
     :succeed | :end_of_input(_) | :peek(_, _) | :unless_break(_) => true
     :refuse | :token(_) | :advance(_) => false

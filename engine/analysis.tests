@@ -5,7 +5,7 @@ fn recurses_after(prefix: fn(edit Program) -> OpId) -> Bool {
   var program = Program { expectation_count: 1 }
   items = [prefix(edit program), program.add(:call(0))]
   program.bodies = [program.add_sequence(items), program.add(:succeed)]
-  find_left_cycles(edit program)
+  analyse(edit program)
   program.cycles[0] is not none
 }
 
@@ -24,7 +24,7 @@ test "rules share a cycle only if each reaches the other" {
   var program = Program {}
   to_both = program.add_choice([program.add(:call(2)), program.add(:call(0))])
   program.bodies = [program.add(:call(1)), program.add(:call(0)), to_both, program.add(:call(2))]
-  find_left_cycles(edit program)
+  analyse(edit program)
   cycles = program.cycles
   expect cycles[0] is not none and cycles[0] == cycles[1]
   expect cycles[2] is not none and cycles[2] != cycles[0]
@@ -35,13 +35,13 @@ test "a program isn't valid if a cycle was missed, or split in two" {
   var program = Program {}
   nothing = program.add(:succeed)
   program.bodies = [program.add_sequence([nothing, program.add(:call(1))]), program.add(:call(0))]
-  find_left_cycles(edit program)
+  analyse(edit program)
   expect program.is_valid()
 
   match each(0..3) {
     0 => program.cycles[1] = none
     1 => program.cycles[1] = 7
-    else => program.may_be_empty[Int(nothing)] = false
+    else => program.nullable[Int(nothing)] = false
   }
 
   expect not program.is_valid()
