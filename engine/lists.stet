@@ -44,8 +44,9 @@ fn add_sections(edit program: Program, repetition: Repetition) -> OpId {
 // `a / (b / list)` becomes `(a / b) / list`. Otherwise a thousand keywords would be as many items,
 // each with an entry at every position.
 fn group_alternatives(edit program: Program) {
-  (left, right) = (find_shared(program.ranks), find_shared(label_right_cycles(program)))
-  var is_recursive = List.filled_by(program.ops.size, id => left[id] or right[id])
+  (left, right) = (left_cycles(program), right_cycles(program))
+  var is_recursive =
+    List.filled_by(program.ops.size, id => left.has(OpId(id)) or right.has(OpId(id)))
   for id in 0..program.ops.size {
     :either(first, others) = program.ops[id] else continue
     :either(second, rest) = program.ops[others] else continue
@@ -60,38 +61,56 @@ fn group_alternatives(edit program: Program) {
   analyse(edit program)
 }
 
-// Leaves out an item that's on a left cycle, since one more rule there would change how it grows.
+// Returns the ops that are items of a list. In a recursive list, those are what stands beside the
+// recursion. It leaves out one that's on a left cycle, since one more rule there would change how
+// the cycle grows.
 fn find_items(program: Program) -> Set<OpId> {
-  (left, right) = (program.ranks, label_right_cycles(program))
+  (left, right) = (left_cycles(program), right_cycles(program))
   var items = List<OpId>()
-  for id, op in program.ops {
-    if op is :repeat(number) and not is_token(program, program.repetitions[number].item) {
-      items.push(program.repetitions[number].item)
-    }
-
-    // In a recursive list, the items are what stands beside the recursion.
-    if op is :either(first, second) and right[Int(first)] == right[id] { items.push(second) }
-    if op is :then(first, second) and left[Int(first)] == left[id] { items.push(second) }
-    if op is :then(first, second) | :either(first, second) and right[Int(second)] == right[id] {
-      items.push(first)
+  for id: OpId, op in program.ops {
+    match op {
+      :repeat(number) => {
+        item = program.repetitions[number].item
+        if not is_token(program, item) { items.push(item) }
+      }
+      :then(first, second) => {
+        if left.connects(id, first) { items.push(second) }   // list = list item
+        if right.connects(id, second) { items.push(first) }  // list = item list
+      }
+      :either(first, second) => {
+        if right.connects(id, first) { items.push(second) }  // list = … list / item
+        if right.connects(id, second) { items.push(first) }  // list = item / … list
+      }
+      else => {}
     }
   }
 
-  is_on_left_cycle = find_shared(left)
-  Set.of(items.filter(item => not is_on_left_cycle[Int(item)]))
+  Set.of(items.filter(item => not left.has(item)))
 }
 
-// Two ops get the same label if each one's match may end with the other's.
-fn label_right_cycles(program: Program) -> List<u32> {
+// The ops that lead back to themselves at one end of their match. Those that lead to each other
+// are in one component, and every other op is in a component of its own.
+type Cycles { components: List<u32>, sizes: List<Size> }
+
+fn Cycles.new(take components: List<u32>) -> Cycles {
+  var sizes = List<Size>.filled(components.size, 0)
+  for component in components { sizes[component] += 1 }
+  Cycles { components, sizes }
+}
+
+// Whether an op is on a cycle with any other.
+fn Cycles.has(self, id: OpId) -> Bool { @sizes[@components[Int(id)]] > 1 }
+
+// Whether two ops are on the same cycle.
+fn Cycles.connects(self, a: OpId, b: OpId) -> Bool { @components[Int(a)] == @components[Int(b)] }
+
+// On a left cycle, each op's match may begin with each other's.
+fn left_cycles(program: Program) -> Cycles { Cycles.new(program.ranks) }
+
+// On a right cycle, each op's match may end with each other's.
+fn right_cycles(program: Program) -> Cycles {
   endings = Graph.of_lists(program.ops.map(op => entered_last(program, op).map(id => Int(id))))
-  endings.strongly_connected_components().labels
-}
-
-// Says of each op whether another has the same label.
-fn find_shared(labels: [u32]) -> List<Bool> {
-  var counts = Map<u32, Int>()
-  for label in labels { counts.increment(label) }
-  labels.map(label => counts[label] > 1)
+  Cycles.new(endings.strongly_connected_components().labels)
 }
 
 // A repetition of single tokens is a word or a gap, and not a list.
