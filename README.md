@@ -9,7 +9,9 @@ import local/packrat {
 }
 
 type Label = difference | number  // Your names for rules and nodes.
-type Class = digit  // Your names for sets of tokens.
+type Class = digit                // Your names for sets of characters.
+
+data NumberTooLarge { position: Size }
 
 fn evaluate(text: Str) -> F64 {
   grammar = Grammar<Label, Terminal<Class>>.new(:difference, [
@@ -20,20 +22,36 @@ fn evaluate(text: Str) -> F64 {
     define(:number, one_or_more(char(:digit))),
   ])
 
-  tree = parse_text(grammar, text, (class, c) => match class { :digit => c.is_digit() })
+  tree = parse_text(grammar, text, (class, c) => match class {
+    :digit => c.is_digit()
+  })
+
   tree.fold<F64>((node, children) => match children {
     [left, right] => left - right
     [only] => only
-    else => node.span.of_text(text).to_float() else panic("a number is all digits")
+    else => {
+      digits = node.span.of_text(text)
+      digits.to_float() else fail NumberTooLarge { position: node.span.start }
+    }
   })
 }
 
 fn main() {
-  Console.print("{evaluate("10-2-3")}")  // 5
-  _ = evaluate("10-2x") catch error {
-    Console.print("{error}")  // expected "-", digit or end of input at position 4
+  for text in ["10-2-3", "10-2x", "9".repeat(400)] {
+    value = evaluate(text) catch error {
+      Console.print("{error}")
+      continue
+    }
+
+    Console.print("{value}")
   }
 }
+```
+
+```text
+5
+expected "-", digit or end of input at position 4
+NumberTooLarge { position: 0 }
 ```
 
 There are two longer demos. [demo/calculator](demo/calculator/main.stet) works out half-written programs, and gives each error a line and a column. [demo/analyser](demo/analyser/main.stet) decodes frames from packets. Build one with `stet build demo/calculator/main.stet -o calculator`, and run `./calculator '1 + 2 * 3;' '(4'`.
@@ -73,11 +91,7 @@ A `Tree` has `nodes` (root first, each with a `kind` and a `span`) and `errors`.
 
 A `ParseError` has the furthest `position` that was reached, and everything `expected` there, leaving out what was tried inside a lookahead. The exception is one that `is_too_deep`. Stet doesn't let one function fail with two kinds of `ParseError`, so if you run two grammars, catch the first one's.
 
-A lookahead that fails has reached the place where it stands, and expects nothing there. So a keyword that's just `"fn"` and a lookahead gives `fnord` the error `unexpected input at position 2`. Written like this, it gives `expected keyword at position 0`:
-
-```stet
-expecting(:keyword, quiet(sequence([literal("fn"), not_followed_by(char(:letter))])))
-```
+A lookahead that fails has reached the place where it stands, and expects nothing there. So a keyword that's just `"fn"` and a lookahead gives `fnord` the error `unexpected input at position 2`. To get `expected keyword at position 0`, write it as `expecting(:keyword, quiet(sequence([literal("fn"), not_followed_by(char(:letter))])))`.
 
 ## Left recursion
 When a rule calls itself at the same position, directly or not, the inner call fails. If the rule matches anyway, it's run again with the inner call standing for that match, and so on while the match gets longer. The cache plays no part in this, so turning it off changes no tree and no error.
@@ -113,9 +127,26 @@ After the first mistake, what the writer meant is a guess, and the rule has two 
 To refuse deeply nested input early, set `depth_limit` to 1 or more. Every way of parsing takes it, including streams and documents.
 
 ```stet
-// value = "[" value* "]" / digit
-_ = parse_text(grammar, "[[[1]]]", is_in_class, Options { depth_limit: 3 }) catch error {
-  if error.is_too_deep { Console.print("{error}") }  // nested too deeply at position 3
+import local/packrat {
+  Grammar, Options, Terminal, char, choice, define, literal, parse_text, rule, sequence,
+  zero_or_more,
+}
+
+type Label = value
+type Class = digit
+
+fn main() {
+  grammar = Grammar<Label, Terminal<Class>>.new(:value, [
+    define(:value, choice([
+      sequence([literal("["), zero_or_more(rule(:value)), literal("]")]),
+      char(:digit),
+    ])),
+  ])
+
+  options = Options { depth_limit: 3 }
+  _ = parse_text(grammar, "[[[1]]]", (_, c) => c.is_digit(), options) catch error {
+    if error.is_too_deep { Console.print("{error}") }  // nested too deeply at position 3
+  }
 }
 ```
 
