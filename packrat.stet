@@ -26,8 +26,8 @@ pub type Width = Int where it >= 1
 pub type Depth = Int where it >= 1
 
 pub data Options {
-  // Turning this off never changes a result, and saves memory if the grammar seldom backtracks. One
-  // that does may then take exponential time and memory.
+  // Turning this off never changes a result, and saves memory if the grammar has no left recursion
+  // and seldom backtracks. Any other may then take exponential time and memory.
   memoise: Bool = true,
   // Turn this off to have damaged input fail, even if the grammar has recovery points.
   recover: Bool = true,

@@ -63,7 +63,8 @@ pub fn Tree.children(self, index: Size) -> List<Size> {
   children
 }
 
-// Returns the indexes of the nodes whose spans hold a position, from the root down.
+// Returns the indexes of the nodes whose spans hold a position, from the root down. A span doesn't
+// hold its own end, so there are none at the end of the input, and none of them is empty.
 pub fn Tree.enclosing(self, position: Int) -> List<Size> {
   var path = List<Size>(), index = 0
   while index < @nodes.size and @nodes[index].span.start <= position {
