@@ -145,8 +145,6 @@ pub fn Machine.begin(edit self, goal: OpId, position: Size) {
         if later.question == question and later.covers(@forest, @sets) { @is_ready(later) }
       } by {
         if later.question == question and later.covers(@forest, @sets) {
-          ready_machine_knows_its_limit(later, question, old self)
-          prove are_too_deep(later.question, @dead_ends)
           first_pass_begins(later, self)
         }
       }
