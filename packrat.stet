@@ -7,7 +7,6 @@ pub module
 
 part patterns, recovery, grammars, errors, trees, texts, streams, documents, claims
 
-import hint
 import json
 import ./engine/analysis { analyse }
 import ./engine/backlog { Backlog }

@@ -124,11 +124,11 @@ pub fn Stream.next(
     }
   }
 
+  if @pending().is_empty() { return none }
+  if not @machine.is_paused() { @begin_message() }
+
   start = @backlog.start
   pending = @backlog.pending()
-  if pending.is_empty() { return none }
-  if not @machine.is_paused() { @grammar.begin_message(edit @machine, start) }
-
   input = Extent { end: start + pending.size, is_complete: @is_closed }
   tree = try @grammar.run(edit @machine, input, (class, position) => {
     measure(class else return 1, pending[position - start..])
@@ -147,14 +147,11 @@ pub fn Stream.skip(edit self, count: Size) {
   claim @position() == (old self).position() + count
 
   @backlog.drop(count)
-  @grammar.begin_message(edit @machine, @backlog.start)
+  @begin_message()
 }
 
-// Gives up any message that's half read, and begins one at this position.
-fn Grammar.begin_message(self, edit machine: Machine, position: Size) {
-  // This runs once for each message, and inlining it would slow every call of `next`.
-  hint.no_inline()
-
-  machine.move_on(position)
-  machine.begin(@one_message, position)
+// Gives up any message that's half read, and begins one at the first pending token.
+fn Stream.begin_message(edit self) {
+  @machine.move_on(@backlog.start)
+  @machine.begin(@grammar.one_message, @backlog.start)
 }

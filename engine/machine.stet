@@ -9,7 +9,6 @@
 
 part proofs/machine, proofs/steps
 
-import hint
 import ./cache { Cache, Memo, Outcome }
 import ./dead_ends { Attempt, DeadEnds }
 import ./failures { ExpectedSets, Failure, no_failure }
@@ -151,12 +150,9 @@ pub fn Machine.begin(edit self, goal: OpId, position: Size) {
     }
   }
 
-  // Inlined beside the loop in `run`, this would leave that loop with slower code.
-  hint.no_inline()
-
   @stack.clear()
-  @seeds = Seeds.new()
-  @reach = Reach.new()
+  @seeds.clear()
+  @reach.clear()
   @rewind(Mark { position, built: no_nodes })
   @furthest = no_failure
   @rejection = none

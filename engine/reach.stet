@@ -8,6 +8,11 @@ pub type Reach { innermost: Size = 0, outer: List<Size> = [] }
 
 pub fn Reach.new() -> Reach { Reach {} }
 
+pub fn Reach.clear(edit self) {
+  @innermost = 0
+  @outer.clear()
+}
+
 // Notes that `count` positions were looked at, from `start` on. The input's end counts as one.
 pub fn Reach.look(edit self, start: Size, count: Size) {
   @innermost = max(@innermost, start + count)

@@ -21,6 +21,8 @@ pub type Seeds { pub readonly calls: List<Seed> = [] }
 
 pub fn Seeds.new() -> Seeds { Seeds {} }
 
+pub fn Seeds.clear(edit self) { @calls.clear() }
+
 pub fn Seeds.push(edit self, seed: Seed) { @calls.push(seed) }
 
 pub fn Seeds.pop(edit self) -> Seed { @calls.pop() else panic("each growing call has a seed") }
